@@ -1,0 +1,3 @@
+# tomo
+
+A library for C that reconstructs a volume from tilted micrographs. SPEC.md says what it's for.

@@ -1,0 +1,1 @@
+// Reconstructs a volume from a tilt series by weighted back-projection, one slab at a time.
