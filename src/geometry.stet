@@ -1,0 +1,96 @@
+// Says where each cell of the volume lands on a view's image.
+//
+// The tilt axis runs down the middle of the images, along y. A slice is the plane of cells that
+// share a y, and a line is the cells of a slice that share a depth, z.
+//
+// Positions are in fixed point, measured from the image's left or top edge. So whether a view saw a
+// cell has one exact answer, which doesn't depend on where a loop began or how it rounded.
+
+pub const fraction_bits = 32
+pub const one_pixel = 1 << fraction_bits
+
+// The limit keeps every position inside an Int.
+pub const max_extent = 1 << 20
+
+pub type Extent = Int where 1 <= it <= max_extent
+pub type Coordinate = Int where 0 <= it <= max_extent
+type Offset = Int where -(1 << 54) <= it <= 1 << 54
+
+// The images are `width` by `height`, and the volume is that by `thickness`.
+pub data Shape { width: Extent, height: Extent, thickness: Extent }
+
+// Where one view puts the volume on its image.
+pub data Placement {
+  // Where the center of the cell (0, 0, 0) lands.
+  left: Offset,
+  top: Offset,
+  // How far right a cell lands for each step in x, and for each step in z.
+  per_x: Int where 0 <= it <= one_pixel,
+  per_z: Int where -one_pixel <= it <= one_pixel,
+}
+
+// The cells of a line from `start` up to, but not including, `end`.
+pub data Span { start: Coordinate, end: Coordinate } where start <= end
+
+pub fn is_valid_tilt(degrees: F64) -> Bool { degrees.abs() <= 90.0 }
+
+pub fn is_valid_shift(pixels: F64) -> Bool { pixels.abs() <= F64(max_extent) }
+
+// Places the volume so that its center lands on the image's center, moved by the shift.
+pub fn Placement.new(shape: Shape, degrees: F64, shift_x: F64, shift_y: F64) -> Placement {
+  require is_valid_tilt(degrees), is_valid_shift(shift_x), is_valid_shift(shift_y)
+
+  per_x = to_fixed_point(degrees.to_radians().cos())
+  per_z = to_fixed_point(degrees.to_radians().sin())
+  centered =
+    (shape.width * one_pixel - (shape.width - 1) * per_x - (shape.thickness - 1) * per_z) / 2
+  Placement {
+    left: centered + to_fixed_point(shift_x),
+    top: one_pixel / 2 + to_fixed_point(shift_y),
+    per_x,
+    per_z,
+  }
+}
+
+fn to_fixed_point(pixels: F64) -> Int {
+  (pixels * F64(one_pixel)).round().to_int() else panic("tilts and shifts were checked")
+}
+
+// Returns how far from the image's left edge a cell lands.
+pub fn Placement.across(self, x: Coordinate, z: Coordinate) -> Int {
+  @left + x * @per_x + z * @per_z
+}
+
+// Returns how far from the image's top edge a slice lands.
+pub fn Placement.down(self, y: Coordinate) -> Int { @top + y * one_pixel }
+
+// A view saw a cell if the cell's center lands on its image.
+pub spec fn Placement.saw(self, shape: Shape, x: Int, y: Int, z: Int) -> Bool {
+  0 <= @left + x * @per_x + z * @per_z < shape.width * one_pixel
+    and 0 <= @top + y * one_pixel < shape.height * one_pixel
+}
+
+pub fn Placement.sees_slice(self, shape: Shape, y: Coordinate) -> Bool {
+  0 <= @down(y) < shape.height * one_pixel
+}
+
+// Returns the cells at depth z that land between the image's left and right edges.
+pub fn Placement.span(self, width: Extent, z: Coordinate) -> Span {
+  claim result.end <= width
+  claim every x in 0..width {
+    (result.start <= x < result.end) == (0 <= @left + x * @per_x + z * @per_z < width * one_pixel)
+  }
+
+  Span { start: @cells_before(0, width, z), end: @cells_before(width * one_pixel, width, z) }
+}
+
+// Counts the cells at depth z that land to the left of `edge`.
+fn Placement.cells_before(self, edge: Offset, width: Extent, z: Coordinate) -> Coordinate {
+  claim result <= width
+  claim every x in 0..width { (x < result) == (@left + x * @per_x + z * @per_z < edge) }
+
+  distance = edge - @across(0, z)
+  if distance <= 0 { return 0 }
+  if distance > (width - 1) * @per_x { return width }
+  distance.ceil_div(@per_x)
+}

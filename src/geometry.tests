@@ -1,0 +1,41 @@
+const shape = Shape { width: 9, height: 4, thickness: 5 }
+
+fn in_pixels(position: Int) -> F64 { F64(position) / F64(one_pixel) }
+
+test "the volume turns about its center" {
+  placement = Placement.new(shape, each(-90.0, -33.3, 0.0, 60.0, 90.0), 0.0, 0.0)
+  expect in_pixels(placement.across(4, 2)) == 4.5
+}
+
+test "a positive tilt moves deep cells to the right" {
+  placement = Placement.new(shape, 30.0, 0.0, 0.0)
+  expect in_pixels(placement.across(4, 4)) == 5.5
+}
+
+test "a shift moves the volume right and down the image" {
+  placement = Placement.new(shape, 0.0, 1.25, 2.0)
+  expect in_pixels(placement.across(0, 0)) == 1.75
+  expect in_pixels(placement.down(0)) == 2.5
+}
+
+test "the left and top edges are on the image, and the right and bottom ones aren't" {
+  back = Placement.new(shape, 0.0, -0.5, -0.5)
+  expect back.span(9, 0) == Span { start: 0, end: 9 } and back.sees_slice(shape, 0)
+
+  forward = Placement.new(shape, 0.0, 0.5, 0.5)
+  expect forward.span(9, 0) == Span { start: 0, end: 8 } and not forward.sees_slice(shape, 3)
+}
+
+test "a view from the side sees all of a line or none of it" {
+  placement = Placement.new(Shape { width: 3, height: 1, thickness: 5 }, 90.0, 0.0, 0.0)
+  seen = List.filled_by(5, z => placement.span(3, z)).map(span => span.end - span.start)
+  expect seen == [0, 3, 3, 3, 0]
+}
+
+test "the largest volume and shifts fit" {
+  largest = Shape { width: max_extent, height: max_extent, thickness: max_extent }
+  shift = each(-1.0, 1.0) * F64(max_extent)
+  placement = Placement.new(largest, each(-90.0, -45.0, 0.0, 45.0, 90.0), shift, shift)
+  expect placement.span(max_extent, each(0, max_extent - 1)).end <= max_extent
+  expect not placement.sees_slice(largest, each(0, max_extent - 1))
+}
