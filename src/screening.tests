@@ -1,0 +1,44 @@
+// Judges a series whose images have two pixels each, and these brightnesses.
+fn verdicts_for(brightnesses: [F32], dark_fraction: F64 = 0.125) -> List<Verdict> {
+  judge(brightnesses.flat_map(mean => [mean * 0.5, mean * 1.5]), 2, dark_fraction)
+}
+
+test "a view is dark only below the fraction" {
+  expect verdicts_for([80.0, 80.0, 10.0, 9.5]) == [:accepted, :accepted, :accepted, :dark]
+}
+
+test "dark views are found even when they're most of the series" {
+  expect verdicts_for([1.0, 90.0, 2.0, 100.0, 1.0]) == [:dark, :accepted, :dark, :accepted, :dark]
+}
+
+test "one overexposed view doesn't make the others dark" {
+  expect verdicts_for([100.0, 1e6, 60.0, 1.0]) == [:accepted, :accepted, :accepted, :dark]
+}
+
+test "a fraction of zero keeps dark views" {
+  expect verdicts_for([100.0, 100.0, 1e-9], 0.0) == [:accepted, :accepted, :accepted]
+}
+
+test "images with a mean of zero are judged by their contrast" {
+  expect judge([-5.0, 5.0, 4.0, -4.0, 0.1, -0.1], 2, 0.1) == [:accepted, :accepted, :dark]
+}
+
+test "a flat image is blank at any brightness, and isn't a reference" {
+  level = each(F32(0), -3.0, 1e9)
+  expect judge([level, level, level, level, 1.0, 2.0], 2, 0.1) == [:blank, :blank, :accepted]
+}
+
+test "one bad pixel makes an image corrupt" {
+  bad = each(F32.nan(), F32.infinity(), -F32.infinity(), F32.max_value())
+  expect judge([1.0, bad, bad, bad, 1.0, 2.0], 2, 0.1) == [:corrupt, :corrupt, :accepted]
+}
+
+test "leaving out the rejected views doesn't change the other verdicts" (exponents: List<u8>) {
+  brightnesses = exponents.map(n => F32(Int(n) % 16).exp2() - 1.0)
+  var kept = List<F32>()
+  for i, verdict in verdicts_for(brightnesses) {
+    if verdict == :accepted { kept.push(brightnesses[i]) }
+  }
+
+  expect verdicts_for(kept).all(verdict => verdict == :accepted)
+}
