@@ -1,1 +1,170 @@
 // Reconstructs a volume from a tilt series by weighted back-projection, one slab at a time.
+//
+// A stack holds its images one after another, so a pixel is at (view * height + y) * width + x. The
+// tilt axis runs down the middle of each image. The volume has a slice for each y, and a slab is a
+// run of whole slices, so a cell is at ((y - first_slice) * thickness + z) * width + x.
+
+import ./src/coverage
+import ./src/geometry { Coordinate, Extent, Placement, Shape, View }
+import ./src/screening { Verdict }
+import ./src/weights
+
+// The most that a width, a height, a thickness or a shift can be.
+export const max_extent = geometry.max_extent
+
+export const max_views = coverage.max_views
+
+// A `dark_fraction` that suits most series.
+export const usual_dark_fraction = 0.1
+
+pub data Settings {
+  // The size of each image, in pixels. The volume is as wide and as high.
+  width: Int,
+  height: Int,
+  // The volume's depth, in cells.
+  thickness: Int,
+  // A view is dark below this fraction of the second brightest view's brightness. 0 keeps them all.
+  dark_fraction: F64,
+}
+
+// How one image was taken.
+pub data Tilt {
+  // From -90 to 90. A positive tilt moves cells of a greater z toward a greater x.
+  degrees: F64,
+  // How many pixels right of and below its proper place the sample appears.
+  shift_x: F64,
+  shift_y: F64,
+}
+
+// What became of one view.
+pub data ViewReport {
+  verdict: Verdict,
+  // How many degrees the view stands for, which is 0 if it was rejected.
+  weight: F64,
+}
+
+// Why a call was refused. A number in a case is a view's place in the stack, counting from 0.
+pub type Problem =
+  | bad_size
+  | bad_dark_fraction
+  | too_many_views
+  | wrong_stack_size
+  | bad_tilt(Size)
+  | bad_shift(Size)
+  | no_usable_views
+  | partial_slice
+  | outside_volume
+
+export fn describe(problem: Problem) -> Text {
+  match problem {
+    :bad_size => "the width, height and thickness have to be from 1 to {max_extent}"
+    :bad_dark_fraction => "the dark fraction has to be from 0 to 1"
+    :too_many_views => "there can't be more than {max_views} views"
+    :wrong_stack_size => "the stack doesn't hold exactly one image for each tilt"
+    :bad_tilt(view) => "the tilt of view {view} has to be from -90 to 90 degrees"
+    :bad_shift(view) => "the shifts of view {view} have to be within {max_extent} pixels"
+    :no_usable_views => "no view is fit to use"
+    :partial_slice => "a slab has to hold a whole number of slices"
+    :outside_volume => "the slab reaches outside the volume"
+  }
+}
+
+// All that the slabs of one volume share. It holds no pixels, and never changes, so several threads
+// may use it at once.
+pub type Plan { shape: Shape, reports: List<ViewReport>, accepted: List<View> }
+  // The views that are used are the ones reported as accepted, once each.
+  claim @accepted.map(view => view.image)
+    == range_list(0, @reports.size).filter(i => @reports[i].verdict == :accepted)
+  claim @accepted.size <= max_views
+
+// Looks through the stack, rejects its blacked-out views and weights the rest.
+export fn Plan.new(stack: [F32], tilts: [Tilt], settings: Settings) -> Plan fails Problem {
+  claim if succeeds {
+    result.shape == settings.shape() and result.reports.size == tilts.size
+  }
+
+  // Each view is placed by its own tilt and shifts.
+  claim if succeeds {
+    every view in result.accepted {
+      tilt = tilts[view.image]
+      if Placement.new(result.shape, tilt.degrees, tilt.shift_x, tilt.shift_y) returns placement {
+        view.placement == placement
+      }
+    }
+  }
+
+  shape = settings.shape() else fail :bad_size
+  if not 0.0 <= settings.dark_fraction <= 1.0 { fail :bad_dark_fraction }
+  if tilts.size > max_views { fail :too_many_views }
+  if stack.size != tilts.size * shape.image_size() { fail :wrong_stack_size }
+
+  verdicts = screening.judge(stack, shape.image_size(), settings.dark_fraction)
+  every_image = List.filled_by(tilts.size, i => i)
+  prove every_image == range_list(0, tilts.size)
+  images = every_image.filter(i => verdicts[i] == :accepted)
+  if images.is_empty() { fail :no_usable_views }
+
+  // An aligner has nothing to go on in a black image, so a rejected view's tilt may be nonsense.
+  placements = images.map(image => tilts[image].placement(shape, image))
+  degrees = weights.angular_weights(images.map(image => tilts[image].degrees))
+  accepted = List.filled_by(images.size, i => View {
+    image: images[i],
+    placement: placements[i],
+    weight: degrees[i],
+  })
+
+  var reports = verdicts.map(verdict => ViewReport { verdict, weight: 0.0 })
+  for view in accepted {
+    invariant every i in 0..reports.size { reports[i].verdict == verdicts[i] }
+
+    reports[view.image].weight = view.weight
+  }
+
+  prove accepted.map(view => view.image) == images
+  proof filter_same(
+    range_list(0, tilts.size),
+    i => verdicts[i] == :accepted,
+    i => reports[i].verdict == :accepted,
+  )
+  Plan { shape, reports, accepted }
+}
+
+fn Settings.shape(self) -> Shape? {
+  Shape {
+    width: try Extent.of(@width),
+    height: try Extent.of(@height),
+    thickness: try Extent.of(@thickness),
+  }
+}
+
+fn Tilt.placement(self, shape: Shape, image: Size) -> Placement fails Problem {
+  if not geometry.is_valid_tilt(@degrees) { fail :bad_tilt(image) }
+  if not (geometry.is_valid_shift(@shift_x) and geometry.is_valid_shift(@shift_y)) {
+    fail :bad_shift(image)
+  }
+
+  Placement.new(shape, @degrees, @shift_x, @shift_y)
+}
+
+// Returns a report for each view in the stack. They last as long as the plan.
+export fn Plan.views(self) -> [ViewReport] { @reports }
+
+// Sets each cell of a slab to the number of accepted views that saw it.
+export fn Plan.count_coverage(self, first_slice: Int, edit counts: [u16]) fails Problem {
+  claim fails == not @shape.holds_slab(first_slice, counts.size)
+  claim if fails { counts == old counts }
+  claim if succeeds {
+    every i in 0..counts.size {
+      counts[i] == coverage.count_at(@accepted.map(view => view.placement), @shape, first_slice, i)
+    }
+  }
+
+  first = @check_slab(first_slice, counts.size)
+  coverage.count_slab(@accepted.map(view => view.placement), @shape, first, edit counts)
+}
+
+fn Plan.check_slab(self, first_slice: Int, cells: Size) -> Coordinate fails Problem {
+  if cells % @shape.slice_size() != 0 { fail :partial_slice }
+  if not 0 <= first_slice <= @shape.height - cells / @shape.slice_size() { fail :outside_volume }
+  first_slice
+}

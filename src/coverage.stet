@@ -20,8 +20,7 @@ pub spec fn count_at(views: [Placement], shape: Shape, first: Int, i: Int) -> In
 
 // Fills in the counts for whole slices, beginning with slice `first`.
 pub fn count_slab(views: [Placement], shape: Shape, first: Coordinate, edit counts: [Count]) {
-  require views.size <= max_views, counts.size % (shape.width * shape.thickness) == 0
-  require first + counts.size / (shape.width * shape.thickness) <= shape.height
+  proved require views.size <= max_views, shape.holds_slab(first, counts.size)
   claim every i in 0..counts.size { counts[i] == count_at(views, shape, first, i) }
 
   for line in 0..counts.size / shape.width {

@@ -19,6 +19,17 @@ type Offset = Int where -(1 << 54) <= it <= 1 << 54
 // The images are `width` by `height`, and the volume is that by `thickness`.
 pub data Shape { width: Extent, height: Extent, thickness: Extent }
 
+pub fn Shape.image_size(self) -> Size { @width * @height }
+
+pub fn Shape.slice_size(self) -> Size { @width * @thickness }
+
+// Whether this many cells, from the start of slice `first`, are whole slices inside the volume.
+pub spec fn Shape.holds_slab(self, first: Int, cells: Int) -> Bool {
+  cells % (@width * @thickness) == 0
+    and 0 <= first
+    and first + cells / (@width * @thickness) <= @height
+}
+
 // Where one view puts the volume on its image.
 pub data Placement {
   // Where the center of the cell (0, 0, 0) lands.
@@ -28,6 +39,9 @@ pub data Placement {
   per_x: Int where 0 <= it <= one_pixel,
   per_z: Int where -one_pixel <= it <= one_pixel,
 }
+
+// An accepted view. `image` is its place in the stack, and `weight` is in degrees.
+pub data View { image: Size, placement: Placement, weight: F64 }
 
 // The cells of a line from `start` up to, but not including, `end`.
 pub data Span { start: Coordinate, end: Coordinate } where start <= end

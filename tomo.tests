@@ -1,0 +1,75 @@
+const tiny = Settings { width: 2, height: 2, thickness: 3, dark_fraction: usual_dark_fraction }
+const lit: [F32; 4] = [5.0, 6.0, 7.0, 9.0]
+const dim: [F32; 4] = [0.1, 0.0, 0.2, 0.1]
+
+fn unshifted(angles: [F64]) -> List<Tilt> {
+  angles.map(degrees => Tilt { degrees, shift_x: 0.0, shift_y: 0.0 })
+}
+
+fn stack_of(images: [[F32; 4]]) -> List<F32> { images.flat_map(image => image) }
+
+test "the neighbors of a rejected view take over its weight" {
+  tilts = unshifted([-9.0, -6.0, -3.0, 0.0, 3.0, 6.0])
+  plan = Plan.new(stack_of([lit, lit, dim, lit, lit, lit]), tilts, tiny)
+  expect plan.views().map(view => view.weight) == [3.0, 4.5, 0.0, 4.5, 3.0, 3.0]
+  expect plan.views()[2].verdict == :dark
+}
+
+test "a rejected view isn't counted in the coverage" {
+  plan = Plan.new(stack_of([lit, dim, lit]), unshifted([-3.0, 0.0, 3.0]), tiny)
+  var counts = [u16(9); 6]
+  plan.count_coverage(1, edit counts)
+  expect counts == [2; 6]
+}
+
+test "bad settings are refused" {
+  tilts = unshifted([0.0])
+  size = each(Int.min_value(), 0, max_extent + 1, Int.max_value())
+  expect Plan.new(lit, tilts, Settings { ..tiny, width: size }) fails :bad_size
+  expect Plan.new(lit, tilts, Settings { ..tiny, height: size }) fails :bad_size
+  expect Plan.new(lit, tilts, Settings { ..tiny, thickness: size }) fails :bad_size
+
+  dark_fraction = each(-0.1, 1.1, F64.nan())
+  expect Plan.new(lit, tilts, Settings { ..tiny, dark_fraction }) fails :bad_dark_fraction
+}
+
+test "a stack that can't be used is refused" {
+  expect Plan.new(lit, unshifted([0.0, 3.0]), tiny) fails :wrong_stack_size
+  expect Plan.new(stack_of([lit, lit]), unshifted([0.0]), tiny) fails :wrong_stack_size
+  expect Plan.new([], [], tiny) fails :no_usable_views
+  expect Plan.new([0.0; 4], unshifted([0.0]), tiny) fails :no_usable_views
+  expect Plan.new(lit, unshifted(List.filled(max_views + 1, 0.0)), tiny) fails :too_many_views
+}
+
+test "a bad tilt or shift is refused, unless its view was rejected" {
+  level = Tilt { degrees: 0.0, shift_x: 0.0, shift_y: 0.0 }
+  bad = each(F64.nan(), F64.infinity(), -2e6)
+  (tilt, problem) = each(
+    (Tilt { ..level, degrees: bad }, Problem.bad_tilt(1)),
+    (Tilt { ..level, degrees: 90.01 }, Problem.bad_tilt(1)),
+    (Tilt { ..level, shift_x: bad }, Problem.bad_shift(1)),
+    (Tilt { ..level, shift_y: bad }, Problem.bad_shift(1)),
+  )
+
+  expect Plan.new(stack_of([lit, dim, lit]), [level, tilt, level], tiny) succeeds
+  _ = Plan.new(stack_of([dim, lit, lit]), [level, tilt, level], tiny) catch refusal {
+    expect refusal == problem
+    return
+  }
+
+  panic("it wasn't refused")
+}
+
+test "a slab has to be whole slices inside the volume" {
+  plan = Plan.new(lit, unshifted([0.0]), tiny)
+  var counts = [u16(9); 12]
+  expect plan.count_coverage(0, edit counts[..7]) fails :partial_slice
+  expect plan.count_coverage(
+    each(Int.min_value(), -1, 1, Int.max_value()),
+    edit counts,
+  ) fails :outside_volume
+  expect plan.count_coverage(2, edit counts[..0]) succeeds
+  expect counts == [9; 12]
+}
+
+expect describe(:bad_tilt(4)) == "the tilt of view 4 has to be from -90 to 90 degrees"
