@@ -1,0 +1,12 @@
+// The slices of a volume differ in their pixels but not in their geometry. So the library works on
+// a batch of slices at once, with one in each lane of a vector.
+//
+// Nothing may ever mix two lanes. That's why a slice comes out the same, to the last bit, whichever
+// slab it's in.
+
+pub const lane_count = 16
+
+// One value for each slice of a batch.
+pub type Lanes = [F32; lane_count]
+
+pub const zeros: Lanes = [0.0; lane_count]
