@@ -4,8 +4,11 @@
 // tilt axis runs down the middle of each image. The volume has a slice for each y, and a slab is a
 // run of whole slices, so a cell is at ((y - first_slice) * thickness + z) * width + x.
 
+import ./src/back_projection
+import ./src/batch { each_in_slab }
 import ./src/coverage
 import ./src/geometry { Coordinate, Extent, Placement, Shape, View }
+import ./src/ramp { Ramp }
 import ./src/screening { Verdict }
 import ./src/weights
 
@@ -71,7 +74,7 @@ export fn describe(problem: Problem) -> Text {
 
 // All that the slabs of one volume share. It holds no pixels, and never changes, so several threads
 // may use it at once.
-pub type Plan { shape: Shape, reports: List<ViewReport>, accepted: List<View> }
+pub type Plan { shape: Shape, reports: List<ViewReport>, accepted: List<View>, ramp: Ramp }
   // The views that are used are the ones reported as accepted, once each.
   claim @accepted.map(view => view.image)
     == range_list(0, @reports.size).filter(i => @reports[i].verdict == :accepted)
@@ -126,7 +129,7 @@ export fn Plan.new(stack: [F32], tilts: [Tilt], settings: Settings) -> Plan fail
     i => verdicts[i] == :accepted,
     i => reports[i].verdict == :accepted,
   )
-  Plan { shape, reports, accepted }
+  Plan { shape, reports, accepted, ramp: Ramp.new(shape.width) }
 }
 
 fn Settings.shape(self) -> Shape? {
@@ -149,6 +152,20 @@ fn Tilt.placement(self, shape: Shape, image: Size) -> Placement fails Problem {
 // Returns a report for each view in the stack. They last as long as the plan.
 export fn Plan.views(self) -> [ViewReport] { @reports }
 
+// Fills a slab with the slices from `first_slice` on. The stack has to be the one that was planned.
+// Slices are computed 16 at a time, so a multiple of 16 is fastest.
+export fn Plan.reconstruct(self, stack: [F32], first_slice: Int, edit slab: [F32]) fails Problem {
+  claim fails == not (@fits_stack(stack) and @shape.holds_slab(first_slice, slab.size))
+  claim if fails { identical(slab, old slab) }
+
+  if not @fits_stack(stack) { fail :wrong_stack_size }
+  first = @check_slab(first_slice, slab.size)
+  each_in_slab(@shape, first, slab.size, (batch, start, end) => {
+    rows = batch.sharp_rows(stack, @accepted, @ramp)
+    back_projection.reconstruct(batch, @accepted, rows, edit slab[start..end])
+  })
+}
+
 // Sets each cell of a slab to the number of accepted views that saw it.
 export fn Plan.count_coverage(self, first_slice: Int, edit counts: [u16]) fails Problem {
   claim fails == not @shape.holds_slab(first_slice, counts.size)
@@ -162,6 +179,8 @@ export fn Plan.count_coverage(self, first_slice: Int, edit counts: [u16]) fails 
   first = @check_slab(first_slice, counts.size)
   coverage.count_slab(@accepted.map(view => view.placement), @shape, first, edit counts)
 }
+
+fn Plan.fits_stack(self, stack: [F32]) -> Bool { stack.size == @reports.size * @shape.image_size() }
 
 fn Plan.check_slab(self, first_slice: Int, cells: Size) -> Coordinate fails Problem {
   if cells % @shape.slice_size() != 0 { fail :partial_slice }

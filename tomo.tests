@@ -73,3 +73,12 @@ test "a slab has to be whole slices inside the volume" {
 }
 
 expect describe(:bad_tilt(4)) == "the tilt of view 4 has to be from -90 to 90 degrees"
+
+test "a reconstruction that's refused leaves the slab alone" {
+  plan = Plan.new(lit, unshifted([0.0]), tiny)
+  var slab = [F32(9); 12]
+  expect plan.reconstruct(lit[..3], 0, edit slab) fails :wrong_stack_size
+  expect plan.reconstruct(lit, 0, edit slab[..7]) fails :partial_slice
+  expect plan.reconstruct(lit, each(-1, 1), edit slab) fails :outside_volume
+  expect slab == [9.0; 12]
+}

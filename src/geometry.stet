@@ -6,8 +6,8 @@
 // Positions are in fixed point, measured from the image's left or top edge. So whether a view saw a
 // cell has one exact answer, which doesn't depend on where a loop began or how it rounded.
 
-pub const fraction_bits = 32
-pub const one_pixel = 1 << fraction_bits
+const fraction_bits = 32
+const one_pixel = 1 << fraction_bits
 
 // The limit keeps every position inside an Int.
 pub const max_extent = 1 << 20
@@ -107,4 +107,11 @@ fn Placement.cells_before(self, edge: Offset, width: Extent, z: Coordinate) -> C
   if distance <= 0 { return 0 }
   if distance > (width - 1) * @per_x { return width }
   distance.ceil_div(@per_x)
+}
+
+// Returns the first pixel whose center is past a position, and that pixel's share of the value
+// there. The rest comes from the pixel before it.
+pub inline fn between_pixels(position: Int) -> (Int, F32) {
+  rounded_up = position + one_pixel / 2
+  (rounded_up >> fraction_bits, F32(rounded_up & (one_pixel - 1)) / F32(one_pixel))
 }

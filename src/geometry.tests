@@ -39,3 +39,7 @@ test "the largest volume and shifts fit" {
   expect placement.span(max_extent, each(0, max_extent - 1)).end <= max_extent
   expect not placement.sees_slice(largest, each(0, max_extent - 1))
 }
+
+expect between_pixels(0) == (0, 0.5)
+expect between_pixels(one_pixel / 2) == (1, 0.0)
+expect between_pixels(one_pixel * 7 / 4) == (2, 0.25)

@@ -10,3 +10,10 @@ pub const lane_count = 16
 pub type Lanes = [F32; lane_count]
 
 pub const zeros: Lanes = [0.0; lane_count]
+
+// Returns the values that are `share` of the way from `a` to `b`.
+pub inline fn blend(a: Lanes, b: Lanes, share: F32) -> Lanes {
+  var blended = zeros
+  for k in 0..lane_count { blended[k] = (b[k] - a[k]).mul_add(share, a[k]) }
+  blended
+}

@@ -1,0 +1,56 @@
+// Made-up samples, and the images that a microscope would take of them.
+
+import math { tau }
+import /tomo { Plan, Settings, Tilt }
+
+// A round blob whose density is 1 at its center, and falls off like a bell curve.
+pub data Blob { x: F64, y: F64, z: F64, radius: F64 }
+
+pub data Series { settings: Settings, tilts: List<Tilt>, stack: List<F32> }
+
+pub fn sized(width: Int, height: Int, thickness: Int) -> Settings {
+  Settings { width, height, thickness, dark_fraction: tomo.usual_dark_fraction }
+}
+
+// Each pixel is the exact density along its ray, on top of an even background.
+pub fn photograph(blobs: [Blob], settings: Settings, tilts: [Tilt]) -> Series {
+  (middle_x, middle_z) = (F64(settings.width - 1) / 2.0, F64(settings.thickness - 1) / 2.0)
+  var stack = List<F32>()
+  for tilt in tilts {
+    (cos, sin) = (tilt.degrees.to_radians().cos(), tilt.degrees.to_radians().sin())
+    for y in 0..settings.height {
+      for x in 0..settings.width {
+        var pixel = 50.0
+        for blob in blobs {
+          center = middle_x + (blob.x - middle_x) * cos + (blob.z - middle_z) * sin + tilt.shift_x
+          distance = (F64(x) - center).hypot(F64(y) - blob.y - tilt.shift_y) / blob.radius
+          pixel += blob.radius * tau.sqrt() * (-distance * distance / 2.0).exp()
+        }
+
+        stack.push(F32(pixel))
+      }
+    }
+  }
+
+  Series { settings, tilts, stack }
+}
+
+// Gives each view a different shift, of up to `most` pixels each way.
+pub fn jittered(angles: [F64], most: F64) -> List<Tilt> {
+  angles.map(degrees => Tilt {
+    degrees,
+    shift_x: most * (degrees * 7.0).sin(),
+    shift_y: most * (degrees * 11.0).cos(),
+  })
+}
+
+pub fn Series.plan(self) -> Plan { Plan.new(@stack, @tilts, @settings) }
+
+pub fn Series.slice_size(self) -> Size { @settings.width * @settings.thickness }
+
+// Reconstructs it all at once, into a buffer that starts out full of NaN.
+pub fn Series.volume(self) -> List<F32> {
+  var volume = List.filled(@slice_size() * @settings.height, F32.nan())
+  @plan().reconstruct(@stack, 0, edit volume)
+  volume
+}
