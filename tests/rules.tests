@@ -1,0 +1,109 @@
+// Tries the spec's rules on series of noise, in which any slip shows.
+
+import random
+import sim
+import /tomo { Tilt }
+import ./plain
+import ./samples { Series, sized }
+
+// Whether an image is usable, or else how it's spoiled.
+type Quality = good | dark | blank | corrupt
+
+// Few angles, so that views often share one.
+type Shot { quality: Quality, tens_of_degrees: Int where -9 <= it <= 9 }
+
+type Trial {
+  width: Int where 1 <= it <= 9,
+  height: Int where 1 <= it <= 20,
+  thickness: Int where 1 <= it <= 5,
+  shots: List<Shot> where it.size <= 5,
+  seed: u32,
+}
+
+// Two good views come last, so that there's something to judge a dark one by.
+fn Trial.all_shots(self) -> List<Shot> {
+  @shots
+    + [Shot { quality: :good, tens_of_degrees: 3 }, Shot { quality: :good, tens_of_degrees: -5 }]
+}
+
+// An image of one pixel is always blank.
+fn Trial.series(self) -> Series {
+  noise(@width, if @width == 1 { @height + 1 } else { @height }, @thickness, @all_shots(), @seed)
+}
+
+fn noise(width: Int, height: Int, thickness: Int, shots: [Shot], seed: u32) -> Series {
+  var rng = random.new(seed), tilts = List<Tilt>(), stack = List<F32>()
+  for shot in shots {
+    (shift_x, shift_y) = (6.0 * rng.float() - 3.0, 6.0 * rng.float() - 3.0)
+    tilts.push(Tilt { degrees: F64(10 * shot.tens_of_degrees), shift_x, shift_y })
+    for i in 0..width * height {
+      pixel = F32(1.0 + rng.float())
+      stack.push(match shot.quality {
+        :good => pixel
+        :dark => pixel / 100.0
+        :blank => 7.0
+        :corrupt => if i == 1 { F32.nan() } else { pixel }
+      })
+    }
+  }
+
+  Series { settings: sized(width, height, thickness), tilts, stack }
+}
+
+fn good_views(shots: [Shot]) -> List<Int> {
+  List.filled_by(shots.size, i => i).filter(i => shots[i].quality == :good)
+}
+
+fn coverage(series: Series) -> List<u16> {
+  var counts = List<u16>.filled(series.slice_size() * series.settings.height, 999)
+  series.plan().count_coverage(0, edit counts)
+  counts
+}
+
+fn bits(values: [F32]) -> List<u32> { values.map(value => value.bits()) }
+
+fn expect_plain_results(series: Series, accepted: [Int]) {
+  (width, thickness) = (series.settings.width, series.settings.thickness)
+  counts = coverage(series)
+  for i, value in series.volume() {
+    (x, y, z) = (i % width, i / width / thickness, i / width % thickness)
+    expect Int(counts[i]) == accepted.count(view => plain.saw(series, view, x, y, z))
+    expect (F64(value) - plain.density(series, accepted, x, y, z)).abs() < 1e-5
+  }
+}
+
+test "values and counts are the plain version's" (trial: Trial) {
+  expect_plain_results(trial.series(), good_views(trial.all_shots()))
+}
+
+test "so they are in a volume of several tiles" {
+  shots = [-7, 0, 4, 9].map(n => Shot { quality: :good, tens_of_degrees: n })
+  expect_plain_results(noise(70, 5, 11, shots, 1), [0, 1, 2, 3])
+}
+
+test "any slab has exactly the values that the whole volume has there" (trial: Trial) {
+  series = trial.series()
+  first = Sim.below(series.settings.height)
+  slices = 1 + Sim.below(series.settings.height - first)
+  (start, end) = (first * series.slice_size(), (first + slices) * series.slice_size())
+  var slab = List.filled(end - start, F32(1e9)), counts = List<u16>.filled(end - start, 5)
+  series.plan().reconstruct(series.stack, first, edit slab)
+  series.plan().count_coverage(first, edit counts)
+
+  expect bits(slab) == bits(series.volume()[start..end])
+  expect counts == coverage(series)[start..end]
+}
+
+test "a series gives exactly what it would if its spoiled views were never taken" (trial: Trial) {
+  series = trial.series()
+  kept = good_views(trial.all_shots())
+  image_size = series.settings.width * series.settings.height
+  without = Series {
+    settings: series.settings,
+    tilts: kept.map(i => series.tilts[i]),
+    stack: kept.flat_map(i => series.stack.chunk(i, image_size)),
+  }
+
+  expect bits(series.volume()) == bits(without.volume())
+  expect coverage(series) == coverage(without)
+}
