@@ -6,6 +6,7 @@
 
 import ./src/back_projection
 import ./src/batch { each_in_slab }
+import ./src/comparison { Fit }
 import ./src/coverage
 import ./src/geometry { Coordinate, Extent, Placement, Shape, View }
 import ./src/ramp { Ramp }
@@ -57,6 +58,7 @@ pub type Problem =
   | no_usable_views
   | partial_slice
   | outside_volume
+  | wrong_fit_count
 
 export fn describe(problem: Problem) -> Text {
   match problem {
@@ -69,6 +71,7 @@ export fn describe(problem: Problem) -> Text {
     :no_usable_views => "no view is fit to use"
     :partial_slice => "a slab has to hold a whole number of slices"
     :outside_volume => "the slab reaches outside the volume"
+    :wrong_fit_count => "there has to be one fit for each view of each slice"
   }
 }
 
@@ -155,14 +158,14 @@ export fn Plan.views(self) -> [ViewReport] { @reports }
 // Fills a slab with the slices from `first_slice` on. The stack has to be the one that was planned.
 // Slices are computed 16 at a time, so a multiple of 16 is fastest.
 export fn Plan.reconstruct(self, stack: [F32], first_slice: Int, edit slab: [F32]) fails Problem {
-  claim fails == not (@fits_stack(stack) and @shape.holds_slab(first_slice, slab.size))
+  claim fails == not (@matches_stack(stack) and @shape.holds_slab(first_slice, slab.size))
   claim if fails { identical(slab, old slab) }
 
-  if not @fits_stack(stack) { fail :wrong_stack_size }
+  if not @matches_stack(stack) { fail :wrong_stack_size }
   first = @check_slab(first_slice, slab.size)
-  each_in_slab(@shape, first, slab.size, (batch, start, end) => {
+  each_in_slab(@shape, first, slab.size, batch => {
     rows = batch.sharp_rows(stack, @accepted, @ramp)
-    back_projection.reconstruct(batch, @accepted, rows, edit slab[start..end])
+    back_projection.reconstruct(batch, @accepted, rows, edit slab)
   })
 }
 
@@ -180,7 +183,44 @@ export fn Plan.count_coverage(self, first_slice: Int, edit counts: [u16]) fails 
   coverage.count_slab(@accepted.map(view => view.placement), @shape, first, edit counts)
 }
 
-fn Plan.fits_stack(self, stack: [F32]) -> Bool { stack.size == @reports.size * @shape.image_size() }
+// Projects a slab forward, and records how well each view matches it. The slab has to be just as
+// `reconstruct` left it. A fit is at (y - first_slice) * views + view, counting rejected views too.
+export fn Plan.compare(self, stack: [F32], first_slice: Int, slab: [F32], edit fits: [Fit])
+    fails Problem {
+  claim fails
+    == not (@matches_stack(stack)
+      and @shape.holds_slab(first_slice, slab.size)
+      and fits.size == slab.size / @shape.slice_size() * @reports.size)
+  claim if fails { identical(fits, old fits) }
+
+  if not @matches_stack(stack) { fail :wrong_stack_size }
+  first = @check_slab(first_slice, slab.size)
+  if fits.size != slab.size / @shape.slice_size() * @reports.size { fail :wrong_fit_count }
+
+  fits.fill(comparison.no_fit)
+  each_in_slab(@shape, first, slab.size, batch => {
+    rows = batch.sharp_rows(stack, @accepted, @ramp)
+    comparison.compare(batch, stack, @accepted, rows, slab, edit fits)
+  })
+}
+
+// Scores each view from the fits of any number of slices, usually all. The score is 1 minus the
+// correlation between the view and what the others predict, so it's 0 if they agree and about 1 if
+// they're unrelated. Look for scores that stand out, since noise raises them all, and a view with
+// few neighbors, as at either end of the series, is harder to predict. There's none for a view that
+// was rejected, or had nothing to compare.
+export fn Plan.disagreement(self, fits: [Fit]) -> List<F64?> fails Problem {
+  views = @reports.size
+  if fits.size % views != 0 { fail :wrong_fit_count }
+
+  List.filled_by(views, view => {
+    comparison.disagreement(List.filled_by(fits.size / views, y => fits[y * views + view]))
+  })
+}
+
+fn Plan.matches_stack(self, stack: [F32]) -> Bool {
+  stack.size == @reports.size * @shape.image_size()
+}
 
 fn Plan.check_slab(self, first_slice: Int, cells: Size) -> Coordinate fails Problem {
   if cells % @shape.slice_size() != 0 { fail :partial_slice }

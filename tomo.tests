@@ -82,3 +82,17 @@ test "a reconstruction that's refused leaves the slab alone" {
   expect plan.reconstruct(lit, each(-1, 1), edit slab) fails :outside_volume
   expect slab == [9.0; 12]
 }
+
+test "a comparison that's refused leaves the fits alone" {
+  stack = stack_of([lit, lit])
+  plan = Plan.new(stack, unshifted([0.0, 3.0]), tiny)
+  slab = [F32(0); 12]
+  stale = Fit { product: 1.0, measured_squares: 2.0, predicted_squares: 3.0 }
+  var fits = [stale; 4]
+  expect plan.compare(lit, 0, slab, edit fits) fails :wrong_stack_size
+  expect plan.compare(stack, 0, slab[..7], edit fits) fails :partial_slice
+  expect plan.compare(stack, 1, slab, edit fits) fails :outside_volume
+  expect plan.compare(stack, 0, slab[..6], edit fits) fails :wrong_fit_count
+  expect plan.disagreement(fits[..3]) fails :wrong_fit_count
+  expect fits == [stale; 4]
+}

@@ -5,7 +5,7 @@ import ./geometry { Placement, Shape, View }
 import ./lanes { Lanes, blend, lane_count, zeros }
 
 // Fills in a batch's slices from its `sharp_rows`.
-pub fn reconstruct(batch: Batch, views: [View], rows: [Lanes], edit slices: [F32]) {
+pub fn reconstruct(batch: Batch, views: [View], rows: [Lanes], edit slab: [F32]) {
   var cells = List.filled(tile_size, zeros)
   batch.each_tile(tile => {
     cells.fill(zeros)
@@ -13,7 +13,7 @@ pub fn reconstruct(batch: Batch, views: [View], rows: [Lanes], edit slices: [F32
       smear(rows.chunk(i, padded_size(batch.shape)), view.placement, batch.shape, tile, edit cells)
     }
 
-    store(batch, tile, cells, edit slices)
+    store(batch, tile, cells, edit slab)
   })
 }
 
@@ -24,10 +24,10 @@ simd fn smear(row: [Lanes], placement: Placement, shape: Shape, tile: Tile, edit
   })
 }
 
-fn store(batch: Batch, tile: Tile, cells: [Lanes], edit slices: [F32]) {
+fn store(batch: Batch, tile: Tile, cells: [Lanes], edit slab: [F32]) {
   for lane in 0..batch.slices {
     for z in tile.zs.start..tile.zs.end {
-      edit line = slices.chunk(lane * batch.shape.thickness + z, batch.shape.width)
+      edit line = slab.chunk(batch.line(lane, z), batch.shape.width)
       for x in tile.xs.start..tile.xs.end { line[x] = cells[tile.index(x, z)][lane] }
     }
   }

@@ -4,17 +4,25 @@ import ./geometry { Coordinate, Placement, Shape, Span, View }
 import ./lanes { Lanes, lane_count, zeros }
 import ./ramp { Ramp }
 
-// Up to `lane_count` slices, from slice `first` on.
-pub data Batch { shape: Shape, first: Coordinate, slices: Int where 1 <= it <= lane_count }
+// Up to `lane_count` slices of a slab. `first` counts from the start of the volume, and `offset`
+// from the start of the slab.
+pub data Batch {
+  shape: Shape,
+  first: Coordinate,
+  offset: Size,
+  slices: Int where 1 <= it <= lane_count,
+}
 
-// Cuts a slab of this many cells into batches, and calls `visit` with each and its range of cells.
-pub fn each_in_slab(shape: Shape, first: Coordinate, cells: Size, visit: fn(Batch, Size, Size)) {
+// Cuts a slab of this many cells into batches.
+pub fn each_in_slab(shape: Shape, first: Coordinate, cells: Size, visit: fn(Batch)) {
   slices = cells / shape.slice_size()
-  for done in 0..slices by lane_count {
-    batch = Batch { shape, first: first + done, slices: min(lane_count, slices - done) }
-    visit(batch, done * shape.slice_size(), (done + batch.slices) * shape.slice_size())
+  for offset in 0..slices by lane_count {
+    visit(Batch { shape, first: first + offset, offset, slices: min(lane_count, slices - offset) })
   }
 }
+
+// Returns the number, within the slab, of a lane's line at depth z.
+pub fn Batch.line(self, lane: Int, z: Coordinate) -> Int { (@offset + lane) * @shape.thickness + z }
 
 // Reads the row of a view that each slice lands on, which may lie between two rows of pixels. A
 // slice that's off the image gets zeros.

@@ -43,7 +43,7 @@ pub data Placement {
 // An accepted view. `image` is its place in the stack, and `weight` is in degrees.
 pub data View { image: Size, placement: Placement, weight: F64 }
 
-// The cells of a line from `start` up to, but not including, `end`.
+// The cells of a line, or the pixels of a row, from `start` up to, but not including, `end`.
 pub data Span { start: Coordinate, end: Coordinate } where start <= end
 
 pub fn is_valid_tilt(degrees: F64) -> Bool { degrees.abs() <= 90.0 }
@@ -107,6 +107,19 @@ fn Placement.cells_before(self, edge: Offset, width: Extent, z: Coordinate) -> C
   if distance <= 0 { return 0 }
   if distance > (width - 1) * @per_x { return width }
   distance.ceil_div(@per_x)
+}
+
+// Returns the pixels of a row whose rays cross the volume from top to bottom. The other rays leave
+// by its sides, and see parts of the sample that it doesn't hold. A steep view of a thick volume
+// has few such pixels or none, so this is never less than the middle half of the volume's shadow.
+pub fn Placement.core_of_shadow(self, shape: Shape) -> Span {
+  center = (@across(0, 0) + @across(shape.width - 1, shape.thickness - 1)) / 2
+  (face, side) = (shape.width * @per_x, shape.thickness * @per_z.abs())
+  reach = max((face - side) / 2, (face + side) / 4)
+  Span {
+    start: between_pixels(center - reach).0.clamp(0, shape.width),
+    end: between_pixels(center + reach).0.clamp(0, shape.width),
+  }
 }
 
 // Returns the first pixel whose center is past a position, and that pixel's share of the value

@@ -43,3 +43,11 @@ test "the largest volume and shifts fit" {
 expect between_pixels(0) == (0, 0.5)
 expect between_pixels(one_pixel / 2) == (1, 0.0)
 expect between_pixels(one_pixel * 7 / 4) == (2, 0.25)
+
+test "the core of the shadow narrows with the tilt, and stops at the image's edge" {
+  wide = Shape { width: 100, height: 1, thickness: 10 }
+  expect Placement.new(wide, 0.0, 0.0, 0.0).core_of_shadow(wide) == Span { start: 0, end: 100 }
+  expect Placement.new(wide, 0.0, 7.0, 0.0).core_of_shadow(wide) == Span { start: 7, end: 100 }
+  expect Placement.new(wide, -60.0, 0.0, 0.0).core_of_shadow(wide) == Span { start: 29, end: 71 }
+  expect Placement.new(wide, 90.0, 0.2, 0.0).core_of_shadow(wide) == Span { start: 48, end: 53 }
+}

@@ -13,7 +13,7 @@ type Quality = good | dark | blank | corrupt
 type Shot { quality: Quality, tens_of_degrees: Int where -9 <= it <= 9 }
 
 type Trial {
-  width: Int where 1 <= it <= 9,
+  width: Int where 1 <= it <= 17,
   height: Int where 1 <= it <= 20,
   thickness: Int where 1 <= it <= 5,
   shots: List<Shot> where it.size <= 5,
@@ -92,6 +92,10 @@ test "any slab has exactly the values that the whole volume has there" (trial: T
 
   expect bits(slab) == bits(series.volume()[start..end])
   expect counts == coverage(series)[start..end]
+
+  views = series.tilts.size
+  expect series.fits(first, slab)
+    == series.fits(0, series.volume())[first * views..(first + slices) * views]
 }
 
 test "a series gives exactly what it would if its spoiled views were never taken" (trial: Trial) {
@@ -106,4 +110,8 @@ test "a series gives exactly what it would if its spoiled views were never taken
 
   expect bits(series.volume()) == bits(without.volume())
   expect coverage(series) == coverage(without)
+
+  scores = series.scores()
+  expect kept.map(i => scores[i]) == without.scores()
+  for i, score in scores { expect kept.has(i) or score is none }
 }

@@ -1,6 +1,7 @@
 // Made-up samples, and the images that a microscope would take of them.
 
 import math { tau }
+import /src/comparison { Fit }
 import /tomo { Plan, Settings, Tilt }
 
 // A round blob whose density is 1 at its center, and falls off like a bell curve.
@@ -54,3 +55,13 @@ pub fn Series.volume(self) -> List<F32> {
   @plan().reconstruct(@stack, 0, edit volume)
   volume
 }
+
+// Compares a slab with the views, into a buffer that starts out full of nonsense.
+pub fn Series.fits(self, first: Int, slab: [F32]) -> List<Fit> {
+  stale = Fit { product: 1.0, measured_squares: 2.0, predicted_squares: 3.0 }
+  var fits = List.filled(slab.size / @slice_size() * @tilts.size, stale)
+  @plan().compare(@stack, first, slab, edit fits)
+  fits
+}
+
+pub fn Series.scores(self) -> List<F64?> { @plan().disagreement(@fits(0, @volume())) }

@@ -1,0 +1,139 @@
+// Projects the volume forward, to find the views that disagree with it.
+//
+// A view always finds its own smear in the volume, and so would agree with it however wrong it was.
+// So each view is compared with what the others predict: the volume, less that view's smear.
+
+import math
+import ./batch { Batch, Tile, padded_size, tile_size }
+import ./geometry { Placement, Shape, Span, View }
+import ./lanes { Lanes, blend, lane_count, zeros }
+
+// How well one view matches one slice. These are the sums that a correlation is made from.
+pub data Fit { product: F64, measured_squares: F64, predicted_squares: F64 }
+
+pub const no_fit = Fit { product: 0.0, measured_squares: 0.0, predicted_squares: 0.0 }
+
+// Rows are compared in bins of this many pixels. Finer detail is mostly noise, which no other view
+// can predict.
+const bin_size = 4
+
+// Sets each view's fit to each slice of a batch that it saw. `fits` has a row for each slice of
+// the slab, with a place for every image. `rows` are the `sharp_rows` that the batch was made from.
+pub fn compare(
+  batch: Batch,
+  stack: [F32],
+  views: [View],
+  rows: [Lanes],
+  slab: [F32],
+  edit fits: [Fit],
+) {
+  shape = batch.shape
+  images = stack.size / shape.image_size()
+  projections = project(batch, views, rows, slab)
+  var measured = List.filled(shape.width, zeros)
+  for i, view in views {
+    batch.read_row(stack, view, edit measured)
+    predicted = projections.chunk(i, padded_size(shape))[1..shape.width + 1]
+    pixels = view.placement.core_of_shadow(shape)
+    for lane in 0..batch.slices {
+      if not view.placement.sees_slice(shape, batch.first + lane) { continue }
+
+      fits.chunk(batch.offset + lane, images)[view.image] =
+        Fit.of(binned(measured, pixels, lane), binned(predicted, pixels, lane))
+    }
+  }
+}
+
+// Returns 1 minus the correlation that a view's fits add up to, or none if nothing was compared.
+pub fn disagreement(fits: [Fit]) -> F64? {
+  var product = 0.0, measured = 0.0, predicted = 0.0
+  for fit in fits {
+    product += fit.product
+    measured += fit.measured_squares
+    predicted += fit.predicted_squares
+  }
+
+  if predicted == 0.0 { return none }
+
+  // The view shows nothing where the others show something.
+  if measured == 0.0 { return 1.0 }
+
+  1.0 - product / (measured.sqrt() * predicted.sqrt())
+}
+
+fn Fit.of(measured: [F64], predicted: [F64]) -> Fit {
+  Fit {
+    product: math.dot(measured, predicted),
+    measured_squares: math.dot(measured, measured),
+    predicted_squares: math.dot(predicted, predicted),
+  }
+}
+
+// Returns one lane's bins, less their mean, since the filter took the background out of the volume.
+fn binned(row: [Lanes], pixels: Span, lane: Int) -> List<F64> {
+  var bins = List.filled_by((pixels.end - pixels.start) / bin_size, bin => {
+    var sum = 0.0
+    for x in 0..bin_size { sum += F64(row[pixels.start + bin * bin_size + x][lane]) }
+    sum
+  })
+
+  mean = math.sum(bins) / F64(bins.size)
+  for edit bin in bins { bin -= mean }
+  bins
+}
+
+// Returns a padded row for each view, with what the other views put along its rays.
+fn project(batch: Batch, views: [View], rows: [Lanes], slab: [F32]) -> List<Lanes> {
+  size = padded_size(batch.shape)
+  var predicted = List.filled(rows.size, zeros), cells = List.filled(tile_size, zeros)
+  batch.each_tile(tile => {
+    load(batch, tile, slab, edit cells)
+    for i, view in views {
+      project_tile(
+        cells,
+        tile,
+        view.placement,
+        batch.shape,
+        rows.chunk(i, size),
+        edit predicted.chunk(i, size),
+      )
+    }
+  })
+
+  // The padding stands for the outer half of each end pixel.
+  for i in 0..views.size {
+    edit row = predicted.chunk(i, size)
+    for k in 0..lane_count {
+      row[1][k] += row[0][k]
+      row[size - 2][k] += row[size - 1][k]
+    }
+  }
+
+  predicted
+}
+
+fn load(batch: Batch, tile: Tile, slab: [F32], edit cells: [Lanes]) {
+  for lane in 0..batch.slices {
+    for z in tile.zs.start..tile.zs.end {
+      line = slab.chunk(batch.line(lane, z), batch.shape.width)
+      for x in tile.xs.start..tile.xs.end { cells[tile.index(x, z)][lane] = line[x] }
+    }
+  }
+}
+
+simd fn project_tile(
+  cells: [Lanes],
+  tile: Tile,
+  placement: Placement,
+  shape: Shape,
+  own: [Lanes],
+  edit predicted: [Lanes],
+) {
+  tile.each_seen(placement, shape, (cell, next, share) => {
+    smeared = blend(own[next], own[next + 1], share)
+    var others = zeros
+    for k in 0..lane_count { others[k] = cells[cell][k] - smeared[k] }
+    for k in 0..lane_count { predicted[next][k] += (1.0 - share) * others[k] }
+    for k in 0..lane_count { predicted[next + 1][k] += share * others[k] }
+  })
+}

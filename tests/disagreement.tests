@@ -1,0 +1,77 @@
+// Spoils one view of a good series, and expects the comparison to find it.
+
+import random
+import /src/comparison { no_fit }
+import ./samples { Blob, Series, jittered, photograph, sized }
+
+const settings = sized(96, 6, 28)
+const views = 25
+
+fn scattered_blobs(seed: u64) -> List<Blob> {
+  var rng = random.new(seed)
+  List.filled_by(12, _ => Blob {
+    x: 12.0 + 72.0 * rng.float(),
+    y: 6.0 * rng.float(),
+    z: 5.0 + 18.0 * rng.float(),
+    radius: 1.5 + rng.float(),
+  })
+}
+
+fn series_of(seed: u64) -> Series {
+  photograph(
+    scattered_blobs(seed),
+    settings,
+    jittered(List.filled_by(views, i => F64(5 * i - 60)), 1.0),
+  )
+}
+
+fn scores_of(series: Series) -> List<F64> {
+  series.scores().map(score => score else panic("every view was accepted"))
+}
+
+test "the views of a good series agree" {
+  expect scores_of(series_of(each(1, 2))).all(score => 0.0 <= score < 0.2)
+}
+
+type Fault = wrong_shift | wrong_tilt | other_sample | noise
+
+test "a faulty view scores over twice as high as any other" {
+  var series = series_of(1), rng = random.new(3)
+  faulty = each(4, 19)
+  size = settings.width * settings.height
+  match each(Fault.all) {
+    :wrong_shift => series.tilts[faulty].shift_x += 5.0
+    :wrong_tilt => series.tilts[faulty].degrees = 2.0 - series.tilts[faulty].degrees
+    :other_sample =>
+      series.stack.chunk(faulty, size).copy_from(series_of(2).stack.chunk(faulty, size))
+    :noise => for edit pixel in series.stack.chunk(faulty, size) {
+      pixel = F32(40.0 + 20.0 * rng.float())
+    }
+  }
+
+  scores = scores_of(series)
+  for view, score in scores { expect view == faulty or 2.0 * score < scores[faulty] }
+}
+
+test "a view that was shifted off the volume has no score" {
+  var series = series_of(1)
+  series.tilts[3].shift_x = 500.0
+  series.tilts[7].shift_y = -10.0
+  for view, score in series.scores() { expect (score is none) == (view == 3 or view == 7) }
+}
+
+test "a view isn't blamed for a slice that it missed" {
+  var series = series_of(1)
+  series.tilts[7].shift_y = 2.0
+  fits = series.fits(0, series.volume())
+  for y in 0..settings.height { expect (fits[y * views + 7] == no_fit) == (y >= 4) }
+}
+
+test "a view that shows only stripes is unrelated to the others" {
+  var series = series_of(1)
+  for y in 0..settings.height {
+    series.stack.chunk(7 * settings.height + y, settings.width).fill(F32(50 + y))
+  }
+
+  expect series.scores()[7] == 1.0
+}
