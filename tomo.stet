@@ -5,10 +5,11 @@
 // run of whole slices, so a cell is at ((y - first_slice) * thickness + z) * width + x.
 
 import ./src/back_projection
-import ./src/batch { each_in_slab }
+import ./src/batch { each_in_slab, padded_size, tile_size }
 import ./src/comparison { Fit }
 import ./src/coverage
 import ./src/geometry { Coordinate, Extent, Placement, Shape, View }
+import ./src/lanes
 import ./src/ramp { Ramp }
 import ./src/screening { Verdict }
 import ./src/weights
@@ -154,6 +155,15 @@ fn Tilt.placement(self, shape: Shape, image: Size) -> Placement fails Problem {
 
 // Returns a report for each view in the stack. They last as long as the plan.
 export fn Plan.views(self) -> [ViewReport] { @reports }
+
+// Returns the most memory that one call of `reconstruct`, `count_coverage` or `compare` allocates,
+// however large its slab. It's all freed by the time that the call returns.
+export fn Plan.working_bytes(self) -> Int {
+  // Each view has a sharpened row and a predicted one. A transform takes under four more, and the
+  // rest fits in another two.
+  rows = 2 * @accepted.size + 6
+  (rows * padded_size(@shape) + tile_size) * lanes.byte_size
+}
 
 // Fills a slab with the slices from `first_slice` on. The stack has to be the one that was planned.
 // Slices are computed 16 at a time, so a multiple of 16 is fastest.

@@ -9,6 +9,8 @@ pub const lane_count = 16
 // One value for each slice of a batch.
 pub type Lanes = [F32; lane_count]
 
+pub const byte_size = 4 * lane_count
+
 pub const zeros: Lanes = [0.0; lane_count]
 
 // Returns the values that are `share` of the way from `a` to `b`.

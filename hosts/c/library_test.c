@@ -1,0 +1,192 @@
+// Tests what only a C caller can show: threads, memory, and refusals across the boundary.
+#include <pthread.h>
+#include <stdio.h>
+#include <stdlib.h>
+#include <string.h>
+#include "tomo.h"
+
+#define EXPECT(condition) \
+  ((condition) ? (void)0 : (fprintf(stderr, "line %d: expected %s\n", __LINE__, #condition), exit(1)))
+
+// The library allocates through these, which keep each block's size in front of it.
+enum { HEADER = 16 };
+static _Thread_local size_t bytes_in_use, peak_bytes;
+
+static void *allocate(size_t size) {
+  char *block = calloc(1, HEADER + size);
+  EXPECT(block);
+  memcpy(block, &size, sizeof size);
+  bytes_in_use += size;
+  if (bytes_in_use > peak_bytes) peak_bytes = bytes_in_use;
+  return block + HEADER;
+}
+
+static size_t size_of(void *block) {
+  size_t size;
+  memcpy(&size, (char *)block - HEADER, sizeof size);
+  return size;
+}
+
+static void release(void *block) {
+  if (!block) return;
+  bytes_in_use -= size_of(block);
+  free((char *)block - HEADER);
+}
+
+static void *resize(void *block, size_t size) {
+  void *moved = allocate(size);
+  if (block) memcpy(moved, block, size_of(block) < size ? size_of(block) : size);
+  release(block);
+  return moved;
+}
+
+typedef struct {
+  tomo_Plan plan;
+  tomo_F32Slice stack;
+  size_t views, height, slice_size;
+} Series;
+
+// Plans a series of noise. If there's a view 2, it's dark.
+static Series plan_noise(size_t views, int64_t width, int64_t height, int64_t thickness) {
+  size_t image_size = width * height;
+  float *pixels = malloc(views * image_size * sizeof *pixels);
+  tomo_Tilt *tilts = malloc(views * sizeof *tilts);
+  EXPECT(pixels && tilts);
+  for (size_t i = 0; i < views * image_size; i++) pixels[i] = (1 + drand48()) / (i / image_size == 2 ? 100 : 1);
+  for (size_t i = 0; i < views; i++) {
+    tilts[i] = (tomo_Tilt){.degrees = 140 * drand48() - 70, .shift_x = 4 * drand48() - 2, .shift_y = drand48() - 0.3};
+  }
+
+  tomo_F32Slice stack = {pixels, views * image_size};
+  tomo_Settings settings = {
+    .width = width, .height = height, .thickness = thickness, .dark_fraction = tomo_usual_dark_fraction};
+  tomo_PlanOrProblem made = tomo_Plan_new(stack, (tomo_TiltSlice){tilts, views}, &settings);
+  EXPECT(made.kind == tomo_PlanOrProblem_ok);
+  free(tilts);
+  return (Series){made.ok, stack, views, height, width * thickness};
+}
+
+static void free_series(Series *series) {
+  tomo_drop_Plan(&series->plan);
+  free((void *)series->stack.data);
+}
+
+typedef struct {
+  float *cells;
+  uint16_t *counts;
+  tomo_Fit *fits;
+} Results;
+
+static Results new_results(const Series *series) {
+  size_t cells = series->height * series->slice_size;
+  Results results = {
+    malloc(cells * sizeof(float)), malloc(cells * sizeof(uint16_t)),
+    malloc(series->height * series->views * sizeof(tomo_Fit))};
+  EXPECT(results.cells && results.counts && results.fits);
+  return results;
+}
+
+static void free_results(Results results) {
+  free(results.cells);
+  free(results.counts);
+  free(results.fits);
+}
+
+// Works out one slab's part of the results.
+static void run_slab(const Series *series, size_t first, size_t slices, Results results) {
+  const tomo_Plan *plan = &series->plan;
+  size_t start = first * series->slice_size, size = slices * series->slice_size;
+  tomo_MutableF32Slice slab = {results.cells + start, size};
+  tomo_MutableU16Slice counts = {results.counts + start, size};
+  tomo_MutableFitSlice fits = {results.fits + first * series->views, slices * series->views};
+  EXPECT(tomo_Plan_reconstruct(plan, series->stack, first, slab).kind == tomo_NothingOrProblem_ok);
+  EXPECT(tomo_Plan_count_coverage(plan, first, counts).kind == tomo_NothingOrProblem_ok);
+  tomo_F32Slice done = {slab.data, size};
+  EXPECT(tomo_Plan_compare(plan, series->stack, first, done, fits).kind == tomo_NothingOrProblem_ok);
+}
+
+enum { THREADS = 4 };
+
+typedef struct {
+  const Series *series;
+  Results results;
+  size_t number, slab_slices;
+} Worker;
+
+static void *run_worker(void *argument) {
+  const Worker *worker = argument;
+  size_t height = worker->series->height, step = worker->slab_slices;
+  for (size_t first = worker->number * step; first < height; first += THREADS * step) {
+    run_slab(worker->series, first, height - first < step ? height - first : step, worker->results);
+  }
+  return NULL;
+}
+
+static void test_slabs_on_threads_match_the_whole(size_t slab_slices) {
+  Series series = plan_noise(21, 150, 70, 27);
+  Results whole = new_results(&series), pieced = new_results(&series);
+  run_slab(&series, 0, series.height, whole);
+
+  pthread_t threads[THREADS];
+  Worker workers[THREADS];
+  for (size_t i = 0; i < THREADS; i++) {
+    workers[i] = (Worker){&series, pieced, i, slab_slices};
+    EXPECT(pthread_create(&threads[i], NULL, run_worker, &workers[i]) == 0);
+  }
+  for (size_t i = 0; i < THREADS; i++) pthread_join(threads[i], NULL);
+
+  size_t cells = series.height * series.slice_size;
+  EXPECT(memcmp(whole.cells, pieced.cells, cells * sizeof(float)) == 0);
+  EXPECT(memcmp(whole.counts, pieced.counts, cells * sizeof(uint16_t)) == 0);
+  EXPECT(memcmp(whole.fits, pieced.fits, series.height * series.views * sizeof(tomo_Fit)) == 0);
+  free_results(whole);
+  free_results(pieced);
+  free_series(&series);
+}
+
+static void test_memory_stays_within_the_promise(size_t views, int64_t width, int64_t height, int64_t thickness) {
+  Series series = plan_noise(views, width, height, thickness);
+  Results results = new_results(&series);
+  size_t before = peak_bytes = bytes_in_use;
+  run_slab(&series, 0, series.height, results);
+  EXPECT(peak_bytes > before && peak_bytes - before <= (size_t)tomo_Plan_working_bytes(&series.plan));
+  EXPECT(bytes_in_use == before);
+
+  free_results(results);
+  free_series(&series);
+  EXPECT(bytes_in_use == 0);
+}
+
+static void test_refusals_and_reports_arrive(void) {
+  Series series = plan_noise(4, 3, 2, 1);
+  tomo_ViewReportSlice views = tomo_Plan_views(&series.plan);
+  EXPECT(views.size == 4 && views.data[2].verdict == tomo_Verdict_dark && views.data[2].weight == 0);
+
+  float slab[3] = {7, 7, 7};
+  tomo_NothingOrProblem outcome = tomo_Plan_reconstruct(&series.plan, series.stack, 2, (tomo_MutableF32Slice){slab, 3});
+  EXPECT(outcome.kind == tomo_NothingOrProblem_failed && outcome.failed.kind == tomo_Problem_outside_volume);
+  EXPECT(slab[0] == 7 && slab[1] == 7 && slab[2] == 7);
+  free_series(&series);
+}
+
+int main(void) {
+  static const tomo_Allocator counting = {
+    .allocate = allocate, .allocate_zeros = allocate, .resize = resize, .release = release};
+  tomo_use_allocator(&counting);
+
+  test_refusals_and_reports_arrive();
+  test_slabs_on_threads_match_the_whole(1);
+  test_slabs_on_threads_match_the_whole(5);
+  test_slabs_on_threads_match_the_whole(17);
+
+  // A width just over a power of two needs the largest transform for its size.
+  test_memory_stays_within_the_promise(1, 1025, 2, 3);
+  test_memory_stays_within_the_promise(41, 257, 100, 60);
+
+  // Each limit in turn.
+  test_memory_stays_within_the_promise(tomo_max_views, 2, 2, 2);
+  test_memory_stays_within_the_promise(1, tomo_max_extent, 1, 1);
+  test_memory_stays_within_the_promise(2, 1, tomo_max_extent, 1);
+  test_memory_stays_within_the_promise(2, 2, 1, tomo_max_extent);
+  puts("The library's tests passed.");
+}
