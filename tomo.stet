@@ -19,6 +19,9 @@ export const max_extent = geometry.max_extent
 
 export const max_views = coverage.max_views
 
+// Slices are computed this many at a time, so a slab is fastest if it holds a multiple of that.
+export const batch_slices = lanes.lane_count
+
 // A `dark_fraction` that suits most series.
 export const usual_dark_fraction = 0.1
 
@@ -166,7 +169,6 @@ export fn Plan.working_bytes(self) -> Int {
 }
 
 // Fills a slab with the slices from `first_slice` on. The stack has to be the one that was planned.
-// Slices are computed 16 at a time, so a multiple of 16 is fastest.
 export fn Plan.reconstruct(self, stack: [F32], first_slice: Int, edit slab: [F32]) fails Problem {
   claim fails == not (@matches_stack(stack) and @shape.holds_slab(first_slice, slab.size))
   claim if fails { identical(slab, old slab) }

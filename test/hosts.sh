@@ -12,3 +12,38 @@ compile() {
 
 compile library_test
 "$work/library_test"
+
+compile make_sample
+compile reconstruct
+cd "$work"
+./make_sample stack tilts
+
+echo "The job writes the same files in little memory as in plenty."
+./reconstruct stack tilts 256 128 80 100 volume coverage >report 2>log
+grep -q "slabs of 128 slices" log
+./reconstruct stack tilts 256 128 80 3 small_volume small_coverage >small_report 2>log
+grep -q "slabs of 11 slices" log
+cmp volume small_volume
+cmp coverage small_coverage
+cmp report small_report
+[ "$(wc -c <volume)" -eq $((256 * 128 * 80 * 4)) ]
+
+echo "It rejects the dark view, and the misaligned one disagrees most."
+[ "$(awk 'NR > 1 && $3 != "accepted" { print $1, $3 }' report)" = "9 dark" ]
+[ "$(awk 'NR > 1 && $5 > worst { worst = $5; view = $1 } END { print view }' report)" = 28 ]
+
+echo "It refuses bad input before it writes anything."
+refuses() {
+  message=$1
+  shift
+  status=0
+  ./reconstruct "$@" refused_volume refused_coverage 2>log || status=$?
+  [ "$status" -eq 1 ]
+  grep -q "$message" log
+  [ ! -e refused_volume ]
+}
+
+sed '1s/^[^ ]*/120/' tilts >steep_tilts
+refuses "the tilt of view 0" stack steep_tilts 256 128 80 100
+refuses "exactly one image for each tilt" stack tilts 255 128 80 100
+refuses "enough memory" stack tilts 256 128 80 1

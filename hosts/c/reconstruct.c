@@ -1,0 +1,147 @@
+// A small batch job. It keeps the files, and hands the library one slab at a time.
+#include <fcntl.h>
+#include <stdio.h>
+#include <stdlib.h>
+#include <sys/mman.h>
+#include <sys/stat.h>
+#include <unistd.h>
+#include "tomo.h"
+
+static const char usage[] =
+  "usage: reconstruct STACK TILTS WIDTH HEIGHT THICKNESS MEGABYTES VOLUME COVERAGE\n"
+  "STACK and VOLUME are raw floats, and COVERAGE is raw 16-bit counts.\n"
+  "TILTS has a line for each view: degrees, shift in x, shift in y.";
+
+static _Noreturn void quit(const char *message) {
+  fprintf(stderr, "%s\n", message);
+  exit(1);
+}
+
+static _Noreturn void quit_on_file(const char *path) {
+  perror(path);
+  exit(1);
+}
+
+static _Noreturn void quit_on_problem(tomo_Problem problem) {
+  tomo_Text text = tomo_describe(&problem);
+  fprintf(stderr, "%.*s\n", (int)text.size, text.data);
+  exit(1);
+}
+
+static void check(tomo_NothingOrProblem outcome) {
+  if (outcome.kind == tomo_NothingOrProblem_failed) quit_on_problem(outcome.failed);
+}
+
+static void *resize(void *block, size_t bytes) {
+  block = realloc(block, bytes);
+  if (!block) quit("out of memory");
+  return block;
+}
+
+static int64_t parse_count(const char *text) {
+  char *end;
+  long long count = strtoll(text, &end, 10);
+  if (*end || count < 1 || count > INT32_MAX) quit(usage);
+  return count;
+}
+
+// A slab only reads the rows that it needs, so the stack may be larger than memory.
+static tomo_F32Slice map_stack(const char *path) {
+  struct stat status;
+  int file = open(path, O_RDONLY);
+  if (file < 0 || fstat(file, &status) != 0) quit_on_file(path);
+  if (status.st_size == 0 || status.st_size % sizeof(float) != 0) quit("the stack isn't a file of floats");
+  const float *pixels = mmap(NULL, status.st_size, PROT_READ, MAP_PRIVATE, file, 0);
+  if (pixels == MAP_FAILED) quit_on_file(path);
+  close(file);
+  return (tomo_F32Slice){pixels, status.st_size / sizeof(float)};
+}
+
+static tomo_TiltSlice read_tilts(const char *path) {
+  FILE *file = fopen(path, "r");
+  if (!file) quit_on_file(path);
+  tomo_Tilt *tilts = NULL, tilt;
+  size_t count = 0;
+  int fields;
+  while ((fields = fscanf(file, "%lf %lf %lf", &tilt.degrees, &tilt.shift_x, &tilt.shift_y)) == 3) {
+    tilts = resize(tilts, (count + 1) * sizeof *tilts);
+    tilts[count++] = tilt;
+  }
+  if (ferror(file)) quit_on_file(path);
+  if (fields != EOF) quit("each tilt needs three numbers");
+  fclose(file);
+  return (tomo_TiltSlice){tilts, count};
+}
+
+// Returns how many slices a slab can have, with this many bytes for its cells and their counts.
+static int64_t slices_that_fit(int64_t bytes, const tomo_Settings *settings) {
+  int64_t slices = bytes / (settings->width * settings->thickness * (int64_t)(sizeof(float) + sizeof(uint16_t)));
+  if (slices < 1) quit("that isn't enough memory for one slice");
+  if (slices >= settings->height) return settings->height;
+  return slices < tomo_batch_slices ? slices : slices - slices % tomo_batch_slices;
+}
+
+static void print_views(const tomo_Plan *plan, tomo_TiltSlice tilts, tomo_FitSlice fits) {
+  static const char *const verdicts[] = {
+    [tomo_Verdict_accepted] = "accepted", [tomo_Verdict_dark] = "dark",
+    [tomo_Verdict_blank] = "blank", [tomo_Verdict_corrupt] = "corrupt"};
+  tomo_ViewReportSlice views = tomo_Plan_views(plan);
+  tomo_F64OrNoneListOrProblem scores = tomo_Plan_disagreement(plan, fits);
+  if (scores.kind == tomo_F64OrNoneListOrProblem_failed) quit_on_problem(scores.failed);
+
+  puts("view    tilt  verdict   weight  disagreement");
+  for (size_t i = 0; i < views.size; i++) {
+    printf("%4zu  %6.1f  %-8s  %6.2f", i, tilts.data[i].degrees, verdicts[views.data[i].verdict], views.data[i].weight);
+    if (scores.ok.data[i].is_some) printf("  %.3f", scores.ok.data[i].value);
+    putchar('\n');
+  }
+  tomo_drop_F64OrNoneList(&scores.ok);
+}
+
+int main(int argc, char **argv) {
+  if (argc != 9) quit(usage);
+  tomo_F32Slice stack = map_stack(argv[1]);
+  tomo_TiltSlice tilts = read_tilts(argv[2]);
+  tomo_Settings settings = {
+    .width = parse_count(argv[3]), .height = parse_count(argv[4]), .thickness = parse_count(argv[5]),
+    .dark_fraction = tomo_usual_dark_fraction};
+  int64_t budget = parse_count(argv[6]) * 1000000;
+  const char *volume_path = argv[7], *coverage_path = argv[8];
+
+  tomo_PlanOrProblem made = tomo_Plan_new(stack, tilts, &settings);
+  if (made.kind == tomo_PlanOrProblem_failed) quit_on_problem(made.failed);
+  tomo_Plan *plan = &made.ok;
+
+  size_t slice_size = settings.width * settings.thickness, fit_count = settings.height * tilts.size;
+  int64_t fixed_bytes = tomo_Plan_working_bytes(plan) + fit_count * sizeof(tomo_Fit);
+  int64_t slab_slices = slices_that_fit(budget - fixed_bytes, &settings);
+  float *cells = resize(NULL, slab_slices * slice_size * sizeof *cells);
+  uint16_t *counts = resize(NULL, slab_slices * slice_size * sizeof *counts);
+  tomo_Fit *fits = resize(NULL, fit_count * sizeof *fits);
+
+  FILE *volume = fopen(volume_path, "wb");
+  if (!volume) quit_on_file(volume_path);
+  FILE *coverage = fopen(coverage_path, "wb");
+  if (!coverage) quit_on_file(coverage_path);
+
+  for (int64_t first = 0; first < settings.height; first += slab_slices) {
+    int64_t slices = settings.height - first < slab_slices ? settings.height - first : slab_slices;
+    size_t size = slices * slice_size;
+    tomo_MutableFitSlice slab_fits = {fits + first * tilts.size, slices * tilts.size};
+    check(tomo_Plan_reconstruct(plan, stack, first, (tomo_MutableF32Slice){cells, size}));
+    check(tomo_Plan_count_coverage(plan, first, (tomo_MutableU16Slice){counts, size}));
+    check(tomo_Plan_compare(plan, stack, first, (tomo_F32Slice){cells, size}, slab_fits));
+    if (fwrite(cells, sizeof *cells, size, volume) != size) quit_on_file(volume_path);
+    if (fwrite(counts, sizeof *counts, size, coverage) != size) quit_on_file(coverage_path);
+  }
+  if (fclose(volume) != 0) quit_on_file(volume_path);
+  if (fclose(coverage) != 0) quit_on_file(coverage_path);
+
+  fprintf(stderr, "Wrote the volume in slabs of %lld slices.\n", (long long)slab_slices);
+  print_views(plan, tilts, (tomo_FitSlice){fits, fit_count});
+  tomo_drop_Plan(plan);
+  free(cells);
+  free(counts);
+  free(fits);
+  free((void *)tilts.data);
+}
