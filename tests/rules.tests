@@ -115,3 +115,19 @@ test "a series gives exactly what it would if its spoiled views were never taken
   expect kept.map(i => scores[i]) == without.scores()
   for i, score in scores { expect kept.has(i) or score is none }
 }
+
+test "the most extreme series that's allowed still gives finite numbers" {
+  var series = noise(9, 2, 7, List.filled(3, Shot { quality: :good, tens_of_degrees: 0 }), 1)
+  for i, edit pixel in series.stack {
+    pixel = if i % 2 == 0 { 1e20 } else { -1e20 }
+  }
+
+  series.tilts[1] = Tilt {
+    degrees: each(-90.0, 1e-300, 89.999_999_99, 90.0),
+    shift_x: each(-1.0, 0.0, 1.0) * F64(tomo.max_extent),
+    shift_y: each(-1.0, 0.0, 1.0) * F64(tomo.max_extent),
+  }
+
+  expect series.volume().all(value => value.is_finite())
+  expect series.scores().all(score => score is none or (score is some(n) and n.is_finite()))
+}
