@@ -124,18 +124,9 @@ export fn Plan.new(stack: [F32], tilts: [Tilt], settings: Settings) -> Plan fail
   })
 
   var reports = verdicts.map(verdict => ViewReport { verdict, weight: 0.0 })
-  for view in accepted {
-    invariant every i in 0..reports.size { reports[i].verdict == verdicts[i] }
-
-    reports[view.image].weight = view.weight
-  }
+  for view in accepted { reports[view.image].weight = view.weight }
 
   prove accepted.map(view => view.image) == images
-  proof filter_same(
-    range_list(0, tilts.size),
-    i => verdicts[i] == :accepted,
-    i => reports[i].verdict == :accepted,
-  )
   Plan { shape, reports, accepted, ramp: Ramp.new(shape.width) }
 }
 

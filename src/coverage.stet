@@ -24,8 +24,6 @@ pub fn count_slab(views: [Placement], shape: Shape, first: Coordinate, edit coun
   claim every i in 0..counts.size { counts[i] == count_at(views, shape, first, i) }
 
   for line in 0..counts.size / shape.width {
-    invariant every i in 0..line * shape.width { counts[i] == count_at(views, shape, first, i) }
-
     (y, z) = (first + line / shape.thickness, line % shape.thickness)
     count_line(views, shape, y, z, edit counts.chunk(line, shape.width))
   }
@@ -53,7 +51,6 @@ fn count_line(views: [Placement], shape: Shape, y: Coordinate, z: Coordinate, ed
   var count = 0
   for x in 0..line.size {
     invariant count == changes[..x].sum()
-    invariant every done in 0..x { line[done] == views_that_saw(views, shape, done, y, z) }
 
     count += changes[x]
     line[x] = Count(count)
