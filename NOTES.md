@@ -22,3 +22,22 @@ SPEC.md is a short brief. These are the choices that the owner should confirm.
 5. A view that doesn't fit the others stands out in the comparison.
 6. The library stays within my memory. A call that it refuses leaves my buffers as they were, and
    its own working memory doesn't grow with the slab.
+
+## Other rules
+- The volume is as wide and as high as the images, and turns about its center.
+- Tilts are from -90 to 90 degrees, in any order. A rejected view's tilt and shifts are ignored, even
+  if they're NaN.
+- Each size and shift is at most 1,048,576, so that positions fit in 64 bits. There are at most 65,535
+  views, so that counts fit in 16.
+- Sines, cosines and shifts are rounded to 2^-32. The values and the counts use the same rounded
+  positions. An image includes its left and top edges, and not its right and bottom ones.
+- A pixel beyond 1e20 either way counts as garbage. A series with no usable view is refused.
+- One overexposed view is harmless to the others, but two can make the rest count as dark. The second
+  brightest view is never dark, so a series with just one bright view keeps its dark ones.
+- A view weighs half the gap to each accepted neighbor, and views at one tilt share that. The first
+  and last reach as far outward as inward, up to a half turn in all. A lone tilt weighs 180 degrees.
+- The filter is Shepp-Logan's, and a row is taken to keep its end values. So an even background comes
+  out as 0.
+- A cell that some views missed isn't scaled up to make up for them. One that none saw is 0.
+- A view is compared with what the other views predict, in bins of 4 pixels, on the slices that it
+  saw. The library only scores it, and never rejects it for disagreeing.

@@ -1,3 +1,68 @@
 # tomo
 
-A library for C that reconstructs a volume from tilted micrographs. SPEC.md says what it's for.
+A library for C that reconstructs a volume from micrographs taken at uneven tilts, by weighted
+back-projection. It rejects blacked-out views, weights the rest by their spacing, sharpens each row
+and smears it back through the volume, one slab at a time, into your buffer. It also counts the
+views that saw each cell, and projects the volume forward to show which views disagree.
+
+## Try it
+```sh
+stet release tomo.stet --lib c -o out
+cc -O2 -Iout hosts/c/reconstruct.c out/libtomo.a -pthread -o out/reconstruct
+cc -O2 hosts/c/make_sample.c -lm -o out/make_sample
+out/make_sample out/stack.raw out/tilts.txt
+out/reconstruct out/stack.raw out/tilts.txt 256 128 80 8 out/volume.raw out/coverage.raw
+```
+That makes a volume of 256 by 128 by 80 cells with 8 MB of buffers, and prints a line for each view.
+View 9 was blacked out, so its neighbors weigh more, and view 28 was given a wrong shift.
+```text
+view    tilt  verdict   weight  disagreement
+   8   -36.6  accepted    4.80  0.046
+   9   -33.4  dark        0.00
+  10   -29.7  accepted    4.97  0.043
+  27    21.1  accepted    2.63  0.088
+  28    23.4  accepted    3.09  0.446
+```
+
+## Call it
+hosts/c/reconstruct.c is a whole batch job to start from, and out/tomo.h describes each call.
+
+| Call | What it does |
+|-|-|
+| `tomo_Plan_new` | Reads the stack once, with its tilts and shifts, to reject and weight the views |
+| `tomo_Plan_views` | Gives each view's verdict and weight |
+| `tomo_Plan_reconstruct` | Fills a slab of floats |
+| `tomo_Plan_count_coverage` | Fills a slab of 16-bit counts |
+| `tomo_Plan_compare` | Projects a finished slab forward, and records each view's fit to it |
+| `tomo_Plan_disagreement` | Turns the fits into a score for each view: 0 agrees, and about 1 is unrelated |
+| `tomo_Plan_working_bytes` | Says how much a call on a slab allocates, whatever the slab's size |
+| `tomo_describe` | Puts a refusal into words |
+| `tomo_drop_Plan` | Frees the plan |
+
+- **Layout.** The stack is `float[view][y][x]`, and the tilt axis runs down the middle of each image.
+  The volume is `[y][z][x]`. A slab is a run of y, so slabs written in order make the whole file.
+- **Threads.** The library starts none. Yours can share a plan, and work on slabs in any order.
+- **Errors.** Bad input comes back as a `tomo_Problem`. Running out of memory, or passing buffers
+  that overlap, aborts the process unless the call is inside `tomo_TRY`.
+- **Speed.** With 61 views, a volume of 1024 by 1024 by 300 took about 5 s on one core of a Xeon,
+  and comparing it took 8 s more. Slabs of a multiple of 16 slices are fastest.
+
+## What's proved
+For every call that returns:
+- A plan uses exactly the views that it reports as accepted, once each, and places each by its own
+  tilt and shifts.
+- Each cell's coverage count is exactly the number of those views whose image the cell's center lands
+  on, in any slab. Turning degrees and shifts into a view's placement is only tested.
+- A call on a slab is refused only if its sizes or its position don't fit the plan, and it then leaves
+  your buffer as it was.
+
+## What's only tested
+- Slabs give the same values and fits as the whole volume, to the last bit, on one thread or several.
+- Which views are rejected, the weights, and that a series gives exactly what it would without its
+  rejected views.
+- The volume matches a slow, plain version, and the densities of made-up samples. It hasn't been tried
+  on real micrographs.
+- A view with a wrong shift, a wrong tilt or the wrong contents has the highest disagreement.
+- Calls stay within `tomo_Plan_working_bytes`, and leak nothing.
+
+Indexes and integer arithmetic that aren't proved safe are checked as the library runs.
