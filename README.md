@@ -49,8 +49,8 @@ hosts/c/reconstruct.c is a whole batch job to start from, and out/tomo.h describ
 
 ## What's proved
 For every call that returns:
-- A plan uses exactly the views that it reports as accepted, once each, and places each by its own
-  tilt and shifts.
+- A plan keeps exactly the views that it reports as accepted, once each, and places each by its own
+  tilt and shifts. That only their pixels reach the volume is only tested.
 - Each cell's coverage count is exactly the number of those views whose image the cell's center lands
   on, in any slab. Turning degrees and shifts into a view's placement is only tested.
 - A call on a slab is refused only if its sizes or its position don't fit the plan, and it then leaves
