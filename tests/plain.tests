@@ -1,6 +1,7 @@
 // A slow, obvious version of the library, one cell at a time and in F64. It shares no code with it.
 
 import math { pi }
+import /src/comparison { Fit }
 import ./samples { Series }
 
 // Returns where a cell lands on a view's image, in pixels from the center of the top left one.
@@ -46,20 +47,103 @@ fn weight(series: Series, accepted: [Int], view: Int) -> F64 {
   (below + above) / 2.0 / F64(angles.count(other => other == angle))
 }
 
-pub fn density(series: Series, accepted: [Int], x: Int, y: Int, z: Int) -> F64 {
+// Returns what one view adds to a cell.
+fn smear(series: Series, accepted: [Int], view: Int, x: Int, y: Int, z: Int) -> F64 {
+  if not saw(series, view, x, y, z) { return 0.0 }
+
+  (across, down) = landing(series, view, x, y, z)
+  radians = weight(series, accepted, view) * pi / 180.0
   var sum = 0.0
-  for view in accepted.filter(i => saw(series, i, x, y, z)) {
-    (across, down) = landing(series, view, x, y, z)
-    radians = weight(series, accepted, view) * pi / 180.0
-    for column in [across.floor(), across.floor() + 1.0] {
-      for row in [down.floor(), down.floor() + 1.0] {
-        share = (1.0 - (across - column).abs()) * (1.0 - (down - row).abs())
-        sum += radians * share * sharp_pixel(series, view, whole(column), whole(row))
-      }
+  for column in [across.floor(), across.floor() + 1.0] {
+    for row in [down.floor(), down.floor() + 1.0] {
+      share = (1.0 - (across - column).abs()) * (1.0 - (down - row).abs())
+      sum += radians * share * sharp_pixel(series, view, whole(column), whole(row))
     }
   }
 
   sum
+}
+
+pub fn density(series: Series, accepted: [Int], x: Int, y: Int, z: Int) -> F64 {
+  math.sum(accepted.map(view => smear(series, accepted, view, x, y, z)))
+}
+
+// Returns the row that the other views' smears in slice y would cast on a view.
+fn predicted_row(series: Series, accepted: [Int], view: Int, y: Int) -> List<F64> {
+  width = series.settings.width
+  others = accepted.filter(other => other != view)
+  var row = List.filled(width, 0.0)
+  for z in 0..series.settings.thickness {
+    for x in 0..width {
+      if not saw(series, view, x, y, z) { continue }
+
+      cell = math.sum(others.map(other => smear(series, accepted, other, x, y, z)))
+      (across, _) = landing(series, view, x, y, z)
+      for column in [across.floor(), across.floor() + 1.0] {
+        row[whole(column).clamp(0, width - 1)] += (1.0 - (across - column).abs()) * cell
+      }
+    }
+  }
+
+  row
+}
+
+// Returns the row of a view that slice y lands on.
+fn measured_row(series: Series, view: Int, y: Int) -> List<F64> {
+  (width, height) = (series.settings.width, series.settings.height)
+  (_, down) = landing(series, view, 0, y, 0)
+  var measured = List.filled(width, 0.0)
+  for row in [down.floor(), down.floor() + 1.0] {
+    for x, pixel in series.stack.chunk(view * height + whole(row).clamp(0, height - 1), width) {
+      measured[x] += (1.0 - (down - row).abs()) * F64(pixel)
+    }
+  }
+
+  measured
+}
+
+// Returns the columns that a view is compared on: those in the shadows of both the volume's top
+// and its bottom, and those in the middle half of its whole shadow.
+fn compared_columns(series: Series, view: Int) -> List<Int> {
+  tilt = series.tilts[view]
+  angle = tilt.degrees * pi / 180.0
+  half_face = F64(series.settings.width) / 2.0 * angle.cos()
+  lean = F64(series.settings.thickness) / 2.0 * angle.sin()
+  List.filled_by(series.settings.width, column => column).filter(column => {
+    ray = F64(column) - F64(series.settings.width - 1) / 2.0 - tilt.shift_x
+    crosses_both = (ray - lean).abs() < half_face and (ray + lean).abs() < half_face
+    crosses_both or ray.abs() < (half_face + lean.abs()) / 2.0
+  })
+}
+
+// Adds up these columns in fours, leaves out any that are left over, and takes away the mean.
+fn bins(row: [F64], columns: [Int]) -> List<F64> {
+  sums = List.filled_by(columns.size / 4, bin => math.sum(columns.chunk(bin, 4).map(x => row[x])))
+  sums.map(sum => sum - math.sum(sums) / F64(sums.size))
+}
+
+pub fn fit(series: Series, accepted: [Int], view: Int, y: Int) -> Fit {
+  var sums = Fit { product: 0.0, measured_squares: 0.0, predicted_squares: 0.0 }
+  (_, down) = landing(series, view, 0, y, 0)
+  if not (accepted.has(view) and -0.5 <= down < F64(series.settings.height) - 0.5) { return sums }
+
+  columns = compared_columns(series, view)
+  predicted = bins(predicted_row(series, accepted, view, y), columns)
+  for i, measured in bins(measured_row(series, view, y), columns) {
+    sums.product += measured * predicted[i]
+    sums.measured_squares += measured * measured
+    sums.predicted_squares += predicted[i] * predicted[i]
+  }
+
+  sums
+}
+
+// Returns 1 minus the correlation between a view and its prediction, over every slice.
+pub fn score(series: Series, accepted: [Int], view: Int) -> F64 {
+  fits = List.filled_by(series.settings.height, y => fit(series, accepted, view, y))
+  measured = math.sum(fits.map(sums => sums.measured_squares))
+  predicted = math.sum(fits.map(sums => sums.predicted_squares))
+  1.0 - math.sum(fits.map(sums => sums.product)) / (measured * predicted).sqrt()
 }
 
 fn whole(number: F64) -> Int { number.to_int() else panic("it's a pixel's position") }

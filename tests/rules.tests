@@ -81,6 +81,36 @@ test "so they are in a volume of several tiles" {
   expect_plain_results(noise(70, 5, 11, shots, 1), [0, 1, 2, 3])
 }
 
+fn expect_plain_fits(series: Series, accepted: [Int]) {
+  for i, fit in series.fits(0, series.volume()) {
+    expected = plain.fit(series, accepted, i % series.tilts.size, i / series.tilts.size)
+    expect is_near(fit.product, expected.product)
+    expect is_near(fit.measured_squares, expected.measured_squares)
+    expect is_near(fit.predicted_squares, expected.predicted_squares)
+  }
+}
+
+fn is_near(value: F64, expected: F64) -> Bool {
+  (value - expected).abs() < 1e-4 * (1.0 + expected.abs())
+}
+
+test "fits are the plain version's" (trial: Trial) {
+  expect_plain_fits(trial.series(), good_views(trial.all_shots()))
+}
+
+test "so are the fits and the scores of several tiles, and of several batches" {
+  (width, height, thickness) = each((70, 5, 11), (30, 35, 3))
+  var shots = [-7, 0, 1, 4, 6].map(n => Shot { quality: :good, tens_of_degrees: n })
+  shots[2].quality = :dark
+  (series, accepted) = (noise(width, height, thickness, shots, 1), good_views(shots))
+  expect_plain_fits(series, accepted)
+
+  scores = series.scores()
+  for view in accepted {
+    expect scores[view] is some(score) and is_near(score, plain.score(series, accepted, view))
+  }
+}
+
 test "any slab has exactly the values that the whole volume has there" (trial: Trial) {
   series = trial.series()
   first = Sim.below(series.settings.height)
