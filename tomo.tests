@@ -15,6 +15,15 @@ test "the neighbors of a rejected view take over its weight" {
   expect plan.views()[2].verdict == :dark
 }
 
+test "the caller's fraction decides which views are dark" {
+  stack = [F32(1), 1.0, 0.5, 0.125, 0.03125].flat_map(scale => lit.map(pixel => pixel * scale))
+  (dark_fraction, kept) = each((0.0, 5), (0.03125, 5), (0.1, 4), (0.5, 3), (0.51, 2), (1.0, 2))
+  plan = Plan.new(stack, unshifted([0.0, 3.0, 6.0, 9.0, 12.0]), Settings { ..tiny, dark_fraction })
+  for i, view in plan.views() {
+    expect view.verdict == if i < kept { :accepted } else { :dark }
+  }
+}
+
 test "a rejected view isn't counted in the coverage" {
   plan = Plan.new(stack_of([lit, dim, lit]), unshifted([-3.0, 0.0, 3.0]), tiny)
   var counts = [u16(9); 6]
