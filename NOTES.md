@@ -2,6 +2,9 @@
 
 ## Open questions
 SPEC.md is a short brief. These are the choices that the owner should confirm.
+- **How small a fault has to stand out?** Rule 5 holds only for large ones. On a noisy series, a view
+  that's 6 pixels off can score below a sound one (README.md has the figures). Finding it would take
+  another score, such as how much better the view fits when it's moved.
 - **What counts as blacked out?** We reject a view whose brightness (the mean size of its pixels) is
   under a fraction, chosen by the caller, of the second brightest view's. So 0 has to mean black. We
   also reject a view that is one flat value, and one that holds NaN or other garbage.
@@ -19,7 +22,8 @@ SPEC.md is a short brief. These are the choices that the owner should confirm.
 3. Each cell's coverage count is exactly the number of accepted views that saw it.
 4. What's in the sample shows up in the right place and at the right strength, however uneven the
    tilts are.
-5. A view that doesn't fit the others stands out in the comparison.
+5. A view that doesn't fit the others stands out in the comparison. (Small faults don't today: see
+   the first open question.)
 6. The library stays within my memory. A call that it refuses leaves my buffers as they were, and
    its own working memory doesn't grow with the slab.
 

@@ -47,6 +47,23 @@ hosts/c/reconstruct.c is a whole batch job to start from, and out/tomo.h describ
 - **Speed.** With 61 views, a volume of 1024 by 1024 by 300 took about 5 s on one core of a Xeon,
   and comparing it took 8 s more. Slabs of a multiple of 16 slices are fastest.
 
+## How far to trust the disagreement
+A large fault gets the highest score, but **a small one can score below sound views**. slow/noise.sh
+tries 41 views of 512 by 512, from -60 to 60 degrees. The sample is wider than the images, with balls
+6 to 24 pixels across, and the noise is that of about 90 to 165 counts a pixel. These are the scores
+of one inner view when its shift is wrong:
+
+| Series | Sound views | 3 pixels off | 6 pixels off | 12 pixels off |
+|-|-|-|-|-|
+| No noise | 0.02 to 0.18 | 0.10, hidden | 0.30, highest | |
+| Noise | 0.47 to 0.62 | 0.51, hidden | 0.62, a tie | 0.86, highest |
+| Noise, and half the contrast | 0.76 to 0.85 | | 0.84, hidden | 0.94, highest |
+
+In the second series, a tilt that's 2 degrees off is hidden, and one that's 10 off is the highest.
+Those limits are for this sample, with one fault at a time. Sound views score higher at either end of
+the series, where they have fewer neighbors. With noise they also do when `shift_y` is near a whole
+number, since reading between two rows averages some noise away.
+
 ## What's proved
 For every call that returns:
 - A plan keeps exactly the views that it reports as accepted, once each, and places each by its own
@@ -62,7 +79,8 @@ For every call that returns:
   rejected views.
 - The volume matches a slow, plain version, and the densities of made-up samples. It hasn't been tried
   on real micrographs.
-- A view with a wrong shift, a wrong tilt or the wrong contents has the highest disagreement.
+- On small samples with little or no noise, a view with a wrong shift, a wrong tilt or the wrong
+  contents has the highest disagreement. With noise, only a large fault does (see above).
 - Calls stay within `tomo_Plan_working_bytes`, and leak nothing.
 
 Indexes and integer arithmetic that aren't proved safe are checked as the library runs.

@@ -13,6 +13,9 @@ compile() {
 compile library_test
 "$work/library_test"
 
+compile noise_test
+"$work/noise_test"
+
 compile make_sample
 compile reconstruct
 cd "$work"

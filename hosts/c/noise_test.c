@@ -1,0 +1,152 @@
+// Finds how large a fault has to be to get the highest disagreement, on a series like a real one:
+// 41 views of 512 by 512, from -60 to 60 degrees, of a sample that's wider than the images, with
+// counting noise. README.md quotes these results, so change it if you change them.
+#include <math.h>
+#include <stdbool.h>
+#include <stdio.h>
+#include <stdlib.h>
+#include <string.h>
+#include "tomo.h"
+
+#define EXPECT(condition) \
+  ((condition) ? (void)0 : (fprintf(stderr, "line %d: expected %s\n", __LINE__, #condition), exit(1)))
+
+enum { SIZE = 512, THICKNESS = 128, VIEWS = 41, BALLS = 3000, SLAB_SLICES = 16 };
+
+static float stack[VIEWS][SIZE][SIZE];
+static tomo_Tilt true_tilts[VIEWS];
+
+static double between(double low, double high) { return low + (high - low) * drand48(); }
+
+// Draws from a Poisson distribution.
+static int count_electrons(double mean) {
+  int count = 0;
+  for (double least = exp(-mean), product = drand48(); product > least; product *= drand48()) count++;
+  return count;
+}
+
+// Adds to each pixel how far its ray travels in a ball. x and z are measured from the volume's middle.
+static void add_ball(double x, double y, double z, double radius) {
+  for (int view = 0; view < VIEWS; view++) {
+    tomo_Tilt tilt = true_tilts[view];
+    double radians = tilt.degrees * M_PI / 180;
+    double across = (SIZE - 1) / 2.0 + x * cos(radians) + z * sin(radians) + tilt.shift_x, down = y + tilt.shift_y;
+    for (int row = fmax(0, down - radius); row < fmin(SIZE, down + radius); row++) {
+      for (int column = fmax(0, across - radius); column < fmin(SIZE, across + radius); column++) {
+        double dx = column - across, dy = row - down;
+        stack[view][row][column] += 2 * sqrt(fmax(0, radius * radius - dx * dx - dy * dy));
+      }
+    }
+  }
+}
+
+// Photographs balls from 6 to 24 pixels across, in a sheet of ice that fills even the steepest view.
+// Each pixel of a ray's path through a ball absorbs `contrast` of the beam. The ice leaves about 165
+// electrons a pixel when it's level, and 90 at 60 degrees.
+static void photograph(double contrast, bool is_noisy) {
+  srand48(1);
+  memset(stack, 0, sizeof stack);
+  for (int view = 0; view < VIEWS; view++) {
+    true_tilts[view].degrees = 3 * view - 60;
+    true_tilts[view].shift_x = between(-4, 4);
+    true_tilts[view].shift_y = between(-4, 4);
+  }
+  for (int i = 0; i < BALLS; i++) {
+    double x = between(-700, 700), y = between(-20, SIZE + 20), radius = between(3, 12);
+    add_ball(x, y, between(radius - THICKNESS / 2, THICKNESS / 2 - radius), radius);
+  }
+  for (int view = 0; view < VIEWS; view++) {
+    double ice = 0.58 / cos(true_tilts[view].degrees * M_PI / 180);
+    for (int row = 0; row < SIZE; row++) {
+      for (int column = 0; column < SIZE; column++) {
+        double mean = 302 * exp(-ice - contrast * stack[view][row][column]);
+        stack[view][row][column] = is_noisy ? count_electrons(mean) : mean;
+      }
+    }
+  }
+  printf("With a contrast of %g and %s:\n", contrast, is_noisy ? "noise" : "no noise");
+}
+
+// Scores every view, after adding `error` to what the library is told about one of them.
+static void score_views(int faulty, tomo_Tilt error, double scores[VIEWS]) {
+  static float cells[SLAB_SLICES * THICKNESS * SIZE];
+  static tomo_Fit fits[SIZE * VIEWS];
+  tomo_Tilt tilts[VIEWS];
+  memcpy(tilts, true_tilts, sizeof tilts);
+  tilts[faulty].degrees += error.degrees;
+  tilts[faulty].shift_x += error.shift_x;
+  tilts[faulty].shift_y += error.shift_y;
+
+  tomo_F32Slice pixels = {(const float *)stack, VIEWS * SIZE * SIZE};
+  tomo_Settings settings = {
+    .width = SIZE, .height = SIZE, .thickness = THICKNESS, .dark_fraction = tomo_usual_dark_fraction};
+  tomo_PlanOrProblem made = tomo_Plan_new(pixels, (tomo_TiltSlice){tilts, VIEWS}, &settings);
+  EXPECT(made.kind == tomo_PlanOrProblem_ok);
+  for (int first = 0; first < SIZE; first += SLAB_SLICES) {
+    tomo_MutableF32Slice slab = {cells, sizeof cells / sizeof *cells};
+    tomo_F32Slice done = {cells, slab.size};
+    tomo_MutableFitSlice slab_fits = {fits + first * VIEWS, SLAB_SLICES * VIEWS};
+    EXPECT(tomo_Plan_reconstruct(&made.ok, pixels, first, slab).kind == tomo_NothingOrProblem_ok);
+    EXPECT(tomo_Plan_compare(&made.ok, pixels, first, done, slab_fits).kind == tomo_NothingOrProblem_ok);
+  }
+
+  tomo_F64OrNoneListOrProblem scored = tomo_Plan_disagreement(&made.ok, (tomo_FitSlice){fits, SIZE * VIEWS});
+  EXPECT(scored.kind == tomo_F64OrNoneListOrProblem_ok);
+  for (int view = 0; view < VIEWS; view++) {
+    EXPECT(scored.ok.data[view].is_some);
+    scores[view] = scored.ok.data[view].value;
+  }
+  tomo_drop_F64OrNoneList(&scored.ok);
+  tomo_drop_Plan(&made.ok);
+}
+
+// Returns how far a faulty view scores above all the others, which is negative if it's hidden.
+static double lead(int faulty, tomo_Tilt error) {
+  double scores[VIEWS], highest_other = 0;
+  score_views(faulty, error, scores);
+  for (int view = 0; view < VIEWS; view++) {
+    if (view != faulty) highest_other = fmax(highest_other, scores[view]);
+  }
+  printf("  view %d, off by %g degrees and (%g, %g) pixels, scores %.3f, and the others up to %.3f\n",
+    faulty, error.degrees, error.shift_x, error.shift_y, scores[faulty], highest_other);
+  return scores[faulty] - highest_other;
+}
+
+static void expect_sound_scores(double lowest, double highest) {
+  double scores[VIEWS], least = INFINITY, most = 0;
+  score_views(0, (tomo_Tilt){0}, scores);
+  for (int view = 0; view < VIEWS; view++) least = fmin(least, scores[view]), most = fmax(most, scores[view]);
+  printf("  sound views score from %.3f to %.3f\n", least, most);
+  EXPECT(fabs(least - lowest) < 0.01 && fabs(most - highest) < 0.01);
+}
+
+// The whole test takes about a minute, so without the argument `all` it stops after a few cases.
+int main(int argc, char **argv) {
+  // View 33 has the lowest score in the first series, so it has the furthest to climb.
+  enum { END_VIEW = 0, LOWEST_VIEW = 33 };
+
+  photograph(0.002, true);
+  expect_sound_scores(0.47, 0.62);
+  EXPECT(lead(LOWEST_VIEW, (tomo_Tilt){.shift_x = 12}) > 0.2);
+  if (argc < 2 || strcmp(argv[1], "all") != 0) return 0;
+
+  EXPECT(lead(END_VIEW, (tomo_Tilt){.shift_x = 12}) > 0.15);
+  EXPECT(lead(LOWEST_VIEW, (tomo_Tilt){.shift_y = 12}) > 0.2);
+  EXPECT(lead(LOWEST_VIEW, (tomo_Tilt){.degrees = 10}) > 0.15);
+
+  // This is where the comparison stops finding faults. A better score would be welcome to fail these.
+  EXPECT(fabs(lead(LOWEST_VIEW, (tomo_Tilt){.shift_x = 6})) < 0.01);
+  EXPECT(lead(LOWEST_VIEW, (tomo_Tilt){.shift_x = 3}) < 0);
+  EXPECT(lead(LOWEST_VIEW, (tomo_Tilt){.degrees = 2}) < 0);
+
+  photograph(0.001, true);
+  expect_sound_scores(0.76, 0.85);
+  EXPECT(lead(LOWEST_VIEW, (tomo_Tilt){.shift_x = 12}) > 0.07);
+  EXPECT(lead(LOWEST_VIEW, (tomo_Tilt){.shift_x = 6}) < 0);
+
+  // Even without noise the end views are hard to predict, and a small fault hides below them.
+  photograph(0.002, false);
+  expect_sound_scores(0.02, 0.18);
+  EXPECT(lead(LOWEST_VIEW, (tomo_Tilt){.shift_x = 6}) > 0.1);
+  EXPECT(lead(LOWEST_VIEW, (tomo_Tilt){.shift_x = 3}) < 0);
+}
