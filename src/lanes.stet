@@ -13,6 +13,13 @@ pub const byte_size = 4 * lane_count
 
 pub const zeros: Lanes = [0.0; lane_count]
 
+// One slice's part of a row.
+pub spec fn lane_of(row: [Lanes], lane: Int) -> [F32] {
+  require 0 <= lane < lane_count
+
+  row.map(values => values[lane])
+}
+
 // Returns the values that are `share` of the way from `a` to `b`.
 pub inline fn blend(a: Lanes, b: Lanes, share: F32) -> Lanes {
   var blended = zeros

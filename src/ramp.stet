@@ -8,9 +8,11 @@
 // The convolution multiplies polynomials modulo x^size - i. Terms that wrap around are turned by a
 // right angle, out of the real part, so the transforms needn't be twice as long as the row.
 
+part ramp_model
+
 import math { pi }
 import ./geometry { Extent }
-import ./lanes { Lanes, lane_count, zeros }
+import ./lanes { Lanes, lane_count, lane_of, zeros }
 
 type Complex { re: F32, im: F32 }
 
@@ -56,29 +58,108 @@ pub fn Ramp.scratch(self) -> Scratch {
 
 // Sharpens a row in place, and multiplies it by `gain`.
 pub simd fn Ramp.sharpen(self, edit row: [Lanes], gain: F32, edit scratch: Scratch) {
+  proved require scratch.fits(self)
+  claim scratch.fits(self)
+
+  // Each lane's result depends on that lane alone, and not on what the scratch held.
+  claim every k in 0..lane_count {
+    every x in 0..row.size {
+      identical(row[x][k], @sharpened(lane_of(old row, k), gain, x))
+    }
+  }
+
   scratch.re.fill(zeros)
   scratch.im.fill(zeros)
   for x in 1..row.size {
+    invariant every k in 0..lane_count {
+      every n in 0..scratch.re.size {
+        identical(scratch.re[n][k], if n < x { step_at(lane_of(row, k), gain, n) } else { 0.0 })
+      }
+    }
+
     for k in 0..lane_count { scratch.re[x][k] = (row[x][k] - row[x - 1][k]) * gain }
   }
 
-  transform(@roots, edit scratch.re, edit scratch.im)
-  for n, factor in @spectrum {
-    (scratch.re[n], scratch.im[n]) = times(scratch.re[n], scratch.im[n], factor)
+  prove every k in 0..lane_count {
+    identical(signal_in(scratch.re, scratch.im, k), steps_of(lane_of(row, k), gain, @spectrum.size))
   }
 
+  transform(@roots, edit scratch.re, edit scratch.im)
+  multiply(@spectrum, edit scratch.re, edit scratch.im)
   transform_back(@roots, edit scratch.re, edit scratch.im)
   row.copy_from(scratch.re[..row.size])
 }
 
+inline fn multiply(spectrum: [Complex], edit re: [Lanes], edit im: [Lanes]) {
+  proved require re.size == spectrum.size, im.size == spectrum.size
+  claim every k in 0..lane_count {
+    identical(signal_in(re, im, k), filtered(signal_in(old re, old im, k), spectrum))
+  }
+
+  for n, factor in spectrum {
+    invariant every m in n..re.size {
+      identical(re[m], (old re)[m]) and identical(im[m], (old im)[m])
+    }
+
+    invariant every k in 0..lane_count {
+      every m in 0..n {
+        identical(
+          Complex { re: re[m][k], im: im[m][k] },
+          product(signal_in(old re, old im, k)[m], spectrum[m]),
+        )
+      }
+    }
+
+    (re[n], im[n]) = times(re[n], im[n], factor)
+  }
+}
+
 // A fast Fourier transform. Its results are in no useful order, which a convolution doesn't mind.
 simd fn transform(roots: [Complex], edit re: [Lanes], edit im: [Lanes]) {
+  proved require re.size == im.size
+  claim every k in 0..lane_count {
+    identical(signal_in(re, im, k), split_from(roots, signal_in(old re, old im, k), 1))
+  }
+
   var blocks = 1
   while blocks < re.size {
+    invariant blocks >= 1
+    invariant every k in 0..lane_count {
+      identical(
+        split_from(roots, signal_in(re, im, k), blocks),
+        split_from(roots, signal_in(old re, old im, k), 1),
+      )
+    }
+
+    spec pass_re = re
+    spec pass_im = im
     half = re.size / blocks / 2
     for block in 0..blocks {
+      invariant every k in 0..lane_count {
+        identical(
+          signal_in(re, im, k),
+          after_blocks(:split, roots, signal_in(pass_re, pass_im, k), blocks, half, block),
+        )
+      }
+
+      spec block_re = re
+      spec block_im = im
       root = roots[blocks + block]
       for low in 2 * block * half..(2 * block + 1) * half {
+        invariant every k in 0..lane_count {
+          identical(
+            signal_in(re, im, k),
+            after_pairs(
+              :split,
+              root,
+              signal_in(block_re, block_im, k),
+              half,
+              2 * block * half,
+              low,
+            ),
+          )
+        }
+
         (turned_re, turned_im) = times(re[low + half], im[low + half], root)
         (re[low], re[low + half]) = sum_and_difference(re[low], turned_re)
         (im[low], im[low + half]) = sum_and_difference(im[low], turned_im)
@@ -90,13 +171,44 @@ simd fn transform(roots: [Complex], edit re: [Lanes], edit im: [Lanes]) {
 }
 
 simd fn transform_back(roots: [Complex], edit re: [Lanes], edit im: [Lanes]) {
+  proved require re.size == im.size
+  claim every k in 0..lane_count {
+    identical(signal_in(re, im, k), join_from(roots, signal_in(old re, old im, k), 1))
+  }
+
   var half = 1
   while half < re.size {
+    invariant half >= 1
+    invariant every k in 0..lane_count {
+      identical(
+        join_from(roots, signal_in(re, im, k), half),
+        join_from(roots, signal_in(old re, old im, k), 1),
+      )
+    }
+
+    spec pass_re = re
+    spec pass_im = im
     blocks = re.size / half / 2
     for block in 0..blocks {
+      invariant every k in 0..lane_count {
+        identical(
+          signal_in(re, im, k),
+          after_blocks(:join, roots, signal_in(pass_re, pass_im, k), blocks, half, block),
+        )
+      }
+
+      spec block_re = re
+      spec block_im = im
       root = roots[blocks + block]
       inverse = Complex { re: root.re, im: -root.im }
       for low in 2 * block * half..(2 * block + 1) * half {
+        invariant every k in 0..lane_count {
+          identical(
+            signal_in(re, im, k),
+            after_pairs(:join, root, signal_in(block_re, block_im, k), half, 2 * block * half, low),
+          )
+        }
+
         (sum_re, turned_re) = sum_and_difference(re[low], re[low + half])
         (sum_im, turned_im) = sum_and_difference(im[low], im[low + half])
         (re[low], im[low]) = (sum_re, sum_im)
@@ -109,6 +221,13 @@ simd fn transform_back(roots: [Complex], edit re: [Lanes], edit im: [Lanes]) {
 }
 
 inline fn times(re: Lanes, im: Lanes, factor: Complex) -> (Lanes, Lanes) {
+  claim every k in 0..lane_count {
+    identical(
+      Complex { re: result.0[k], im: result.1[k] },
+      product(Complex { re: re[k], im: im[k] }, factor),
+    )
+  }
+
   var product_re = zeros, product_im = zeros
   for k in 0..lane_count {
     product_re[k] = re[k] * factor.re - im[k] * factor.im
@@ -119,6 +238,10 @@ inline fn times(re: Lanes, im: Lanes, factor: Complex) -> (Lanes, Lanes) {
 }
 
 inline fn sum_and_difference(a: Lanes, b: Lanes) -> (Lanes, Lanes) {
+  claim every k in 0..lane_count {
+    identical(result.0[k], a[k] + b[k]) and identical(result.1[k], a[k] - b[k])
+  }
+
   var sum = zeros, difference = zeros
   for k in 0..lane_count {
     sum[k] = a[k] + b[k]
