@@ -1,8 +1,8 @@
 // Reads the image rows that a batch of slices needs, and cuts the batch into tiles.
 
 import ./geometry { Coordinate, Placement, Shape, Span, View }
-import ./lanes { Lanes, lane_count, zeros }
-import ./ramp { Ramp }
+import ./lanes { Lanes, lane_count, lane_of, zeros }
+import ./ramp { Ramp, Scratch }
 
 // Up to `lane_count` slices of a slab. `first` counts from the start of the volume, and `offset`
 // from the start of the slab.
@@ -11,7 +11,7 @@ pub data Batch {
   first: Coordinate,
   offset: Size,
   slices: Int where 1 <= it <= lane_count,
-}
+} where first + slices <= shape.height
 
 // Cuts a slab of this many cells into batches.
 pub fn each_in_slab(shape: Shape, first: Coordinate, cells: Size, visit: fn(Batch)) {
@@ -24,19 +24,66 @@ pub fn each_in_slab(shape: Shape, first: Coordinate, cells: Size, visit: fn(Batc
 // Returns the number, within the slab, of a lane's line at depth z.
 pub fn Batch.line(self, lane: Int, z: Coordinate) -> Int { (@offset + lane) * @shape.thickness + z }
 
+// The row of a view that slice y lands on.
+pub spec fn image_row(stack: [F32], shape: Shape, view: View, y: Coordinate) -> [F32] {
+  opaque
+
+  claim result.size == shape.width
+  claim every x in 0..shape.width { identical(result[x], image_value(stack, shape, view, x, y)) }
+
+  range_list(0, shape.width).map(x => image_value(stack, shape, view, x, y))
+}
+
+pub spec fn image_value(stack: [F32], shape: Shape, view: View, x: Int, y: Coordinate) -> F32 {
+  if not view.placement.sees_slice(shape, y) { return 0.0 }
+
+  (next, share) = geometry.between_pixels(view.placement.down(y))
+  above = pixel_at(stack, shape, view.image, x, max(next - 1, 0))
+  below = pixel_at(stack, shape, view.image, x, min(next, shape.height - 1))
+  above + share * (below - above)
+}
+
+pub spec fn pixel_at(stack: [F32], shape: Shape, image: Int, x: Int, y: Int) -> F32 {
+  stack.get(image * shape.image_size() + y * shape.width + x) else 0.0
+}
+
 // Reads the row of a view that each slice lands on, which may lie between two rows of pixels. A
 // slice that's off the image gets zeros.
 pub simd fn Batch.read_row(self, stack: [F32], view: View, edit row: [Lanes]) {
+  proved require row.size == @shape.width
+  claim every lane in 0..@slices {
+    every x in 0..row.size {
+      identical(row[x][lane], image_value(stack, @shape, view, x, @first + lane))
+    }
+  }
+
   (width, height) = (@shape.width, @shape.height)
   image = stack.chunk(view.image, @shape.image_size())
   row.fill(zeros)
   for lane in 0..@slices {
+    invariant every k in 0..@slices {
+      every x in 0..width {
+        identical(
+          row[x][k],
+          if k < lane { image_value(stack, @shape, view, x, @first + k) } else { 0.0 },
+        )
+      }
+    }
+
     if not view.placement.sees_slice(@shape, @first + lane) { continue }
 
     // The outer half of an edge pixel has that pixel's value.
     (next, share) = geometry.between_pixels(view.placement.down(@first + lane))
     above = image.chunk(max(next - 1, 0), width)
     below = image.chunk(min(next, height - 1), width)
+    prove every x in 0..width {
+      identical(above[x], pixel_at(stack, @shape, view.image, x, max(next - 1, 0)))
+    }
+
+    prove every x in 0..width {
+      identical(below[x], pixel_at(stack, @shape, view.image, x, min(next, height - 1)))
+    }
+
     for x in 0..width { row[x][lane] = above[x] + share * (below[x] - above[x]) }
   }
 }
@@ -44,19 +91,68 @@ pub simd fn Batch.read_row(self, stack: [F32], view: View, edit row: [Lanes]) {
 // A padded row has an extra pixel at each end, so every position on the image is between two.
 pub fn padded_size(shape: Shape) -> Size { shape.width + 2 }
 
+// The value at one place in a view's padded row for slice y, once that's sharpened and weighted.
+pub spec fn sharp_value(
+  stack: [F32],
+  shape: Shape,
+  view: View,
+  ramp: Ramp,
+  at: Int,
+  y: Coordinate,
+) -> F32 {
+  opaque
+  x = max(min(at, shape.width), 1) - 1
+  ramp.sharpened(image_row(stack, shape, view, y), F32(view.weight.to_radians()), x)
+}
+
+pub spec fn Batch.is_sharp_row(self, row: [Lanes], stack: [F32], view: View, ramp: Ramp) -> Bool {
+  every lane in 0..@slices {
+    every at in 0..row.size {
+      identical(row[at][lane], sharp_value(stack, @shape, view, ramp, at, @first + lane))
+    }
+  }
+}
+
 // Returns a padded row for each view, sharpened and weighted.
 pub fn Batch.sharp_rows(self, stack: [F32], views: [View], ramp: Ramp) -> List<Lanes> {
-  (width, size) = (@shape.width, padded_size(@shape))
+  claim result.size == views.size * padded_size(@shape)
+  claim every i, view in views {
+    @is_sharp_row(result.chunk(i, padded_size(@shape)), stack, view, ramp)
+  }
+
+  size = padded_size(@shape)
   var rows = List.filled(views.size * size, zeros), scratch = ramp.scratch()
   for i, view in views {
-    edit row = rows.chunk(i, size)
-    @read_row(stack, view, edit row[1..width + 1])
-    ramp.sharpen(edit row[1..width + 1], F32(view.weight.to_radians()), edit scratch)
-    row[0] = row[1]
-    row[width + 1] = row[width]
+    invariant scratch.fits(ramp)
+    invariant every j in 0..i { @is_sharp_row(rows.chunk(j, size), stack, views[j], ramp) }
+
+    @fill_sharp_row(stack, view, ramp, edit rows.chunk(i, size), edit scratch)
   }
 
   rows
+}
+
+fn Batch.fill_sharp_row(
+  self,
+  stack: [F32],
+  view: View,
+  ramp: Ramp,
+  edit row: [Lanes],
+  edit scratch: Scratch,
+) {
+  proved require row.size == padded_size(@shape), scratch.fits(ramp)
+  claim @is_sharp_row(row, stack, view, ramp)
+  claim scratch.fits(ramp)
+
+  width = @shape.width
+  @read_row(stack, view, edit row[1..width + 1])
+  prove every lane in 0..@slices {
+    identical(lane_of(row[1..width + 1], lane), image_row(stack, @shape, view, @first + lane))
+  }
+
+  ramp.sharpen(edit row[1..width + 1], F32(view.weight.to_radians()), edit scratch)
+  row[0] = row[1]
+  row[width + 1] = row[width]
 }
 
 // A tile stays in the processor's fastest cache while every view passes over it.
