@@ -4,8 +4,10 @@
 // tilt axis runs down the middle of each image. The volume has a slice for each y, and a slab is a
 // run of whole slices, so a cell is at ((y - first_slice) * thickness + z) * width + x.
 
+part rules
+
 import ./src/back_projection
-import ./src/batch { each_in_slab, padded_size, tile_size }
+import ./src/batch { Batch, padded_size, tile_size }
 import ./src/comparison { Fit }
 import ./src/coverage
 import ./src/geometry { Coordinate, Extent, Placement, Shape, View }
@@ -164,12 +166,29 @@ export fn Plan.reconstruct(self, stack: [F32], first_slice: Int, edit slab: [F32
   claim fails == not (@matches_stack(stack) and @shape.holds_slab(first_slice, slab.size))
   claim if fails { identical(slab, old slab) }
 
+  // A cell's value depends on where it is in the volume, and not on the slab or what that held.
+  claim if succeeds {
+    every i in 0..slab.size { identical(slab[i], @value_at(stack, first_slice, i)) }
+  }
+
   if not @matches_stack(stack) { fail :wrong_stack_size }
   first = @check_slab(first_slice, slab.size)
-  each_in_slab(@shape, first, slab.size, batch => {
-    rows = batch.sharp_rows(stack, @accepted, @ramp)
-    back_projection.reconstruct(batch, @accepted, rows, edit slab)
-  })
+  slices = slab.size / @shape.slice_size()
+  prove every i in 0..slab.size { 0 <= @shape.slice_of(i) < slices }
+  for offset in 0..slices by batch_slices {
+    invariant every i in 0..slab.size {
+      if @shape.slice_of(i) < offset { identical(slab[i], @value_at(stack, first, i)) }
+    }
+
+    batch = Batch.new(@shape, first, slices, offset)
+    back_projection.reconstruct(batch, stack, @accepted, @ramp, edit slab)
+  }
+}
+
+// The right value for cell i of a slab that begins with slice `first`.
+spec fn Plan.value_at(self, stack: [F32], first: Int, i: Int) -> F32 {
+  y = Coordinate.of(first + @shape.slice_of(i)) else return 0.0
+  back_projection.density(stack, @shape, @accepted, @ramp, @shape.x_of(i), y, @shape.z_of(i))
 }
 
 // Sets each cell of a slab to the number of accepted views that saw it.
@@ -198,13 +217,15 @@ export fn Plan.compare(self, stack: [F32], first_slice: Int, slab: [F32], edit f
 
   if not @matches_stack(stack) { fail :wrong_stack_size }
   first = @check_slab(first_slice, slab.size)
-  if fits.size != slab.size / @shape.slice_size() * @reports.size { fail :wrong_fit_count }
+  slices = slab.size / @shape.slice_size()
+  if fits.size != slices * @reports.size { fail :wrong_fit_count }
 
   fits.fill(comparison.no_fit)
-  each_in_slab(@shape, first, slab.size, batch => {
+  for offset in 0..slices by batch_slices {
+    batch = Batch.new(@shape, first, slices, offset)
     rows = batch.sharp_rows(stack, @accepted, @ramp)
     comparison.compare(batch, stack, @accepted, rows, slab, edit fits)
-  })
+  }
 }
 
 // Scores each view from the fits of any number of slices, usually all. The score is 1 minus the

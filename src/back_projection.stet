@@ -1,30 +1,180 @@
 // Smears each view's sharpened rows back through the volume.
 
-import ./batch { Batch, Tile, padded_size, tile_size }
-import ./geometry { Placement, Shape, View }
-import ./lanes { Lanes, blend, lane_count, zeros }
+import ./batch { Batch, Tile, padded_size, sharp_value, tile_count, tile_number, tile_size }
+import ./geometry { Coordinate, Placement, Shape, View }
+import ./lanes { Lanes, blend, lane_count, lane_of, zeros }
+import ./ramp { Ramp }
 
-// Fills in a batch's slices from its `sharp_rows`.
-pub fn reconstruct(batch: Batch, views: [View], rows: [Lanes], edit slab: [F32]) {
+// The value of one cell, which says nothing of slabs, batches or tiles.
+pub spec fn density(
+  stack: [F32],
+  shape: Shape,
+  views: [View],
+  ramp: Ramp,
+  x: Int,
+  y: Coordinate,
+  z: Int,
+) -> F32 {
+  view = views.last() else return 0.0
+  earlier = density(stack, shape, views[..views.size - 1], ramp, x, y, z)
+  smeared(earlier, sharp_row(stack, shape, view, ramp, y), view.placement, shape, x, z)
+}
+
+spec fn sharp_row(stack: [F32], shape: Shape, view: View, ramp: Ramp, y: Coordinate) -> [F32] {
+  range_list(0, padded_size(shape)).map(at => sharp_value(stack, shape, view, ramp, at, y))
+}
+
+// What a cell's value becomes when one padded row is smeared over it.
+spec fn smeared(value: F32, row: [F32], placement: Placement, shape: Shape, x: Int, z: Int) -> F32 {
+  position = placement.landing(shape, x, z) else return value
+  (next, share) = geometry.between_pixels(position)
+  (left, right) = (row.get(next) else 0.0, row.get(next + 1) else 0.0)
+  value + (right - left).mul_add(share, left)
+}
+
+// Fills in a batch's slices, and leaves the rest of the slab alone.
+pub fn reconstruct(batch: Batch, stack: [F32], views: [View], ramp: Ramp, edit slab: [F32]) {
+  spec shape = batch.shape
+
+  claim every i in 0..slab.size {
+    lane = shape.slice_of(i) - batch.offset
+    identical(
+      slab[i],
+      if 0 <= lane < batch.slices {
+        density(stack, shape, views, ramp, shape.x_of(i), batch.first + lane, shape.z_of(i))
+      } else {
+        (old slab)[i]
+      },
+    )
+  }
+
+  rows = batch.sharp_rows(stack, views, ramp)
   var cells = List.filled(tile_size, zeros)
-  batch.each_tile(tile => {
+  for number in 0..tile_count(batch.shape) {
+    invariant every i in 0..slab.size {
+      lane = shape.slice_of(i) - batch.offset
+      identical(
+        slab[i],
+        if 0 <= lane < batch.slices and tile_number(shape, shape.x_of(i), shape.z_of(i)) < number {
+          density(stack, shape, views, ramp, shape.x_of(i), batch.first + lane, shape.z_of(i))
+        } else {
+          (old slab)[i]
+        },
+      )
+    }
+
+    tile = Tile.new(batch.shape, number)
     cells.fill(zeros)
     for i, view in views {
-      smear(rows.chunk(i, padded_size(batch.shape)), view.placement, batch.shape, tile, edit cells)
+      invariant every lane in 0..batch.slices {
+        every cell in 0..tile_size {
+          (x, z) = (tile.x_of(cell), tile.z_of(cell))
+          if tile.has(x, z) {
+            identical(
+              cells[cell][lane],
+              density(stack, shape, views[..i], ramp, x, batch.first + lane, z),
+            )
+          }
+        }
+      }
+
+      row = rows.chunk(i, padded_size(batch.shape))
+      prove every lane in 0..batch.slices {
+        identical(lane_of(row, lane), sharp_row(stack, shape, view, ramp, batch.first + lane))
+      }
+
+      smear(row, view.placement, batch.shape, tile, edit cells)
     }
 
     store(batch, tile, cells, edit slab)
-  })
+  }
 }
 
 simd fn smear(row: [Lanes], placement: Placement, shape: Shape, tile: Tile, edit cells: [Lanes]) {
-  tile.each_seen(placement, shape, (cell, next, share) => {
+  proved require tile.xs.end <= shape.width
+  claim every k in 0..lane_count {
+    every i, before in old cells {
+      (x, z) = (tile.x_of(i), tile.z_of(i))
+      after = smeared(before[k], lane_of(row, k), placement, shape, x, z)
+      identical(cells[i][k], if tile.has(x, z) { after } else { before[k] })
+    }
+  }
+
+  for depth in tile.zs.start..tile.zs.end {
+    invariant every k in 0..lane_count {
+      every i, before in old cells {
+        (x, z) = (tile.x_of(i), tile.z_of(i))
+        after = smeared(before[k], lane_of(row, k), placement, shape, x, z)
+        identical(cells[i][k], if tile.has(x, z) and z < depth { after } else { before[k] })
+      }
+    }
+
+    smear_line(row, placement, shape, tile, depth, edit cells)
+  }
+}
+
+inline fn smear_line(
+  row: [Lanes],
+  placement: Placement,
+  shape: Shape,
+  tile: Tile,
+  z: Coordinate,
+  edit cells: [Lanes],
+) {
+  proved require tile.xs.end <= shape.width
+  claim every k in 0..lane_count {
+    every i, before in old cells {
+      x = i - tile.index(0, z)
+      after = smeared(before[k], lane_of(row, k), placement, shape, x, z)
+      identical(cells[i][k], if tile.xs.start <= x < tile.xs.end { after } else { before[k] })
+    }
+  }
+
+  spec seen = placement.span(shape.width, z)
+  prove every x in 0..shape.width {
+    (seen.start <= x < seen.end) == (placement.landing(shape, x, z) is not none)
+  }
+
+  tile.each_seen(placement, shape, z, (cell, next, share) => {
+    invariant every k in 0..lane_count {
+      every i, before in old cells {
+        x = i - tile.index(0, z)
+        after = smeared(before[k], lane_of(row, k), placement, shape, x, z)
+        is_done = max(tile.xs.start, seen.start) <= x and i < cell
+        identical(cells[i][k], if is_done { after } else { before[k] })
+      }
+    }
+
     values = blend(row[next], row[next + 1], share)
+    prove every k in 0..lane_count {
+      not 0 <= cell < cells.size
+        or identical(
+          cells[cell][k] + values[k],
+          smeared(cells[cell][k], lane_of(row, k), placement, shape, cell - tile.index(0, z), z),
+        )
+    }
+
     for k in 0..lane_count { cells[cell][k] += values[k] }
   })
 }
 
 fn store(batch: Batch, tile: Tile, cells: [Lanes], edit slab: [F32]) {
+  proved require cells.size == tile_size,
+    tile.xs.end <= batch.shape.width,
+    tile.zs.end <= batch.shape.thickness
+  claim every i in 0..slab.size {
+    (x, lane, z) =
+      (batch.shape.x_of(i), batch.shape.slice_of(i) - batch.offset, batch.shape.z_of(i))
+    identical(
+      slab[i],
+      if 0 <= lane < batch.slices and tile.has(x, z) {
+        cells[tile.index(x, z)][lane]
+      } else {
+        (old slab)[i]
+      },
+    )
+  }
+
   for lane in 0..batch.slices {
     for z in tile.zs.start..tile.zs.end {
       edit line = slab.chunk(batch.line(lane, z), batch.shape.width)

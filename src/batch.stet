@@ -1,6 +1,6 @@
 // Reads the image rows that a batch of slices needs, and cuts the batch into tiles.
 
-import ./geometry { Coordinate, Placement, Shape, Span, View }
+import ./geometry { Coordinate, Extent, Placement, Shape, Span, View }
 import ./lanes { Lanes, lane_count, lane_of, zeros }
 import ./ramp { Ramp, Scratch }
 
@@ -13,12 +13,9 @@ pub data Batch {
   slices: Int where 1 <= it <= lane_count,
 } where first + slices <= shape.height
 
-// Cuts a slab of this many cells into batches.
-pub fn each_in_slab(shape: Shape, first: Coordinate, cells: Size, visit: fn(Batch)) {
-  slices = cells / shape.slice_size()
-  for offset in 0..slices by lane_count {
-    visit(Batch { shape, first: first + offset, offset, slices: min(lane_count, slices - offset) })
-  }
+// Returns the batch that begins `offset` slices into a slab, which has `slices` from `first` on.
+pub fn Batch.new(shape: Shape, first: Coordinate, slices: Size, offset: Size) -> Batch {
+  Batch { shape, first: first + offset, offset, slices: min(lane_count, slices - offset) }
 }
 
 // Returns the number, within the slab, of a lane's line at depth z.
@@ -163,13 +160,38 @@ pub const tile_size = tile_width * tile_depth
 
 // A rectangle of cells, which is at the same place in each slice of a batch.
 pub data Tile { xs: Span, zs: Span }
+  where xs.end - xs.start <= tile_width and zs.end - zs.start <= tile_depth
 
-pub inline fn Batch.each_tile(self, visit: fn(Tile)) {
-  for z in 0..@shape.thickness by tile_depth {
-    zs = Span { start: z, end: min(z + tile_depth, @shape.thickness) }
-    for x in 0..@shape.width by tile_width {
-      visit(Tile { xs: Span { start: x, end: min(x + tile_width, @shape.width) }, zs })
-    }
+pub spec fn Tile.has(self, x: Int, z: Int) -> Bool {
+  @xs.start <= x < @xs.end and @zs.start <= z < @zs.end
+}
+
+fn tiles_across(shape: Shape) -> Extent { shape.width.ceil_div(tile_width) }
+
+pub fn tile_count(shape: Shape) -> Size {
+  claim every z in 0..shape.thickness {
+    every x in 0..shape.width { 0 <= tile_number(shape, x, z) < result }
+  }
+
+  tiles_across(shape) * shape.thickness.ceil_div(tile_depth)
+}
+
+// The number of the one tile that has a cell.
+pub spec fn tile_number(shape: Shape, x: Int, z: Int) -> Int {
+  z / tile_depth * tiles_across(shape) + x / tile_width
+}
+
+pub fn Tile.new(shape: Shape, number: Size) -> Tile {
+  claim result.xs.end <= shape.width and result.zs.end <= shape.thickness
+  claim every z in 0..shape.thickness {
+    every x in 0..shape.width { result.has(x, z) == (tile_number(shape, x, z) == number) }
+  }
+
+  left = number % tiles_across(shape) * tile_width
+  top = number / tiles_across(shape) * tile_depth
+  Tile {
+    xs: Span { start: left, end: min(left + tile_width, shape.width) },
+    zs: Span { start: top, end: min(top + tile_depth, shape.thickness) },
   }
 }
 
@@ -178,17 +200,28 @@ pub fn Tile.index(self, x: Coordinate, z: Coordinate) -> Int {
   (z - @zs.start) * tile_width + x - @xs.start
 }
 
-// Calls `visit` with each cell of the tile that lands between the image's left and right edges. It
-// gets the cell's index, and the result of `between_pixels` for where it lands.
-pub inline fn Tile.each_seen(self, placement: Placement, shape: Shape, visit: fn(Int, Int, F32)) {
-  for z in @zs.start..@zs.end {
-    seen = placement.span(shape.width, z)
-    (start, end) = (max(seen.start, @xs.start), min(seen.end, @xs.end))
-    var position = placement.across(start, z)
-    for cell in @index(start, z)..@index(end, z) {
-      (next, share) = geometry.between_pixels(position)
-      visit(cell, next, share)
-      position += placement.per_x
-    }
+// These two undo `index`.
+pub spec fn Tile.x_of(self, cell: Int) -> Int { @xs.start + cell % tile_width }
+
+pub spec fn Tile.z_of(self, cell: Int) -> Int { @zs.start + cell / tile_width }
+
+// Calls `visit` with each of the tile's cells at depth z that lands between the image's left and
+// right edges. It gets the cell's index, and the result of `between_pixels` for where it lands.
+pub inline fn Tile.each_seen(
+  self,
+  placement: Placement,
+  shape: Shape,
+  z: Coordinate,
+  visit: fn(Int, Int, F32),
+) {
+  seen = placement.span(shape.width, z)
+  (start, end) = (max(seen.start, @xs.start), min(seen.end, @xs.end))
+  var position = placement.across(start, z)
+  for cell in @index(start, z)..@index(end, z) {
+    invariant position == placement.across(start, z) + (cell - @index(start, z)) * placement.per_x
+
+    (next, share) = geometry.between_pixels(position)
+    visit(cell, next, share)
+    position += placement.per_x
   }
 }

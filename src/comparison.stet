@@ -4,7 +4,7 @@
 // So each view is compared with what the others predict: the volume, less that view's smear.
 
 import math
-import ./batch { Batch, Tile, padded_size, tile_size }
+import ./batch { Batch, Tile, padded_size, tile_count, tile_size }
 import ./geometry { Placement, Shape, Span, View }
 import ./lanes { Lanes, blend, lane_count, zeros }
 
@@ -86,7 +86,8 @@ fn binned(row: [Lanes], pixels: Span, lane: Int) -> List<F64> {
 fn project(batch: Batch, views: [View], rows: [Lanes], slab: [F32]) -> List<Lanes> {
   size = padded_size(batch.shape)
   var predicted = List.filled(rows.size, zeros), cells = List.filled(tile_size, zeros)
-  batch.each_tile(tile => {
+  for number in 0..tile_count(batch.shape) {
+    tile = Tile.new(batch.shape, number)
     load(batch, tile, slab, edit cells)
     for i, view in views {
       project_tile(
@@ -98,7 +99,7 @@ fn project(batch: Batch, views: [View], rows: [Lanes], slab: [F32]) -> List<Lane
         edit predicted.chunk(i, size),
       )
     }
-  })
+  }
 
   // The padding stands for the outer half of each end pixel.
   for i in 0..views.size {
@@ -129,11 +130,13 @@ simd fn project_tile(
   own: [Lanes],
   edit predicted: [Lanes],
 ) {
-  tile.each_seen(placement, shape, (cell, next, share) => {
-    smeared = blend(own[next], own[next + 1], share)
-    var others = zeros
-    for k in 0..lane_count { others[k] = cells[cell][k] - smeared[k] }
-    for k in 0..lane_count { predicted[next][k] += (1.0 - share) * others[k] }
-    for k in 0..lane_count { predicted[next + 1][k] += share * others[k] }
-  })
+  for z in tile.zs.start..tile.zs.end {
+    tile.each_seen(placement, shape, z, (cell, next, share) => {
+      smeared = blend(own[next], own[next + 1], share)
+      var others = zeros
+      for k in 0..lane_count { others[k] = cells[cell][k] - smeared[k] }
+      for k in 0..lane_count { predicted[next][k] += (1.0 - share) * others[k] }
+      for k in 0..lane_count { predicted[next + 1][k] += share * others[k] }
+    })
+  }
 }

@@ -30,6 +30,13 @@ pub spec fn Shape.holds_slab(self, first: Int, cells: Int) -> Bool {
     and first + cells / (@width * @thickness) <= @height
 }
 
+// Where cell i of a slab is. Its slice counts from the start of that slab.
+pub spec fn Shape.x_of(self, i: Int) -> Int { i % @width }
+
+pub spec fn Shape.slice_of(self, i: Int) -> Int { i / @width / @thickness }
+
+pub spec fn Shape.z_of(self, i: Int) -> Int { i / @width % @thickness }
+
 // Where one view puts the volume on its image.
 pub data Placement {
   // Where the center of the cell (0, 0, 0) lands.
@@ -82,6 +89,12 @@ pub fn Placement.down(self, y: Coordinate) -> Int { @top + y * one_pixel }
 pub spec fn Placement.saw(self, shape: Shape, x: Int, y: Int, z: Int) -> Bool {
   0 <= @left + x * @per_x + z * @per_z < shape.width * one_pixel
     and 0 <= @top + y * one_pixel < shape.height * one_pixel
+}
+
+// How far from the image's left edge a cell lands, if that's between its left and right edges.
+pub spec fn Placement.landing(self, shape: Shape, x: Int, z: Int) -> Int? {
+  position = @left + x * @per_x + z * @per_z
+  if 0 <= position < shape.width * one_pixel { position } else { none }
 }
 
 pub fn Placement.sees_slice(self, shape: Shape, y: Coordinate) -> Bool {

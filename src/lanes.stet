@@ -22,6 +22,8 @@ pub spec fn lane_of(row: [Lanes], lane: Int) -> [F32] {
 
 // Returns the values that are `share` of the way from `a` to `b`.
 pub inline fn blend(a: Lanes, b: Lanes, share: F32) -> Lanes {
+  claim every k in 0..lane_count { identical(result[k], (b[k] - a[k]).mul_add(share, a[k])) }
+
   var blended = zeros
   for k in 0..lane_count { blended[k] = (b[k] - a[k]).mul_add(share, a[k]) }
   blended
