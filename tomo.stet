@@ -13,7 +13,7 @@ import ./src/coverage
 import ./src/geometry { Coordinate, Extent, Placement, Shape, View }
 import ./src/lanes
 import ./src/ramp { Ramp }
-import ./src/screening { Verdict }
+import ./src/screening { Verdict, image_at, images_in, verdict_of }
 import ./src/weights
 
 // The most that a width, a height, a thickness or a shift can be.
@@ -91,8 +91,13 @@ pub type Plan { shape: Shape, reports: List<ViewReport>, accepted: List<View>, r
 
 // Looks through the stack, rejects its blacked-out views and weights the rest.
 export fn Plan.new(stack: [F32], tilts: [Tilt], settings: Settings) -> Plan fails Problem {
+  claim succeeds == is_usable(stack, tilts, settings)
   claim if succeeds {
     result.shape == settings.shape() and result.reports.size == tilts.size
+  }
+
+  claim if succeeds {
+    every i, report in result.reports { report.verdict == verdict_at(stack, settings, i) }
   }
 
   // Each view is placed by its own tilt and shifts.
@@ -111,6 +116,7 @@ export fn Plan.new(stack: [F32], tilts: [Tilt], settings: Settings) -> Plan fail
   if stack.size != tilts.size * shape.image_size() { fail :wrong_stack_size }
 
   verdicts = screening.judge(stack, shape.image_size(), settings.dark_fraction)
+  prove every i in 0..tilts.size { verdicts[i] == verdict_at(stack, settings, i) }
   every_image = List.filled_by(tilts.size, i => i)
   prove every_image == range_list(0, tilts.size)
   images = every_image.filter(i => verdicts[i] == :accepted)
@@ -130,6 +136,32 @@ export fn Plan.new(stack: [F32], tilts: [Tilt], settings: Settings) -> Plan fail
 
   prove accepted.map(view => view.image) == images
   Plan { shape, reports, accepted, ramp: Ramp.new(shape.width) }
+}
+
+// Whether a series has to be accepted. The limits are NOTES.md's, written out so that a slip in the
+// code's constants would show.
+spec fn is_usable(stack: [F32], tilts: [Tilt], settings: Settings) -> Bool {
+  1 <= settings.width <= 1_048_576
+    and 1 <= settings.height <= 1_048_576
+    and 1 <= settings.thickness <= 1_048_576
+    and 0.0 <= settings.dark_fraction <= 1.0
+    and tilts.size <= 65_535
+    and stack.size == tilts.size * (settings.width * settings.height)
+    and (any i in 0..tilts.size { verdict_at(stack, settings, i) == :accepted })
+    and every i, tilt in tilts {
+      verdict_at(stack, settings, i) != :accepted or tilt.is_in_range()
+    }
+}
+
+spec fn Tilt.is_in_range(self) -> Bool {
+  @degrees.abs() <= 90.0 and @shift_x.abs() <= 1_048_576.0 and @shift_y.abs() <= 1_048_576.0
+}
+
+// The right verdict for view i.
+spec fn verdict_at(stack: [F32], settings: Settings, i: Int) -> Verdict {
+  opaque
+  size = settings.width * settings.height
+  verdict_of(image_at(stack, size, i), images_in(stack, size), settings.dark_fraction)
 }
 
 fn Settings.shape(self) -> Shape? {

@@ -16,13 +16,63 @@ const max_pixel: F32 = 1e20
 // stack whose images were shifted to a mean of zero.
 type Exposure = lit(F64) | blank | corrupt
 
+// The rule for one of a series' images. To be under a fraction of the second brightest is to be
+// under that fraction of at least two.
+pub spec fn verdict_of(image: [F32], images: [List<F32>], dark_fraction: F64) -> Verdict {
+  if is_corrupt(image) { return :corrupt }
+  if is_flat(image) { return :blank }
+  if images.count(other => outshines(other, image, dark_fraction)) >= 2 { :dark } else { :accepted }
+}
+
+pub spec fn images_in(stack: [F32], image_size: Int) -> [List<F32>] {
+  if image_size <= 0 { return [] }
+  range_list(0, stack.size / image_size).map(i => image_at(stack, image_size, i))
+}
+
+pub spec fn image_at(stack: [F32], image_size: Int, i: Int) -> List<F32> {
+  (start, end) = (i * image_size, (i + 1) * image_size)
+  if 0 <= start <= end <= stack.size { stack[start..end] } else { [] }
+}
+
+spec fn is_corrupt(image: [F32]) -> Bool {
+  any pixel in image { not -1e20 <= pixel <= 1e20 }
+}
+
+spec fn is_flat(image: [F32]) -> Bool {
+  every pixel in image { pixel == image[0] }
+}
+
+spec fn outshines(other: [F32], image: [F32], dark_fraction: F64) -> Bool {
+  not is_corrupt(other)
+    and not is_flat(other)
+    and brightness_of(image) < dark_fraction * brightness_of(other)
+}
+
+spec fn brightness_of(image: [F32]) -> F64 { total_of(image) / F64(image.size) }
+
+spec fn total_of(pixels: [F32]) -> F64 {
+  last = pixels.last() else return 0.0
+  total_of(pixels[..pixels.size - 1]) + F64(last.abs())
+}
+
 // Returns a verdict for each image in the stack.
 pub fn judge(stack: [F32], image_size: Int, dark_fraction: F64) -> List<Verdict> {
   require image_size > 0, stack.size % image_size == 0
+  proved require 0.0 <= dark_fraction <= 1.0
+
+  spec images = images_in(stack, image_size)
+
   claim result.size == stack.size / image_size
+  claim every i, image in images { result[i] == verdict_of(image, images, dark_fraction) }
 
   exposures = List.filled_by(stack.size / image_size, i => measure(stack.chunk(i, image_size)))
-  threshold = dark_fraction * reference_brightness(exposures)
+  prove every i, image in images { describes(exposures[i], image) }
+  threshold = dark_threshold(exposures, dark_fraction)
+  prove every image in images {
+    exposures.count(other => is_dark_beside(brightness_of(image), other, dark_fraction))
+      == images.count(other => outshines(other, image, dark_fraction))
+  }
+
   exposures.map(exposure => match exposure {
     :lit(brightness) => if brightness < threshold { Verdict.dark } else { :accepted }
     :blank => :blank
@@ -32,23 +82,61 @@ pub fn judge(stack: [F32], image_size: Int, dark_fraction: F64) -> List<Verdict>
 
 // The reference is the second brightest view. The brightest would let one overexposed view reject
 // all the others. A median would fail once half were dark, and would give dark views a say.
-fn reference_brightness(exposures: [Exposure]) -> F64 {
+fn dark_threshold(exposures: [Exposure], dark_fraction: F64) -> F64 {
+  proved require 0.0 <= dark_fraction <= 1.0
+  proved require every exposure in exposures { is_in_range(exposure) }
+  claim every level: F64 {
+    brighter = exposures.count(other => is_dark_beside(level, other, dark_fraction))
+    if level >= 0.0 { (level < result) == (brighter >= 2) }
+  }
+
   var brightest = 0.0, second = 0.0
-  for exposure in exposures {
+  for at, exposure in exposures {
+    invariant 0.0 <= second <= brightest <= 1e21
+    invariant every level: F64 {
+      brighter = exposures[..at].count(other => is_dark_beside(level, other, dark_fraction))
+      if level >= 0.0 {
+        (level < dark_fraction * brightest) == (brighter >= 1)
+          and (level < dark_fraction * second) == (brighter >= 2)
+      }
+    }
+
     if exposure is :lit(brightness) {
       second = max(second, min(brightest, brightness))
       brightest = max(brightest, brightness)
     }
   }
 
-  second
+  dark_fraction * second
+}
+
+spec fn is_dark_beside(level: F64, other: Exposure, dark_fraction: F64) -> Bool {
+  other is :lit(brightness) and level < dark_fraction * brightness
+}
+
+// The limit leaves room for rounding. It only has to rule out infinity.
+spec fn is_in_range(exposure: Exposure) -> Bool {
+  if exposure is :lit(brightness) { 0.0 <= brightness <= 1e21 } else { true }
+}
+
+spec fn describes(exposure: Exposure, image: [F32]) -> Bool {
+  match exposure {
+    :corrupt => is_corrupt(image)
+    :blank => not is_corrupt(image) and is_flat(image)
+    :lit(brightness) =>
+      not is_corrupt(image) and not is_flat(image) and identical(brightness, brightness_of(image))
+  }
 }
 
 fn measure(image: [F32]) -> Exposure {
   require not image.is_empty()
+  claim describes(result, image) and is_in_range(result)
 
   var total = 0.0
-  for pixel in image {
+  for at, pixel in image {
+    invariant identical(total, total_of(image[..at]))
+    invariant 0.0 <= total <= F64(at) * 2e20
+
     if not (pixel.abs() <= max_pixel) { return :corrupt }
     total += F64(pixel.abs())
   }
