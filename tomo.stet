@@ -88,6 +88,12 @@ pub type Plan { shape: Shape, reports: List<ViewReport>, accepted: List<View>, r
   claim @accepted.map(view => view.image)
     == range_list(0, @reports.size).filter(i => @reports[i].verdict == :accepted)
   claim @accepted.size <= max_views
+  // The weights that are used are the ones reported, and a rejected view weighs nothing.
+  claim every view in @accepted {
+    @reports.get(view.image) is some(report) and identical(report.weight, view.weight)
+  }
+  claim every report in @reports { report.verdict == :accepted or report.weight == 0.0 }
+  claim every view in @accepted { 0.0 <= view.weight <= 180.0 }
 
 // Looks through the stack, rejects its blacked-out views and weights the rest.
 export fn Plan.new(stack: [F32], tilts: [Tilt], settings: Settings) -> Plan fails Problem {
@@ -98,6 +104,12 @@ export fn Plan.new(stack: [F32], tilts: [Tilt], settings: Settings) -> Plan fail
 
   claim if succeeds {
     every i, report in result.reports { report.verdict == verdict_at(stack, settings, i) }
+  }
+
+  // A view is weighted by its accepted neighbors alone.
+  claim if succeeds {
+    angles = result.accepted.map(view => tilts[view.image].degrees)
+    every i, view in result.accepted { view.weight == weights.weight_among(angles, angles[i]) }
   }
 
   // Each view is placed by its own tilt and shifts.
@@ -124,7 +136,8 @@ export fn Plan.new(stack: [F32], tilts: [Tilt], settings: Settings) -> Plan fail
 
   // An aligner has nothing to go on in a black image, so a rejected view's tilt may be nonsense.
   placements = images.map(image => tilts[image].placement(shape, image))
-  degrees = weights.angular_weights(images.map(image => tilts[image].degrees))
+  accepted_angles = images.map(image => tilts[image].degrees)
+  degrees = weights.angular_weights(accepted_angles)
   accepted = List.filled_by(images.size, i => View {
     image: images[i],
     placement: placements[i],
@@ -132,7 +145,20 @@ export fn Plan.new(stack: [F32], tilts: [Tilt], settings: Settings) -> Plan fail
   })
 
   var reports = verdicts.map(verdict => ViewReport { verdict, weight: 0.0 })
-  for view in accepted { reports[view.image].weight = view.weight }
+  prove every j in 0..images.size {
+    every i in 0..j { images[i] < images[j] }
+  }
+
+  for at, view in accepted {
+    invariant every i in 0..at { identical(reports[images[i]].weight, degrees[i]) }
+    invariant every i, report in reports {
+      report.verdict == verdicts[i] and (report.verdict == :accepted or report.weight == 0.0)
+    }
+
+    reports[view.image].weight = view.weight
+  }
+
+  prove identical(accepted.map(view => tilts[view.image].degrees), accepted_angles)
 
   prove accepted.map(view => view.image) == images
   Plan { shape, reports, accepted, ramp: Ramp.new(shape.width) }
