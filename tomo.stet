@@ -6,14 +6,14 @@
 
 part rules
 
-import ./src/back_projection
+import ./src/back_projection { are_same_views, density, same_density }
 import ./src/batch { Batch, padded_size, tile_size }
 import ./src/comparison { Fit }
 import ./src/coverage
-import ./src/geometry { Coordinate, Extent, Placement, Shape, View }
+import ./src/geometry { Coordinate, Extent, Placement, Shape, View, image_at }
 import ./src/lanes
 import ./src/ramp { Ramp }
-import ./src/screening { Verdict, image_at, images_in, verdict_of }
+import ./src/screening { Verdict, images_in, verdict_of }
 import ./src/weights
 
 // The most that a width, a height, a thickness or a shift can be.
@@ -106,21 +106,9 @@ export fn Plan.new(stack: [F32], tilts: [Tilt], settings: Settings) -> Plan fail
     every i, report in result.reports { report.verdict == verdict_at(stack, settings, i) }
   }
 
-  // A view is weighted by its accepted neighbors alone.
-  claim if succeeds {
-    angles = result.accepted.map(view => tilts[view.image].degrees)
-    every i, view in result.accepted { view.weight == weights.weight_among(angles, angles[i]) }
-  }
-
-  // Each view is placed by its own tilt and shifts.
-  claim if succeeds {
-    every view in result.accepted {
-      tilt = tilts[view.image]
-      if Placement.new(result.shape, tilt.degrees, tilt.shift_x, tilt.shift_y) returns placement {
-        view.placement == placement
-      }
-    }
-  }
+  claim if succeeds { are_placed(result.accepted, result.shape, tilts) }
+  claim if succeeds { are_weighted(result.accepted, tilts) }
+  claim if succeeds { identical(result.ramp, Ramp.new(result.shape.width)) }
 
   shape = settings.shape() else fail :bad_size
   if not 0.0 <= settings.dark_fraction <= 1.0 { fail :bad_dark_fraction }
@@ -134,23 +122,56 @@ export fn Plan.new(stack: [F32], tilts: [Tilt], settings: Settings) -> Plan fail
   images = every_image.filter(i => verdicts[i] == :accepted)
   if images.is_empty() { fail :no_usable_views }
 
+  prove verdict_at(stack, settings, images[0]) == :accepted
+
   // An aligner has nothing to go on in a black image, so a rejected view's tilt may be nonsense.
+  accepted = views_of(images, shape, tilts)
+  Plan { shape, reports: reports_of(verdicts, accepted), accepted, ramp: Ramp.new(shape.width) }
+}
+
+// Places and weights the views of these images.
+fn views_of(images: [Int], shape: Shape, tilts: [Tilt]) -> List<View> fails Problem {
+  proved require every image in images { 0 <= image < tilts.size }
+  claim succeeds == every image in images { tilts[image].is_in_range() }
+  claim if succeeds { result.map(view => view.image) == images }
+  claim if succeeds { are_placed(result, shape, tilts) }
+  claim if succeeds { are_weighted(result, tilts) }
+
   placements = images.map(image => tilts[image].placement(shape, image))
-  accepted_angles = images.map(image => tilts[image].degrees)
-  degrees = weights.angular_weights(accepted_angles)
-  accepted = List.filled_by(images.size, i => View {
+  angles = images.map(image => tilts[image].degrees)
+  degrees = weights.angular_weights(angles)
+  views = List.filled_by(images.size, i => View {
     image: images[i],
     placement: placements[i],
     weight: degrees[i],
   })
 
+  prove identical(angles_of(views, tilts), angles)
+  prove identical(views.map(view => view.weight), degrees)
+  views
+}
+
+fn reports_of(verdicts: [Verdict], accepted: [View]) -> List<ViewReport> {
+  proved require accepted.map(view => view.image)
+    == range_list(0, verdicts.size).filter(i => verdicts[i] == :accepted)
+  claim result.size == verdicts.size
+  claim every i, report in result {
+    report.verdict == verdicts[i] and (report.verdict == :accepted or report.weight == 0.0)
+  }
+
+  claim every view in accepted { identical(result[view.image].weight, view.weight) }
+
   var reports = verdicts.map(verdict => ViewReport { verdict, weight: 0.0 })
+  spec images = accepted.map(view => view.image)
   prove every j in 0..images.size {
     every i in 0..j { images[i] < images[j] }
   }
 
   for at, view in accepted {
-    invariant every i in 0..at { identical(reports[images[i]].weight, degrees[i]) }
+    invariant every i in 0..at {
+      identical(reports[accepted[i].image].weight, accepted[i].weight)
+    }
+
     invariant every i, report in reports {
       report.verdict == verdicts[i] and (report.verdict == :accepted or report.weight == 0.0)
     }
@@ -158,10 +179,28 @@ export fn Plan.new(stack: [F32], tilts: [Tilt], settings: Settings) -> Plan fail
     reports[view.image].weight = view.weight
   }
 
-  prove identical(accepted.map(view => tilts[view.image].degrees), accepted_angles)
+  reports
+}
 
-  prove accepted.map(view => view.image) == images
-  Plan { shape, reports, accepted, ramp: Ramp.new(shape.width) }
+// Whether each view is placed by its own tilt and shifts.
+spec fn are_placed(views: [View], shape: Shape, tilts: [Tilt]) -> Bool {
+  every view in views {
+    tilts.get(view.image) is some(tilt)
+      and tilt.is_in_range()
+      and view.placement == Placement.new(shape, tilt.degrees, tilt.shift_x, tilt.shift_y)
+  }
+}
+
+// Whether each view is weighted by its neighbors among these views alone.
+spec fn are_weighted(views: [View], tilts: [Tilt]) -> Bool {
+  angles = angles_of(views, tilts)
+  every i, view in views {
+    identical(view.weight, weights.weight_among(angles, angles[i])) and 0.0 <= view.weight <= 180.0
+  }
+}
+
+spec fn angles_of(views: [View], tilts: [Tilt]) -> [F64] {
+  views.map(view => tilts.get(view.image)?.degrees else 0.0)
 }
 
 // Whether a series has to be accepted. The limits are NOTES.md's, written out so that a slip in the
@@ -199,6 +238,9 @@ fn Settings.shape(self) -> Shape? {
 }
 
 fn Tilt.placement(self, shape: Shape, image: Size) -> Placement fails Problem {
+  claim succeeds == @is_in_range()
+  claim if succeeds { result == Placement.new(shape, @degrees, @shift_x, @shift_y) }
+
   if not geometry.is_valid_tilt(@degrees) { fail :bad_tilt(image) }
   if not (geometry.is_valid_shift(@shift_x) and geometry.is_valid_shift(@shift_y)) {
     fail :bad_shift(image)
@@ -246,7 +288,7 @@ export fn Plan.reconstruct(self, stack: [F32], first_slice: Int, edit slab: [F32
 // The right value for cell i of a slab that begins with slice `first`.
 spec fn Plan.value_at(self, stack: [F32], first: Int, i: Int) -> F32 {
   y = Coordinate.of(first + @shape.slice_of(i)) else return 0.0
-  back_projection.density(stack, @shape, @accepted, @ramp, @shape.x_of(i), y, @shape.z_of(i))
+  density(stack, @shape, @accepted, @ramp, @shape.x_of(i), y, @shape.z_of(i))
 }
 
 // Sets each cell of a slab to the number of accepted views that saw it.

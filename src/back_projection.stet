@@ -1,7 +1,9 @@
 // Smears each view's sharpened rows back through the volume.
 
-import ./batch { Batch, Tile, padded_size, sharp_value, tile_count, tile_number, tile_size }
-import ./geometry { Coordinate, Placement, Shape, View }
+import ./batch {
+  Batch, Tile, image_row, padded_size, sharp_value, tile_count, tile_number, tile_size,
+}
+import ./geometry { Coordinate, Placement, Shape, View, image_at }
 import ./lanes { Lanes, blend, lane_count, lane_of, zeros }
 import ./ramp { Ramp }
 
@@ -30,6 +32,54 @@ spec fn smeared(value: F32, row: [F32], placement: Placement, shape: Shape, x: I
   (next, share) = geometry.between_pixels(position)
   (left, right) = (row.get(next) else 0.0, row.get(next + 1) else 0.0)
   value + (right - left).mul_add(share, left)
+}
+
+// Whether two lists of views differ in nothing but where their images are stored.
+pub spec fn are_same_views(
+  shape: Shape,
+  stack: [F32],
+  views: [View],
+  other_stack: [F32],
+  others: [View],
+) -> Bool {
+  size = shape.image_size()
+  views.size == others.size and every i, view in views {
+    view.placement == others[i].placement
+      and identical(view.weight, others[i].weight)
+      and identical(image_at(stack, size, view.image), image_at(other_stack, size, others[i].image))
+  }
+}
+
+// No image reaches a cell unless one of the views names it.
+pub proof fn same_density(
+  shape: Shape,
+  ramp: Ramp,
+  stack: [F32],
+  views: [View],
+  other_stack: [F32],
+  others: [View],
+  x: Int,
+  y: Coordinate,
+  z: Int,
+) {
+  require are_same_views(shape, stack, views, other_stack, others)
+  claim identical(
+    density(stack, shape, views, ramp, x, y, z),
+    density(other_stack, shape, others, ramp, x, y, z),
+  )
+
+  if views.size > 0 {
+    last = views.size - 1
+    same_density(shape, ramp, stack, views[..last], other_stack, others[..last], x, y, z)
+    prove identical(
+      image_row(stack, shape, views[last], y),
+      image_row(other_stack, shape, others[last], y),
+    )
+    prove identical(
+      sharp_row(stack, shape, views[last], ramp, y),
+      sharp_row(other_stack, shape, others[last], ramp, y),
+    )
+  }
 }
 
 // Fills in a batch's slices, and leaves the rest of the slab alone.

@@ -1,6 +1,6 @@
 // Reads the image rows that a batch of slices needs, and cuts the batch into tiles.
 
-import ./geometry { Coordinate, Extent, Placement, Shape, Span, View }
+import ./geometry { Coordinate, Extent, Placement, Shape, Span, View, image_at }
 import ./lanes { Lanes, lane_count, lane_of, zeros }
 import ./ramp { Ramp, Scratch }
 
@@ -41,7 +41,7 @@ pub spec fn image_value(stack: [F32], shape: Shape, view: View, x: Int, y: Coord
 }
 
 pub spec fn pixel_at(stack: [F32], shape: Shape, image: Int, x: Int, y: Int) -> F32 {
-  stack.get(image * shape.image_size() + y * shape.width + x) else 0.0
+  image_at(stack, shape.image_size(), image).get(y * shape.width + x) else 0.0
 }
 
 // Reads the row of a view that each slice lands on, which may lie between two rows of pixels. A

@@ -37,6 +37,12 @@ pub spec fn Shape.slice_of(self, i: Int) -> Int { i / @width / @thickness }
 
 pub spec fn Shape.z_of(self, i: Int) -> Int { i / @width % @thickness }
 
+// Image i of a stack.
+pub spec fn image_at(stack: [F32], image_size: Int, i: Int) -> List<F32> {
+  (start, end) = (i * image_size, (i + 1) * image_size)
+  if 0 <= start <= end <= stack.size { stack[start..end] } else { [] }
+}
+
 // Where one view puts the volume on its image.
 pub data Placement {
   // Where the center of the cell (0, 0, 0) lands.

@@ -1,5 +1,7 @@
 // Decides which views are fit to use.
 
+import ./geometry { image_at }
+
 pub type Verdict =
   | accepted
   // It's far darker than the rest of the series, as when a grid bar blocks the beam.
@@ -29,11 +31,6 @@ pub spec fn images_in(stack: [F32], image_size: Int) -> [List<F32>] {
   range_list(0, stack.size / image_size).map(i => image_at(stack, image_size, i))
 }
 
-pub spec fn image_at(stack: [F32], image_size: Int, i: Int) -> List<F32> {
-  (start, end) = (i * image_size, (i + 1) * image_size)
-  if 0 <= start <= end <= stack.size { stack[start..end] } else { [] }
-}
-
 spec fn is_corrupt(image: [F32]) -> Bool {
   any pixel in image { not -1e20 <= pixel <= 1e20 }
 }
@@ -48,11 +45,23 @@ spec fn outshines(other: [F32], image: [F32], dark_fraction: F64) -> Bool {
     and brightness_of(image) < dark_fraction * brightness_of(other)
 }
 
-spec fn brightness_of(image: [F32]) -> F64 { total_of(image) / F64(image.size) }
+spec fn brightness_of(image: [F32]) -> F64 { total_of(image) / F64(Size.of(image.size) else 0) }
 
 spec fn total_of(pixels: [F32]) -> F64 {
   last = pixels.last() else return 0.0
   total_of(pixels[..pixels.size - 1]) + F64(last.abs())
+}
+
+// Leaving out the rejected images leaves no more to outshine the others.
+pub proof fn accepted_images_stay_so(images: [List<F32>], dark_fraction: F64) {
+  spec kept = images.filter(image => verdict_of(image, images, dark_fraction) == :accepted)
+
+  claim every image in kept { verdict_of(image, kept, dark_fraction) == :accepted }
+
+  prove every image in kept {
+    kept.count(other => outshines(other, image, dark_fraction))
+      <= images.count(other => outshines(other, image, dark_fraction))
+  }
 }
 
 // Returns a verdict for each image in the stack.

@@ -56,7 +56,7 @@ pub fn angular_weights(tilts: [F64]) -> List<F64> {
   require not tilts.is_empty()
   proved require every tilt in tilts { tilt.abs() <= 90.0 }
   claim result.size == tilts.size
-  claim every i, tilt in tilts { result[i] == weight_among(tilts, tilt) }
+  claim every i, tilt in tilts { identical(result[i], weight_among(tilts, tilt)) }
 
   // No view is subtracted from the volume, swamps it or fills it with NaN.
   claim every weight in result { 0.0 <= weight <= 180.0 }
@@ -73,7 +73,7 @@ fn weight_in(sorted: [F64], tilt: F64, tilts: ProofOnly<List<F64>>) -> F64 {
     every i in 0..j { sorted[i] <= sorted[j] }
   }
 
-  claim result == weight_among(tilts, tilt)
+  claim identical(result, weight_among(tilts, tilt))
   claim 0.0 <= result <= 180.0
 
   prove every other in sorted { other.abs() <= 90.0 }
@@ -110,9 +110,7 @@ fn weight_in(sorted: [F64], tilt: F64, tilts: ProofOnly<List<F64>>) -> F64 {
     range_of(tilts),
   )
   arc = reach(below, tilt, above, range)
-  spec right_arc =
-    arc_of(nearest_below(tilts, tilt), tilt, nearest_above(tilts, tilt), range_of(tilts))
-  proof equal_shares(arc, right_arc, F64(end - start))
+  proof share_is_in_range(arc, F64(end - start))
   arc / F64(end - start)
 }
 
@@ -133,6 +131,8 @@ fn reach(below: F64?, tilt: F64, above: F64?, range: F64) -> F64 {
 
 spec fn are_in_order(below: F64?, tilt: F64, above: F64?) -> Bool {
   -90.0 <= (below else tilt) <= tilt <= (above else tilt) <= 90.0
+    and below != tilt
+    and above != tilt
 }
 
 // Equal floats needn't be identical, since a series can have tilts of both 0 and -0.
@@ -147,28 +147,29 @@ proof fn equal_arcs(
 ) {
   require below == other_below, above == other_above, range == other_range
   require are_in_order(below, tilt, above), 0.0 <= range <= 180.0
-  claim arc_of(below, tilt, above, range) == arc_of(other_below, tilt, other_above, other_range)
+  claim identical(
+    arc_of(below, tilt, above, range),
+    arc_of(other_below, tilt, other_above, other_range),
+  )
+
+  if below is none and above is none { return }
 
   gap = (above else tilt) - (below else tilt)
   other_gap = (other_above else tilt) - (other_below else tilt)
-  prove gap == other_gap and 0.0 <= gap <= 180.0
+  prove gap == other_gap and 0.0 < gap <= 180.0
+  prove identical(gap, other_gap)
   prove 180.0 - range == 180.0 - other_range and 0.0 <= 180.0 - range <= 180.0
-  (outward, other_outward) = (min(gap, 180.0 - range), min(other_gap, 180.0 - other_range))
-  prove outward == other_outward and 0.0 <= outward <= 180.0
-  equal_sums(gap, other_gap, outward, other_outward)
-  equal_shares(gap, other_gap, 2.0)
-  equal_shares(gap + outward, other_gap + other_outward, 2.0)
+  equal_sums(gap, min(gap, 180.0 - range), min(gap, 180.0 - other_range))
 }
 
-proof fn equal_sums(a: F64, other_a: F64, b: F64, other_b: F64) {
-  require a == other_a, b == other_b, 0.0 <= a <= 180.0, 0.0 <= b <= 180.0
-  claim a + b == other_a + other_b
-  claim 0.0 <= a + b <= 360.0
+proof fn equal_sums(gap: F64, outward: F64, other: F64) {
+  require outward == other, 0.0 < gap <= 180.0, 0.0 <= outward <= 180.0
+  claim identical(gap + outward, gap + other)
+
+  prove gap + outward == gap + other and gap + outward > 0.0
 }
 
-proof fn equal_shares(arc: F64, other: F64, sharers: F64) {
-  require arc == other, 0.0 <= arc <= 360.0, 1.0 <= sharers <= 1e20
-  claim arc / sharers == other / sharers
-  claim 0.0 <= arc / sharers
-  claim if arc <= 180.0 { arc / sharers <= 180.0 }
+proof fn share_is_in_range(arc: F64, sharers: F64) {
+  require 0.0 <= arc <= 180.0, 1.0 <= sharers <= 1e20
+  claim 0.0 <= arc / sharers <= 180.0
 }
