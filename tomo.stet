@@ -87,7 +87,7 @@ pub type Plan { shape: Shape, reports: List<ViewReport>, accepted: List<View>, r
   // The views that are used are the ones reported as accepted, once each.
   claim @accepted.map(view => view.image)
     == range_list(0, @reports.size).filter(i => @reports[i].verdict == :accepted)
-  claim @accepted.size <= max_views
+  claim 1 <= @accepted.size <= @reports.size <= max_views
   // The weights that are used are the ones reported, and a rejected view weighs nothing.
   claim every view in @accepted {
     @reports.get(view.image) is some(report) and identical(report.weight, view.weight)
@@ -334,12 +334,29 @@ export fn Plan.compare(self, stack: [F32], first_slice: Int, slab: [F32], edit f
 // few neighbors, as at either end of the series, is harder to predict. There's none for a view that
 // was rejected, or had nothing to compare.
 export fn Plan.disagreement(self, fits: [Fit]) -> List<F64?> fails Problem {
+  claim fails == (fits.size % @reports.size != 0)
+  claim if succeeds { result.size == @reports.size }
+
+  // A view's score counts each of its own fits once, and no other view's.
+  claim if succeeds {
+    every view, score in result {
+      identical(score, comparison.score_of(fits_of(view, @reports.size, fits)))
+    }
+  }
+
   views = @reports.size
   if fits.size % views != 0 { fail :wrong_fit_count }
 
   List.filled_by(views, view => {
     comparison.disagreement(List.filled_by(fits.size / views, y => fits[y * views + view]))
   })
+}
+
+// One view's fit to each slice.
+spec fn fits_of(view: Int, views: Int, fits: [Fit]) -> [Fit] {
+  require views > 0
+
+  range_list(0, fits.size / views).map(y => fits.get(y * views + view) else comparison.no_fit)
 }
 
 fn Plan.matches_stack(self, stack: [F32]) -> Bool {
