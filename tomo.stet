@@ -87,6 +87,7 @@ pub type Plan { shape: Shape, reports: List<ViewReport>, accepted: List<View>, r
   // The views that are used are the ones reported as accepted, once each.
   claim @accepted.map(view => view.image)
     == range_list(0, @reports.size).filter(i => @reports[i].verdict == :accepted)
+  claim @ramp.has_room_for(@shape.width)
   claim 1 <= @accepted.size <= @reports.size <= max_views
   // The weights that are used are the ones reported, and a rejected view weighs nothing.
   claim every view in @accepted {
@@ -263,6 +264,7 @@ export fn Plan.working_bytes(self) -> Int {
 
 // Fills a slab with the slices from `first_slice` on. The stack has to be the one that was planned.
 export fn Plan.reconstruct(self, stack: [F32], first_slice: Int, edit slab: [F32]) fails Problem {
+  claim never panics
   claim fails == not (@matches_stack(stack) and @shape.holds_slab(first_slice, slab.size))
   claim if fails { identical(slab, old slab) }
 
@@ -293,6 +295,7 @@ spec fn Plan.value_at(self, stack: [F32], first: Int, i: Int) -> F32 {
 
 // Sets each cell of a slab to the number of accepted views that saw it.
 export fn Plan.count_coverage(self, first_slice: Int, edit counts: [u16]) fails Problem {
+  claim never panics
   claim fails == not @shape.holds_slab(first_slice, counts.size)
   claim if fails { counts == old counts }
   claim if succeeds {
@@ -309,6 +312,7 @@ export fn Plan.count_coverage(self, first_slice: Int, edit counts: [u16]) fails 
 // `reconstruct` left it. A fit is at (y - first_slice) * views + view, counting rejected views too.
 export fn Plan.compare(self, stack: [F32], first_slice: Int, slab: [F32], edit fits: [Fit])
     fails Problem {
+  claim never panics
   claim fails
     == not (@matches_stack(stack)
       and @shape.holds_slab(first_slice, slab.size)
@@ -334,6 +338,7 @@ export fn Plan.compare(self, stack: [F32], first_slice: Int, slab: [F32], edit f
 // few neighbors, as at either end of the series, is harder to predict. There's none for a view that
 // was rejected, or had nothing to compare.
 export fn Plan.disagreement(self, fits: [Fit]) -> List<F64?> fails Problem {
+  claim never panics
   claim fails == (fits.size % @reports.size != 0)
   claim if succeeds { result.size == @reports.size }
 

@@ -84,6 +84,8 @@ pub proof fn same_density(
 
 // Fills in a batch's slices, and leaves the rest of the slab alone.
 pub fn reconstruct(batch: Batch, stack: [F32], views: [View], ramp: Ramp, edit slab: [F32]) {
+  proved require ramp.has_room_for(batch.shape.width)
+
   spec shape = batch.shape
 
   claim every i in 0..slab.size {

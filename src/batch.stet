@@ -112,6 +112,7 @@ pub spec fn Batch.is_sharp_row(self, row: [Lanes], stack: [F32], view: View, ram
 
 // Returns a padded row for each view, sharpened and weighted.
 pub fn Batch.sharp_rows(self, stack: [F32], views: [View], ramp: Ramp) -> List<Lanes> {
+  proved require ramp.has_room_for(@shape.width)
   claim result.size == views.size * padded_size(@shape)
   claim every i, view in views {
     @is_sharp_row(result.chunk(i, padded_size(@shape)), stack, view, ramp)
@@ -138,6 +139,7 @@ fn Batch.fill_sharp_row(
   edit scratch: Scratch,
 ) {
   proved require row.size == padded_size(@shape), scratch.fits(ramp)
+  proved require ramp.has_room_for(@shape.width)
   claim @is_sharp_row(row, stack, view, ramp)
   claim scratch.fits(ramp)
 
@@ -221,6 +223,8 @@ pub inline fn Tile.each_seen(
     invariant position == placement.across(start, z) + (cell - @index(start, z)) * placement.per_x
 
     (next, share) = geometry.between_pixels(position)
+    prove placement.landing(shape, start + cell - @index(start, z), z) == position
+    prove 0 <= next <= shape.width
     visit(cell, next, share)
     position += placement.per_x
   }

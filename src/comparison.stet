@@ -155,6 +155,10 @@ simd fn project_tile(
   own: [Lanes],
   edit predicted: [Lanes],
 ) {
+  proved require cells.size == tile_size, tile.xs.end <= shape.width
+  proved require own.size == padded_size(shape), predicted.size == own.size
+  claim never panics
+
   for z in tile.zs.start..tile.zs.end {
     tile.each_seen(placement, shape, z, (cell, next, share) => {
       smeared = blend(own[next], own[next + 1], share)

@@ -40,6 +40,15 @@ test "the largest volume and shifts fit" {
   expect not placement.sees_slice(largest, each(0, max_extent - 1))
 }
 
+// That this doesn't panic rests on the range of sin and cos, so it isn't proved.
+test "any tilt and shift that's allowed can be placed" (any_shape: Shape, tilt: i32, shift: i32) {
+  pixels = F64(shift) / 2048.0
+  placement = Placement.new(any_shape, F64(tilt) * 90.0 / F64(1 << 31), pixels, -pixels)
+  corners = placement.across(0, 0) + placement.across(any_shape.width - 1, any_shape.thickness - 1)
+  expect (in_pixels(corners / 2) - F64(any_shape.width) / 2.0 - pixels).abs() < 1e-9
+  expect in_pixels(placement.down(0)) == 0.5 - pixels
+}
+
 expect between_pixels(0) == (0, 0.5)
 expect between_pixels(one_pixel / 2) == (1, 0.0)
 expect between_pixels(one_pixel * 7 / 4) == (2, 0.25)

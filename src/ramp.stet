@@ -23,13 +23,20 @@ pub type Ramp {
   roots: List<Complex>,
   spectrum: List<Complex>,
 }
+  claim can_transform(@roots, @spectrum.size)
 
 // Room for one transform.
 pub type Scratch { re: List<Lanes>, im: List<Lanes> }
 
 pub fn Ramp.new(width: Extent) -> Ramp {
+  claim result.has_room_for(width)
+
   var size = 1
-  while size < width { size *= 2 }
+  while size < width {
+    invariant is_transform_size(size)
+
+    size *= 2
+  }
 
   var angles: List<F64> = [0.0, pi / 4.0]
   for block in 2..size {
@@ -58,7 +65,7 @@ pub fn Ramp.scratch(self) -> Scratch {
 
 // Sharpens a row in place, and multiplies it by `gain`.
 pub simd fn Ramp.sharpen(self, edit row: [Lanes], gain: F32, edit scratch: Scratch) {
-  proved require scratch.fits(self)
+  proved require scratch.fits(self), @has_room_for(row.size)
   claim scratch.fits(self)
 
   // Each lane's result depends on that lane alone, and not on what the scratch held.
@@ -116,14 +123,14 @@ inline fn multiply(spectrum: [Complex], edit re: [Lanes], edit im: [Lanes]) {
 
 // A fast Fourier transform. Its results are in no useful order, which a convolution doesn't mind.
 simd fn transform(roots: [Complex], edit re: [Lanes], edit im: [Lanes]) {
-  proved require re.size == im.size
+  proved require re.size == im.size, can_transform(roots, re.size)
   claim every k in 0..lane_count {
     identical(signal_in(re, im, k), split_from(roots, signal_in(old re, old im, k), 1))
   }
 
   var blocks = 1
   while blocks < re.size {
-    invariant blocks >= 1
+    invariant is_transform_size(blocks)
     invariant every k in 0..lane_count {
       identical(
         split_from(roots, signal_in(re, im, k), blocks),
@@ -171,7 +178,7 @@ simd fn transform(roots: [Complex], edit re: [Lanes], edit im: [Lanes]) {
 }
 
 simd fn transform_back(roots: [Complex], edit re: [Lanes], edit im: [Lanes]) {
-  proved require re.size == im.size
+  proved require re.size == im.size, can_transform(roots, re.size)
   claim every k in 0..lane_count {
     identical(signal_in(re, im, k), join_from(roots, signal_in(old re, old im, k), 1))
   }

@@ -8,6 +8,17 @@ pub spec fn Scratch.fits(self, ramp: Ramp) -> Bool {
   @re.size == ramp.spectrum.size and @im.size == ramp.spectrum.size
 }
 
+pub spec fn Ramp.has_room_for(self, width: Int) -> Bool { width <= @spectrum.size }
+
+spec fn can_transform(roots: [Complex], size: Int) -> Bool {
+  is_transform_size(size) and size <= roots.size
+}
+
+// Whether this is a power of two, up to the greatest width.
+spec fn is_transform_size(size: Int) -> Bool {
+  any n in 0..=20 { size == 1 << n }
+}
+
 // Pixel x of a row, once that's sharpened and multiplied by `gain`.
 pub spec fn Ramp.sharpened(self, row: [F32], gain: F32, x: Int) -> F32 {
   opaque
