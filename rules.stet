@@ -79,14 +79,7 @@ fn some_images(stack: [F32], size: Size, kept: [Size]) -> List<F32> {
   }
 
   var images = List<F32>()
-  for at, image in kept {
-    invariant images.size == at * size
-    invariant every i in 0..at {
-      identical(image_at(images, size, i), image_at(stack, size, kept[i]))
-    }
-
-    images.extend(stack.chunk(image, size))
-  }
+  for image in kept { images.extend(stack.chunk(image, size)) }
 
   images
 }
@@ -163,6 +156,5 @@ fn same_results(plan: Plan, stack: [F32], other: Plan, other_stack: [F32]) -> Pr
   var counts = List<u16>.filled(cells, 0), other_counts = List<u16>.filled(cells, 0)
   plan.count_coverage(0, edit counts)
   other.count_coverage(0, edit other_counts)
-  prove plan.accepted.map(view => view.placement) == other.accepted.map(view => view.placement)
   proof_only(identical(volume, other_volume) and counts == other_counts)
 }

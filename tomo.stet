@@ -148,7 +148,6 @@ fn views_of(images: [Int], shape: Shape, tilts: [Tilt]) -> List<View> fails Prob
   })
 
   prove identical(angles_of(views, tilts), angles)
-  prove identical(views.map(view => view.weight), degrees)
   views
 }
 
@@ -168,17 +167,7 @@ fn reports_of(verdicts: [Verdict], accepted: [View]) -> List<ViewReport> {
     every i in 0..j { images[i] < images[j] }
   }
 
-  for at, view in accepted {
-    invariant every i in 0..at {
-      identical(reports[accepted[i].image].weight, accepted[i].weight)
-    }
-
-    invariant every i, report in reports {
-      report.verdict == verdicts[i] and (report.verdict == :accepted or report.weight == 0.0)
-    }
-
-    reports[view.image].weight = view.weight
-  }
+  for view in accepted { reports[view.image].weight = view.weight }
 
   reports
 }

@@ -54,7 +54,6 @@ fn count_line(views: [Placement], shape: Shape, y: Coordinate, z: Coordinate, ed
 
     count += changes[x]
     prove count == views_that_saw(views, shape, x, y, z)
-    prove 0 <= count <= max_views
     line[x] = Count(count)
   }
 }

@@ -103,22 +103,7 @@ inline fn multiply(spectrum: [Complex], edit re: [Lanes], edit im: [Lanes]) {
     identical(signal_in(re, im, k), filtered(signal_in(old re, old im, k), spectrum))
   }
 
-  for n, factor in spectrum {
-    invariant every m in n..re.size {
-      identical(re[m], (old re)[m]) and identical(im[m], (old im)[m])
-    }
-
-    invariant every k in 0..lane_count {
-      every m in 0..n {
-        identical(
-          Complex { re: re[m][k], im: im[m][k] },
-          product(signal_in(old re, old im, k)[m], spectrum[m]),
-        )
-      }
-    }
-
-    (re[n], im[n]) = times(re[n], im[n], factor)
-  }
+  for n, factor in spectrum { (re[n], im[n]) = times(re[n], im[n], factor) }
 }
 
 // A fast Fourier transform. Its results are in no useful order, which a convolution doesn't mind.

@@ -57,11 +57,6 @@ pub proof fn accepted_images_stay_so(images: [List<F32>], dark_fraction: F64) {
   spec kept = images.filter(image => verdict_of(image, images, dark_fraction) == :accepted)
 
   claim every image in kept { verdict_of(image, kept, dark_fraction) == :accepted }
-
-  prove every image in kept {
-    kept.count(other => outshines(other, image, dark_fraction))
-      <= images.count(other => outshines(other, image, dark_fraction))
-  }
 }
 
 // Returns a verdict for each image in the stack.

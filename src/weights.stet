@@ -79,27 +79,18 @@ fn weight_in(sorted: [F64], tilt: F64, tilts: ProofOnly<List<F64>>) -> F64 {
   prove every other in sorted { other.abs() <= 90.0 }
   start = sorted.partition_point(other => other < tilt)
   end = sorted.partition_point(other => other <= tilt)
-  prove every i, other in sorted {
-    (i < start) == (other < tilt) and (i < end) == (other <= tilt)
-  }
 
-  prove start < end
+  // The views at this tilt are those in `start..end`, and its neighbors are on either side of them.
   prove every n in 0..=sorted.size {
     sorted[..n].count(other => other == tilt) == min(n, end) - min(n, start)
   }
 
-  prove end - start == sorted.count(other => other == tilt)
-  prove end - start == tilts.count(other => other == tilt)
-
   below: F64? = sorted.get(start - 1)
   above: F64? = sorted.get(end)
   range = sorted[sorted.size - 1] - sorted[0]
-  prove below == nearest_below(tilts, tilt)
-  prove above == nearest_above(tilts, tilt)
   prove sorted[0] == nearest_above(tilts, -180.0)
   prove sorted[sorted.size - 1] == nearest_below(tilts, 180.0)
   prove range == range_of(tilts)
-  prove 0.0 <= range <= 180.0
   proof equal_arcs(
     below,
     nearest_below(tilts, tilt),
@@ -157,16 +148,7 @@ proof fn equal_arcs(
   gap = (above else tilt) - (below else tilt)
   other_gap = (other_above else tilt) - (other_below else tilt)
   prove gap == other_gap and 0.0 < gap <= 180.0
-  prove identical(gap, other_gap)
   prove 180.0 - range == 180.0 - other_range and 0.0 <= 180.0 - range <= 180.0
-  equal_sums(gap, min(gap, 180.0 - range), min(gap, 180.0 - other_range))
-}
-
-proof fn equal_sums(gap: F64, outward: F64, other: F64) {
-  require outward == other, 0.0 < gap <= 180.0, 0.0 <= outward <= 180.0
-  claim identical(gap + outward, gap + other)
-
-  prove gap + outward == gap + other and gap + outward > 0.0
 }
 
 proof fn share_is_in_range(arc: F64, sharers: F64) {
