@@ -4,7 +4,7 @@
 // tilt axis runs down the middle of each image. The volume has a slice for each y, and a slab is a
 // run of whole slices, so a cell is at ((y - first_slice) * thickness + z) * width + x.
 
-part rules
+part rules, proofs/lemmas
 
 import ./src/back_projection { are_same_views, density, same_density }
 import ./src/batch { Batch, padded_size, tile_size }
@@ -151,6 +151,7 @@ fn views_of(images: [Int], shape: Shape, tilts: [Tilt]) -> List<View> fails Prob
   views
 }
 
+// Returns a report for every view, accepted or not.
 fn reports_of(verdicts: [Verdict], accepted: [View]) -> List<ViewReport> {
   proved require accepted.map(view => view.image)
     == range_list(0, verdicts.size).filter(i => verdicts[i] == :accepted)
@@ -240,7 +241,11 @@ fn Tilt.placement(self, shape: Shape, image: Size) -> Placement fails Problem {
 }
 
 // Returns a report for each view in the stack. They last as long as the plan.
-export fn Plan.views(self) -> [ViewReport] { @reports }
+export fn Plan.views(self) -> [ViewReport] {
+  claim identical(result, @reports)
+
+  @reports
+}
 
 // Returns the most memory that one call of `reconstruct`, `count_coverage` or `compare` allocates,
 // however large its slab. It's all freed by the time that the call returns.

@@ -102,6 +102,7 @@ pub spec fn sharp_value(
   ramp.sharpened(image_row(stack, shape, view, y), F32(view.weight.to_radians()), x)
 }
 
+// Whether each of the batch's lanes holds this view's padded row for its own slice.
 pub spec fn Batch.is_sharp_row(self, row: [Lanes], stack: [F32], view: View, ramp: Ramp) -> Bool {
   every lane in 0..@slices {
     every at in 0..row.size {
@@ -183,6 +184,7 @@ pub spec fn tile_number(shape: Shape, x: Int, z: Int) -> Int {
   z / tile_depth * tiles_across(shape) + x / tile_width
 }
 
+// Returns one of the `tile_count` tiles of a slice. They're numbered across, and then down.
 pub fn Tile.new(shape: Shape, number: Size) -> Tile {
   claim result.xs.end <= shape.width and result.zs.end <= shape.thickness
   claim every z in 0..shape.thickness {
@@ -223,8 +225,6 @@ pub inline fn Tile.each_seen(
     invariant position == placement.across(start, z) + (cell - @index(start, z)) * placement.per_x
 
     (next, share) = geometry.between_pixels(position)
-    prove placement.landing(shape, start + cell - @index(start, z), z) == position
-    prove 0 <= next <= shape.width
     visit(cell, next, share)
     position += placement.per_x
   }

@@ -66,6 +66,7 @@ pub fn angular_weights(tilts: [F64]) -> List<F64> {
   tilts.map(tilt => weight_in(sorted, tilt, unsorted))
 }
 
+// Returns the weight of one of the tilts, given all of them in rising order.
 fn weight_in(sorted: [F64], tilt: F64, tilts: ProofOnly<List<F64>>) -> F64 {
   proved require is_permutation(sorted, tilts), tilts.has(tilt)
   proved require every other in tilts { other.abs() <= 90.0 }
