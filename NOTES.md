@@ -32,7 +32,8 @@ SPEC.md is a short brief. These are the choices that the owner should confirm.
 - Tilts are from -90 to 90 degrees, in any order. A rejected view's tilt and shifts are ignored, even
   if they're NaN.
 - Each size and shift is at most 1,048,576, so that positions fit in 64 bits. There are at most 65,535
-  views, so that counts fit in 16.
+  views, including rejected ones, so that counts fit in 16.
+- Each size is at least 1, and the dark fraction is from 0 to 1.
 - Sines, cosines and shifts are rounded to 2^-32. The values and the counts use the same rounded
   positions. An image includes its left and top edges, and not its right and bottom ones.
 - A pixel beyond 1e20 either way counts as garbage. A series with no usable view is refused.

@@ -65,22 +65,38 @@ the series, where they have fewer neighbors. With noise they also do when `shift
 number, since reading between two rows averages some noise away.
 
 ## What's proved
-For every call that returns:
-- A plan keeps exactly the views that it reports as accepted, once each, and places each by its own
-  tilt and shifts. That only their pixels reach the volume is only tested.
-- Each cell's coverage count is exactly the number of those views whose image the cell's center lands
-  on, in any slab. Turning degrees and shifts into a view's placement is only tested.
-- A call on a slab is refused only if its sizes or its position don't fit the plan, and it then leaves
-  your buffer as it was.
+The claims are on the calls in tomo.stet. The first two below compare two runs, and are in rules.stet.
+- **Slabs.** Any slab gets the values that the whole volume has there, to the last bit, whatever your
+  buffer held. That they're the right densities, and are finite, is only tested.
+- **Rejected views contribute nothing.** If a series is accepted, so is that series without its
+  rejected views, and it has exactly the same weights, values and counts.
+- **Coverage.** Each cell's count is exactly the number of accepted views whose image the cell's center
+  lands on, in any slab. Each view is placed by its own tilt and shifts, but turning those into a
+  placement is only tested.
+- **Verdicts.** A view is corrupt, blank, dark or accepted just as NOTES.md says, by your dark fraction.
+- **Weights.** An accepted view weighs what NOTES.md says, going by its accepted neighbors alone. That's
+  from 0 to 180 degrees, and it's both the weight that's reported and the one that's used. A rejected
+  view weighs 0.
+- **Scores.** A view's score is made from each of its fits once, and from no other view's. The fits
+  themselves are only tested.
+- **Refusals.** A series is refused exactly if it breaks a limit in NOTES.md, its stack is the wrong
+  size, or it has no usable view. A call on a slab is refused exactly if its sizes or its position
+  don't fit the plan, and it then leaves your buffer as it was. Which problem is named is only tested.
+- **No crashes.** Reconstructing, counting, comparing and scoring never overflow an integer or read
+  out of range. In making a plan, what isn't proved safe is checked as it runs.
+
+The proofs are about calls that return. They don't cover running out of memory, the C job, or the
+passing of values to and from C. The library can't tell if you pass it another stack of the same size
+as the one that you planned, or compare a slab that you've changed.
 
 ## What's only tested
-- Slabs give the same values and fits as the whole volume, to the last bit, on one thread or several.
-- Which views are rejected, the weights, and that a series gives exactly what it would without its
-  rejected views.
-- The volume matches a slow, plain version, and the densities of made-up samples. It hasn't been tried
-  on real micrographs.
+- The volume, the fits and the scores match a slow, plain version, and the volume matches the densities
+  of made-up samples. It hasn't been tried on real micrographs.
+- Slabs give the same fits as the whole volume. A rejected view has no score, and changes no other's.
+- Several threads that share a plan get what one would.
 - On small samples with little or no noise, a view with a wrong shift, a wrong tilt or the wrong
-  contents has the highest disagreement. With noise, only a large fault does (see above).
+  contents has the highest disagreement, for the faults that were tried. Smaller ones can hide (see
+  above).
 - Calls stay within `tomo_Plan_working_bytes`, and leak nothing.
 
-Indexes and integer arithmetic that aren't proved safe are checked as the library runs.
+To check it all, run `stet prove --thorough`, `stet test --thorough --scripts` and `slow/noise.sh`.

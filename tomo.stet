@@ -329,8 +329,8 @@ export fn Plan.compare(self, stack: [F32], first_slice: Int, slab: [F32], edit f
 // Scores each view from the fits of any number of slices, usually all. The score is 1 minus the
 // correlation between the view and what the others predict, so it's 0 if they agree and about 1 if
 // they're unrelated. Look for scores that stand out, since noise raises them all, and a view with
-// few neighbors, as at either end of the series, is harder to predict. There's none for a view that
-// was rejected, or had nothing to compare.
+// few neighbors, as at either end of the series, is harder to predict. A small fault may not stand
+// out at all. There's no score for a view that was rejected, or had nothing to compare.
 export fn Plan.disagreement(self, fits: [Fit]) -> List<F64?> fails Problem {
   claim never panics
   claim fails == (fits.size % @reports.size != 0)
