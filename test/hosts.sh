@@ -50,3 +50,10 @@ sed '1s/^[^ ]*/120/' tilts >steep_tilts
 refuses "the tilt of view 0" stack steep_tilts 256 128 80 100
 refuses "exactly one image for each tilt" stack tilts 255 128 80 100
 refuses "enough memory" stack tilts 256 128 80 1
+
+echo "It never writes over one of its own files."
+cp stack kept_stack
+status=0
+./reconstruct stack tilts 256 128 80 100 stack coverage 2>log || status=$?
+cmp stack kept_stack
+[ "$status" -eq 1 ]
