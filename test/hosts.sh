@@ -51,9 +51,30 @@ refuses "the tilt of view 0" stack steep_tilts 256 128 80 100
 refuses "exactly one image for each tilt" stack tilts 255 128 80 100
 refuses "enough memory" stack tilts 256 128 80 1
 
-echo "It never writes over one of its own files."
-cp stack kept_stack
-status=0
-./reconstruct stack tilts 256 128 80 100 stack coverage 2>log || status=$?
-cmp stack kept_stack
-[ "$status" -eq 1 ]
+echo "It changes no file unless both outputs can be opened, and each is a file of its own."
+kept=$(cksum stack tilts volume coverage)
+refuses_outputs() {
+  status=0
+  ./reconstruct stack tilts 256 128 80 100 "$2" "$3" >/dev/null 2>log || status=$?
+  [ "$(cksum stack tilts volume coverage)" = "$kept" ]
+  [ "$status" -eq 1 ]
+  grep -q "$1" log
+}
+
+for file in stack tilts volume; do
+  ln "$file" "linked_$file"
+  ln -s "$file" "symlinked_$file"
+  for name in "$file" "./$file" "linked_$file" "symlinked_$file"; do
+    refuses_outputs "are the same file" "$name" volume
+    refuses_outputs "are the same file" volume "$name"
+  done
+done
+refuses_outputs "missing/volume" missing/volume coverage
+refuses_outputs "missing/coverage" volume missing/coverage
+
+echo "It can throw its outputs away, or replace longer ones."
+./reconstruct stack tilts 256 128 80 100 /dev/null /dev/null 2>log | cmp - report
+echo more | tee -a small_volume >>small_coverage
+./reconstruct stack tilts 256 128 80 100 small_volume small_coverage >/dev/null 2>log
+cmp volume small_volume
+cmp coverage small_coverage
