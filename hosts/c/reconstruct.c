@@ -73,6 +73,37 @@ static tomo_TiltSlice read_tilts(const char *path) {
   return (tomo_TiltSlice){tilts, count};
 }
 
+// Leaves what the file holds, since it may turn out to be one that the job needs.
+static FILE *open_output(const char *path) {
+  int descriptor = open(path, O_WRONLY | O_CREAT, 0666);
+  FILE *file = descriptor < 0 ? NULL : fdopen(descriptor, "wb");
+  if (!file) quit_on_file(path);
+  return file;
+}
+
+static struct stat status_of(const char *path) {
+  struct stat status;
+  if (stat(path, &status) != 0) quit_on_file(path);
+  return status;
+}
+
+// A device such as /dev/null may be named twice.
+static void check_files_differ(const char *const paths[], size_t count) {
+  for (size_t i = 0; i < count; i++) {
+    for (size_t j = i + 1; j < count; j++) {
+      struct stat one = status_of(paths[i]), other = status_of(paths[j]);
+      if (one.st_dev == other.st_dev && one.st_ino == other.st_ino && !S_ISCHR(one.st_mode)) {
+        fprintf(stderr, "%s and %s are the same file\n", paths[i], paths[j]);
+        exit(1);
+      }
+    }
+  }
+}
+
+static void empty_output(FILE *file, const char *path) {
+  if (S_ISREG(status_of(path).st_mode) && ftruncate(fileno(file), 0) != 0) quit_on_file(path);
+}
+
 // Returns how many slices a slab can have, with this many bytes for its cells and their counts.
 static int64_t slices_that_fit(int64_t bytes, const tomo_Settings *settings) {
   int64_t slices = bytes / (settings->width * settings->thickness * (int64_t)(sizeof(float) + sizeof(uint16_t)));
@@ -100,13 +131,13 @@ static void print_views(const tomo_Plan *plan, tomo_TiltSlice tilts, tomo_FitSli
 
 int main(int argc, char **argv) {
   if (argc != 9) quit(usage);
-  tomo_F32Slice stack = map_stack(argv[1]);
-  tomo_TiltSlice tilts = read_tilts(argv[2]);
+  const char *stack_path = argv[1], *tilts_path = argv[2], *volume_path = argv[7], *coverage_path = argv[8];
+  tomo_F32Slice stack = map_stack(stack_path);
+  tomo_TiltSlice tilts = read_tilts(tilts_path);
   tomo_Settings settings = {
     .width = parse_count(argv[3]), .height = parse_count(argv[4]), .thickness = parse_count(argv[5]),
     .dark_fraction = tomo_usual_dark_fraction};
   int64_t budget = parse_count(argv[6]) * 1000000;
-  const char *volume_path = argv[7], *coverage_path = argv[8];
 
   tomo_PlanOrProblem made = tomo_Plan_new(stack, tilts, &settings);
   if (made.kind == tomo_PlanOrProblem_failed) quit_on_problem(made.failed);
@@ -119,10 +150,11 @@ int main(int argc, char **argv) {
   uint16_t *counts = resize(NULL, slab_slices * slice_size * sizeof *counts);
   tomo_Fit *fits = resize(NULL, fit_count * sizeof *fits);
 
-  FILE *volume = fopen(volume_path, "wb");
-  if (!volume) quit_on_file(volume_path);
-  FILE *coverage = fopen(coverage_path, "wb");
-  if (!coverage) quit_on_file(coverage_path);
+  FILE *volume = open_output(volume_path), *coverage = open_output(coverage_path);
+  const char *const paths[] = {stack_path, tilts_path, volume_path, coverage_path};
+  check_files_differ(paths, sizeof paths / sizeof *paths);
+  empty_output(volume, volume_path);
+  empty_output(coverage, coverage_path);
 
   for (int64_t first = 0; first < settings.height; first += slab_slices) {
     int64_t slices = settings.height - first < slab_slices ? settings.height - first : slab_slices;
