@@ -78,3 +78,8 @@ echo more | tee -a small_volume >>small_coverage
 ./reconstruct stack tilts 256 128 80 100 small_volume small_coverage >/dev/null 2>log
 cmp volume small_volume
 cmp coverage small_coverage
+
+echo "It fails if its report is lost."
+status=0
+./reconstruct stack tilts 256 128 80 100 volume coverage >/dev/full 2>log || status=$?
+[ "$status" -eq 1 ]
