@@ -79,7 +79,14 @@ echo more | tee -a small_volume >>small_coverage
 cmp volume small_volume
 cmp coverage small_coverage
 
-echo "It fails if its report is lost."
-status=0
-./reconstruct stack tilts 256 128 80 100 volume coverage >/dev/full 2>log || status=$?
-[ "$status" -eq 1 ]
+echo "It fails if any of its three results is lost."
+loses() {
+  status=0
+  ./reconstruct stack tilts 256 128 80 100 "$1" "$2" >"$3" 2>log || status=$?
+  [ "$status" -eq 1 ]
+  grep -q "No space left" log
+}
+
+loses /dev/full /dev/null /dev/null
+loses /dev/null /dev/full /dev/null
+loses /dev/null /dev/null /dev/full
