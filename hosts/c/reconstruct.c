@@ -126,6 +126,7 @@ static void print_views(const tomo_Plan *plan, tomo_TiltSlice tilts, tomo_FitSli
     if (scores.ok.data[i].is_some) printf("  %.3f", scores.ok.data[i].value);
     putchar('\n');
   }
+  if (fflush(stdout) != 0 || ferror(stdout)) quit_on_file("standard output");
   tomo_drop_F64OrNoneList(&scores.ok);
 }
 
