@@ -51,6 +51,9 @@ refuses "the tilt of view 0" stack steep_tilts 256 128 80 100
 refuses "exactly one image for each tilt" stack tilts 255 128 80 100
 refuses "enough memory" stack tilts 256 128 80 1
 
+awk 'NR == 3 { $3 = "" } NR == 30 { $4 = 0 } 1' tilts >bad_tilts
+refuses "three numbers" stack bad_tilts 256 128 80 100
+
 echo "It changes no file unless both outputs can be opened, and each is a file of its own."
 kept=$(cksum stack tilts volume coverage)
 refuses_outputs() {
