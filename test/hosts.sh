@@ -51,8 +51,17 @@ refuses "the tilt of view 0" stack steep_tilts 256 128 80 100
 refuses "exactly one image for each tilt" stack tilts 255 128 80 100
 refuses "enough memory" stack tilts 256 128 80 1
 
+echo "It takes each view from a line of exactly three numbers."
 awk 'NR == 3 { $3 = "" } NR == 30 { $4 = 0 } 1' tilts >bad_tilts
-refuses "three numbers" stack bad_tilts 256 128 80 100
+refuses "line 3 .* three numbers" stack bad_tilts 256 128 80 100
+for number in 1 20 41; do
+  for line in "1.5.5 2" "1 2-3" "1" "1 2" "1 2\n3" "1 2 3 4" "1 2 3 4 5 6" "1 2 3x" "1,2,3" "x 2 3"; do
+    awk -v number="$number" -v line="$line" '{ print NR == number ? line : $0 }' tilts >bad_tilts
+    refuses "line $number .* three numbers" stack bad_tilts 256 128 80 100
+  done
+done
+awk '{ printf "\r\n\r\n %s\t%s  %s", $1, $2, $3 }' tilts >loose_tilts
+./reconstruct stack loose_tilts 256 128 80 100 /dev/null /dev/null 2>log | cmp - report
 
 echo "It changes no file unless both outputs can be opened, and each is a file of its own."
 kept=$(cksum stack tilts volume coverage)
