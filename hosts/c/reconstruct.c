@@ -2,6 +2,7 @@
 #include <fcntl.h>
 #include <stdio.h>
 #include <stdlib.h>
+#include <string.h>
 #include <sys/mman.h>
 #include <sys/stat.h>
 #include <unistd.h>
@@ -61,14 +62,22 @@ static tomo_TiltSlice read_tilts(const char *path) {
   FILE *file = fopen(path, "r");
   if (!file) quit_on_file(path);
   tomo_Tilt *tilts = NULL, tilt;
-  size_t count = 0;
-  int fields;
-  while ((fields = fscanf(file, "%lf %lf %lf", &tilt.degrees, &tilt.shift_x, &tilt.shift_y)) == 3) {
+  char *line = NULL;
+  size_t count = 0, capacity = 0;
+  ssize_t size;
+  for (size_t number = 1; (size = getline(&line, &capacity, file)) >= 0; number++) {
+    if (strspn(line, " \t\r\n") == (size_t)size) continue;
+    int used = 0;
+    sscanf(line, "%lf%*[ \t]%lf%*[ \t]%lf %n", &tilt.degrees, &tilt.shift_x, &tilt.shift_y, &used);
+    if (used != size) {
+      fprintf(stderr, "line %zu of %s has to be three numbers\n", number, path);
+      exit(1);
+    }
     tilts = resize(tilts, (count + 1) * sizeof *tilts);
     tilts[count++] = tilt;
   }
-  if (ferror(file)) quit_on_file(path);
-  if (fields != EOF) quit("each tilt needs three numbers");
+  if (!feof(file)) quit_on_file(path);
+  free(line);
   fclose(file);
   return (tomo_TiltSlice){tilts, count};
 }
