@@ -53,6 +53,16 @@ test "a faulty view scores over twice as high as any other" {
   for view, score in scores { expect view == faulty or 2.0 * score < scores[faulty] }
 }
 
+test "a steep view with a grid bar across one side scores highest" {
+  var series = series_of(1)
+  (faulty, start) = (each(2, 22), each(0, 72))
+  for y in 0..settings.height {
+    series.stack.chunk(faulty * settings.height + y, settings.width)[start..start + 24].fill(0.0)
+  }
+
+  expect scores_of(series).find_max_by(score => score) == faulty
+}
+
 test "a view that was shifted off the volume has no score" {
   var series = series_of(1)
   series.tilts[3].shift_x = 500.0
