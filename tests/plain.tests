@@ -20,6 +20,17 @@ pub fn saw(series: Series, view: Int, x: Int, y: Int, z: Int) -> Bool {
     and -0.5 <= down < F64(series.settings.height) - 0.5
 }
 
+// Whether any cell lands on this column of a view.
+pub fn is_landed_on(series: Series, view: Int, column: Int) -> Bool {
+  for z in 0..series.settings.thickness {
+    for x in 0..series.settings.width {
+      if (landing(series, view, x, 0, z).0 - F64(column)).abs() < 0.5 { return true }
+    }
+  }
+
+  false
+}
+
 // Filters one pixel. Each end pixel stands for all of those beyond it too, and as the taps add up
 // to 0, half of the ones that are at least n away add up to 1 / (pi² (1 - 2n)).
 fn sharp_pixel(series: Series, view: Int, x: Int, y: Int) -> F64 {

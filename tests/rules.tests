@@ -111,6 +111,20 @@ test "so are the fits and the scores of several tiles, and of several batches" {
   }
 }
 
+test "no pixel that a cell lands on escapes the comparison" (shot: Shot, extra: u8, seed: u32) {
+  (width, thickness) = (24 + Int(extra) % 4, 12)
+  var series = noise(width, 1, thickness, [Shot { ..shot, quality: :good }], seed)
+  series.tilts[0].shift_y = 0.0
+  sound = series.fits(0, series.volume())[0]
+  for column in 0..width {
+    if not plain.is_landed_on(series, 0, column) { continue }
+
+    var spoiled = copy series
+    spoiled.stack[column] = 1e15
+    expect spoiled.fits(0, spoiled.volume())[0].measured_squares > 100.0 * sound.measured_squares
+  }
+}
+
 test "any slab has exactly the values that the whole volume has there" (trial: Trial) {
   series = trial.series()
   first = Sim.below(series.settings.height)
