@@ -17,11 +17,11 @@ That makes a volume of 256 by 128 by 80 cells with 8 MB of buffers, and prints a
 View 9 was blacked out, so its neighbors weigh more, and view 28 was given a wrong shift.
 ```text
 view    tilt  verdict   weight  disagreement
-   8   -36.6  accepted    4.80  0.046
+   8   -36.6  accepted    4.80  0.048
    9   -33.4  dark        0.00
-  10   -29.7  accepted    4.97  0.043
-  27    21.1  accepted    2.63  0.088
-  28    23.4  accepted    3.09  0.446
+  10   -29.7  accepted    4.97  0.047
+  27    21.1  accepted    2.63  0.089
+  28    23.4  accepted    3.09  0.444
 ```
 
 ## Call it
@@ -55,9 +55,9 @@ of one inner view when its shift is wrong:
 
 | Series | Sound views | 3 pixels off | 6 pixels off | 12 pixels off |
 |-|-|-|-|-|
-| No noise | 0.02 to 0.18 | 0.10, hidden | 0.30, highest | |
-| Noise | 0.47 to 0.62 | 0.51, hidden | 0.62, a tie | 0.86, highest |
-| Noise, and half the contrast | 0.76 to 0.85 | | 0.84, hidden | 0.94, highest |
+| No noise | 0.02 to 0.24 | 0.12, hidden | 0.31, highest | |
+| Noise | 0.48 to 0.63 | 0.52, hidden | 0.63, a tie | 0.86, highest |
+| Noise, and half the contrast | 0.77 to 0.86 | | 0.83, hidden | 0.94, highest |
 
 In the second series, a tilt that's 2 degrees off is hidden, and one that's 10 off is the highest.
 Those limits are for this sample, with one fault at a time. Sound views score higher at either end of

@@ -5,7 +5,7 @@
 
 import math
 import ./batch { Batch, Tile, padded_size, tile_count, tile_size }
-import ./geometry { Placement, Shape, Span, View }
+import ./geometry { Placement, Shape, View }
 import ./lanes { Lanes, blend, lane_count, zeros }
 
 // How well one view matches one slice. These are the sums that a correlation is made from.
@@ -34,12 +34,14 @@ pub fn compare(
   for i, view in views {
     batch.read_row(stack, view, edit measured)
     predicted = projections.chunk(i, padded_size(shape))[1..shape.width + 1]
-    pixels = view.placement.core_of_shadow(shape)
+    weights = bin_weights(view.placement, shape)
+    if weights.all(weight => weight == 0.0) { continue }
+
     for lane in 0..batch.slices {
       if not view.placement.sees_slice(shape, batch.first + lane) { continue }
 
       fits.chunk(batch.offset + lane, images)[view.image] =
-        Fit.of(binned(measured, pixels, lane), binned(predicted, pixels, lane))
+        Fit.of(binned(measured, weights, lane), binned(predicted, weights, lane))
     }
   }
 }
@@ -94,16 +96,38 @@ fn Fit.of(measured: [F64], predicted: [F64]) -> Fit {
   }
 }
 
-// Returns one lane's bins, less their mean, since the filter took the background out of the volume.
-fn binned(row: [Lanes], pixels: Span, lane: Int) -> List<F64> {
-  var bins = List.filled_by((pixels.end - pixels.start) / bin_size, bin => {
+// Returns how much each bin of a row counts. A ray that leaves by the volume's side also sees parts
+// of the sample that the volume doesn't hold, so a pixel counts by how much of its path is inside.
+fn bin_weights(placement: Placement, shape: Shape) -> List<F64> {
+  claim never panics
+  claim result.size == shape.width.ceil_div(bin_size)
+
+  var weights = List.filled(shape.width.ceil_div(bin_size), 0.0)
+  for x in 0..shape.width { weights[x / bin_size] += placement.path_share(shape, x) }
+  weights
+}
+
+// Returns one lane's weighted bins, less their mean, since the filter took the background out of
+// the volume.
+fn binned(row: [Lanes], weights: [F64], lane: Int) -> List<F64> {
+  proved require 1 <= weights.size, weights.size == row.size.ceil_div(bin_size)
+  proved require 0 <= lane < lane_count
+  claim never panics
+  claim result.size == weights.size
+
+  var bins = List.filled_by(weights.size, bin => {
+    pixels = row[bin * bin_size..].first_items(bin_size)
     var sum = 0.0
-    for x in 0..bin_size { sum += F64(row[pixels.start + bin * bin_size + x][lane]) }
-    sum
+    for values in pixels { sum += F64(values[lane]) }
+    sum / F64(pixels.size)
   })
 
-  mean = math.sum(bins) / F64(bins.size)
-  for edit bin in bins { bin -= mean }
+  // Measuring from one of the bins leaves an even row exactly 0, with no rounding to correlate.
+  level = bins[weights.find_max_by(weight => weight) else panic("a row has a pixel")]
+  var total = 0.0
+  for i, weight in weights { total += weight * weight * (bins[i] - level) }
+  mean = level + total / math.dot(weights, weights)
+  for i, weight in weights { bins[i] = weight * (bins[i] - mean) }
   bins
 }
 

@@ -56,7 +56,7 @@ pub data Placement {
 // An accepted view. `image` is its place in the stack, and `weight` is in degrees.
 pub data View { image: Size, placement: Placement, weight: F64 }
 
-// The cells of a line, or the pixels of a row, from `start` up to, but not including, `end`.
+// The cells from `start` up to, but not including, `end`.
 pub data Span { start: Coordinate, end: Coordinate } where start <= end
 
 pub fn is_valid_tilt(degrees: F64) -> Bool { degrees.abs() <= 90.0 }
@@ -128,17 +128,17 @@ fn Placement.cells_before(self, edge: Offset, width: Extent, z: Coordinate) -> C
   distance.ceil_div(@per_x)
 }
 
-// Returns the pixels of a row whose rays cross the volume from top to bottom. The other rays leave
-// by its sides, and see parts of the sample that it doesn't hold. A steep view of a thick volume
-// has few such pixels or none, so this is never less than the middle half of the volume's shadow.
-pub fn Placement.core_of_shadow(self, shape: Shape) -> Span {
+// Returns how far the ray through the center of pixel x travels in the volume, as a share of the
+// longest such path. It falls to 0 at each edge of the volume's shadow, where rays only cut a
+// corner.
+pub fn Placement.path_share(self, shape: Shape, x: Coordinate) -> F64 {
   center = (@across(0, 0) + @across(shape.width - 1, shape.thickness - 1)) / 2
   (face, side) = (shape.width * @per_x, shape.thickness * @per_z.abs())
-  reach = max((face - side) / 2, (face + side) / 4)
-  Span {
-    start: between_pixels(center - reach).0.clamp(0, shape.width),
-    end: between_pixels(center + reach).0.clamp(0, shape.width),
-  }
+  from_edge = (face + side) / 2 - (x * one_pixel + one_pixel / 2 - center).abs()
+  corner = min(face, side)
+  if from_edge <= 0 { return 0.0 }
+  if from_edge >= corner { return 1.0 }
+  F64(from_edge) / F64(corner)
 }
 
 // Returns the first pixel whose center is past a position, and that pixel's share of the value

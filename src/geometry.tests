@@ -53,10 +53,15 @@ expect between_pixels(0) == (0, 0.5)
 expect between_pixels(one_pixel / 2) == (1, 0.0)
 expect between_pixels(one_pixel * 7 / 4) == (2, 0.25)
 
-test "the core of the shadow narrows with the tilt, and stops at the image's edge" {
+test "a ray's path shortens toward each edge of the shadow" {
   wide = Shape { width: 100, height: 1, thickness: 10 }
-  expect Placement.new(wide, 0.0, 0.0, 0.0).core_of_shadow(wide) == Span { start: 0, end: 100 }
-  expect Placement.new(wide, 0.0, 7.0, 0.0).core_of_shadow(wide) == Span { start: 7, end: 100 }
-  expect Placement.new(wide, -60.0, 0.0, 0.0).core_of_shadow(wide) == Span { start: 29, end: 71 }
-  expect Placement.new(wide, 90.0, 0.2, 0.0).core_of_shadow(wide) == Span { start: 48, end: 53 }
+  level = Placement.new(wide, 0.0, 7.0, 0.0)
+  expect [6, 7, 99].map(x => level.path_share(wide, x)) == [0.0, 1.0, 1.0]
+
+  steep = Placement.new(wide, -60.0, 0.0, 0.0)
+  expect [20, 29, 70, 79].map(x => steep.path_share(wide, x)) == [0.0, 1.0, 1.0, 0.0]
+  expect 0.55 < steep.path_share(wide, each(25, 74)) < 0.56
+
+  side_on = Placement.new(wide, 90.0, 0.2, 0.0)
+  expect [44, 45, 54, 55].map(x => side_on.path_share(wide, x)) == [0.0, 1.0, 1.0, 0.0]
 }

@@ -113,24 +113,37 @@ fn measured_row(series: Series, view: Int, y: Int) -> List<F64> {
   measured
 }
 
-// Returns the columns that a view is compared on: those in the shadows of both the volume's top
-// and its bottom, and those in the middle half of its whole shadow.
-fn compared_columns(series: Series, view: Int) -> List<Int> {
-  tilt = series.tilts[view]
-  angle = tilt.degrees * pi / 180.0
-  half_face = F64(series.settings.width) / 2.0 * angle.cos()
-  lean = F64(series.settings.thickness) / 2.0 * angle.sin()
-  List.filled_by(series.settings.width, column => column).filter(column => {
-    ray = F64(column) - F64(series.settings.width - 1) / 2.0 - tilt.shift_x
-    crosses_both = (ray - lean).abs() < half_face and (ray + lean).abs() < half_face
-    crosses_both or ray.abs() < (half_face + lean.abs()) / 2.0
+// Returns how far a ray travels in a slice, if it passes this far to the right of the center.
+fn path_length(series: Series, view: Int, offset: F64) -> F64 {
+  angle = series.tilts[view].degrees * pi / 180.0
+  var enters = -F64.infinity(), leaves = F64.infinity()
+  for (size, start, step) in [
+    (series.settings.width, offset * angle.cos(), -angle.sin()),
+    (series.settings.thickness, offset * angle.sin(), angle.cos()),
+  ] {
+    (a, b) = ((-F64(size) / 2.0 - start) / step, (F64(size) / 2.0 - start) / step)
+    enters = max(enters, min(a, b))
+    leaves = min(leaves, max(a, b))
+  }
+
+  max(leaves - enters, 0.0)
+}
+
+// Returns each column's path through the volume, as a share of the path through its center.
+fn path_shares(series: Series, view: Int) -> List<F64> {
+  middle = F64(series.settings.width - 1) / 2.0 + series.tilts[view].shift_x
+  List.filled_by(series.settings.width, column => {
+    path_length(series, view, F64(column) - middle) / path_length(series, view, 0.0)
   })
 }
 
-// Adds up these columns in fours, leaves out any that are left over, and takes away the mean.
-fn bins(row: [F64], columns: [Int]) -> List<F64> {
-  sums = List.filled_by(columns.size / 4, bin => math.sum(columns.chunk(bin, 4).map(x => row[x])))
-  sums.map(sum => sum - math.sum(sums) / F64(sums.size))
+// Averages a row in fours, weights each four by its paths, and takes away the closest even row.
+fn bins(row: [F64], shares: [F64]) -> List<F64> {
+  weights = shares.chunks(4).map(four => math.sum(four))
+  means = row.chunks(4).map(four => math.sum(four) / F64(four.size))
+  weighted = List.filled_by(means.size, i => weights[i] * means[i])
+  background = math.dot(weighted, weights) / math.dot(weights, weights)
+  List.filled_by(means.size, i => weighted[i] - weights[i] * background)
 }
 
 pub fn fit(series: Series, accepted: [Int], view: Int, y: Int) -> Fit {
@@ -138,9 +151,11 @@ pub fn fit(series: Series, accepted: [Int], view: Int, y: Int) -> Fit {
   (_, down) = landing(series, view, 0, y, 0)
   if not (accepted.has(view) and -0.5 <= down < F64(series.settings.height) - 0.5) { return sums }
 
-  columns = compared_columns(series, view)
-  predicted = bins(predicted_row(series, accepted, view, y), columns)
-  for i, measured in bins(measured_row(series, view, y), columns) {
+  shares = path_shares(series, view)
+  if math.sum(shares) == 0.0 { return sums }
+
+  predicted = bins(predicted_row(series, accepted, view, y), shares)
+  for i, measured in bins(measured_row(series, view, y), shares) {
     sums.product += measured * predicted[i]
     sums.measured_squares += measured * measured
     sums.predicted_squares += predicted[i] * predicted[i]

@@ -126,7 +126,7 @@ int main(int argc, char **argv) {
   enum { END_VIEW = 0, LOWEST_VIEW = 33 };
 
   photograph(0.002, true);
-  expect_sound_scores(0.47, 0.62);
+  expect_sound_scores(0.48, 0.63);
   EXPECT(lead(LOWEST_VIEW, (tomo_Tilt){.shift_x = 12}) > 0.2);
   if (argc < 2 || strcmp(argv[1], "all") != 0) return 0;
 
@@ -140,13 +140,13 @@ int main(int argc, char **argv) {
   EXPECT(lead(LOWEST_VIEW, (tomo_Tilt){.degrees = 2}) < 0);
 
   photograph(0.001, true);
-  expect_sound_scores(0.76, 0.85);
+  expect_sound_scores(0.77, 0.86);
   EXPECT(lead(LOWEST_VIEW, (tomo_Tilt){.shift_x = 12}) > 0.07);
   EXPECT(lead(LOWEST_VIEW, (tomo_Tilt){.shift_x = 6}) < 0);
 
   // Even without noise the end views are hard to predict, and a small fault hides below them.
   photograph(0.002, false);
-  expect_sound_scores(0.02, 0.18);
-  EXPECT(lead(LOWEST_VIEW, (tomo_Tilt){.shift_x = 6}) > 0.1);
+  expect_sound_scores(0.02, 0.24);
+  EXPECT(lead(LOWEST_VIEW, (tomo_Tilt){.shift_x = 6}) > 0.06);
   EXPECT(lead(LOWEST_VIEW, (tomo_Tilt){.shift_x = 3}) < 0);
 }
