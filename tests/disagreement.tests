@@ -63,6 +63,24 @@ test "a steep view with a grid bar across one side scores highest" {
   expect scores_of(series).find_max_by(score => score) == faulty
 }
 
+test "a sound view isn't blamed for a shift of a whole number of rows" {
+  // Every row shows the same thing but for its noise, so any shift down is the right one.
+  var series = series_of(1), stack = List<F32>(), rng = random.new(3)
+  for view in 0..views {
+    row = series.stack.chunk(view * settings.height + 3, settings.width)
+    for _ in 0..64 {
+      stack.append(row.map(pixel => pixel + F32(16.0 * rng.float())))
+    }
+  }
+
+  series.stack = stack
+  series.settings.height = 64
+  series.tilts[12].shift_y = 0.0
+  whole = scores_of(series)[12]
+  series.tilts[12].shift_y = 0.5
+  expect (whole - scores_of(series)[12]).abs() < 0.01
+}
+
 test "a view that was shifted off the volume has no score" {
   var series = series_of(1)
   series.tilts[3].shift_x = 500.0
