@@ -1,5 +1,6 @@
 // Tries the spec's rules on series of noise, in which any slip shows.
 
+import math
 import random
 import sim
 import /tomo { Tilt }
@@ -123,6 +124,19 @@ test "no pixel that a cell lands on escapes the comparison" (shot: Shot, extra: 
     spoiled.stack[column] = 1e15
     expect spoiled.fits(0, spoiled.volume())[0].measured_squares > 100.0 * sound.measured_squares
   }
+}
+
+// How much of a view's noise reaches the comparison, in slices that every shift leaves on the
+// image.
+fn compared_noise(take series: Series, shift_x: F64, shift_y: F64) -> F64 {
+  series.tilts[0] = Tilt { degrees: 0.0, shift_x, shift_y }
+  math.sum(series.fits(0, series.volume())[4..60].map(fit => fit.measured_squares))
+}
+
+test "a view's noise counts the same whatever its shifts" (across: i8, down: i8) {
+  series = noise(256, 64, 1, [Shot { quality: :good, tens_of_degrees: 0 }], 1)
+  shifted = compared_noise(series, F64(across) / 64.0, F64(down) / 64.0)
+  expect 0.95 < shifted / compared_noise(series, 0.0, 0.0) < 1.05
 }
 
 test "any slab has exactly the values that the whole volume has there" (trial: Trial) {
