@@ -45,7 +45,8 @@ SPEC.md is a short brief. These are the choices that the owner should confirm.
   out as 0.
 - A cell that some views missed isn't scaled up to make up for them. One that none saw is 0.
 - A view is compared with what the other views predict, in bins of 4 pixels, on the slices that it
-  saw. Each pixel counts by the length of its ray's path through the volume. The library only scores
-  a view, and never rejects it for disagreeing.
+  saw. Each pixel counts by the length of its ray's path through the volume, and three rows are
+  blended so that a view's noise counts the same at any shift. The library only scores a view, and
+  never rejects it for disagreeing.
 - The job replaces its outputs only once both are open, and neither is another of its four files. If
   it stops after that, they're left incomplete, so go by its exit code.

@@ -56,13 +56,12 @@ of one inner view when its shift is wrong:
 | Series | Sound views | 3 pixels off | 6 pixels off | 12 pixels off |
 |-|-|-|-|-|
 | No noise | 0.02 to 0.24 | 0.12, hidden | 0.31, highest | |
-| Noise | 0.48 to 0.63 | 0.52, hidden | 0.63, a tie | 0.86, highest |
-| Noise, and half the contrast | 0.77 to 0.86 | | 0.83, hidden | 0.94, highest |
+| Noise | 0.46 to 0.60 | 0.51, hidden | 0.62, just highest | 0.86, highest |
+| Noise, and half the contrast | 0.75 to 0.84 | | 0.83, hidden | 0.94, highest |
 
 In the second series, a tilt that's 2 degrees off is hidden, and one that's 10 off is the highest.
 Those limits are for this sample, with one fault at a time. Sound views score higher at either end of
-the series, where they have fewer neighbors. With noise they also do when `shift_y` is near a whole
-number, since reading between two rows averages some noise away.
+the series, where they have fewer neighbors.
 
 ## What's proved
 The claims are on the calls in tomo.stet. The first two below compare two runs, and are in rules.stet.

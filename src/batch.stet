@@ -46,7 +46,7 @@ pub spec fn pixel_at(stack: [F32], shape: Shape, image: Int, x: Int, y: Int) -> 
 
 // Reads the row of a view that each slice lands on, which may lie between two rows of pixels. A
 // slice that's off the image gets zeros.
-pub simd fn Batch.read_row(self, stack: [F32], view: View, edit row: [Lanes]) {
+simd fn Batch.read_row(self, stack: [F32], view: View, edit row: [Lanes]) {
   proved require row.size == @shape.width
   claim every lane in 0..@slices {
     every x in 0..row.size {

@@ -32,7 +32,7 @@ pub fn compare(
   projections = project(batch, views, rows, slab)
   var measured = List.filled(shape.width, zeros)
   for i, view in views {
-    batch.read_row(stack, view, edit measured)
+    read_measured(batch, stack, view, edit measured)
     predicted = projections.chunk(i, padded_size(shape))[1..shape.width + 1]
     weights = bin_weights(view.placement, shape)
     if weights.all(weight => weight == 0.0) { continue }
@@ -44,6 +44,36 @@ pub fn compare(
         Fit.of(binned(measured, weights, lane), binned(predicted, weights, lane))
     }
   }
+}
+
+// Reads the row of a view that each slice lands on, as a blend of the three nearest rows of pixels.
+simd fn read_measured(batch: Batch, stack: [F32], view: View, edit row: [Lanes]) {
+  proved require row.size == batch.shape.width
+  require (view.image + 1) * batch.shape.image_size() <= stack.size
+  claim never panics
+
+  (width, last) = (batch.shape.width, batch.shape.height - 1)
+  image = stack.chunk(view.image, batch.shape.image_size())
+  for lane in 0..batch.slices {
+    (next, share) = geometry.between_pixels(view.placement.down(batch.first + lane))
+    (y, offset) = if share < 0.5 { (next - 1, share) } else { (next, share - 1.0) }
+    (up, down) = neighbor_shares(offset)
+    above = image.chunk((y - 1).clamp(0, last), width)
+    nearest = image.chunk(y.clamp(0, last), width)
+    below = image.chunk((y + 1).clamp(0, last), width)
+    for x, pixel in nearest {
+      row[x][lane] = pixel + up * (above[x] - pixel) + down * (below[x] - pixel)
+    }
+  }
+}
+
+// Returns the shares of the rows above and below the nearest one, for a place that's `offset` below
+// its center. The blend is centered on that place, and the squares of its three shares add up to a
+// half, so it always halves the noise. A blend of two rows would keep all of the noise when a shift
+// is whole, and that view would seem to disagree.
+fn neighbor_shares(offset: F32) -> (F32, F32) {
+  mean = (2.0 - (1.0 - 3.0 * offset * offset).sqrt()) / 6.0
+  (mean - offset / 2.0, mean + offset / 2.0)
 }
 
 // The rule for a view's score, given its fit to each slice.

@@ -99,14 +99,20 @@ fn predicted_row(series: Series, accepted: [Int], view: Int, y: Int) -> List<F64
   row
 }
 
-// Returns the row of a view that slice y lands on.
+// Returns the row of a view that slice y lands on: a straight blend of two rows, blurred by just
+// enough that the squares of the rows' shares add up to a half.
 fn measured_row(series: Series, view: Int, y: Int) -> List<F64> {
   (width, height) = (series.settings.width, series.settings.height)
   (_, down) = landing(series, view, 0, y, 0)
+  gap = (down - down.round()).abs()
+  (a, b, c) = (6.0, 6.0 * gap - 4.0, (1.0 - gap).powi(2) + gap.powi(2) - 0.5)
+  blur = (-b - (b * b - 4.0 * a * c).sqrt()) / (2.0 * a)
   var measured = List.filled(width, 0.0)
-  for row in [down.floor(), down.floor() + 1.0] {
+  for (step, extra) in [(-1.0, blur), (0.0, -2.0 * blur), (1.0, blur)] {
+    row = down.round() + step
+    share = max(1.0 - (down - row).abs(), 0.0) + extra
     for x, pixel in series.stack.chunk(view * height + whole(row).clamp(0, height - 1), width) {
-      measured[x] += (1.0 - (down - row).abs()) * F64(pixel)
+      measured[x] += share * F64(pixel)
     }
   }
 

@@ -126,7 +126,7 @@ int main(int argc, char **argv) {
   enum { END_VIEW = 0, LOWEST_VIEW = 33 };
 
   photograph(0.002, true);
-  expect_sound_scores(0.48, 0.63);
+  expect_sound_scores(0.46, 0.60);
   EXPECT(lead(LOWEST_VIEW, (tomo_Tilt){.shift_x = 12}) > 0.2);
   if (argc < 2 || strcmp(argv[1], "all") != 0) return 0;
 
@@ -135,12 +135,12 @@ int main(int argc, char **argv) {
   EXPECT(lead(LOWEST_VIEW, (tomo_Tilt){.degrees = 10}) > 0.15);
 
   // This is where the comparison stops finding faults. A better score would be welcome to fail these.
-  EXPECT(fabs(lead(LOWEST_VIEW, (tomo_Tilt){.shift_x = 6})) < 0.01);
+  EXPECT(fabs(lead(LOWEST_VIEW, (tomo_Tilt){.shift_x = 6}) - 0.02) < 0.01);
   EXPECT(lead(LOWEST_VIEW, (tomo_Tilt){.shift_x = 3}) < 0);
   EXPECT(lead(LOWEST_VIEW, (tomo_Tilt){.degrees = 2}) < 0);
 
   photograph(0.001, true);
-  expect_sound_scores(0.77, 0.86);
+  expect_sound_scores(0.75, 0.84);
   EXPECT(lead(LOWEST_VIEW, (tomo_Tilt){.shift_x = 12}) > 0.07);
   EXPECT(lead(LOWEST_VIEW, (tomo_Tilt){.shift_x = 6}) < 0);
 
