@@ -149,6 +149,9 @@ static void test_memory_stays_within_the_promise(size_t views, int64_t width, in
   Results results = new_results(&series);
   size_t before = peak_bytes = bytes_in_use;
   run_slab(&series, 0, series.height, results);
+  tomo_F64OrNoneListOrProblem scores = tomo_Plan_disagreement(&series.plan, (tomo_FitSlice){results.fits, height * views});
+  EXPECT(scores.kind == tomo_F64OrNoneListOrProblem_ok);
+  tomo_drop_F64OrNoneList(&scores.ok);
   EXPECT(peak_bytes > before && peak_bytes - before <= (size_t)tomo_Plan_working_bytes(&series.plan));
   EXPECT(bytes_in_use == before);
 
