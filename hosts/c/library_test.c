@@ -46,13 +46,16 @@ typedef struct {
   size_t views, height, slice_size;
 } Series;
 
-// Plans a series of noise. If there's a view 2, it's dark.
-static Series plan_noise(size_t views, int64_t width, int64_t height, int64_t thickness) {
+// Plans a series of noise. Its dark views come after the first two.
+static Series plan_noise(size_t views, size_t dark, int64_t width, int64_t height, int64_t thickness) {
   size_t image_size = width * height;
   float *pixels = malloc(views * image_size * sizeof *pixels);
   tomo_Tilt *tilts = malloc(views * sizeof *tilts);
   EXPECT(pixels && tilts);
-  for (size_t i = 0; i < views * image_size; i++) pixels[i] = (1 + drand48()) / (i / image_size == 2 ? 100 : 1);
+  for (size_t i = 0; i < views * image_size; i++) {
+    size_t view = i / image_size;
+    pixels[i] = (1 + drand48()) / (view >= 2 && view < 2 + dark ? 100 : 1);
+  }
   for (size_t i = 0; i < views; i++) {
     tilts[i] = (tomo_Tilt){.degrees = 140 * drand48() - 70, .shift_x = 4 * drand48() - 2, .shift_y = drand48() - 0.3};
   }
@@ -123,7 +126,7 @@ static void *run_worker(void *argument) {
 }
 
 static void test_slabs_on_threads_match_the_whole(size_t slab_slices) {
-  Series series = plan_noise(21, 150, 70, 27);
+  Series series = plan_noise(21, 1, 150, 70, 27);
   Results whole = new_results(&series), pieced = new_results(&series);
   run_slab(&series, 0, series.height, whole);
 
@@ -144,15 +147,20 @@ static void test_slabs_on_threads_match_the_whole(size_t slab_slices) {
   free_series(&series);
 }
 
-static void test_memory_stays_within_the_promise(size_t views, int64_t width, int64_t height, int64_t thickness) {
-  Series series = plan_noise(views, width, height, thickness);
+static void test_memory_stays_within_the_promise(
+    size_t views, size_t dark, int64_t width, int64_t height, int64_t thickness) {
+  peak_bytes = 0;
+  Series series = plan_noise(views, dark, width, height, thickness);
+  size_t promised = tomo_Plan_working_bytes(&series.plan);
+  EXPECT(peak_bytes <= promised);
+
   Results results = new_results(&series);
   size_t before = peak_bytes = bytes_in_use;
   run_slab(&series, 0, series.height, results);
   tomo_F64OrNoneListOrProblem scores = tomo_Plan_disagreement(&series.plan, (tomo_FitSlice){results.fits, height * views});
   EXPECT(scores.kind == tomo_F64OrNoneListOrProblem_ok);
   tomo_drop_F64OrNoneList(&scores.ok);
-  EXPECT(peak_bytes > before && peak_bytes - before <= (size_t)tomo_Plan_working_bytes(&series.plan));
+  EXPECT(peak_bytes > before && peak_bytes - before <= promised);
   EXPECT(bytes_in_use == before);
 
   free_results(results);
@@ -161,7 +169,7 @@ static void test_memory_stays_within_the_promise(size_t views, int64_t width, in
 }
 
 static void test_refusals_and_reports_arrive(void) {
-  Series series = plan_noise(4, 3, 2, 1);
+  Series series = plan_noise(4, 1, 3, 2, 1);
   tomo_ViewReportSlice views = tomo_Plan_views(&series.plan);
   EXPECT(views.size == 4 && views.data[2].verdict == tomo_Verdict_dark && views.data[2].weight == 0);
 
@@ -183,13 +191,14 @@ int main(void) {
   test_slabs_on_threads_match_the_whole(17);
 
   // A width just over a power of two needs the largest transform for its size.
-  test_memory_stays_within_the_promise(1, 1025, 2, 3);
-  test_memory_stays_within_the_promise(41, 257, 100, 60);
+  test_memory_stays_within_the_promise(1, 0, 1025, 2, 3);
+  test_memory_stays_within_the_promise(41, 1, 257, 100, 60);
 
   // Each limit in turn.
-  test_memory_stays_within_the_promise(tomo_max_views, 2, 2, 2);
-  test_memory_stays_within_the_promise(1, tomo_max_extent, 1, 1);
-  test_memory_stays_within_the_promise(2, 1, tomo_max_extent, 1);
-  test_memory_stays_within_the_promise(2, 2, 1, tomo_max_extent);
+  test_memory_stays_within_the_promise(tomo_max_views, 1, 2, 2, 2);
+  test_memory_stays_within_the_promise(tomo_max_views, tomo_max_views - 2, 2, 2, 2);
+  test_memory_stays_within_the_promise(1, 0, tomo_max_extent, 1, 1);
+  test_memory_stays_within_the_promise(2, 0, 1, tomo_max_extent, 1);
+  test_memory_stays_within_the_promise(2, 0, 2, 1, tomo_max_extent);
   puts("The library's tests passed.");
 }
