@@ -13,6 +13,7 @@ import ./src/coverage
 import ./src/geometry { Coordinate, Extent, Placement, Shape, View, image_at }
 import ./src/lanes
 import ./src/ramp { Ramp }
+import ./src/scoring
 import ./src/screening { Verdict, images_in, verdict_of }
 import ./src/weights
 
@@ -247,13 +248,16 @@ export fn Plan.views(self) -> [ViewReport] {
   @reports
 }
 
-// Returns the most memory that one call of `reconstruct`, `count_coverage` or `compare` allocates,
-// however large its slab. It's all freed by the time that the call returns.
+// Returns the most memory that any one call on the plan allocates, however large its slab. It's all
+// freed by the time that the call returns, apart from the result. The plan itself took no more.
 export fn Plan.working_bytes(self) -> Int {
   // Each view has a sharpened row and a predicted one. A transform takes under four more, and the
   // rest fits in another two.
   rows = 2 * @accepted.size + 6
-  (rows * padded_size(@shape) + tile_size) * lanes.byte_size
+  slab_bytes = (rows * padded_size(@shape) + tile_size) * lanes.byte_size
+
+  // Planning and scoring keep a few numbers for every view, even one that was rejected.
+  slab_bytes + 64 * @reports.size
 }
 
 // Fills a slab with the slices from `first_slice` on. The stack has to be the one that was planned.
@@ -339,23 +343,15 @@ export fn Plan.disagreement(self, fits: [Fit]) -> List<F64?> fails Problem {
   // A view's score counts each of its own fits once, and no other view's.
   claim if succeeds {
     every view, score in result {
-      identical(score, comparison.score_of(fits_of(view, @reports.size, fits)))
+      total = scoring.total_of(view, @reports.size, fits, fits.size / @reports.size)
+      identical(score, scoring.score_of(total))
     }
   }
 
   views = @reports.size
   if fits.size % views != 0 { fail :wrong_fit_count }
 
-  List.filled_by(views, view => {
-    comparison.disagreement(List.filled_by(fits.size / views, y => fits[y * views + view]))
-  })
-}
-
-// One view's fit to each slice.
-spec fn fits_of(view: Int, views: Int, fits: [Fit]) -> [Fit] {
-  require views > 0
-
-  range_list(0, fits.size / views).map(y => fits.get(y * views + view) else comparison.no_fit)
+  List.filled_by(views, view => scoring.score(scoring.add_up(view, views, fits)))
 }
 
 fn Plan.matches_stack(self, stack: [F32]) -> Bool {

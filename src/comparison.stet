@@ -76,48 +76,6 @@ fn neighbor_shares(offset: F32) -> (F32, F32) {
   (mean - offset / 2.0, mean + offset / 2.0)
 }
 
-// The rule for a view's score, given its fit to each slice.
-pub spec fn score_of(fits: [Fit]) -> F64? {
-  total = total_of(fits)
-  if total.predicted_squares == 0.0 { return none }
-  if total.measured_squares == 0.0 { return 1.0 }
-  1.0 - total.product / (total.measured_squares.sqrt() * total.predicted_squares.sqrt())
-}
-
-spec fn total_of(fits: [Fit]) -> Fit {
-  last = fits.last() else return no_fit
-  earlier = total_of(fits[..fits.size - 1])
-  Fit {
-    product: earlier.product + last.product,
-    measured_squares: earlier.measured_squares + last.measured_squares,
-    predicted_squares: earlier.predicted_squares + last.predicted_squares,
-  }
-}
-
-// Returns 1 minus the correlation that a view's fits add up to, or none if nothing was compared.
-pub fn disagreement(fits: [Fit]) -> F64? {
-  claim identical(result, score_of(fits))
-
-  var product = 0.0, measured = 0.0, predicted = 0.0
-  for at, fit in fits {
-    invariant identical(
-      Fit { product, measured_squares: measured, predicted_squares: predicted },
-      total_of(fits[..at]),
-    )
-
-    product += fit.product
-    measured += fit.measured_squares
-    predicted += fit.predicted_squares
-  }
-
-  if predicted == 0.0 { return none }
-
-  // The view shows nothing where the others show something.
-  if measured == 0.0 { return 1.0 }
-
-  1.0 - product / (measured.sqrt() * predicted.sqrt())
-}
-
 fn Fit.of(measured: [F64], predicted: [F64]) -> Fit {
   Fit {
     product: math.dot(measured, predicted),
