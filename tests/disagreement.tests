@@ -53,6 +53,16 @@ test "a faulty view scores over twice as high as any other" {
   for view, score in scores { expect view == faulty or 2.0 * score < scores[faulty] }
 }
 
+fn overexpose(edit series: Series, view: Int, factor: F32) {
+  for edit pixel in series.stack.chunk(view, settings.width * settings.height) { pixel *= factor }
+}
+
+test "an overexposed view scores highest" {
+  var series = series_of(1)
+  overexpose(edit series, 12, 100.0)
+  expect scores_of(series).find_max_by(score => score) == 12
+}
+
 test "a steep view with a grid bar across one side scores highest" {
   var series = series_of(1)
   (faulty, start) = (each(2, 22), each(0, 72))
