@@ -63,6 +63,26 @@ test "an overexposed view scores highest" {
   expect scores_of(series).find_max_by(score => score) == 12
 }
 
+type ViewNumber = Int where 0 <= it < views
+
+// A fault that makes a view 2^doublings times too strong, in all of its pixels or by way of one.
+type Glare { view: ViewNumber, doublings: Int where 3 <= it <= 50, is_one_pixel: Bool }
+
+test "a view that swamps the volume stands out, and not the views that it spoils" (glare: Glare) {
+  var series = series_of(1)
+  factor = F32(glare.doublings).exp2()
+  if glare.is_one_pixel {
+    series.stack.chunk(glare.view * settings.height + 3, settings.width)[48] *= 10.0 * factor
+  } else {
+    overexpose(edit series, glare.view, factor)
+  }
+
+  scores = scores_of(series)
+  for view, score in scores {
+    expect view == glare.view or score + 0.5 < scores[glare.view]
+  }
+}
+
 test "a steep view with a grid bar across one side scores highest" {
   var series = series_of(1)
   (faulty, start) = (each(2, 22), each(0, 72))
