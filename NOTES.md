@@ -37,7 +37,7 @@ SPEC.md is a short brief. These are the choices that the owner should confirm.
 - Sines, cosines and shifts are rounded to 2^-32. The values and the counts use the same rounded
   positions. An image includes its left and top edges, and not its right and bottom ones.
 - A pixel beyond 1e20 either way counts as garbage. A series with no usable view is refused.
-- One overexposed view is harmless to the others, but two can make the rest count as dark. The second
+- One overexposed view gets no others rejected, but two can make the rest count as dark. The second
   brightest view is never dark, so a series with just one bright view keeps its dark ones.
 - A view weighs half the gap to each accepted neighbor, and views at one tilt share that. The first
   and last reach as far outward as inward, up to a half turn in all. A lone tilt weighs 180 degrees.
@@ -48,5 +48,10 @@ SPEC.md is a short brief. These are the choices that the owner should confirm.
   saw. Each pixel counts by the length of its ray's path through the volume, and three rows are
   blended so that a view's noise counts the same at any shift. The library only scores a view, and
   never rejects it for disagreeing.
+- A score is 1 minus a correlation, plus a penalty for being too strong. A view's strength is its
+  contrast over its prediction's. It may be 2, or twice the series' median if that's more, and each
+  doubling past that adds 1, up to 24. A view that has contrast but no prediction scores 25, unless
+  no view has a prediction.
+- The job takes each view's tilt and shifts from one line, and skips blank lines.
 - The job replaces its outputs only once both are open, and neither is another of its four files. If
   it stops after that, they're left incomplete, so go by its exit code.

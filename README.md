@@ -17,11 +17,11 @@ That makes a volume of 256 by 128 by 80 cells with 8 MB of buffers, and prints a
 View 9 was blacked out, so its neighbors weigh more, and view 28 was given a wrong shift.
 ```text
 view    tilt  verdict   weight  disagreement
-   8   -36.6  accepted    4.80  0.048
+   8   -36.6  accepted    4.80  0.046
    9   -33.4  dark        0.00
-  10   -29.7  accepted    4.97  0.047
-  27    21.1  accepted    2.63  0.089
-  28    23.4  accepted    3.09  0.444
+  10   -29.7  accepted    4.97  0.046
+  27    21.1  accepted    2.63  0.080
+  28    23.4  accepted    3.09  0.443
 ```
 
 ## Call it
@@ -34,7 +34,7 @@ hosts/c/reconstruct.c is a whole batch job to start from, and out/tomo.h describ
 | `tomo_Plan_reconstruct` | Fills a slab of floats |
 | `tomo_Plan_count_coverage` | Fills a slab of 16-bit counts |
 | `tomo_Plan_compare` | Projects a finished slab forward, and records each view's fit to it |
-| `tomo_Plan_disagreement` | Turns the fits into a score for each view: 0 agrees, and about 1 is unrelated |
+| `tomo_Plan_disagreement` | Turns the fits into a score for each view: 0 agrees, about 1 is unrelated, and a view that swamps the others scores more |
 | `tomo_Plan_working_bytes` | Says how much a call on a slab allocates, whatever the slab's size |
 | `tomo_describe` | Puts a refusal into words |
 | `tomo_drop_Plan` | Frees the plan |
@@ -76,8 +76,9 @@ The claims are on the calls in tomo.stet. The first two below compare two runs, 
 - **Weights.** An accepted view weighs what NOTES.md says, going by its accepted neighbors alone. That's
   from 0 to 180 degrees, and it's both the weight that's reported and the one that's used. A rejected
   view weighs 0.
-- **Scores.** A view's score is made from each of its fits once, and from no other view's. The fits
-  themselves are only tested.
+- **Scores.** A view's score is made from each of its fits once. The other views only come into it
+  through their median strength, which adds nothing to a view that's at most twice as strong as its
+  prediction. The fits, that median and what a stronger view gets are only tested.
 - **Refusals.** A series is refused exactly if it breaks a limit in NOTES.md, its stack is the wrong
   size, or it has no usable view. A call on a slab is refused exactly if its sizes or its position
   don't fit the plan, and it then leaves your buffer as it was. Which problem is named is only tested.

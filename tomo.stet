@@ -332,7 +332,8 @@ export fn Plan.compare(self, stack: [F32], first_slice: Int, slab: [F32], edit f
 
 // Scores each view from the fits of any number of slices, usually all. The score is 1 minus the
 // correlation between the view and what the others predict, so it's 0 if they agree and about 1 if
-// they're unrelated. Look for scores that stand out, since noise raises them all, and a view with
+// they're unrelated. A view whose contrast is over twice as strong as usual gets 1 more for each
+// doubling past that. Look for scores that stand out, since noise raises them all, and a view with
 // few neighbors, as at either end of the series, is harder to predict. A small fault may not stand
 // out at all. There's no score for a view that was rejected, or had nothing to compare.
 export fn Plan.disagreement(self, fits: [Fit]) -> List<F64?> fails Problem {
@@ -340,18 +341,23 @@ export fn Plan.disagreement(self, fits: [Fit]) -> List<F64?> fails Problem {
   claim fails == (fits.size % @reports.size != 0)
   claim if succeeds { result.size == @reports.size }
 
-  // A view's score counts each of its own fits once, and no other view's.
+  // A view's score counts each of its own fits once. The other views only set the median strength.
+  spec totals = range_list(0, @reports.size)
+    .map(view => scoring.total_of(view, @reports.size, fits, fits.size / @reports.size))
+
   claim if succeeds {
     every view, score in result {
-      total = scoring.total_of(view, @reports.size, fits, fits.size / @reports.size)
-      identical(score, scoring.score_of(total))
+      identical(score, scoring.score_of(totals[view], scoring.median_strength(totals)))
     }
   }
 
   views = @reports.size
   if fits.size % views != 0 { fail :wrong_fit_count }
 
-  List.filled_by(views, view => scoring.score(scoring.add_up(view, views, fits)))
+  sums = List.filled_by(views, view => scoring.add_up(view, views, fits))
+  prove identical(sums, totals)
+  median = scoring.median_strength(sums)
+  sums.map(total => scoring.score(total, median))
 }
 
 fn Plan.matches_stack(self, stack: [F32]) -> Bool {

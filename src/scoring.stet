@@ -2,6 +2,12 @@
 
 import ./comparison { Fit, no_fit }
 
+// A sound view can be this many times the usual strength, as when it has few neighbors.
+const allowed_strength = 2.0
+
+// An F32 has 24 bits, so a view that's any stronger leaves no trace of the others to measure it by.
+const max_excess = 24.0
+
 // What one view's fits to the first `slices` slices add up to.
 pub spec fn total_of(view: Int, views: Int, fits: [Fit], slices: Int) -> Fit {
   if slices <= 0 { return no_fit }
@@ -32,22 +38,59 @@ pub fn add_up(view: Size, views: Size, fits: [Fit]) -> Fit {
   total
 }
 
-// The rule for a view's score, given the total of its fits.
-pub spec fn score_of(total: Fit) -> F64? {
-  if total.predicted_squares == 0.0 { return none }
-  if total.measured_squares == 0.0 { return 1.0 }
-  1.0 - total.product / (total.measured_squares.sqrt() * total.predicted_squares.sqrt())
+// Returns how many times stronger a view's contrast is than its prediction's.
+fn strength_of(total: Fit) -> F64 {
+  total.measured_squares.sqrt() / total.predicted_squares.sqrt()
 }
 
-// Returns 1 minus the correlation that a view's fits add up to, or none if nothing was compared.
-pub fn score(total: Fit) -> F64? {
-  claim identical(result, score_of(total))
+// Returns the median strength of the views that have both contrast and a prediction, if any do.
+pub fn median_strength(totals: [Fit]) -> F64? {
+  claim never panics
+
+  var strengths = totals.map(strength_of)
+  strengths.retain(strength => 0.0 < strength < F64.infinity())
+  strengths.sort_by(strength => strength)
+  strengths.get(strengths.size / 2)
+}
+
+// The rule for a view's score, given the total of its fits and the series' median strength.
+pub spec fn score_of(total: Fit, median: F64?) -> F64? {
+  if total.predicted_squares == 0.0 {
+    return if total.measured_squares == 0.0 or median is none { none } else { 25.0 }
+  }
+
+  if total.measured_squares == 0.0 { return 1.0 }
+  correlation = total.product / (total.measured_squares.sqrt() * total.predicted_squares.sqrt())
+  1.0 - correlation + excess(strength_of(total), median)
+}
+
+// Returns 1 minus a view's correlation, plus its excess, or none if nothing was compared.
+pub fn score(total: Fit, median: F64?) -> F64? {
+  claim identical(result, score_of(total, median))
 
   (measured, predicted) = (total.measured_squares, total.predicted_squares)
-  if predicted == 0.0 { return none }
+  if predicted == 0.0 {
+    if measured == 0.0 or median is none { return none }
+
+    // The view shows something where nothing is left of the others.
+    return 1.0 + max_excess
+  }
 
   // The view shows nothing where the others show something.
   if measured == 0.0 { return 1.0 }
 
-  1.0 - total.product / (measured.sqrt() * predicted.sqrt())
+  correlation = total.product / (measured.sqrt() * predicted.sqrt())
+  1.0 - correlation + excess(strength_of(total), median)
+}
+
+// Returns how many doublings too strong a view is. A correlation can't see that, and such a view
+// spoils every prediction but its own, so it would seem to be the best of the series.
+fn excess(strength: F64, median: F64?) -> F64 {
+  // However faulty the others are, they can't make a view of ordinary strength seem too strong.
+  claim if strength <= 2.0 { result == 0.0 }
+
+  // Sound views are stronger than their predictions, by an amount that depends on the noise and the
+  // range of tilts. A median under 1 only means that some view has swamped the predictions.
+  limit = allowed_strength * (if median is some(usual) and usual > 1.0 { usual } else { 1.0 })
+  if strength <= limit { 0.0 } else { min((strength / limit).log2(), max_excess) }
 }

@@ -59,8 +59,9 @@ fn overexpose(edit series: Series, view: Int, factor: F32) {
 
 test "an overexposed view scores highest" {
   var series = series_of(1)
-  overexpose(edit series, 12, 100.0)
-  expect scores_of(series).find_max_by(score => score) == 12
+  faulty = each(0, 12)
+  overexpose(edit series, faulty, each(F32(4), 100.0, F32(1 << 37)))
+  expect scores_of(series).find_max_by(score => score) == faulty
 }
 
 type ViewNumber = Int where 0 <= it < views

@@ -170,12 +170,22 @@ pub fn fit(series: Series, accepted: [Int], view: Int, y: Int) -> Fit {
   sums
 }
 
-// Returns 1 minus the correlation between a view and its prediction, over every slice.
-pub fn score(series: Series, accepted: [Int], view: Int) -> F64 {
+// Returns a view's correlation with its prediction, and how many times stronger it is.
+fn likeness(series: Series, accepted: [Int], view: Int) -> (F64, F64) {
   fits = List.filled_by(series.settings.height, y => fit(series, accepted, view, y))
   measured = math.sum(fits.map(sums => sums.measured_squares))
   predicted = math.sum(fits.map(sums => sums.predicted_squares))
-  1.0 - math.sum(fits.map(sums => sums.product)) / (measured * predicted).sqrt()
+  product = math.sum(fits.map(sums => sums.product))
+  (product / (measured * predicted).sqrt(), (measured / predicted).sqrt())
+}
+
+// Returns the score of each accepted view, over every slice.
+pub fn scores(series: Series, accepted: [Int]) -> List<F64> {
+  views = accepted.map(view => likeness(series, accepted, view))
+  median = views.sorted_by(view => view.1)[views.size / 2].1
+  views.map(((correlation, strength)) => {
+    1.0 - correlation + (strength.log2() - max(median, 1.0).log2() - 1.0).clamp(0.0, 24.0)
+  })
 }
 
 fn whole(number: F64) -> Int { number.to_int() else panic("it's a pixel's position") }

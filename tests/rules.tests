@@ -107,8 +107,8 @@ test "so are the fits and the scores of several tiles, and of several batches" {
   expect_plain_fits(series, accepted)
 
   scores = series.scores()
-  for view in accepted {
-    expect scores[view] is some(score) and is_near(score, plain.score(series, accepted, view))
+  for i, expected in plain.scores(series, accepted) {
+    expect scores[accepted[i]] is some(score) and is_near(score, expected)
   }
 }
 

@@ -112,6 +112,19 @@ static double lead(int faulty, tomo_Tilt error) {
   return scores[faulty] - highest_other;
 }
 
+// The same, for a view whose columns from `start` up to `end` are multiplied by `factor`.
+static double lead_when_scaled(int faulty, int start, int end, double factor) {
+  static float sound[SIZE][SIZE];
+  memcpy(sound, stack[faulty], sizeof sound);
+  for (int row = 0; row < SIZE; row++) {
+    for (int column = start; column < end; column++) stack[faulty][row][column] *= factor;
+  }
+  printf("  with columns %d to %d times %g,\n  ", start, end - 1, factor);
+  double result = lead(faulty, (tomo_Tilt){0});
+  memcpy(stack[faulty], sound, sizeof sound);
+  return result;
+}
+
 static void expect_sound_scores(double lowest, double highest) {
   double scores[VIEWS], least = INFINITY, most = 0;
   score_views(0, (tomo_Tilt){0}, scores);
@@ -134,10 +147,16 @@ int main(int argc, char **argv) {
   EXPECT(lead(LOWEST_VIEW, (tomo_Tilt){.shift_y = 12}) > 0.2);
   EXPECT(lead(LOWEST_VIEW, (tomo_Tilt){.degrees = 10}) > 0.15);
 
+  // The view that's spoiled gets the blame: for glare, a hot column, or a grid bar across one side.
+  EXPECT(lead_when_scaled(LOWEST_VIEW, 0, SIZE, 3) > 0.4);
+  EXPECT(lead_when_scaled(LOWEST_VIEW, 200, 201, 1e6) > 10);
+  EXPECT(lead_when_scaled(LOWEST_VIEW, 0, 80, 0) > 1);
+
   // This is where the comparison stops finding faults. A better score would be welcome to fail these.
   EXPECT(fabs(lead(LOWEST_VIEW, (tomo_Tilt){.shift_x = 6}) - 0.02) < 0.01);
   EXPECT(lead(LOWEST_VIEW, (tomo_Tilt){.shift_x = 3}) < 0);
   EXPECT(lead(LOWEST_VIEW, (tomo_Tilt){.degrees = 2}) < 0);
+  EXPECT(lead_when_scaled(LOWEST_VIEW, 0, SIZE, 0.2) < 0);
 
   photograph(0.001, true);
   expect_sound_scores(0.75, 0.84);

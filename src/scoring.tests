@@ -1,0 +1,29 @@
+// The total of a view that matches its prediction in all but its strength.
+fn with_strength(strength: F64) -> Fit {
+  Fit { product: strength, measured_squares: strength * strength, predicted_squares: 1.0 }
+}
+
+fn scores_for(totals: [Fit]) -> List<F64?> {
+  totals.map(total => score(total, median_strength(totals)))
+}
+
+test "each doubling past twice the median strength adds 1, up to a limit" {
+  totals = [24.0, 0.5, 1e30, 3.0, 6.0, 2.0, 1.0].map(with_strength)
+  expect scores_for(totals) == [2.0, 0.0, 24.0, 0.0, 0.0, 0.0, 0.0]
+}
+
+test "a sound view isn't blamed because the other predictions were swamped" {
+  totals = [0.125, 0.125, 0.125, 2.0, 16.0].map(with_strength)
+  expect scores_for(totals) == [0.0, 0.0, 0.0, 0.0, 3.0]
+}
+
+test "a view without a prediction has the highest score, unless no view has one" {
+  unpredicted = Fit { ..no_fit, measured_squares: 5.0 }
+  expect scores_for([unpredicted, with_strength(1.0), no_fit]) == [25.0, 0.0, none]
+  expect scores_for([unpredicted, no_fit]) == [none, none]
+}
+
+test "views with nothing to compare don't move the median" {
+  flat = with_strength(0.0)
+  expect median_strength([no_fit, flat, flat, with_strength(3.0), no_fit]) == 3.0
+}
