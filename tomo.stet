@@ -263,7 +263,7 @@ export fn Plan.working_bytes(self) -> Int {
 // Fills a slab with the slices from `first_slice` on. The stack has to be the one that was planned.
 export fn Plan.reconstruct(self, stack: [F32], first_slice: Int, edit slab: [F32]) fails Problem {
   claim never panics
-  claim fails == not (@matches_stack(stack) and @shape.holds_slab(first_slice, slab.size))
+  claim fails == not (@is_right_size(stack) and @shape.holds_slab(first_slice, slab.size))
   claim if fails { identical(slab, old slab) }
 
   // A cell's value depends on where it is in the volume, and not on the slab or what that held.
@@ -312,7 +312,7 @@ export fn Plan.compare(self, stack: [F32], first_slice: Int, slab: [F32], edit f
     fails Problem {
   claim never panics
   claim fails
-    == not (@matches_stack(stack)
+    == not (@is_right_size(stack)
       and @shape.holds_slab(first_slice, slab.size)
       and fits.size == slab.size / @shape.slice_size() * @reports.size)
   claim if fails { identical(fits, old fits) }
@@ -358,6 +358,11 @@ export fn Plan.disagreement(self, fits: [Fit]) -> List<F64?> fails Problem {
   prove identical(sums, totals)
   median = scoring.median_strength(sums)
   sums.map(total => scoring.score(total, median))
+}
+
+// Whether a stack has exactly one image for each view.
+spec fn Plan.is_right_size(self, stack: [F32]) -> Bool {
+  stack.size == @reports.size * (@shape.width * @shape.height)
 }
 
 fn Plan.matches_stack(self, stack: [F32]) -> Bool {

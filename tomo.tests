@@ -87,6 +87,7 @@ test "a reconstruction that's refused leaves the slab alone" {
   plan = Plan.new(lit, unshifted([0.0]), tiny)
   var slab = [F32(9); 12]
   expect plan.reconstruct(lit[..3], 0, edit slab) fails :wrong_stack_size
+  expect plan.reconstruct(stack_of([lit, lit]), 0, edit slab) fails :wrong_stack_size
   expect plan.reconstruct(lit, 0, edit slab[..7]) fails :partial_slice
   expect plan.reconstruct(lit, each(-1, 1), edit slab) fails :outside_volume
   expect slab == [9.0; 12]
@@ -99,6 +100,7 @@ test "a comparison that's refused leaves the fits alone" {
   stale = Fit { product: 1.0, measured_squares: 2.0, predicted_squares: 3.0 }
   var fits = [stale; 4]
   expect plan.compare(lit, 0, slab, edit fits) fails :wrong_stack_size
+  expect plan.compare(stack + stack, 0, slab, edit fits) fails :wrong_stack_size
   expect plan.compare(stack, 0, slab[..7], edit fits) fails :partial_slice
   expect plan.compare(stack, 1, slab, edit fits) fails :outside_volume
   expect plan.compare(stack, 0, slab[..6], edit fits) fails :wrong_fit_count
