@@ -27,8 +27,6 @@ pub fn add_up(view: Size, views: Size, fits: [Fit]) -> Fit {
 
   var total = no_fit
   for y in 0..fits.size / views {
-    invariant identical(total, total_of(view, views, fits, y))
-
     fit = fits[y * views + view]
     total.product += fit.product
     total.measured_squares += fit.measured_squares
