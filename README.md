@@ -35,7 +35,7 @@ hosts/c/reconstruct.c is a whole batch job to start from, and out/tomo.h describ
 | `tomo_Plan_count_coverage` | Fills a slab of 16-bit counts |
 | `tomo_Plan_compare` | Projects a finished slab forward, and records each view's fit to it |
 | `tomo_Plan_disagreement` | Turns the fits into a score for each view: 0 agrees, about 1 is unrelated, and a view that swamps the others scores more |
-| `tomo_Plan_working_bytes` | Says how much a call on a slab allocates, whatever the slab's size |
+| `tomo_Plan_working_bytes` | Says the most that a call on the plan allocates, whatever the slab's size |
 | `tomo_describe` | Puts a refusal into words |
 | `tomo_drop_Plan` | Frees the plan |
 
@@ -62,6 +62,10 @@ of one inner view when its shift is wrong:
 In the second series, a tilt that's 2 degrees off is hidden, and one that's 10 off is the highest.
 Those limits are for this sample, with one fault at a time. Sound views score higher at either end of
 the series, where they have fewer neighbors.
+
+In that series a view also scores highest if it's 3 times too bright, has a very hot column, or has a
+grid bar across one side. **One that's 5 times too faint is hidden.** Read the verdicts as well as the
+scores, since two overexposed views can get all the others rejected as dark (see NOTES.md).
 
 ## What's proved
 The claims are on the calls in tomo.stet. The first two below compare two runs, and are in rules.stet.
@@ -94,9 +98,11 @@ as the one that you planned, or compare a slab that you've changed.
   of made-up samples. It hasn't been tried on real micrographs.
 - Slabs give the same fits as the whole volume. A rejected view has no score, and changes no other's.
 - Several threads that share a plan get what one would.
-- On small samples with little or no noise, a view with a wrong shift, a wrong tilt or the wrong
-  contents has the highest disagreement, for the faults that were tried. Smaller ones can hide (see
-  above).
+- On small samples with little or no noise, a view with a wrong shift, a wrong tilt, the wrong
+  contents, too much exposure or a hot pixel has the highest disagreement, for the faults that were
+  tried. Smaller ones can hide (see above).
+- Every pixel that a cell lands on is compared, and a view's noise counts the same at any shift.
+- The job spoils none of its own files, refuses malformed tilts, and fails if a result is lost.
 - Calls stay within `tomo_Plan_working_bytes`, and leak nothing.
 
 To check it all, run `stet prove --thorough`, `stet test --thorough --scripts` and `slow/noise.sh`.
