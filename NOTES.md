@@ -1,29 +1,11 @@
 # Notes
 
 ## Open questions
-SPEC.md is a short brief. These are the choices that the owner should confirm.
-- **What counts as blacked out?** We reject a view whose brightness (the mean size of its pixels) is
-  under a fraction, chosen by the caller, of the second brightest view's. We also reject a view that
-  is one flat value, and one that holds NaN or other garbage. So 0 has to mean black: if black is
-  -32,768, a noisy black view is kept, and scores about 1. A view that's only partly black is usually
-  kept too. The alternative is for the caller to give the level of black, or the views to leave out.
 - **Should a series be refused when most of its views seem dark?** Brightness can't tell 2 good views
   and 39 dark ones from 39 good views and 2 overexposed ones. We keep the 2 either way, so at the
   usual fraction, two views that are 12 times too bright, or that each have one huge pixel, get all
   the others rejected. A series with just one bright view keeps its dark ones. The job succeeds in
   both cases, and only its report shows it. Going by the median view would keep the 39 either way.
-- **How small a fault has to stand out?** Rule 5 holds only for large ones. On a noisy series, a view
-  that's 3 pixels off usually scores below a sound end view (README.md has the figures). Finding it
-  would take another score, such as how much better the view fits when it's moved.
-- **Should a faint view disagree?** One that's far too strong does, since it swamps the volume. One at
-  a fifth of the others' strength doesn't, since steep views of a thick sample are faint too. The
-  alternative is to penalize both, or to scale every view to one brightness.
-- **Which way is a slab cut?** We cut across the tilt axis, which has to run down the images. An
-  in-plane rotation isn't among the "known shifts", so the caller has to undo it first.
-- **When did a view "see" a cell?** When the cell's center lands on the image, which reaches half a
-  pixel beyond the centers of its outer pixels.
-- **Are pixels densities?** We take them as they come, with no logarithm and no correction for dose,
-  so what's dark in the images is dark in the volume.
 
 ## Rules that must always hold
 1. However I cut the volume into slabs, I get exactly the values that I'd get all at once.
@@ -32,13 +14,18 @@ SPEC.md is a short brief. These are the choices that the owner should confirm.
 3. Each cell's coverage count is exactly the number of accepted views that saw it.
 4. What's in the sample shows up in the right place and at the right strength, however uneven the
    tilts are.
-5. A view that doesn't fit the others stands out in the comparison. (Small faults don't today: see
-   the open questions.)
+5. A view with a large fault stands out in the comparison. README.md's table is the limit.
 6. The library stays within my memory. A call that it refuses leaves my buffers as they were, and
    its own working memory doesn't grow with the slab.
 
 ## Other rules
 - The volume is as wide and as high as the images, and turns about its center.
+- Slabs are cut across the tilt axis, which has to run down the images. So the caller has to undo any
+  in-plane rotation first.
+- Pixels are taken as they come, with no logarithm and no correction for dose, so what's dark in the
+  images is dark in the volume.
+- A view "saw" a cell if the cell's center lands on the image, which reaches half a pixel beyond the
+  centers of its outer pixels.
 - Tilts are from -90 to 90 degrees, in any order. A rejected view's tilt and shifts are ignored, even
   if they're NaN.
 - Each size and shift is at most 1,048,576, so that positions fit in 64 bits. There are at most 65,535
@@ -46,7 +33,12 @@ SPEC.md is a short brief. These are the choices that the owner should confirm.
 - Each size is at least 1, and the dark fraction is from 0 to 1.
 - Sines, cosines and shifts are rounded to 2^-32. The values and the counts use the same rounded
   positions. An image includes its left and top edges, and not its right and bottom ones.
-- A pixel beyond 1e20 either way counts as garbage. A series with no usable view is refused.
+- A view is corrupt if it holds NaN or a pixel beyond 1e20 either way, and otherwise blank if it's one
+  flat value. Any other view is lit, and its brightness is the mean size of its pixels. It's dark if
+  that's under the caller's dark fraction of the second brightest lit view's. Corrupt, blank and dark
+  views are rejected, and a series with no lit view is refused.
+- 0 means black. So if black is -32,768, a noisy black view is kept, and scores about 1. A view that's
+  only partly black is left to its score.
 - A view weighs half the gap to each accepted neighbor, and views at one tilt share that. The first
   and last reach as far outward as inward, up to a half turn in all. A lone tilt weighs 180 degrees.
   So an end tilt that's nearly repeated, as -60 is by -59.99, weighs almost nothing.
@@ -60,7 +52,8 @@ SPEC.md is a short brief. These are the choices that the owner should confirm.
 - A score is 1 minus a correlation, plus a penalty for being too strong. A view's strength is its
   contrast over its prediction's. It may be 2, or twice the series' median if that's more, and each
   doubling past that adds 1, up to 24. A view that has contrast but no prediction scores 25, unless
-  no view has a prediction.
+  no view has a prediction. A faint view gets no penalty, since steep views of a thick sample are
+  faint too.
 - The job's megabytes cover its buffers and the library's calls, but not the plan or the mapped stack.
 - The job takes each view's tilt and shifts from one line, and skips blank lines.
 - The job replaces its outputs only once both are open, and neither is another of its four files. If
