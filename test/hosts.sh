@@ -17,6 +17,7 @@ compile noise_test
 "$work/noise_test"
 
 compile make_sample
+compile pack_floats
 compile reconstruct
 cd "$work"
 ./make_sample stack tilts
@@ -83,6 +84,24 @@ for file in stack tilts volume; do
 done
 refuses_outputs "missing/volume" missing/volume coverage
 refuses_outputs "missing/coverage" volume missing/coverage
+
+echo "It refuses a series that's half dark, and leaves earlier outputs alone."
+od -An -v -f -w4 stack >pixels
+
+# Writes the sample's stack with each view multiplied by an awk expression of `view`.
+scale_views() {
+  awk "{ view = int((NR - 1) / (256 * 128)); printf \"%.9g\\n\", \$1 * ($1) }" pixels | ./pack_floats
+}
+
+scale_views "view == 19 ? 12 : view == 20 ? 15 : 1" >overexposed_stack
+scale_views "view == 20 ? 1 : 0.01" >dark_stack
+for half_dark in overexposed_stack dark_stack; do
+  status=0
+  ./reconstruct "$half_dark" tilts 256 128 80 100 volume coverage >/dev/null 2>log || status=$?
+  [ "$status" -eq 1 ]
+  grep -q "view 20 is overexposed, or much of the series is dark" log
+  [ "$(cksum stack tilts volume coverage)" = "$kept" ]
+done
 
 echo "It can throw its outputs away, or replace longer ones."
 ./reconstruct stack tilts 256 128 80 100 /dev/null /dev/null 2>log | cmp - report
