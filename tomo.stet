@@ -14,7 +14,7 @@ import ./src/geometry { Coordinate, Extent, Placement, Shape, View, image_at }
 import ./src/lanes
 import ./src/ramp { Ramp }
 import ./src/scoring
-import ./src/screening { Verdict, images_in, verdict_of }
+import ./src/screening { Verdict, images_in, is_half_dark, verdict_of }
 import ./src/weights
 
 // The most that a width, a height, a thickness or a shift can be.
@@ -88,6 +88,8 @@ pub type Plan { shape: Shape, reports: List<ViewReport>, accepted: List<View>, r
   // The views that are used are the ones reported as accepted, once each.
   claim @accepted.map(view => view.image)
     == range_list(0, @reports.size).filter(i => @reports[i].verdict == :accepted)
+  // A few bright views never get the rest of the series thrown away.
+  claim @reports.count(report => report.verdict == :dark) < @accepted.size
   claim @ramp.has_room_for(@shape.width)
   claim 1 <= @accepted.size <= @reports.size <= max_views
   // The weights that are used are the ones reported, and a rejected view weighs nothing.
@@ -204,6 +206,7 @@ spec fn is_usable(stack: [F32], tilts: [Tilt], settings: Settings) -> Bool {
     and 0.0 <= settings.dark_fraction <= 1.0
     and tilts.size <= 65_535
     and stack.size == tilts.size * (settings.width * settings.height)
+    and not is_half_dark(images_in(stack, settings.width * settings.height), settings.dark_fraction)
     and (any i in 0..tilts.size { verdict_at(stack, settings, i) == :accepted })
     and every i, tilt in tilts {
       verdict_at(stack, settings, i) != :accepted or tilt.is_in_range()

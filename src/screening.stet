@@ -26,6 +26,17 @@ pub spec fn verdict_of(image: [F32], images: [List<F32>], dark_fraction: F64) ->
   if images.count(other => outshines(other, image, dark_fraction)) >= 2 { :dark } else { :accepted }
 }
 
+// The rule for a whole series: it has lit images, and at least half of them are dim.
+pub spec fn is_half_dark(images: [List<F32>], dark_fraction: F64) -> Bool {
+  lit = images.count(image => is_lit(image))
+  lit > 0 and 2 * images.count(image => is_dim(image, images, dark_fraction)) >= lit
+}
+
+// To be under a fraction of the brightest is to be under that fraction of at least one.
+spec fn is_dim(image: [F32], images: [List<F32>], dark_fraction: F64) -> Bool {
+  is_lit(image) and images.count(other => outshines(other, image, dark_fraction)) >= 1
+}
+
 pub spec fn images_in(stack: [F32], image_size: Int) -> [List<F32>] {
   if image_size <= 0 { return [] }
   range_list(0, stack.size / image_size).map(i => image_at(stack, image_size, i))
@@ -39,10 +50,10 @@ spec fn is_flat(image: [F32]) -> Bool {
   every pixel in image { pixel == image[0] }
 }
 
+spec fn is_lit(image: [F32]) -> Bool { not is_corrupt(image) and not is_flat(image) }
+
 spec fn outshines(other: [F32], image: [F32], dark_fraction: F64) -> Bool {
-  not is_corrupt(other)
-    and not is_flat(other)
-    and brightness_of(image) < dark_fraction * brightness_of(other)
+  is_lit(other) and brightness_of(image) < dark_fraction * brightness_of(other)
 }
 
 spec fn brightness_of(image: [F32]) -> F64 { total_of(image) / F64(Size.of(image.size) else 0) }
