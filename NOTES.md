@@ -1,22 +1,22 @@
 # Notes
 
 ## Open questions
-- **Should a series be refused when most of its views seem dark?** Brightness can't tell 2 good views
-  and 39 dark ones from 39 good views and 2 overexposed ones. We keep the 2 either way, so at the
-  usual fraction, two views that are 12 times too bright, or that each have one huge pixel, get all
-  the others rejected. A series with just one bright view keeps its dark ones. The job succeeds in
-  both cases, and only its report shows it. Going by the median view would keep the 39 either way.
+- **Should the job take a dark fraction?** It always passes the usual one, so going on at a fraction
+  of 0 means changing a line of hosts/c/reconstruct.c. The alternative is another argument.
 
 ## Rules that must always hold
 1. However I cut the volume into slabs, I get exactly the values that I'd get all at once.
-2. A rejected view contributes nothing: I get what I would if it had never been taken, so its
-   neighbors' weights are recalculated.
+2. A rejected view contributes nothing: if a series is accepted, so is that series without its
+   rejected views, with exactly the same results. So its neighbors' weights are recalculated. Dark
+   views may get a series refused, though (rule 7).
 3. Each cell's coverage count is exactly the number of accepted views that saw it.
 4. What's in the sample shows up in the right place and at the right strength, however uneven the
    tilts are.
 5. A view with a large fault stands out in the comparison. README.md's table is the limit.
 6. The library stays within my memory. A call that it refuses leaves my buffers as they were, and
    its own working memory doesn't grow with the slab.
+7. I never get a volume from a series in which half or more of the lit views are dark beside the
+   brightest.
 
 ## Other rules
 - The volume is as wide and as high as the images, and turns about its center.
@@ -37,6 +37,10 @@
   flat value. Any other view is lit, and its brightness is the mean size of its pixels. It's dark if
   that's under the caller's dark fraction of the second brightest lit view's. Corrupt, blank and dark
   views are rejected, and a series with no lit view is refused.
+- Rule 7 counts the lit views that are under the dark fraction of the brightest's brightness, with
+  that product rounded to a double. A view exactly at that level isn't under it.
+- The refusal of a half dark series comes after the checks of sizes and settings, and before those of
+  tilts and shifts.
 - 0 means black. So if black is -32,768, a noisy black view is kept, and scores about 1. A view that's
   only partly black is left to its score.
 - A view weighs half the gap to each accepted neighbor, and views at one tilt share that. The first

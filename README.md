@@ -47,6 +47,22 @@ hosts/c/reconstruct.c is a whole batch job to start from, and out/tomo.h describ
 - **Speed.** With 61 views, a volume of 1024 by 1024 by 300 took about 5 s on one core of a Xeon,
   and comparing it took 8 s more. Slabs of a multiple of 16 slices are fastest.
 
+## A series that's half dark
+Call a view lit if it's neither blank nor corrupt. **A series is refused if at least half of its lit
+views are under the dark fraction of the brightest one's brightness,** since brightness can't tell
+which views are the sound ones. One badly overexposed view is enough, as it would swamp the volume.
+The problem is `tomo_Problem_half_dark`, which names the brightest view, or the first if several tie.
+The job prints it, exits 1 and leaves its outputs alone.
+```text
+view 20 is overexposed, or much of the series is dark
+```
+To go on, blank the bad views (fill them with zeros), or remove them and their tilts. Or pass a
+`dark_fraction` of 0, which never refuses a series as half dark, and keeps every lit view, even a black
+one. The job has no argument for that, so change the settings in its `main`.
+
+**A series just short of the limit can still lose sound views.** If 21 of 41 views are 15 times too
+bright, the other 20 are rejected as dark and the job exits 0. So read the verdicts in its report.
+
 ## How far to trust the disagreement
 A large fault gets the highest score, but **a small one can score below sound views**. slow/noise.sh
 tries 41 views of 512 by 512, from -60 to 60 degrees. The sample is wider than the images, with balls
@@ -64,8 +80,8 @@ Those limits are for this sample, with one fault at a time. Sound views score hi
 the series, where they have fewer neighbors.
 
 In that series a view also scores highest if it's 3 times too bright, has a very hot column, or has a
-grid bar across one side. **One that's 5 times too faint is hidden.** Read the verdicts as well as the
-scores, since two overexposed views can get all the others rejected as dark (see NOTES.md).
+grid bar across one side. The hot column was tried at a dark fraction of 0, since it gets the series
+refused at the usual one. **A view that's 5 times too faint is hidden.**
 
 ## What's proved
 The claims are on the calls in tomo.stet. The first two below compare two runs, and are in rules.stet.
@@ -77,6 +93,9 @@ The claims are on the calls in tomo.stet. The first two below compare two runs, 
   lands on, in any slab. Each view is placed by its own tilt and shifts, but turning those into a
   placement is only tested.
 - **Verdicts.** A view is corrupt, blank, dark or accepted just as NOTES.md says, by your dark fraction.
+- **Half dark.** A series whose sizes and settings are right is refused as half dark exactly if it is,
+  whatever its tilts, and the view that's named is the first of the brightest. A plan always accepts
+  more views than it rejects as dark.
 - **Weights.** An accepted view weighs what NOTES.md says, going by its accepted neighbors alone. That's
   from 0 to 180 degrees, and it's both the weight that's reported and the one that's used. A rejected
   view weighs 0.
@@ -84,8 +103,9 @@ The claims are on the calls in tomo.stet. The first two below compare two runs, 
   through their median strength, which adds nothing to a view that's at most twice as strong as its
   prediction. The fits, that median and what a stronger view gets are only tested.
 - **Refusals.** A series is refused exactly if it breaks a limit in NOTES.md, its stack is the wrong
-  size, or it has no usable view. A call on a slab is refused exactly if its sizes or its position
-  don't fit the plan, and it then leaves your buffer as it was. Which problem is named is only tested.
+  size, it's half dark, or it has no usable view. A call on a slab is refused exactly if its sizes or
+  its position don't fit the plan, and it then leaves your buffer as it was. Apart from a half dark
+  series, which problem is named is only tested.
 - **No crashes.** Reconstructing, counting, comparing and scoring never overflow an integer or read
   out of range. In making a plan, what isn't proved safe is checked as it runs.
 
@@ -102,7 +122,8 @@ as the one that you planned, or compare a slab that you've changed.
   contents, too much exposure or a hot pixel has the highest disagreement, for the faults that were
   tried. Smaller ones can hide (see above).
 - Every pixel that a cell lands on is compared, and a view's noise counts the same at any shift.
-- The job spoils none of its own files, refuses malformed tilts, and fails if a result is lost.
+- The job spoils none of its own files, refuses malformed tilts and a half dark series, and fails if
+  a result is lost.
 - Calls stay within `tomo_Plan_working_bytes`, and leak nothing.
 
 To check it all, run `stet prove --thorough`, `stet test --thorough --scripts` and `slow/noise.sh`.

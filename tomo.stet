@@ -14,7 +14,7 @@ import ./src/geometry { Coordinate, Extent, Placement, Shape, View, image_at }
 import ./src/lanes
 import ./src/ramp { Ramp }
 import ./src/scoring
-import ./src/screening { Verdict, images_in, is_half_dark, verdict_of }
+import ./src/screening { Verdict, images_in, is_brightest, is_half_dark, verdict_of }
 import ./src/weights
 
 // The most that a width, a height, a thickness or a shift can be.
@@ -34,7 +34,8 @@ pub data Settings {
   height: Int,
   // The volume's depth, in cells.
   thickness: Int,
-  // A view is dark below this fraction of the second brightest view's brightness. 0 keeps them all.
+  // A view is dark below this fraction of the second brightest view's brightness. A series is
+  // refused if half of its lit views are below this fraction of the brightest's. 0 keeps them all.
   dark_fraction: F64,
 }
 
@@ -66,6 +67,9 @@ pub type Problem =
   | partial_slice
   | outside_volume
   | wrong_fit_count
+  // At least half of the views that aren't blank or corrupt are under the dark fraction of the
+  // brightest. This names that view, or the first of them if several tie.
+  | half_dark(Size)
 
 export fn describe(problem: Problem) -> Text {
   match problem {
@@ -79,6 +83,7 @@ export fn describe(problem: Problem) -> Text {
     :partial_slice => "a slab has to hold a whole number of slices"
     :outside_volume => "the slab reaches outside the volume"
     :wrong_fit_count => "there has to be one fit for each view of each slice"
+    :half_dark(view) => "view {view} is overexposed, or much of the series is dark"
   }
 }
 
@@ -101,7 +106,12 @@ pub type Plan { shape: Shape, reports: List<ViewReport>, accepted: List<View>, r
 
 // Looks through the stack, rejects its blacked-out views and weights the rest.
 export fn Plan.new(stack: [F32], tilts: [Tilt], settings: Settings) -> Plan fails Problem {
+  spec all_images = images_in(stack, settings.width * settings.height)
+
   claim succeeds == is_usable(stack, tilts, settings)
+  claim (fails :half_dark(_))
+    == (is_well_formed(stack, tilts, settings) and is_half_dark(all_images, settings.dark_fraction))
+  claim if fails :half_dark(view) { is_brightest(view, all_images) }
   claim if succeeds {
     result.shape == settings.shape() and result.reports.size == tilts.size
   }
@@ -119,7 +129,10 @@ export fn Plan.new(stack: [F32], tilts: [Tilt], settings: Settings) -> Plan fail
   if tilts.size > max_views { fail :too_many_views }
   if stack.size != tilts.size * shape.image_size() { fail :wrong_stack_size }
 
-  verdicts = screening.judge(stack, shape.image_size(), settings.dark_fraction)
+  verdicts = screening.judge(stack, shape.image_size(), settings.dark_fraction) catch series {
+    fail :half_dark(series.brightest)
+  }
+
   prove every i in 0..tilts.size { verdicts[i] == verdict_at(stack, settings, i) }
   every_image = List.filled_by(tilts.size, i => i)
   prove every_image == range_list(0, tilts.size)
@@ -128,15 +141,21 @@ export fn Plan.new(stack: [F32], tilts: [Tilt], settings: Settings) -> Plan fail
 
   prove verdict_at(stack, settings, images[0]) == :accepted
 
+  prove images.size == verdicts.count(verdict => verdict == :accepted)
+
   // An aligner has nothing to go on in a black image, so a rejected view's tilt may be nonsense.
   accepted = views_of(images, shape, tilts)
-  Plan { shape, reports: reports_of(verdicts, accepted), accepted, ramp: Ramp.new(shape.width) }
+  reports = reports_of(verdicts, accepted)
+  prove reports.count(report => report.verdict == :dark)
+    == verdicts.count(verdict => verdict == :dark)
+  Plan { shape, reports, accepted, ramp: Ramp.new(shape.width) }
 }
 
 // Places and weights the views of these images.
 fn views_of(images: [Int], shape: Shape, tilts: [Tilt]) -> List<View> fails Problem {
   proved require every image in images { 0 <= image < tilts.size }
   claim succeeds == every image in images { tilts[image].is_in_range() }
+  claim never fails :half_dark(_)
   claim if succeeds { result.map(view => view.image) == images }
   claim if succeeds { are_placed(result, shape, tilts) }
   claim if succeeds { are_weighted(result, tilts) }
@@ -197,15 +216,20 @@ spec fn angles_of(views: [View], tilts: [Tilt]) -> [F64] {
   views.map(view => tilts.get(view.image)?.degrees else 0.0)
 }
 
-// Whether a series has to be accepted. The limits are NOTES.md's, written out so that a slip in the
-// code's constants would show.
-spec fn is_usable(stack: [F32], tilts: [Tilt], settings: Settings) -> Bool {
+// Whether a series' sizes and settings are right. The limits are NOTES.md's, written out so that a
+// slip in the code's constants would show.
+spec fn is_well_formed(stack: [F32], tilts: [Tilt], settings: Settings) -> Bool {
   1 <= settings.width <= 1_048_576
     and 1 <= settings.height <= 1_048_576
     and 1 <= settings.thickness <= 1_048_576
     and 0.0 <= settings.dark_fraction <= 1.0
     and tilts.size <= 65_535
     and stack.size == tilts.size * (settings.width * settings.height)
+}
+
+// Whether a series has to be accepted.
+spec fn is_usable(stack: [F32], tilts: [Tilt], settings: Settings) -> Bool {
+  is_well_formed(stack, tilts, settings)
     and not is_half_dark(images_in(stack, settings.width * settings.height), settings.dark_fraction)
     and (any i in 0..tilts.size { verdict_at(stack, settings, i) == :accepted })
     and every i, tilt in tilts {

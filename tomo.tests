@@ -16,12 +16,57 @@ test "the neighbors of a rejected view take over its weight" {
 }
 
 test "the caller's fraction decides which views are dark" {
-  stack = [F32(1), 1.0, 0.5, 0.125, 0.03125].flat_map(scale => lit.map(pixel => pixel * scale))
-  (dark_fraction, kept) = each((0.0, 5), (0.03125, 5), (0.1, 4), (0.5, 3), (0.51, 2), (1.0, 2))
-  plan = Plan.new(stack, unshifted([0.0, 3.0, 6.0, 9.0, 12.0]), Settings { ..tiny, dark_fraction })
+  scales = [F32(1), 1.0, 1.0, 1.0, 0.5, 0.125, 0.03125]
+  stack = scales.flat_map(scale => lit.map(pixel => pixel * scale))
+  (dark_fraction, kept) = each((0.0, 7), (0.03125, 7), (0.1, 6), (0.5, 5), (0.51, 4), (1.0, 4))
+  plan = Plan.new(stack, unshifted([0.0; 7]), Settings { ..tiny, dark_fraction })
   for i, view in plan.views() {
     expect view.verdict == if i < kept { :accepted } else { :dark }
   }
+}
+
+const two_pixels = Settings { width: 2, height: 1, thickness: 1, dark_fraction: 0.125 }
+
+// A brightness of 0 gives a blank image, and NaN a corrupt one.
+fn images_of(brightnesses: [F32]) -> List<F32> {
+  brightnesses.flat_map(mean => [mean * 0.5, mean * 1.5])
+}
+
+fn verdicts_for(brightnesses: [F32]) -> List<Verdict> {
+  plan = Plan.new(images_of(brightnesses), unshifted(brightnesses.map(_ => 0.0)), two_pixels)
+  plan.views().map(view => view.verdict)
+}
+
+test "a series is refused once half of it is dark beside the brightest view" {
+  expect verdicts_for([80.0, 80.0, 80.0, 1.0, 1.0])
+    == [:accepted, :accepted, :accepted, :dark, :dark]
+  expect verdicts_for([80.0, 80.0, 1.0, 1.0]) fails :half_dark(0)
+  expect verdicts_for([100.0, 1e6, 60.0, 1.0]) fails :half_dark(1)
+}
+
+test "a view that's exactly at the fraction doesn't count toward a refusal" {
+  expect verdicts_for([80.0, 10.0, 10.0]) == [:accepted, :accepted, :accepted]
+  expect verdicts_for([9.5, 80.0]) fails :half_dark(1)
+  expect verdicts_for([80.0]) == [:accepted]
+}
+
+test "blank and corrupt views count neither toward a refusal nor against one" {
+  expect verdicts_for([80.0, 80.0, 1.0, 0.0, 0.0, 0.0, 0.0, 0.0, F32.nan()])
+    == [:accepted, :accepted, :dark, :blank, :blank, :blank, :blank, :blank, :corrupt]
+
+  stack = [F32(1e9), 1e9, F32.nan(), 1e9] + images_of([80.0, 1.0, 1.0])
+  expect Plan.new(stack, unshifted([0.0; 5]), two_pixels) fails :half_dark(2)
+  expect verdicts_for([0.0, 0.0, 0.0]) fails :no_usable_views
+}
+
+test "a half dark series is refused after its sizes and settings, and before its tilts" {
+  (stack, tilts) = (images_of([80.0, 1.0, 1.0]), unshifted([0.0, F64.nan(), 0.0]))
+  expect Plan.new(stack, tilts, two_pixels) fails :half_dark(0)
+  expect Plan.new(stack[..5], tilts, two_pixels) fails :wrong_stack_size
+  expect Plan.new(stack, tilts, Settings {
+    ..two_pixels,
+    dark_fraction: 1.1,
+  }) fails :bad_dark_fraction
 }
 
 test "a rejected view isn't counted in the coverage" {
@@ -82,6 +127,7 @@ test "a slab has to be whole slices inside the volume" {
 }
 
 expect describe(:bad_tilt(4)) == "the tilt of view 4 has to be from -90 to 90 degrees"
+expect describe(:half_dark(20)) == "view 20 is overexposed, or much of the series is dark"
 
 test "a reconstruction that's refused leaves the slab alone" {
   plan = Plan.new(lit, unshifted([0.0]), tiny)

@@ -27,7 +27,7 @@ fn some_images(stack: [F32], size: Size, kept: [Size]) -> List<F32> {
   images
 }
 
-// Leaving views out can only leave fewer to outshine the others.
+// Leaving out the rejected views leaves fewer to outshine the others, and fewer that are dim.
 proof fn kept_views_are_accepted(
   stack: [F32],
   kept_stack: [F32],
@@ -44,6 +44,9 @@ proof fn kept_views_are_accepted(
   }
 
   claim every i in 0..kept.size { verdict_at(kept_stack, settings, i) == :accepted }
+  claim if is_half_dark(images_in(kept_stack, size), settings.dark_fraction) {
+    is_half_dark(images_in(stack, size), settings.dark_fraction)
+  }
 
   (images, kept_images) = (images_in(stack, size), images_in(kept_stack, size))
   prove identical(images, range_list(0, views).map(i => image_at(stack, size, i)))
@@ -62,6 +65,7 @@ proof fn kept_views_are_accepted(
     images.filter(image => verdict_of(image, images, settings.dark_fraction) == :accepted),
   )
   screening.accepted_images_stay_so(images, settings.dark_fraction)
+  screening.accepted_images_are_not_half_dark(images, settings.dark_fraction)
   prove every i in 0..kept.size {
     verdict_of(kept_images[i], kept_images, settings.dark_fraction) == :accepted
   }

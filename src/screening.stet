@@ -11,6 +11,10 @@ pub type Verdict =
   // A pixel is NaN, infinite, or too large to be a measurement.
   | corrupt
 
+// A series is refused if half of its lit views are dark beside the brightest, since brightness
+// can't tell which of them are the sound ones.
+pub data HalfDark { brightest: Size }
+
 // Larger pixels could overflow an F32 as they're filtered and added up.
 const max_pixel: F32 = 1e20
 
@@ -35,6 +39,15 @@ pub spec fn is_half_dark(images: [List<F32>], dark_fraction: F64) -> Bool {
 // To be under a fraction of the brightest is to be under that fraction of at least one.
 spec fn is_dim(image: [F32], images: [List<F32>], dark_fraction: F64) -> Bool {
   is_lit(image) and images.count(other => outshines(other, image, dark_fraction)) >= 1
+}
+
+// Whether no lit image is brighter than this one, and none before it is as bright.
+pub spec fn is_brightest(view: Int, images: [List<F32>]) -> Bool {
+  images.get(view) is some(image) and is_lit(image) and every i, other in images {
+    not is_lit(other)
+      or brightness_of(other) < brightness_of(image)
+      or (brightness_of(other) == brightness_of(image) and i >= view)
+  }
 }
 
 pub spec fn images_in(stack: [F32], image_size: Int) -> [List<F32>] {
@@ -70,33 +83,110 @@ pub proof fn accepted_images_stay_so(images: [List<F32>], dark_fraction: F64) {
   claim every image in kept { verdict_of(image, kept, dark_fraction) == :accepted }
 }
 
+// Every dark image is dim, so leaving those out can only lower the share that's dim.
+pub proof fn accepted_images_are_not_half_dark(images: [List<F32>], dark_fraction: F64) {
+  spec kept = images.filter(image => verdict_of(image, images, dark_fraction) == :accepted)
+
+  claim if is_half_dark(kept, dark_fraction) { is_half_dark(images, dark_fraction) }
+
+  dark = images.count(image => verdict_of(image, images, dark_fraction) == :dark)
+  prove every image in kept { is_lit(image) }
+  prove every image in kept {
+    if is_dim(image, kept, dark_fraction) { is_dim(image, images, dark_fraction) }
+  }
+
+  prove kept.count(image => is_dim(image, kept, dark_fraction))
+    <= kept.count(image => is_dim(image, images, dark_fraction))
+  prove kept.count(image => is_dim(image, images, dark_fraction)) + dark
+    == images.count(image => is_dim(image, images, dark_fraction))
+  prove kept.size + dark == images.count(image => is_lit(image))
+  prove kept.count(image => is_lit(image)) == kept.size
+}
+
 // Returns a verdict for each image in the stack.
-pub fn judge(stack: [F32], image_size: Int, dark_fraction: F64) -> List<Verdict> {
+pub fn judge(stack: [F32], image_size: Int, dark_fraction: F64) -> List<Verdict> fails HalfDark {
   require image_size > 0, stack.size % image_size == 0
   proved require 0.0 <= dark_fraction <= 1.0
 
   spec images = images_in(stack, image_size)
 
-  claim result.size == stack.size / image_size
-  claim every i, image in images { result[i] == verdict_of(image, images, dark_fraction) }
+  claim fails == is_half_dark(images, dark_fraction)
+  claim if fails HalfDark { brightest } { is_brightest(brightest, images) }
+  claim if succeeds { result.size == stack.size / image_size }
+  claim if succeeds {
+    result.count(verdict => verdict == :dark) < result.count(verdict => verdict == :accepted)
+      or not result.has(:accepted)
+  }
+
+  claim if succeeds {
+    every i, image in images { result[i] == verdict_of(image, images, dark_fraction) }
+  }
 
   exposures = List.filled_by(stack.size / image_size, i => measure(stack.chunk(i, image_size)))
   prove every i, image in images { describes(exposures[i], image) }
-  threshold = dark_threshold(exposures, dark_fraction)
   prove every image in images {
     exposures.count(other => is_dark_beside(brightness_of(image), other, dark_fraction))
       == images.count(other => outshines(other, image, dark_fraction))
   }
 
-  exposures.map(exposure => match exposure {
+  prove every i, image in images {
+    is_dim_among(exposures[i], exposures, dark_fraction) == is_dim(image, images, dark_fraction)
+  }
+
+  prove exposures.count(exposure => is_dim_among(exposure, exposures, dark_fraction))
+    == images.count(image => is_dim(image, images, dark_fraction))
+  prove exposures.count(exposure => exposure is :lit(_)) == images.count(image => is_lit(image))
+  refuse_half_dark(exposures, dark_fraction)
+  threshold = dark_threshold(exposures, dark_fraction)
+  verdicts = exposures.map(exposure => match exposure {
     :lit(brightness) => if brightness < threshold { Verdict.dark } else { :accepted }
     :blank => :blank
     :corrupt => :corrupt
   })
+
+  spec dark = verdicts.count(verdict => verdict == :dark)
+  prove every i, image in images { verdicts[i] == verdict_of(image, images, dark_fraction) }
+  prove dark == images.count(image => verdict_of(image, images, dark_fraction) == :dark)
+  prove dark <= images.count(image => is_dim(image, images, dark_fraction))
+  prove dark + verdicts.count(verdict => verdict == :accepted)
+    == images.count(image => is_lit(image))
+  verdicts
+}
+
+fn refuse_half_dark(exposures: [Exposure], dark_fraction: F64) fails HalfDark {
+  proved require 0.0 <= dark_fraction <= 1.0
+  proved require every exposure in exposures { is_in_range(exposure) }
+  claim fails
+    == (0
+      < exposures.count(exposure => exposure is :lit(_))
+      <= 2 * exposures.count(exposure => is_dim_among(exposure, exposures, dark_fraction)))
+  claim if fails HalfDark { brightest: view } {
+    exposures.get(view) is some(:lit(most)) and every i, exposure in exposures {
+      if exposure is :lit(level) { level < most or (level == most and i >= view) }
+    }
+  }
+
+  brightest = exposures.find_max_by(exposure => if exposure is :lit(level) { level } else { -1.0 })
+    else return
+  :lit(peak) = exposures[brightest] else return
+  prove every exposure in exposures {
+    if exposure is :lit(level) {
+      level <= peak and dark_fraction * level <= dark_fraction * peak
+    }
+  }
+
+  prove every exposure in exposures {
+    is_dim_among(exposure, exposures, dark_fraction)
+      == (exposure is :lit(level) and level < dark_fraction * peak)
+  }
+
+  lit = exposures.count(exposure => exposure is :lit(_))
+  dim = exposures.count(exposure => exposure is :lit(level) and level < dark_fraction * peak)
+  if 2 * dim >= lit { fail HalfDark { brightest } }
 }
 
 // The reference is the second brightest view. The brightest would let one overexposed view reject
-// all the others. A median would fail once half were dark, and would give dark views a say.
+// sound ones, and a median would give dark views a say.
 fn dark_threshold(exposures: [Exposure], dark_fraction: F64) -> F64 {
   proved require 0.0 <= dark_fraction <= 1.0
   proved require every exposure in exposures { is_in_range(exposure) }
@@ -127,6 +217,11 @@ fn dark_threshold(exposures: [Exposure], dark_fraction: F64) -> F64 {
 
 spec fn is_dark_beside(level: F64, other: Exposure, dark_fraction: F64) -> Bool {
   other is :lit(brightness) and level < dark_fraction * brightness
+}
+
+spec fn is_dim_among(exposure: Exposure, exposures: [Exposure], dark_fraction: F64) -> Bool {
+  exposure is :lit(level)
+    and exposures.count(other => is_dark_beside(level, other, dark_fraction)) >= 1
 }
 
 // The limit leaves room for rounding. It only has to rule out infinity.

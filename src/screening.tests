@@ -7,12 +7,15 @@ test "a view is dark only below the fraction" {
   expect verdicts_for([80.0, 80.0, 10.0, 9.5]) == [:accepted, :accepted, :accepted, :dark]
 }
 
-test "dark views are found even when they're most of the series" {
-  expect verdicts_for([1.0, 90.0, 2.0, 100.0, 1.0]) == [:dark, :accepted, :dark, :accepted, :dark]
+test "dark views are found wherever they are, until they're half of the series" {
+  expect verdicts_for([1.0, 90.0, 2.0, 100.0, 95.0])
+    == [:dark, :accepted, :dark, :accepted, :accepted]
+  expect verdicts_for([1.0, 90.0, 2.0, 100.0, 1.0]) fails HalfDark { brightest: 3 }
 }
 
 test "one overexposed view doesn't make the others dark" {
-  expect verdicts_for([100.0, 1e6, 60.0, 1.0]) == [:accepted, :accepted, :accepted, :dark]
+  expect verdicts_for([100.0, 700.0, 60.0, 1.0, 90.0])
+    == [:accepted, :accepted, :accepted, :dark, :accepted]
 }
 
 test "a fraction of zero keeps dark views" {
@@ -33,8 +36,19 @@ test "one bad pixel makes an image corrupt" {
   expect judge([1.0, bad, bad, bad, 1.0, 2.0], 2, 0.1) == [:corrupt, :corrupt, :accepted]
 }
 
+// Blanks just enough of the dimmer views that the series isn't refused.
+fn short_of_half_dark(take brightnesses: List<F32>) -> List<F32> {
+  level = 0.125 * (brightnesses.max() else 0.0)
+  while 2 * brightnesses.count(mean => 0.0 < mean < level) >= brightnesses.count(mean => mean > 0.0)
+      and brightnesses.find_where(mean => 0.0 < mean < level) is some(view) {
+    brightnesses[view] = 0.0
+  }
+
+  brightnesses
+}
+
 test "leaving out the rejected views doesn't change the other verdicts" (exponents: List<u8>) {
-  brightnesses = exponents.map(n => F32(Int(n) % 16).exp2() - 1.0)
+  brightnesses = short_of_half_dark(exponents.map(n => F32(Int(n) % 16).exp2() - 1.0))
   var kept = List<F32>()
   for i, verdict in verdicts_for(brightnesses) {
     if verdict == :accepted { kept.push(brightnesses[i]) }

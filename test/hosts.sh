@@ -7,18 +7,20 @@ trap 'rm -rf "$work"' EXIT
 
 stet build --lib c tomo.stet -o "$work/lib"
 compile() {
-  cc -O2 -Wall -Wextra -Werror -I"$work/lib" "hosts/c/$1.c" "$work/lib/libtomo.a" -pthread -lm -o "$work/$1"
+  cc -O2 -Wall -Wextra -Werror -I"$work/lib" "$1" "$work/lib/libtomo.a" -pthread -lm -o "$work/$(basename "$1" .c)"
 }
 
-compile library_test
+compile hosts/c/library_test.c
 "$work/library_test"
 
-compile noise_test
+compile hosts/c/noise_test.c
 "$work/noise_test"
 
-compile make_sample
-compile pack_floats
-compile reconstruct
+compile hosts/c/make_sample.c
+compile hosts/c/pack_floats.c
+compile hosts/c/reconstruct.c
+sed s/tomo_usual_dark_fraction/0/ hosts/c/reconstruct.c >"$work/reconstruct_unscreened.c"
+compile "$work/reconstruct_unscreened.c"
 cd "$work"
 ./make_sample stack tilts
 
@@ -102,6 +104,10 @@ for half_dark in overexposed_stack dark_stack; do
   grep -q "view 20 is overexposed, or much of the series is dark" log
   [ "$(cksum stack tilts volume coverage)" = "$kept" ]
 done
+
+echo "If it's built with a dark fraction of 0, it accepts every view of such a series."
+./reconstruct_unscreened dark_stack tilts 256 128 80 100 /dev/null /dev/null >unscreened_report 2>log
+[ "$(grep -c accepted unscreened_report)" -eq 41 ]
 
 echo "It can throw its outputs away, or replace longer ones."
 ./reconstruct stack tilts 256 128 80 100 /dev/null /dev/null 2>log | cmp - report

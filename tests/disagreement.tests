@@ -2,6 +2,7 @@
 
 import random
 import /src/comparison { no_fit }
+import /tomo { Settings }
 import ./samples { Blob, Series, jittered, photograph, sized }
 
 const settings = sized(96, 6, 28)
@@ -53,12 +54,17 @@ test "a faulty view scores over twice as high as any other" {
   for view, score in scores { expect view == faulty or 2.0 * score < scores[faulty] }
 }
 
+// A series with a view that's far too bright is refused, except at a dark fraction of 0.
+fn unscreened_series() -> Series {
+  Series { ..series_of(1), settings: Settings { ..settings, dark_fraction: 0.0 } }
+}
+
 fn overexpose(edit series: Series, view: Int, factor: F32) {
   for edit pixel in series.stack.chunk(view, settings.width * settings.height) { pixel *= factor }
 }
 
 test "an overexposed view scores highest" {
-  var series = series_of(1)
+  var series = unscreened_series()
   faulty = each(0, 12)
   overexpose(edit series, faulty, each(F32(4), 100.0, F32(1 << 37)))
   expect scores_of(series).find_max_by(score => score) == faulty
@@ -70,7 +76,7 @@ type ViewNumber = Int where 0 <= it < views
 type Glare { view: ViewNumber, doublings: Int where 3 <= it <= 50, is_one_pixel: Bool }
 
 test "a view that swamps the volume stands out, and not the views that it spoils" (glare: Glare) {
-  var series = series_of(1)
+  var series = unscreened_series()
   factor = F32(glare.doublings).exp2()
   if glare.is_one_pixel {
     series.stack.chunk(glare.view * settings.height + 3, settings.width)[48] *= 10.0 * factor

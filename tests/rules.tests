@@ -21,10 +21,21 @@ type Trial {
   seed: u32,
 }
 
-// Two good views come last, so that there's something to judge a dark one by.
+// Two good views come last, so that there's something to judge a dark one by. Dark views that
+// would get the series refused are blank instead.
 fn Trial.all_shots(self) -> List<Shot> {
-  @shots
+  var shots = @shots
     + [Shot { quality: :good, tens_of_degrees: 3 }, Shot { quality: :good, tens_of_degrees: -5 }]
+  good = good_views(shots).size
+  var dark = 0
+  for edit shot in shots {
+    if shot.quality == :dark {
+      dark += 1
+      if dark >= good { shot.quality = :blank }
+    }
+  }
+
+  shots
 }
 
 // An image of one pixel is always blank.

@@ -46,15 +46,17 @@ typedef struct {
   size_t views, height, slice_size;
 } Series;
 
-// Plans a series of noise. Its dark views come after the first two.
-static Series plan_noise(size_t views, size_t dark, int64_t width, int64_t height, int64_t thickness) {
+// Plans a series of noise. Its rejected views come after the first two. The first of them is dark, and
+// the rest are blank, since a series that's half dark is refused.
+static Series plan_noise(size_t views, size_t rejected, int64_t width, int64_t height, int64_t thickness) {
   size_t image_size = width * height;
   float *pixels = malloc(views * image_size * sizeof *pixels);
   tomo_Tilt *tilts = malloc(views * sizeof *tilts);
   EXPECT(pixels && tilts);
   for (size_t i = 0; i < views * image_size; i++) {
     size_t view = i / image_size;
-    pixels[i] = (1 + drand48()) / (view >= 2 && view < 2 + dark ? 100 : 1);
+    pixels[i] = 1 + drand48();
+    if (view >= 2 && view < 2 + rejected) pixels[i] *= view == 2 ? 0.01 : 0;
   }
   for (size_t i = 0; i < views; i++) {
     tilts[i] = (tomo_Tilt){.degrees = 140 * drand48() - 70, .shift_x = 4 * drand48() - 2, .shift_y = drand48() - 0.3};
@@ -148,9 +150,9 @@ static void test_slabs_on_threads_match_the_whole(size_t slab_slices) {
 }
 
 static void test_memory_stays_within_the_promise(
-    size_t views, size_t dark, int64_t width, int64_t height, int64_t thickness) {
+    size_t views, size_t rejected, int64_t width, int64_t height, int64_t thickness) {
   peak_bytes = 0;
-  Series series = plan_noise(views, dark, width, height, thickness);
+  Series series = plan_noise(views, rejected, width, height, thickness);
   size_t promised = tomo_Plan_working_bytes(&series.plan);
   EXPECT(peak_bytes <= promised);
 

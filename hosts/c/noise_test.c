@@ -78,8 +78,8 @@ static void score_views(int faulty, tomo_Tilt error, double scores[VIEWS]) {
   tilts[faulty].shift_y += error.shift_y;
 
   tomo_F32Slice pixels = {(const float *)stack, VIEWS * SIZE * SIZE};
-  tomo_Settings settings = {
-    .width = SIZE, .height = SIZE, .thickness = THICKNESS, .dark_fraction = tomo_usual_dark_fraction};
+  // At the usual dark fraction, the series with a hot column would be refused.
+  tomo_Settings settings = {.width = SIZE, .height = SIZE, .thickness = THICKNESS, .dark_fraction = 0};
   tomo_PlanOrProblem made = tomo_Plan_new(pixels, (tomo_TiltSlice){tilts, VIEWS}, &settings);
   EXPECT(made.kind == tomo_PlanOrProblem_ok);
   for (int first = 0; first < SIZE; first += SLAB_SLICES) {
