@@ -141,8 +141,6 @@ export fn Plan.new(stack: [F32], tilts: [Tilt], settings: Settings) -> Plan fail
 
   prove verdict_at(stack, settings, images[0]) == :accepted
 
-  prove images.size == verdicts.count(verdict => verdict == :accepted)
-
   // An aligner has nothing to go on in a black image, so a rejected view's tilt may be nonsense.
   accepted = views_of(images, shape, tilts)
   reports = reports_of(verdicts, accepted)

@@ -65,7 +65,7 @@ proof fn kept_views_are_accepted(
     images.filter(image => verdict_of(image, images, settings.dark_fraction) == :accepted),
   )
   screening.accepted_images_stay_so(images, settings.dark_fraction)
-  screening.accepted_images_are_not_half_dark(images, settings.dark_fraction)
+  screening.accepted_images_are_no_darker(images, settings.dark_fraction)
   prove every i in 0..kept.size {
     verdict_of(kept_images[i], kept_images, settings.dark_fraction) == :accepted
   }

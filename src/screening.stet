@@ -84,19 +84,16 @@ pub proof fn accepted_images_stay_so(images: [List<F32>], dark_fraction: F64) {
 }
 
 // Every dark image is dim, so leaving those out can only lower the share that's dim.
-pub proof fn accepted_images_are_not_half_dark(images: [List<F32>], dark_fraction: F64) {
+pub proof fn accepted_images_are_no_darker(images: [List<F32>], dark_fraction: F64) {
   spec kept = images.filter(image => verdict_of(image, images, dark_fraction) == :accepted)
 
   claim if is_half_dark(kept, dark_fraction) { is_half_dark(images, dark_fraction) }
 
   dark = images.count(image => verdict_of(image, images, dark_fraction) == :dark)
-  prove every image in kept { is_lit(image) }
   prove every image in kept {
     if is_dim(image, kept, dark_fraction) { is_dim(image, images, dark_fraction) }
   }
 
-  prove kept.count(image => is_dim(image, kept, dark_fraction))
-    <= kept.count(image => is_dim(image, images, dark_fraction))
   prove kept.count(image => is_dim(image, images, dark_fraction)) + dark
     == images.count(image => is_dim(image, images, dark_fraction))
   prove kept.size + dark == images.count(image => is_lit(image))
@@ -129,10 +126,6 @@ pub fn judge(stack: [F32], image_size: Int, dark_fraction: F64) -> List<Verdict>
       == images.count(other => outshines(other, image, dark_fraction))
   }
 
-  prove every i, image in images {
-    is_dim_among(exposures[i], exposures, dark_fraction) == is_dim(image, images, dark_fraction)
-  }
-
   prove exposures.count(exposure => is_dim_among(exposure, exposures, dark_fraction))
     == images.count(image => is_dim(image, images, dark_fraction))
   prove exposures.count(exposure => exposure is :lit(_)) == images.count(image => is_lit(image))
@@ -146,20 +139,21 @@ pub fn judge(stack: [F32], image_size: Int, dark_fraction: F64) -> List<Verdict>
 
   spec dark = verdicts.count(verdict => verdict == :dark)
   prove every i, image in images { verdicts[i] == verdict_of(image, images, dark_fraction) }
-  prove dark == images.count(image => verdict_of(image, images, dark_fraction) == :dark)
   prove dark <= images.count(image => is_dim(image, images, dark_fraction))
   prove dark + verdicts.count(verdict => verdict == :accepted)
     == images.count(image => is_lit(image))
   verdicts
 }
 
+// Fails if at least half of the lit images are under the dark fraction of the brightest.
 fn refuse_half_dark(exposures: [Exposure], dark_fraction: F64) fails HalfDark {
   proved require 0.0 <= dark_fraction <= 1.0
   proved require every exposure in exposures { is_in_range(exposure) }
-  claim fails
-    == (0
-      < exposures.count(exposure => exposure is :lit(_))
-      <= 2 * exposures.count(exposure => is_dim_among(exposure, exposures, dark_fraction)))
+
+  spec lit_count = exposures.count(exposure => exposure is :lit(_))
+  spec dim_count = exposures.count(exposure => is_dim_among(exposure, exposures, dark_fraction))
+
+  claim fails == (lit_count > 0 and 2 * dim_count >= lit_count)
   claim if fails HalfDark { brightest: view } {
     exposures.get(view) is some(:lit(most)) and every i, exposure in exposures {
       if exposure is :lit(level) { level < most or (level == most and i >= view) }
@@ -169,11 +163,6 @@ fn refuse_half_dark(exposures: [Exposure], dark_fraction: F64) fails HalfDark {
   brightest = exposures.find_max_by(exposure => if exposure is :lit(level) { level } else { -1.0 })
     else return
   :lit(peak) = exposures[brightest] else return
-  prove every exposure in exposures {
-    if exposure is :lit(level) {
-      level <= peak and dark_fraction * level <= dark_fraction * peak
-    }
-  }
 
   prove every exposure in exposures {
     is_dim_among(exposure, exposures, dark_fraction)
@@ -219,6 +208,7 @@ spec fn is_dark_beside(level: F64, other: Exposure, dark_fraction: F64) -> Bool 
   other is :lit(brightness) and level < dark_fraction * brightness
 }
 
+// What `is_dim` says of an image, in terms of the exposures.
 spec fn is_dim_among(exposure: Exposure, exposures: [Exposure], dark_fraction: F64) -> Bool {
   exposure is :lit(level)
     and exposures.count(other => is_dark_beside(level, other, dark_fraction)) >= 1
