@@ -122,6 +122,7 @@ as the one that you planned, or compare a slab that you've changed.
   contents, too much exposure or a hot pixel has the highest disagreement, for the faults that were
   tried. Smaller ones can hide (see above).
 - Every pixel that a cell lands on is compared, and a view's noise counts the same at any shift.
+- On one small series, the job's report, volume and coverage match known answers.
 - The job spoils none of its own files, refuses malformed tilts and a half dark series, and fails if
   a result is lost.
 - Calls stay within `tomo_Plan_working_bytes`, and leak nothing.

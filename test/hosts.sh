@@ -38,6 +38,23 @@ echo "It rejects the dark view, and the misaligned one disagrees most."
 [ "$(awk 'NR > 1 && $3 != "accepted" { print $1, $3 }' report)" = "9 dark" ]
 [ "$(awk 'NR > 1 && $5 > worst { worst = $5; view = $1 } END { print view }' report)" = 28 ]
 
+echo "It gives the library's results for the numbers in its tilts file."
+echo 1 5 2 7 3 4  6 2 9 1 8 3  4 9 1 2 2 7 | ./pack_floats >tiny_stack
+printf '%s\n' "-30.5 1 0" "0 0 1" "45 -0.75 0" >tiny_tilts
+./reconstruct tiny_stack tiny_tilts 3 2 2 1 tiny_volume tiny_coverage >tiny_report 2>log
+diff - tiny_report <<END
+view    tilt  verdict   weight  disagreement
+   0   -30.5  accepted   30.50
+   1     0.0  accepted   37.75
+   2    45.0  accepted   45.00
+END
+[ "$(od -An -v -t u2 tiny_coverage | xargs)" = "2 3 2 3 3 2 1 2 1 2 2 1" ]
+[ "$(wc -c <tiny_volume)" -eq $((12 * 4)) ]
+printf '%s\n' -0.1618 0.5255 0.3728  -0.2264 1.3806 0.3785  -0.1710 -0.1506 -0.2927  -0.3484 -0.3746 -0.1507 >expected
+# Some awks find NaN equal to anything, so a cell also has to be written in digits.
+od -An -v -f -w4 tiny_volume | paste - expected |
+  awk '$1 !~ /^-?[0-9]/ || $1 - $2 > 0.0002 || $2 - $1 > 0.0002 { print "cell", NR - 1, "is", $1; exit 1 }'
+
 echo "It refuses bad input before it writes anything."
 refuses() {
   message=$1
