@@ -100,16 +100,23 @@ static void score_views(int faulty, tomo_Tilt error, double scores[VIEWS]) {
   tomo_drop_Plan(&made.ok);
 }
 
+// Returns the highest score from view `start` up to `end`, apart from the faulty view's.
+static double highest_other(const double scores[VIEWS], int faulty, int start, int end) {
+  double highest = 0;
+  for (int view = start; view < end; view++) {
+    if (view != faulty) highest = fmax(highest, scores[view]);
+  }
+  return highest;
+}
+
 // Returns how far a faulty view scores above all the others, which is negative if it's hidden.
 static double lead(int faulty, tomo_Tilt error) {
-  double scores[VIEWS], highest_other = 0;
+  double scores[VIEWS];
   score_views(faulty, error, scores);
-  for (int view = 0; view < VIEWS; view++) {
-    if (view != faulty) highest_other = fmax(highest_other, scores[view]);
-  }
+  double others = highest_other(scores, faulty, 0, VIEWS);
   printf("  view %d, off by %g degrees and (%g, %g) pixels, scores %.3f, and the others up to %.3f\n",
-    faulty, error.degrees, error.shift_x, error.shift_y, scores[faulty], highest_other);
-  return scores[faulty] - highest_other;
+    faulty, error.degrees, error.shift_x, error.shift_y, scores[faulty], others);
+  return scores[faulty] - others;
 }
 
 // The same, for a view whose columns from `start` up to `end` are multiplied by `factor`.
@@ -131,6 +138,18 @@ static void expect_sound_scores(double lowest, double highest) {
   for (int view = 0; view < VIEWS; view++) least = fmin(least, scores[view]), most = fmax(most, scores[view]);
   printf("  sound views score from %.3f to %.3f\n", least, most);
   EXPECT(fabs(least - lowest) < 0.01 && fabs(most - highest) < 0.01);
+}
+
+// The end views are the hardest to predict, so a faulty view needn't lead them by as much.
+static void expect_clear_lead(int faulty, double shift_x, double score, double highest_inner) {
+  double scores[VIEWS];
+  score_views(faulty, (tomo_Tilt){.shift_x = shift_x}, scores);
+  double ends = fmax(scores[0], scores[VIEWS - 1]), inner = highest_other(scores, faulty, 1, VIEWS - 1);
+  printf("  view %d, off by %g pixels, scores %.3f, the end views up to %.3f, and the others up to %.3f\n",
+    faulty, shift_x, scores[faulty], ends, inner);
+  EXPECT(fabs(scores[faulty] - score) < 0.01 && fabs(inner - highest_inner) < 0.01);
+  EXPECT(scores[faulty] - ends > 0.06);
+  EXPECT(scores[faulty] - inner > 0.1);
 }
 
 // The whole test takes about a minute, so without the argument `all` it stops after a few cases.
@@ -166,6 +185,6 @@ int main(int argc, char **argv) {
   // Even without noise the end views are hard to predict, and a small fault hides below them.
   photograph(0.002, false);
   expect_sound_scores(0.02, 0.24);
-  EXPECT(lead(LOWEST_VIEW, (tomo_Tilt){.shift_x = 6}) > 0.06);
+  expect_clear_lead(LOWEST_VIEW, 6, 0.31, 0.13);
   EXPECT(lead(LOWEST_VIEW, (tomo_Tilt){.shift_x = 3}) < 0);
 }
