@@ -64,9 +64,9 @@ fn overexpose(edit series: Series, view: Int, factor: F32) {
 }
 
 test "an overexposed view scores highest" {
-  var series = unscreened_series()
-  faulty = each(0, 12)
-  overexpose(edit series, faulty, each(F32(4), 100.0, F32(1 << 37)))
+  (faulty, factor) = (each(0, 12), each(F32(4), 100.0, F32(1 << 37)))
+  var series = if factor < 10.0 { series_of(1) } else { unscreened_series() }
+  overexpose(edit series, faulty, factor)
   expect scores_of(series).find_max_by(score => score) == faulty
 }
 

@@ -15,6 +15,7 @@ enum { SIZE = 512, THICKNESS = 128, VIEWS = 41, BALLS = 3000, SLAB_SLICES = 16 }
 
 static float stack[VIEWS][SIZE][SIZE];
 static tomo_Tilt true_tilts[VIEWS];
+static bool is_screened = true;
 
 static double between(double low, double high) { return low + (high - low) * drand48(); }
 
@@ -78,8 +79,8 @@ static void score_views(int faulty, tomo_Tilt error, double scores[VIEWS]) {
   tilts[faulty].shift_y += error.shift_y;
 
   tomo_F32Slice pixels = {(const float *)stack, VIEWS * SIZE * SIZE};
-  // At the usual dark fraction, the series with a hot column would be refused.
-  tomo_Settings settings = {.width = SIZE, .height = SIZE, .thickness = THICKNESS, .dark_fraction = 0};
+  tomo_Settings settings = {
+    .width = SIZE, .height = SIZE, .thickness = THICKNESS, .dark_fraction = is_screened ? tomo_usual_dark_fraction : 0};
   tomo_PlanOrProblem made = tomo_Plan_new(pixels, (tomo_TiltSlice){tilts, VIEWS}, &settings);
   EXPECT(made.kind == tomo_PlanOrProblem_ok);
   for (int first = 0; first < SIZE; first += SLAB_SLICES) {
@@ -168,7 +169,9 @@ int main(int argc, char **argv) {
 
   // The view that's spoiled gets the blame: for glare, a hot column, or a grid bar across one side.
   EXPECT(lead_when_scaled(LOWEST_VIEW, 0, SIZE, 3) > 0.4);
+  is_screened = false;  // The hot column would get the series refused as half dark.
   EXPECT(lead_when_scaled(LOWEST_VIEW, 200, 201, 1e6) > 10);
+  is_screened = true;
   EXPECT(lead_when_scaled(LOWEST_VIEW, 0, 80, 0) > 1);
 
   // This is where the comparison stops finding faults. A better score would be welcome to fail these.
