@@ -1,11 +1,11 @@
 # Notes
 
 ## Open questions
-- **Should the job take a dark fraction?** It always passes the usual one, so going on at a fraction
-  of 0 means changing a line of hosts/c/reconstruct.c. The alternative is another argument.
+None.
 
 ## Rules that must always hold
-1. However I cut the volume into slabs, I get exactly the values that I'd get all at once.
+1. However I cut the volume into slabs, I get exactly the values that I'd get all at once. This and
+   the next two rules hold at any rotation and any size of volume.
 2. A rejected view contributes nothing: if a series is accepted, so is that series without its
    rejected views, with exactly the same results. So its neighbors' weights are recalculated. Dark
    views may get a series refused, though (rule 7).
@@ -17,20 +17,26 @@
    its own working memory doesn't grow with the slab.
 7. I never get a volume from a series in which half or more of the lit views are dark beside the
    brightest.
+8. How the camera was mounted doesn't matter. If I turn every image by a quarter turn, with rotations
+   and shifts to match, I get the same counts and, to rounding, the same values and scores. Only cells
+   that land on an image's very edge may differ.
 
 ## Other rules
-- The volume is as wide and as high as the images, and turns about its center.
-- Slabs are cut across the tilt axis, which has to run down the images. So the caller has to undo any
-  in-plane rotation first.
+- The volume has its own width and height, where 0 means the images'. A cell is one pixel across, so
+  they crop or extend the volume about its center. Slabs, counts and fits go by the volume's size.
+- A cell that's (X, Y, Z) from the volume's center, in a view of tilt t and rotation r, lands
+  u cos r - Y sin r + shift_x right of the image's center and u sin r + Y cos r + shift_y below it,
+  where u = X cos t + Z sin t. So y runs along the tilt axis, and slabs are cut across that.
 - Pixels are taken as they come, with no logarithm and no correction for dose, so what's dark in the
   images is dark in the volume.
-- A view "saw" a cell if the cell's center lands on the image, which reaches half a pixel beyond the
-  centers of its outer pixels.
-- Tilts are from -90 to 90 degrees, in any order. A rejected view's tilt and shifts are ignored, even
-  if they're NaN.
+- A view "saw" a cell if the cell's center lands on the stored image, which reaches half a pixel
+  beyond the centers of its outer pixels. Otherwise the view adds nothing to that cell.
+- Tilts are from -90 to 90 degrees, in any order, and rotations from -360 to 360. Each accepted view's
+  tilt is checked, then its shifts, then its rotation. A rejected view's are ignored, even if they're
+  NaN. Rotation changes no verdict or weight.
 - Each size and shift is at most 1,048,576, so that positions fit in 64 bits. There are at most 65,535
   views, including rejected ones, so that counts fit in 16.
-- Each size is at least 1, and the dark fraction is from 0 to 1.
+- Each size is at least 1, apart from the volume's two, and the dark fraction is from 0 to 1.
 - Sines, cosines and shifts are rounded to 2^-32. The values and the counts use the same rounded
   positions. An image includes its left and top edges, and not its right and bottom ones.
 - A view is corrupt if it holds NaN or a pixel beyond 1e20 either way, and otherwise blank if it's one
@@ -40,25 +46,36 @@
 - Rule 7 counts the lit views that are under the dark fraction of the brightest's brightness, with
   that product rounded to a double. A view exactly at that level isn't under it.
 - The refusal of a half dark series comes after the checks of sizes and settings, and before those of
-  tilts and shifts.
+  tilts, shifts and rotations.
 - 0 means black. So if black is -32,768, a noisy black view is kept, and scores about 1. A view that's
   only partly black is left to its score.
 - A view weighs half the gap to each accepted neighbor, and views at one tilt share that. The first
   and last reach as far outward as inward, up to a half turn in all. A lone tilt weighs 180 degrees.
   So an end tilt that's nearly repeated, as -60 is by -59.99, weighs almost nothing.
-- The filter is Shepp-Logan's, and a row is taken to keep its end values. So an even background comes
-  out as 0.
+- **Where a line is sampled.** Each slice lands on a line that runs across the tilt axis. It's sampled
+  once for each pixel of its length, by a straight blend of the four nearest pixels. The samples are
+  spaced evenly about the line's nearest point to the image's center. One is on that point if the side
+  of the image that the line runs more nearly along has an odd number of pixels, and otherwise two
+  straddle it. So at a multiple of 90 degrees they're in step with the pixels. At exactly 45 or -135
+  that side is the height, and at -45 or 135 it's the width.
+- The filter is Shepp-Logan's. It runs over all of a line that's on the image, however narrow the
+  volume is, and the line is taken to keep the values that it has at the image's edges. So an even
+  background comes out as 0.
 - A cell that some views missed isn't scaled up to make up for them. One that none saw is 0.
 - A view is compared with what the other views predict, in bins of 4 pixels, on the slices that it
   saw. Each pixel counts by the length of its ray's path through the volume, and three rows are
-  blended so that a view's noise counts the same at any shift. The library only scores a view, and
-  never rejects it for disagreeing.
+  blended so that a view's noise counts the same at any shift. A rotated view is compared along its
+  lines, at the samples that are on the image, and a steep line blends three columns instead. The
+  library only scores a view, and never rejects it for disagreeing.
 - A score is 1 minus a correlation, plus a penalty for being too strong. A view's strength is its
   contrast over its prediction's. It may be 2, or twice the series' median if that's more, and each
   doubling past that adds 1, up to 24. A view that has contrast but no prediction scores 25, unless
   no view has a prediction. A faint view gets no penalty, since steep views of a thick sample are
   faint too.
 - The job's megabytes cover its buffers and the library's calls, but not the plan or the mapped stack.
-- The job takes each view's tilt and shifts from one line, and skips blank lines.
+- The job takes each view's tilt, shifts and any rotation from one line, and skips blank lines. If the
+  first has three numbers, or four, so must the rest, and the first line that doesn't is named.
+- After its eight arguments, the job takes `--volume WIDTH HEIGHT` and `--dark-fraction F`, each at
+  most once, in either order. A bad option exits 1, and leaves the outputs alone.
 - The job replaces its outputs only once both are open, and neither is another of its four files. If
   it stops after that, they're left incomplete, so go by its exit code.
