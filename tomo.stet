@@ -2,7 +2,7 @@
 //
 // A stack holds its images one after another, so a pixel is at (view * height + y) * width + x. The
 // tilt axis runs down the middle of each image. The volume has a slice for each y, and a slab is a
-// run of whole slices, so a cell is at ((y - first_slice) * thickness + z) * width + x.
+// run of whole slices, so a cell is at ((y - first_slice) * thickness + z) * volume_width + x.
 
 part rules, proofs/lemmas
 
@@ -29,7 +29,7 @@ export const batch_slices = lanes.lane_count
 export const usual_dark_fraction = 0.1
 
 pub data Settings {
-  // The size of each image, in pixels. The volume is as wide and as high.
+  // The size of each image, in pixels.
   width: Int,
   height: Int,
   // The volume's depth, in cells.
@@ -37,6 +37,10 @@ pub data Settings {
   // A view is dark below this fraction of the second brightest view's brightness. A series is
   // refused if half of its lit views are below this fraction of the brightest's. 0 keeps them all.
   dark_fraction: F64,
+  // The volume's size across and along the tilt axis, in cells, where 0 means the images' width or
+  // height. A cell is one pixel across, so these crop or extend the volume about its center.
+  volume_width: Int = 0,
+  volume_height: Int = 0,
 }
 
 // How one image was taken.
@@ -95,7 +99,7 @@ pub type Plan { shape: Shape, reports: List<ViewReport>, accepted: List<View>, r
     == range_list(0, @reports.size).filter(i => @reports[i].verdict == :accepted)
   // A few bright views never get the rest of the series thrown away.
   claim @reports.count(report => report.verdict == :dark) < @accepted.size
-  claim @ramp.has_room_for(@shape.width)
+  claim @ramp.has_room_for(@shape.image_width)
   claim 1 <= @accepted.size <= @reports.size <= max_views
   // The weights that are used are the ones reported, and a rejected view weighs nothing.
   claim every view in @accepted {
@@ -122,7 +126,7 @@ export fn Plan.new(stack: [F32], tilts: [Tilt], settings: Settings) -> Plan fail
 
   claim if succeeds { are_placed(result.accepted, result.shape, tilts) }
   claim if succeeds { are_weighted(result.accepted, tilts) }
-  claim if succeeds { identical(result.ramp, Ramp.new(result.shape.width)) }
+  claim if succeeds { identical(result.ramp, Ramp.new(result.shape.image_width)) }
 
   shape = settings.shape() else fail :bad_size
   if not 0.0 <= settings.dark_fraction <= 1.0 { fail :bad_dark_fraction }
@@ -146,7 +150,7 @@ export fn Plan.new(stack: [F32], tilts: [Tilt], settings: Settings) -> Plan fail
   reports = reports_of(verdicts, accepted)
   prove reports.count(report => report.verdict == :dark)
     == verdicts.count(verdict => verdict == :dark)
-  Plan { shape, reports, accepted, ramp: Ramp.new(shape.width) }
+  Plan { shape, reports, accepted, ramp: Ramp.new(shape.image_width) }
 }
 
 // Places and weights the views of these images.
@@ -220,6 +224,8 @@ spec fn is_well_formed(stack: [F32], tilts: [Tilt], settings: Settings) -> Bool 
   1 <= settings.width <= 1_048_576
     and 1 <= settings.height <= 1_048_576
     and 1 <= settings.thickness <= 1_048_576
+    and 0 <= settings.volume_width <= 1_048_576
+    and 0 <= settings.volume_height <= 1_048_576
     and 0.0 <= settings.dark_fraction <= 1.0
     and tilts.size <= 65_535
     and stack.size == tilts.size * (settings.width * settings.height)
@@ -248,9 +254,11 @@ spec fn verdict_at(stack: [F32], settings: Settings, i: Int) -> Verdict {
 
 fn Settings.shape(self) -> Shape? {
   Shape {
-    width: try Extent.of(@width),
-    height: try Extent.of(@height),
+    width: try Extent.of(if @volume_width == 0 { @width } else { @volume_width }),
+    height: try Extent.of(if @volume_height == 0 { @height } else { @volume_height }),
     thickness: try Extent.of(@thickness),
+    image_width: try Extent.of(@width),
+    image_height: try Extent.of(@height),
   }
 }
 
@@ -281,8 +289,11 @@ export fn Plan.working_bytes(self) -> Int {
   rows = 2 * @accepted.size + 6
   slab_bytes = (rows * padded_size(@shape) + tile_size) * lanes.byte_size
 
+  // Counting keeps a number for each cell of one line, and a placement for each view.
+  count_bytes = 8 * (@shape.width + 1) + 128 * @accepted.size
+
   // Planning and scoring keep a few numbers for every view, even one that was rejected.
-  slab_bytes + 64 * @reports.size
+  max(slab_bytes, count_bytes) + 64 * @reports.size
 }
 
 // Fills a slab with the slices from `first_slice` on. The stack has to be the one that was planned.
@@ -387,7 +398,7 @@ export fn Plan.disagreement(self, fits: [Fit]) -> List<F64?> fails Problem {
 
 // Whether a stack has exactly one image for each view.
 spec fn Plan.is_right_size(self, stack: [F32]) -> Bool {
-  stack.size == @reports.size * (@shape.width * @shape.height)
+  stack.size == @reports.size * (@shape.image_width * @shape.image_height)
 }
 
 fn Plan.matches_stack(self, stack: [F32]) -> Bool {

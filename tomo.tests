@@ -87,6 +87,26 @@ test "bad settings are refused" {
   expect Plan.new(lit, tilts, Settings { ..tiny, dark_fraction }) fails :bad_dark_fraction
 }
 
+test "a volume's width and height are from 0 to the limit" {
+  tilts = unshifted([0.0])
+  size = each(Int.min_value(), -1, max_extent + 1, Int.max_value())
+  expect Plan.new(lit, tilts, Settings { ..tiny, volume_width: size }) fails :bad_size
+  expect Plan.new(lit, tilts, Settings { ..tiny, volume_height: size }) fails :bad_size
+
+  largest = Settings { ..tiny, volume_width: max_extent, volume_height: max_extent }
+  expect Plan.new(lit, tilts, largest) succeeds
+  expect Plan.new(lit, tilts, Settings { ..largest, width: 0 }) fails :bad_size
+}
+
+test "slabs and fits go by the volume's size" {
+  plan = Plan.new(lit, unshifted([0.0]), Settings { ..tiny, volume_width: 1, volume_height: 5 })
+  var slab = [F32(9); 6], fits = [comparison.no_fit; 2]
+  expect plan.reconstruct(lit, 3, edit slab) succeeds
+  expect plan.compare(lit, 3, slab, edit fits) succeeds
+  expect plan.reconstruct(lit, 4, edit slab) fails :outside_volume
+  expect plan.reconstruct(lit, 0, edit slab[..4]) fails :partial_slice
+}
+
 test "a stack that can't be used is refused" {
   expect Plan.new(lit, unshifted([0.0, 3.0]), tiny) fails :wrong_stack_size
   expect Plan.new(stack_of([lit, lit]), unshifted([0.0]), tiny) fails :wrong_stack_size

@@ -84,7 +84,7 @@ pub proof fn same_density(
 
 // Fills in a batch's slices, and leaves the rest of the slab alone.
 pub fn reconstruct(batch: Batch, stack: [F32], views: [View], ramp: Ramp, edit slab: [F32]) {
-  proved require ramp.has_room_for(batch.shape.width)
+  proved require ramp.has_room_for(batch.shape.image_width)
 
   spec shape = batch.shape
 
@@ -182,7 +182,7 @@ inline fn smear_line(
     }
   }
 
-  spec seen = placement.span(shape.width, z)
+  spec seen = placement.span(shape, z)
   prove every x in 0..shape.width {
     (seen.start <= x < seen.end) == (placement.landing(shape, x, z) is not none)
   }

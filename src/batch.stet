@@ -25,10 +25,12 @@ pub fn Batch.line(self, lane: Int, z: Coordinate) -> Int { (@offset + lane) * @s
 pub spec fn image_row(stack: [F32], shape: Shape, view: View, y: Coordinate) -> [F32] {
   opaque
 
-  claim result.size == shape.width
-  claim every x in 0..shape.width { identical(result[x], image_value(stack, shape, view, x, y)) }
+  claim result.size == shape.image_width
+  claim every x in 0..shape.image_width {
+    identical(result[x], image_value(stack, shape, view, x, y))
+  }
 
-  range_list(0, shape.width).map(x => image_value(stack, shape, view, x, y))
+  range_list(0, shape.image_width).map(x => image_value(stack, shape, view, x, y))
 }
 
 pub spec fn image_value(stack: [F32], shape: Shape, view: View, x: Int, y: Coordinate) -> F32 {
@@ -36,25 +38,25 @@ pub spec fn image_value(stack: [F32], shape: Shape, view: View, x: Int, y: Coord
 
   (next, share) = geometry.between_pixels(view.placement.down(y))
   above = pixel_at(stack, shape, view.image, x, max(next - 1, 0))
-  below = pixel_at(stack, shape, view.image, x, min(next, shape.height - 1))
+  below = pixel_at(stack, shape, view.image, x, min(next, shape.image_height - 1))
   above + share * (below - above)
 }
 
 pub spec fn pixel_at(stack: [F32], shape: Shape, image: Int, x: Int, y: Int) -> F32 {
-  image_at(stack, shape.image_size(), image).get(y * shape.width + x) else 0.0
+  image_at(stack, shape.image_size(), image).get(y * shape.image_width + x) else 0.0
 }
 
 // Reads the row of a view that each slice lands on, which may lie between two rows of pixels. A
 // slice that's off the image gets zeros.
 simd fn Batch.read_row(self, stack: [F32], view: View, edit row: [Lanes]) {
-  proved require row.size == @shape.width
+  proved require row.size == @shape.image_width
   claim every lane in 0..@slices {
     every x in 0..row.size {
       identical(row[x][lane], image_value(stack, @shape, view, x, @first + lane))
     }
   }
 
-  (width, height) = (@shape.width, @shape.height)
+  (width, height) = (@shape.image_width, @shape.image_height)
   image = stack.chunk(view.image, @shape.image_size())
   row.fill(zeros)
   for lane in 0..@slices {
@@ -86,7 +88,7 @@ simd fn Batch.read_row(self, stack: [F32], view: View, edit row: [Lanes]) {
 }
 
 // A padded row has an extra pixel at each end, so every position on the image is between two.
-pub fn padded_size(shape: Shape) -> Size { shape.width + 2 }
+pub fn padded_size(shape: Shape) -> Size { shape.image_width + 2 }
 
 // The value at one place in a view's padded row for slice y, once that's sharpened and weighted.
 pub spec fn sharp_value(
@@ -98,7 +100,7 @@ pub spec fn sharp_value(
   y: Coordinate,
 ) -> F32 {
   opaque
-  x = max(min(at, shape.width), 1) - 1
+  x = max(min(at, shape.image_width), 1) - 1
   ramp.sharpened(image_row(stack, shape, view, y), F32(view.weight.to_radians()), x)
 }
 
@@ -113,7 +115,7 @@ pub spec fn Batch.is_sharp_row(self, row: [Lanes], stack: [F32], view: View, ram
 
 // Returns a padded row for each view, sharpened and weighted.
 pub fn Batch.sharp_rows(self, stack: [F32], views: [View], ramp: Ramp) -> List<Lanes> {
-  proved require ramp.has_room_for(@shape.width)
+  proved require ramp.has_room_for(@shape.image_width)
   claim result.size == views.size * padded_size(@shape)
   claim every i, view in views {
     @is_sharp_row(result.chunk(i, padded_size(@shape)), stack, view, ramp)
@@ -140,11 +142,11 @@ fn Batch.fill_sharp_row(
   edit scratch: Scratch,
 ) {
   proved require row.size == padded_size(@shape), scratch.fits(ramp)
-  proved require ramp.has_room_for(@shape.width)
+  proved require ramp.has_room_for(@shape.image_width)
   claim @is_sharp_row(row, stack, view, ramp)
   claim scratch.fits(ramp)
 
-  width = @shape.width
+  width = @shape.image_width
   @read_row(stack, view, edit row[1..width + 1])
   prove every lane in 0..@slices {
     identical(lane_of(row[1..width + 1], lane), image_row(stack, @shape, view, @first + lane))
@@ -218,7 +220,7 @@ pub inline fn Tile.each_seen(
   z: Coordinate,
   visit: fn(Int, Int, F32),
 ) {
-  seen = placement.span(shape.width, z)
+  seen = placement.span(shape, z)
   (start, end) = (max(seen.start, @xs.start), min(seen.end, @xs.end))
   var position = placement.across(start, z)
   for cell in @index(start, z)..@index(end, z) {

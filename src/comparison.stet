@@ -30,10 +30,10 @@ pub fn compare(
   shape = batch.shape
   images = stack.size / shape.image_size()
   projections = project(batch, views, rows, slab)
-  var measured = List.filled(shape.width, zeros)
+  var measured = List.filled(shape.image_width, zeros)
   for i, view in views {
     read_measured(batch, stack, view, edit measured)
-    predicted = projections.chunk(i, padded_size(shape))[1..shape.width + 1]
+    predicted = projections.chunk(i, padded_size(shape))[1..shape.image_width + 1]
     weights = bin_weights(view.placement, shape)
     if weights.all(weight => weight == 0.0) { continue }
 
@@ -48,11 +48,11 @@ pub fn compare(
 
 // Reads the row of a view that each slice lands on, as a blend of the three nearest rows of pixels.
 simd fn read_measured(batch: Batch, stack: [F32], view: View, edit row: [Lanes]) {
-  proved require row.size == batch.shape.width
+  proved require row.size == batch.shape.image_width
   require (view.image + 1) * batch.shape.image_size() <= stack.size
   claim never panics
 
-  (width, last) = (batch.shape.width, batch.shape.height - 1)
+  (width, last) = (batch.shape.image_width, batch.shape.image_height - 1)
   image = stack.chunk(view.image, batch.shape.image_size())
   for lane in 0..batch.slices {
     (next, share) = geometry.between_pixels(view.placement.down(batch.first + lane))
@@ -88,10 +88,10 @@ fn Fit.of(measured: [F64], predicted: [F64]) -> Fit {
 // of the sample that the volume doesn't hold, so a pixel counts by how much of its path is inside.
 fn bin_weights(placement: Placement, shape: Shape) -> List<F64> {
   claim never panics
-  claim result.size == shape.width.ceil_div(bin_size)
+  claim result.size == shape.image_width.ceil_div(bin_size)
 
-  var weights = List.filled(shape.width.ceil_div(bin_size), 0.0)
-  for x in 0..shape.width { weights[x / bin_size] += placement.path_share(shape, x) }
+  var weights = List.filled(shape.image_width.ceil_div(bin_size), 0.0)
+  for x in 0..shape.image_width { weights[x / bin_size] += placement.path_share(shape, x) }
   weights
 }
 

@@ -1,4 +1,6 @@
-const shape = Shape { width: 5, height: 1, thickness: 5 }
+import /tests/shapes { plain_shape }
+
+const shape = plain_shape(5, 1, 5)
 
 // Projects a slice that's empty but for one cell, for a view that smeared nothing.
 fn shadow_of_cell(x: Size, z: Size, degrees: F64, shift: F64) -> List<F32> {

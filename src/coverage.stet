@@ -42,7 +42,7 @@ fn count_line(views: [Placement], shape: Shape, y: Coordinate, z: Coordinate, ed
     }
 
     if view.sees_slice(shape, y) {
-      span = view.span(shape.width, z)
+      span = view.span(shape, z)
       changes[span.start] += 1
       changes[span.end] -= 1
     }

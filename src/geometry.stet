@@ -16,10 +16,16 @@ pub type Extent = Int where 1 <= it <= max_extent
 pub type Coordinate = Int where 0 <= it <= max_extent
 type Offset = Int where -(1 << 54) <= it <= 1 << 54
 
-// The images are `width` by `height`, and the volume is that by `thickness`.
-pub data Shape { width: Extent, height: Extent, thickness: Extent }
+// The size of the volume, in cells, and of each image, in pixels.
+pub data Shape {
+  width: Extent,
+  height: Extent,
+  thickness: Extent,
+  image_width: Extent,
+  image_height: Extent,
+}
 
-pub fn Shape.image_size(self) -> Size { @width * @height }
+pub fn Shape.image_size(self) -> Size { @image_width * @image_height }
 
 pub fn Shape.slice_size(self) -> Size { @width * @thickness }
 
@@ -70,10 +76,10 @@ pub fn Placement.new(shape: Shape, degrees: F64, shift_x: F64, shift_y: F64) -> 
   per_x = to_fixed_point(degrees.to_radians().cos())
   per_z = to_fixed_point(degrees.to_radians().sin())
   centered =
-    (shape.width * one_pixel - (shape.width - 1) * per_x - (shape.thickness - 1) * per_z) / 2
+    (shape.image_width * one_pixel - (shape.width - 1) * per_x - (shape.thickness - 1) * per_z) / 2
   Placement {
     left: centered + to_fixed_point(shift_x),
-    top: one_pixel / 2 + to_fixed_point(shift_y),
+    top: (shape.image_height - (shape.height - 1)) * one_pixel / 2 + to_fixed_point(shift_y),
     per_x,
     per_z,
   }
@@ -93,28 +99,32 @@ pub fn Placement.down(self, y: Coordinate) -> Int { @top + y * one_pixel }
 
 // A view saw a cell if the cell's center lands on its image.
 pub spec fn Placement.saw(self, shape: Shape, x: Int, y: Int, z: Int) -> Bool {
-  0 <= @left + x * @per_x + z * @per_z < shape.width * one_pixel
-    and 0 <= @top + y * one_pixel < shape.height * one_pixel
+  0 <= @left + x * @per_x + z * @per_z < shape.image_width * one_pixel
+    and 0 <= @top + y * one_pixel < shape.image_height * one_pixel
 }
 
 // How far from the image's left edge a cell lands, if that's between its left and right edges.
 pub spec fn Placement.landing(self, shape: Shape, x: Int, z: Int) -> Int? {
   position = @left + x * @per_x + z * @per_z
-  if 0 <= position < shape.width * one_pixel { position } else { none }
+  if 0 <= position < shape.image_width * one_pixel { position } else { none }
 }
 
 pub fn Placement.sees_slice(self, shape: Shape, y: Coordinate) -> Bool {
-  0 <= @down(y) < shape.height * one_pixel
+  0 <= @down(y) < shape.image_height * one_pixel
 }
 
 // Returns the cells at depth z that land between the image's left and right edges.
-pub fn Placement.span(self, width: Extent, z: Coordinate) -> Span {
-  claim result.end <= width
-  claim every x in 0..width {
-    (result.start <= x < result.end) == (0 <= @left + x * @per_x + z * @per_z < width * one_pixel)
+pub fn Placement.span(self, shape: Shape, z: Coordinate) -> Span {
+  claim result.end <= shape.width
+  claim every x in 0..shape.width {
+    (result.start <= x < result.end)
+      == (0 <= @left + x * @per_x + z * @per_z < shape.image_width * one_pixel)
   }
 
-  Span { start: @cells_before(0, width, z), end: @cells_before(width * one_pixel, width, z) }
+  Span {
+    start: @cells_before(0, shape.width, z),
+    end: @cells_before(shape.image_width * one_pixel, shape.width, z),
+  }
 }
 
 // Counts the cells at depth z that land to the left of `edge`.

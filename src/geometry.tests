@@ -1,4 +1,6 @@
-const shape = Shape { width: 9, height: 4, thickness: 5 }
+import /tests/shapes { plain_shape }
+
+const shape = plain_shape(9, 4, 5)
 
 fn in_pixels(position: Int) -> F64 { F64(position) / F64(one_pixel) }
 
@@ -20,23 +22,24 @@ test "a shift moves the volume right and down the image" {
 
 test "the left and top edges are on the image, and the right and bottom ones aren't" {
   back = Placement.new(shape, 0.0, -0.5, -0.5)
-  expect back.span(9, 0) == Span { start: 0, end: 9 } and back.sees_slice(shape, 0)
+  expect back.span(shape, 0) == Span { start: 0, end: 9 } and back.sees_slice(shape, 0)
 
   forward = Placement.new(shape, 0.0, 0.5, 0.5)
-  expect forward.span(9, 0) == Span { start: 0, end: 8 } and not forward.sees_slice(shape, 3)
+  expect forward.span(shape, 0) == Span { start: 0, end: 8 } and not forward.sees_slice(shape, 3)
 }
 
 test "a view from the side sees all of a line or none of it" {
-  placement = Placement.new(Shape { width: 3, height: 1, thickness: 5 }, 90.0, 0.0, 0.0)
-  seen = List.filled_by(5, z => placement.span(3, z)).map(span => span.end - span.start)
+  narrow = plain_shape(3, 1, 5)
+  placement = Placement.new(narrow, 90.0, 0.0, 0.0)
+  seen = List.filled_by(5, z => placement.span(narrow, z)).map(span => span.end - span.start)
   expect seen == [0, 3, 3, 3, 0]
 }
 
 test "the largest volume and shifts fit" {
-  largest = Shape { width: max_extent, height: max_extent, thickness: max_extent }
+  largest = plain_shape(max_extent, max_extent, max_extent)
   shift = each(-1.0, 1.0) * F64(max_extent)
   placement = Placement.new(largest, each(-90.0, -45.0, 0.0, 45.0, 90.0), shift, shift)
-  expect placement.span(max_extent, each(0, max_extent - 1)).end <= max_extent
+  expect placement.span(largest, each(0, max_extent - 1)).end <= max_extent
   expect not placement.sees_slice(largest, each(0, max_extent - 1))
 }
 
@@ -45,8 +48,9 @@ test "any tilt and shift that's allowed can be placed" (any_shape: Shape, tilt: 
   pixels = F64(shift) / 2048.0
   placement = Placement.new(any_shape, F64(tilt) * 90.0 / F64(1 << 31), pixels, -pixels)
   corners = placement.across(0, 0) + placement.across(any_shape.width - 1, any_shape.thickness - 1)
-  expect (in_pixels(corners / 2) - F64(any_shape.width) / 2.0 - pixels).abs() < 1e-9
-  expect in_pixels(placement.down(0)) == 0.5 - pixels
+  expect (in_pixels(corners / 2) - F64(any_shape.image_width) / 2.0 - pixels).abs() < 1e-9
+  middle = (placement.down(0) + placement.down(any_shape.height - 1)) / 2
+  expect in_pixels(middle) == F64(any_shape.image_height) / 2.0 - pixels
 }
 
 expect between_pixels(0) == (0, 0.5)
@@ -54,7 +58,7 @@ expect between_pixels(one_pixel / 2) == (1, 0.0)
 expect between_pixels(one_pixel * 7 / 4) == (2, 0.25)
 
 test "a ray's path shortens toward each edge of the shadow" {
-  wide = Shape { width: 100, height: 1, thickness: 10 }
+  wide = plain_shape(100, 1, 10)
   level = Placement.new(wide, 0.0, 7.0, 0.0)
   expect [6, 7, 99].map(x => level.path_share(wide, x)) == [0.0, 1.0, 1.0]
 

@@ -8,11 +8,16 @@ import ./samples { Series }
 fn landing(series: Series, view: Int, x: Int, y: Int, z: Int) -> (F64, F64) {
   tilt = series.tilts[view]
   angle = tilt.degrees * pi / 180.0
-  middle_x = F64(series.settings.width - 1) / 2.0
-  middle_z = F64(series.settings.thickness - 1) / 2.0
-  turned = (F64(x) - middle_x) * angle.cos() + (F64(z) - middle_z) * angle.sin()
-  (middle_x + turned + tilt.shift_x, F64(y) + tilt.shift_y)
+  u = (F64(x) - middle(series.volume_width())) * angle.cos()
+    + (F64(z) - middle(series.settings.thickness)) * angle.sin()
+  v = F64(y) - middle(series.slices())
+  (
+    middle(series.settings.width) + u + tilt.shift_x,
+    middle(series.settings.height) + v + tilt.shift_y,
+  )
 }
+
+fn middle(size: Int) -> F64 { F64(size - 1) / 2.0 }
 
 pub fn saw(series: Series, view: Int, x: Int, y: Int, z: Int) -> Bool {
   (across, down) = landing(series, view, x, y, z)
@@ -23,7 +28,7 @@ pub fn saw(series: Series, view: Int, x: Int, y: Int, z: Int) -> Bool {
 // Whether any cell lands on this column of a view.
 pub fn is_landed_on(series: Series, view: Int, column: Int) -> Bool {
   for z in 0..series.settings.thickness {
-    for x in 0..series.settings.width {
+    for x in 0..series.volume_width() {
       if (landing(series, view, x, 0, z).0 - F64(column)).abs() < 0.5 { return true }
     }
   }
@@ -85,7 +90,7 @@ fn predicted_row(series: Series, accepted: [Int], view: Int, y: Int) -> List<F64
   others = accepted.filter(other => other != view)
   var row = List.filled(width, 0.0)
   for z in 0..series.settings.thickness {
-    for x in 0..width {
+    for x in 0..series.volume_width() {
       if not saw(series, view, x, y, z) { continue }
 
       cell = math.sum(others.map(other => smear(series, accepted, other, x, y, z)))
@@ -124,7 +129,7 @@ fn path_length(series: Series, view: Int, offset: F64) -> F64 {
   angle = series.tilts[view].degrees * pi / 180.0
   var enters = -F64.infinity(), leaves = F64.infinity()
   for (size, start, step) in [
-    (series.settings.width, offset * angle.cos(), -angle.sin()),
+    (series.volume_width(), offset * angle.cos(), -angle.sin()),
     (series.settings.thickness, offset * angle.sin(), angle.cos()),
   ] {
     (a, b) = ((-F64(size) / 2.0 - start) / step, (F64(size) / 2.0 - start) / step)
@@ -137,9 +142,9 @@ fn path_length(series: Series, view: Int, offset: F64) -> F64 {
 
 // Returns each column's path through the volume, as a share of the path through its center.
 fn path_shares(series: Series, view: Int) -> List<F64> {
-  middle = F64(series.settings.width - 1) / 2.0 + series.tilts[view].shift_x
+  center = middle(series.settings.width) + series.tilts[view].shift_x
   List.filled_by(series.settings.width, column => {
-    path_length(series, view, F64(column) - middle) / path_length(series, view, 0.0)
+    path_length(series, view, F64(column) - center) / path_length(series, view, 0.0)
   })
 }
 
@@ -172,7 +177,7 @@ pub fn fit(series: Series, accepted: [Int], view: Int, y: Int) -> Fit {
 
 // Returns a view's correlation with its prediction, and how many times stronger it is.
 fn likeness(series: Series, accepted: [Int], view: Int) -> (F64, F64) {
-  fits = List.filled_by(series.settings.height, y => fit(series, accepted, view, y))
+  fits = List.filled_by(series.slices(), y => fit(series, accepted, view, y))
   measured = math.sum(fits.map(sums => sums.measured_squares))
   predicted = math.sum(fits.map(sums => sums.predicted_squares))
   product = math.sum(fits.map(sums => sums.product))

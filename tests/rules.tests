@@ -13,10 +13,13 @@ type Quality = good | dark | blank | corrupt
 // Few angles, so that views often share one.
 type Shot { quality: Quality, tens_of_degrees: Int where -9 <= it <= 9 }
 
+type Side = Int where 0 <= it <= 20
+
 type Trial {
   width: Int where 1 <= it <= 17,
   height: Int where 1 <= it <= 20,
   thickness: Int where 1 <= it <= 5,
+  volume_size: (Side, Side)?,
   shots: List<Shot> where it.size <= 5,
   seed: u32,
 }
@@ -40,7 +43,13 @@ fn Trial.all_shots(self) -> List<Shot> {
 
 // An image of one pixel is always blank.
 fn Trial.series(self) -> Series {
-  noise(@width, if @width == 1 { @height + 1 } else { @height }, @thickness, @all_shots(), @seed)
+  height = if @width == 1 { @height + 1 } else { @height }
+  var series = noise(@width, height, @thickness, @all_shots(), @seed)
+  if @volume_size is some(size) {
+    (series.settings.volume_width, series.settings.volume_height) = size
+  }
+
+  series
 }
 
 fn noise(width: Int, height: Int, thickness: Int, shots: [Shot], seed: u32) -> Series {
@@ -66,17 +75,11 @@ fn good_views(shots: [Shot]) -> List<Int> {
   List.filled_by(shots.size, i => i).filter(i => shots[i].quality == :good)
 }
 
-fn coverage(series: Series) -> List<u16> {
-  var counts = List<u16>.filled(series.slice_size() * series.settings.height, 999)
-  series.plan().count_coverage(0, edit counts)
-  counts
-}
-
 fn bits(values: [F32]) -> List<u32> { values.map(value => value.bits()) }
 
 fn expect_plain_results(series: Series, accepted: [Int]) {
-  (width, thickness) = (series.settings.width, series.settings.thickness)
-  counts = coverage(series)
+  (width, thickness) = (series.volume_width(), series.settings.thickness)
+  counts = series.coverage()
   for i, value in series.volume() {
     (x, y, z) = (i % width, i / width / thickness, i / width % thickness)
     expect Int(counts[i]) == accepted.count(view => plain.saw(series, view, x, y, z))
@@ -152,15 +155,15 @@ test "a view's noise counts the same whatever its shifts" (across: i8, down: i8)
 
 test "any slab has exactly the values that the whole volume has there" (trial: Trial) {
   series = trial.series()
-  first = Sim.below(series.settings.height)
-  slices = 1 + Sim.below(series.settings.height - first)
+  first = Sim.below(series.slices())
+  slices = 1 + Sim.below(series.slices() - first)
   (start, end) = (first * series.slice_size(), (first + slices) * series.slice_size())
   var slab = List.filled(end - start, F32(1e9)), counts = List<u16>.filled(end - start, 5)
   series.plan().reconstruct(series.stack, first, edit slab)
   series.plan().count_coverage(first, edit counts)
 
   expect bits(slab) == bits(series.volume()[start..end])
-  expect counts == coverage(series)[start..end]
+  expect counts == series.coverage()[start..end]
 
   views = series.tilts.size
   expect series.fits(first, slab)
@@ -178,7 +181,7 @@ test "a series gives exactly what it would if its spoiled views were never taken
   }
 
   expect bits(series.volume()) == bits(without.volume())
-  expect coverage(series) == coverage(without)
+  expect series.coverage() == without.coverage()
 
   scores = series.scores()
   expect kept.map(i => scores[i]) == without.scores()

@@ -47,13 +47,27 @@ pub fn jittered(angles: [F64], most: F64) -> List<Tilt> {
 
 pub fn Series.plan(self) -> Plan { Plan.new(@stack, @tilts, @settings) }
 
-pub fn Series.slice_size(self) -> Size { @settings.width * @settings.thickness }
+pub fn Series.volume_width(self) -> Size {
+  if @settings.volume_width == 0 { @settings.width } else { @settings.volume_width }
+}
+
+pub fn Series.slices(self) -> Size {
+  if @settings.volume_height == 0 { @settings.height } else { @settings.volume_height }
+}
+
+pub fn Series.slice_size(self) -> Size { @volume_width() * @settings.thickness }
 
 // Reconstructs it all at once, into a buffer that starts out full of NaN.
 pub fn Series.volume(self) -> List<F32> {
-  var volume = List.filled(@slice_size() * @settings.height, F32.nan())
+  var volume = List.filled(@slice_size() * @slices(), F32.nan())
   @plan().reconstruct(@stack, 0, edit volume)
   volume
+}
+
+pub fn Series.coverage(self) -> List<u16> {
+  var counts = List<u16>.filled(@slice_size() * @slices(), 999)
+  @plan().count_coverage(0, edit counts)
+  counts
 }
 
 // Compares a slab with the views, into a buffer that starts out full of nonsense.

@@ -46,10 +46,22 @@ typedef struct {
   size_t views, height, slice_size;
 } Series;
 
+static tomo_Settings sized(int64_t width, int64_t height, int64_t thickness) {
+  return (tomo_Settings){
+    .width = width, .height = height, .thickness = thickness, .dark_fraction = tomo_usual_dark_fraction,
+    .volume_width = width, .volume_height = height};
+}
+
+static tomo_Settings with_volume(tomo_Settings settings, int64_t width, int64_t height) {
+  settings.volume_width = width;
+  settings.volume_height = height;
+  return settings;
+}
+
 // Plans a series of noise. Its rejected views come after the first two. The first of them is dark, and
 // the rest are blank, since a series that's half dark is refused.
-static Series plan_noise(size_t views, size_t rejected, int64_t width, int64_t height, int64_t thickness) {
-  size_t image_size = width * height;
+static Series plan_noise(size_t views, size_t rejected, tomo_Settings settings) {
+  size_t image_size = settings.width * settings.height;
   float *pixels = malloc(views * image_size * sizeof *pixels);
   tomo_Tilt *tilts = malloc(views * sizeof *tilts);
   EXPECT(pixels && tilts);
@@ -63,12 +75,10 @@ static Series plan_noise(size_t views, size_t rejected, int64_t width, int64_t h
   }
 
   tomo_F32Slice stack = {pixels, views * image_size};
-  tomo_Settings settings = {
-    .width = width, .height = height, .thickness = thickness, .dark_fraction = tomo_usual_dark_fraction};
   tomo_PlanOrProblem made = tomo_Plan_new(stack, (tomo_TiltSlice){tilts, views}, &settings);
   EXPECT(made.kind == tomo_PlanOrProblem_ok);
   free(tilts);
-  return (Series){made.ok, stack, views, height, width * thickness};
+  return (Series){made.ok, stack, views, settings.volume_height, settings.volume_width * settings.thickness};
 }
 
 static void free_series(Series *series) {
@@ -128,7 +138,7 @@ static void *run_worker(void *argument) {
 }
 
 static void test_slabs_on_threads_match_the_whole(size_t slab_slices) {
-  Series series = plan_noise(21, 1, 150, 70, 27);
+  Series series = plan_noise(21, 1, sized(150, 70, 27));
   Results whole = new_results(&series), pieced = new_results(&series);
   run_slab(&series, 0, series.height, whole);
 
@@ -149,17 +159,16 @@ static void test_slabs_on_threads_match_the_whole(size_t slab_slices) {
   free_series(&series);
 }
 
-static void test_memory_stays_within_the_promise(
-    size_t views, size_t rejected, int64_t width, int64_t height, int64_t thickness) {
+static void test_memory_stays_within_the_promise(size_t views, size_t rejected, tomo_Settings settings) {
   peak_bytes = 0;
-  Series series = plan_noise(views, rejected, width, height, thickness);
+  Series series = plan_noise(views, rejected, settings);
   size_t promised = tomo_Plan_working_bytes(&series.plan);
   EXPECT(peak_bytes <= promised);
 
   Results results = new_results(&series);
   size_t before = peak_bytes = bytes_in_use;
   run_slab(&series, 0, series.height, results);
-  tomo_F64OrNoneListOrProblem scores = tomo_Plan_disagreement(&series.plan, (tomo_FitSlice){results.fits, height * views});
+  tomo_F64OrNoneListOrProblem scores = tomo_Plan_disagreement(&series.plan, (tomo_FitSlice){results.fits, series.height * views});
   EXPECT(scores.kind == tomo_F64OrNoneListOrProblem_ok);
   tomo_drop_F64OrNoneList(&scores.ok);
   EXPECT(peak_bytes > before && peak_bytes - before <= promised);
@@ -171,7 +180,7 @@ static void test_memory_stays_within_the_promise(
 }
 
 static void test_refusals_and_reports_arrive(void) {
-  Series series = plan_noise(4, 1, 3, 2, 1);
+  Series series = plan_noise(4, 1, sized(3, 2, 1));
   tomo_ViewReportSlice views = tomo_Plan_views(&series.plan);
   EXPECT(views.size == 4 && views.data[2].verdict == tomo_Verdict_dark && views.data[2].weight == 0);
 
@@ -193,14 +202,16 @@ int main(void) {
   test_slabs_on_threads_match_the_whole(17);
 
   // A width just over a power of two needs the largest transform for its size.
-  test_memory_stays_within_the_promise(1, 0, 1025, 2, 3);
-  test_memory_stays_within_the_promise(41, 1, 257, 100, 60);
+  test_memory_stays_within_the_promise(1, 0, sized(1025, 2, 3));
+  test_memory_stays_within_the_promise(41, 1, sized(257, 100, 60));
 
   // Each limit in turn.
-  test_memory_stays_within_the_promise(tomo_max_views, 1, 2, 2, 2);
-  test_memory_stays_within_the_promise(tomo_max_views, tomo_max_views - 2, 2, 2, 2);
-  test_memory_stays_within_the_promise(1, 0, tomo_max_extent, 1, 1);
-  test_memory_stays_within_the_promise(2, 0, 1, tomo_max_extent, 1);
-  test_memory_stays_within_the_promise(2, 0, 2, 1, tomo_max_extent);
+  test_memory_stays_within_the_promise(tomo_max_views, 1, sized(2, 2, 2));
+  test_memory_stays_within_the_promise(tomo_max_views, tomo_max_views - 2, sized(2, 2, 2));
+  test_memory_stays_within_the_promise(1, 0, sized(tomo_max_extent, 1, 1));
+  test_memory_stays_within_the_promise(2, 0, sized(1, tomo_max_extent, 1));
+  test_memory_stays_within_the_promise(2, 0, sized(2, 1, tomo_max_extent));
+  test_memory_stays_within_the_promise(2, 0, with_volume(sized(2, 2, 1), tomo_max_extent, 1));
+  test_memory_stays_within_the_promise(2, 0, with_volume(sized(2, 2, 1), 1, tomo_max_extent));
   puts("The library's tests passed.");
 }
