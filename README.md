@@ -58,7 +58,7 @@ view 20 is overexposed, or much of the series is dark
 ```
 To go on, blank the bad views (fill them with zeros), or remove them and their tilts. Or pass a
 `dark_fraction` of 0, which never refuses a series as half dark, and keeps every lit view, even a black
-one. The job has no argument for that, so change the settings in its `main`.
+one. For the job, that's `--dark-fraction 0`.
 
 **A series just short of the limit can still lose sound views.** If 21 of 41 views are 15 times too
 bright, the other 20 are rejected as dark and the job exits 0. So read the verdicts in its report.

@@ -19,8 +19,6 @@ compile hosts/c/noise_test.c
 compile hosts/c/make_sample.c
 compile hosts/c/pack_floats.c
 compile hosts/c/reconstruct.c
-sed s/tomo_usual_dark_fraction/0/ hosts/c/reconstruct.c >"$work/reconstruct_unscreened.c"
-compile "$work/reconstruct_unscreened.c"
 cd "$work"
 ./make_sample stack tilts
 
@@ -48,12 +46,32 @@ view    tilt  verdict   weight  disagreement
    1     0.0  accepted   37.75
    2    45.0  accepted   45.00
 END
-[ "$(od -An -v -t u2 tiny_coverage | xargs)" = "2 3 2 3 3 2 1 2 1 2 2 1" ]
-[ "$(wc -c <tiny_volume)" -eq $((12 * 4)) ]
-printf '%s\n' -0.1618 0.5255 0.3728  -0.2264 1.3806 0.3785  -0.1710 -0.1506 -0.2927  -0.3484 -0.3746 -0.1507 >expected
-# Some awks find NaN equal to anything, so a cell also has to be written in digits.
-od -An -v -f -w4 tiny_volume | paste - expected |
-  awk '$1 !~ /^-?[0-9]/ || $1 - $2 > 0.0002 || $2 - $1 > 0.0002 { print "cell", NR - 1, "is", $1; exit 1 }'
+tiny_counts="2 3 2 3 3 2 1 2 1 2 2 1"
+tiny_values="-0.1618 0.5255 0.3728  -0.2264 1.3806 0.3785  -0.1710 -0.1506 -0.2927  -0.3484 -0.3746 -0.1507"
+
+# Checks the files NAME_coverage and NAME_volume against these counts and values.
+has_results() {
+  [ "$(od -An -v -t u2 "$1_coverage" | xargs)" = "$2" ]
+  printf '%s\n' $3 >expected
+  [ "$(wc -c <"$1_volume")" -eq $(($(wc -l <expected) * 4)) ]
+  # Some awks find NaN equal to anything, so a cell also has to be written in digits.
+  od -An -v -f -w4 "$1_volume" | paste - expected |
+    awk '$1 !~ /^-?[0-9]/ || $1 - $2 > 0.0002 || $2 - $1 > 0.0002 { print "cell", NR - 1, "is", $1; exit 1 }'
+}
+
+has_results tiny "$tiny_counts" "$tiny_values"
+
+echo "It makes a volume of the size that it's given, with its options in either order."
+for options in "--volume 1 2" "--volume 1 0 --dark-fraction 0.2" "--dark-fraction 0.2 --volume 1 2"; do
+  ./reconstruct tiny_stack tiny_tilts 3 2 2 1 narrow_volume narrow_coverage $options >/dev/null 2>log
+  has_results narrow "3 3 2 2" "0.5255 1.3806 -0.1506 -0.3746"
+done
+./reconstruct tiny_stack tiny_tilts 3 2 2 1 large_volume large_coverage --volume 5 4 >/dev/null 2>log
+[ "$(od -An -v -t u2 large_coverage | tr -d ' \n')" = 0111001110123211332111211122110000000000 ]
+[ "$(wc -c <large_volume)" -eq $((40 * 4)) ]
+./reconstruct tiny_stack tiny_tilts 3 2 2 1 same_volume same_coverage --volume 0 0 2>log | cmp - tiny_report
+cmp tiny_volume same_volume
+cmp tiny_coverage same_coverage
 
 echo "It refuses bad input before it writes anything."
 refuses() {
@@ -104,6 +122,32 @@ done
 refuses_outputs "missing/volume" missing/volume coverage
 refuses_outputs "missing/coverage" volume missing/coverage
 
+echo "It refuses a bad option, and leaves earlier outputs alone."
+refuses_options() {
+  message=$1
+  shift
+  status=0
+  ./reconstruct stack tilts 256 128 80 100 volume coverage "$@" >/dev/null 2>log || status=$?
+  [ "$(cksum stack tilts volume coverage)" = "$kept" ]
+  [ "$status" -eq 1 ]
+  grep -q "$message" log
+}
+
+for options in "--volume" "--volume 3" "--volume 3 2 1" "--volume 3 2x" "--volume 3.5 2" "--size 3 2" \
+  "--volume 3 2 --volume 3 2" "--volume 0 0 --volume 3 2" "--volume 3 --dark-fraction 0" \
+  "--dark-fraction" "--dark-fraction dim" "--dark-fraction 0.1x" "--dark-fraction 0.1 --dark-fraction 0.1"; do
+  refuses_options usage $options
+done
+refuses_options usage --volume "" 2
+refuses_options usage --dark-fraction ""
+for size in "-1 2" "3 1048577" "99999999999999999999 2"; do
+  refuses_options "have to be from 1 to 1048576" --volume $size
+done
+for fraction in 1.5 -0.1 nan; do
+  refuses_options "dark fraction has to be from 0 to 1" --dark-fraction $fraction
+done
+refuses_options "enough memory" --volume 1048576 1048576
+
 echo "It refuses a series that's half dark, and leaves earlier outputs alone."
 od -An -v -f -w4 stack >pixels
 
@@ -122,8 +166,8 @@ for half_dark in overexposed_stack dark_stack; do
   [ "$(cksum stack tilts volume coverage)" = "$kept" ]
 done
 
-echo "If it's built with a dark fraction of 0, it accepts every view of such a series."
-./reconstruct_unscreened dark_stack tilts 256 128 80 100 /dev/null /dev/null >unscreened_report 2>log
+echo "With a dark fraction of 0, it accepts every view of such a series."
+./reconstruct dark_stack tilts 256 128 80 100 /dev/null /dev/null --dark-fraction 0 >unscreened_report 2>log
 [ "$(grep -c accepted unscreened_report)" -eq 41 ]
 
 echo "It can throw its outputs away, or replace longer ones."

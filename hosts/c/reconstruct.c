@@ -1,5 +1,6 @@
 // A small batch job. It keeps the files, and hands the library one slab at a time.
 #include <fcntl.h>
+#include <stdbool.h>
 #include <stdio.h>
 #include <stdlib.h>
 #include <string.h>
@@ -10,8 +11,11 @@
 
 static const char usage[] =
   "usage: reconstruct STACK TILTS WIDTH HEIGHT THICKNESS MEGABYTES VOLUME COVERAGE\n"
+  "                   [--volume WIDTH HEIGHT] [--dark-fraction F]\n"
   "STACK and VOLUME are raw floats, and COVERAGE is raw 16-bit counts.\n"
-  "TILTS has a line for each view: degrees, shift in x, shift in y.";
+  "TILTS has a line for each view: degrees, shift in x, shift in y.\n"
+  "--volume gives the volume its own width and height, where 0 means the images'.\n"
+  "--dark-fraction says how dim a view may be, from 0 to 1, where 0 keeps every lit view.";
 
 static _Noreturn void quit(const char *message) {
   fprintf(stderr, "%s\n", message);
@@ -44,6 +48,40 @@ static int64_t parse_count(const char *text) {
   long long count = strtoll(text, &end, 10);
   if (*end || count < 1 || count > INT32_MAX) quit(usage);
   return count;
+}
+
+// These two leave the number's range to the library.
+static int64_t parse_integer(const char *text) {
+  char *end;
+  long long number = strtoll(text, &end, 10);
+  if (end == text || *end) quit(usage);
+  return number;
+}
+
+static double parse_number(const char *text) {
+  char *end;
+  double number = strtod(text, &end);
+  if (end == text || *end) quit(usage);
+  return number;
+}
+
+// `words` ends with NULL.
+static void read_options(char **words, tomo_Settings *settings) {
+  bool has_volume = false, has_dark_fraction = false;
+  while (words[0]) {
+    if (strcmp(words[0], "--volume") == 0 && !has_volume && words[1] && words[2]) {
+      settings->volume_width = parse_integer(words[1]);
+      settings->volume_height = parse_integer(words[2]);
+      has_volume = true;
+      words += 3;
+    } else if (strcmp(words[0], "--dark-fraction") == 0 && !has_dark_fraction && words[1]) {
+      settings->dark_fraction = parse_number(words[1]);
+      has_dark_fraction = true;
+      words += 2;
+    } else {
+      quit(usage);
+    }
+  }
 }
 
 // A slab only reads the rows that it needs, so the stack may be larger than memory.
@@ -114,10 +152,10 @@ static void empty_output(FILE *file, const char *path) {
 }
 
 // Returns how many slices a slab can have, with this many bytes for its cells and their counts.
-static int64_t slices_that_fit(int64_t bytes, const tomo_Settings *settings) {
-  int64_t slices = bytes / (settings->width * settings->thickness * (int64_t)(sizeof(float) + sizeof(uint16_t)));
+static int64_t slices_that_fit(int64_t bytes, int64_t slice_size, int64_t height) {
+  int64_t slices = bytes / (slice_size * (int64_t)(sizeof(float) + sizeof(uint16_t)));
   if (slices < 1) quit("that isn't enough memory for one slice");
-  if (slices >= settings->height) return settings->height;
+  if (slices >= height) return height;
   return slices < tomo_batch_slices ? slices : slices - slices % tomo_batch_slices;
 }
 
@@ -140,22 +178,25 @@ static void print_views(const tomo_Plan *plan, tomo_TiltSlice tilts, tomo_FitSli
 }
 
 int main(int argc, char **argv) {
-  if (argc != 9) quit(usage);
+  if (argc < 9) quit(usage);
   const char *stack_path = argv[1], *tilts_path = argv[2], *volume_path = argv[7], *coverage_path = argv[8];
   tomo_F32Slice stack = map_stack(stack_path);
   tomo_TiltSlice tilts = read_tilts(tilts_path);
   tomo_Settings settings = {
     .width = parse_count(argv[3]), .height = parse_count(argv[4]), .thickness = parse_count(argv[5]),
     .dark_fraction = tomo_usual_dark_fraction};
+  read_options(argv + 9, &settings);
   int64_t budget = parse_count(argv[6]) * 1000000;
 
   tomo_PlanOrProblem made = tomo_Plan_new(stack, tilts, &settings);
   if (made.kind == tomo_PlanOrProblem_failed) quit_on_problem(made.failed);
   tomo_Plan *plan = &made.ok;
 
-  size_t slice_size = settings.width * settings.thickness, fit_count = settings.height * tilts.size;
+  int64_t width = settings.volume_width ? settings.volume_width : settings.width;
+  int64_t height = settings.volume_height ? settings.volume_height : settings.height;
+  size_t slice_size = width * settings.thickness, fit_count = height * tilts.size;
   int64_t fixed_bytes = tomo_Plan_working_bytes(plan) + fit_count * sizeof(tomo_Fit);
-  int64_t slab_slices = slices_that_fit(budget - fixed_bytes, &settings);
+  int64_t slab_slices = slices_that_fit(budget - fixed_bytes, slice_size, height);
   float *cells = resize(NULL, slab_slices * slice_size * sizeof *cells);
   uint16_t *counts = resize(NULL, slab_slices * slice_size * sizeof *counts);
   tomo_Fit *fits = resize(NULL, fit_count * sizeof *fits);
@@ -166,8 +207,8 @@ int main(int argc, char **argv) {
   empty_output(volume, volume_path);
   empty_output(coverage, coverage_path);
 
-  for (int64_t first = 0; first < settings.height; first += slab_slices) {
-    int64_t slices = settings.height - first < slab_slices ? settings.height - first : slab_slices;
+  for (int64_t first = 0; first < height; first += slab_slices) {
+    int64_t slices = height - first < slab_slices ? height - first : slab_slices;
     size_t size = slices * slice_size;
     tomo_MutableFitSlice slab_fits = {fits + first * tilts.size, slices * tilts.size};
     check(tomo_Plan_reconstruct(plan, stack, first, (tomo_MutableF32Slice){cells, size}));
