@@ -27,8 +27,15 @@ spec fn sharp_row(stack: [F32], shape: Shape, view: View, ramp: Ramp, y: Coordin
 }
 
 // What a cell's value becomes when one padded row is smeared over it.
-spec fn smeared(value: F32, row: [F32], placement: Placement, shape: Shape, x: Int, z: Int) -> F32 {
-  position = placement.landing(shape, x, z) else return value
+spec fn smeared(
+  value: F32,
+  row: [F32],
+  placement: Placement,
+  _shape: Shape,
+  x: Int,
+  z: Int,
+) -> F32 {
+  position = placement.landing(x, z) else return value
   (next, share) = geometry.between_pixels(position)
   (left, right) = (row.get(next) else 0.0, row.get(next + 1) else 0.0)
   value + (right - left).mul_add(share, left)
@@ -182,9 +189,9 @@ inline fn smear_line(
     }
   }
 
-  spec seen = placement.span(shape, z)
+  spec seen = placement.span(placement.whole_row(), shape.width, z)
   prove every x in 0..shape.width {
-    (seen.start <= x < seen.end) == (placement.landing(shape, x, z) is not none)
+    (seen.start <= x < seen.end) == (placement.landing(x, z) is not none)
   }
 
   tile.each_seen(placement, shape, z, (cell, next, share) => {

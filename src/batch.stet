@@ -220,7 +220,7 @@ pub inline fn Tile.each_seen(
   z: Coordinate,
   visit: fn(Int, Int, F32),
 ) {
-  seen = placement.span(shape, z)
+  seen = placement.span(placement.whole_row(), shape.width, z)
   (start, end) = (max(seen.start, @xs.start), min(seen.end, @xs.end))
   var position = placement.across(start, z)
   for cell in @index(start, z)..@index(end, z) {

@@ -1,6 +1,6 @@
 // Counts the views that saw each cell.
 
-import ./geometry { Coordinate, Placement, Shape }
+import ./geometry { Coordinate, Placement, Shape, Stretch }
 
 pub type Count = u16
 
@@ -23,16 +23,29 @@ pub fn count_slab(views: [Placement], shape: Shape, first: Coordinate, edit coun
   proved require views.size <= max_views, shape.holds_slab(first, counts.size)
   claim every i in 0..counts.size { counts[i] == count_at(views, shape, first, i) }
 
+  var chords = List.filled(views.size, Stretch { start: 0, end: 0 })
   for line in 0..counts.size / shape.width {
     (y, z) = (first + line / shape.thickness, line % shape.thickness)
-    count_line(views, shape, y, z, edit counts.chunk(line, shape.width))
+    if z == 0 {
+      for i, view in views { chords[i] = view.chord(shape, y) }
+    }
+
+    count_line(views, chords, shape, y, z, edit counts.chunk(line, shape.width))
   }
 }
 
 // Each view sees one span of a line, so this notes where the count rises and falls, and then adds
 // up those changes.
-fn count_line(views: [Placement], shape: Shape, y: Coordinate, z: Coordinate, edit line: [Count]) {
-  require views.size <= max_views, line.size == shape.width
+fn count_line(
+  views: [Placement],
+  chords: [Stretch],
+  shape: Shape,
+  y: Coordinate,
+  z: Coordinate,
+  edit line: [Count],
+) {
+  require views.size <= max_views, line.size == shape.width, chords.size == views.size
+  proved require every i, view in views { chords[i] == view.chord(shape, y) }
   claim every x in 0..line.size { line[x] == views_that_saw(views, shape, x, y, z) }
 
   var changes = List.filled(shape.width + 1, 0)
@@ -41,8 +54,8 @@ fn count_line(views: [Placement], shape: Shape, y: Coordinate, z: Coordinate, ed
       changes[..x + 1].sum() == views_that_saw(views[..at], shape, x, y, z)
     }
 
-    if view.sees_slice(shape, y) {
-      span = view.span(shape, z)
+    if not chords[at].is_empty() {
+      span = view.span(chords[at], shape.width, z)
       changes[span.start] += 1
       changes[span.end] -= 1
     }

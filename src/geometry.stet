@@ -1,10 +1,13 @@
 // Says where each cell of the volume lands on a view's image.
 //
-// The tilt axis runs down the middle of the images, along y. A slice is the plane of cells that
-// share a y, and a line is the cells of a slice that share a depth, z.
+// The tilt axis runs along the volume's y. A slice is the plane of cells that share a y, and a line
+// is the cells of a slice that share a depth, z. A slice lands on a straight track that runs across
+// the tilt axis, and a row holds that track's samples, a pixel apart. All of a view's rows are in
+// step, so a cell's position along its row doesn't depend on its slice. If a view isn't rotated,
+// its rows begin at the image's left edge and end at its right.
 //
-// Positions are in fixed point, measured from the image's left or top edge. So whether a view saw a
-// cell has one exact answer, which doesn't depend on where a loop began or how it rounded.
+// Positions are in fixed point. So whether a view saw a cell has one exact answer, which doesn't
+// depend on where a loop began or how it rounded.
 
 const fraction_bits = 32
 const one_pixel = 1 << fraction_bits
@@ -15,6 +18,18 @@ pub const max_extent = 1 << 20
 pub type Extent = Int where 1 <= it <= max_extent
 pub type Coordinate = Int where 0 <= it <= max_extent
 type Offset = Int where -(1 << 54) <= it <= 1 << 54
+
+// A sine or a cosine.
+type Step = Int where -one_pixel <= it <= one_pixel
+
+// No cell lands this far from the tilt axis.
+const out_of_reach = 1 << 56
+
+// How far something is from the start of a row.
+pub type Position = Int where -2 * out_of_reach <= it <= 2 * out_of_reach
+
+// A row can be as long as an image's diagonal.
+pub type RowSize = Int where 1 <= it <= 2 * max_extent
 
 // The size of the volume, in cells, and of each image, in pixels.
 pub data Shape {
@@ -51,12 +66,19 @@ pub spec fn image_at(stack: [F32], image_size: Int, i: Int) -> List<F32> {
 
 // Where one view puts the volume on its image.
 pub data Placement {
-  // Where the center of the cell (0, 0, 0) lands.
+  row_size: RowSize,
+  // The positions of the tilt axis, and of the center of a cell whose x and z are 0.
+  axis: Offset,
   left: Offset,
-  top: Offset,
-  // How far right a cell lands for each step in x, and for each step in z.
+  // How much further along its row a cell lands for each step in x, and for each step in z.
   per_x: Int where 0 <= it <= one_pixel,
-  per_z: Int where -one_pixel <= it <= one_pixel,
+  per_z: Step,
+  // Where slice 0 crosses the tilt axis, measured from the image's left and top edges.
+  origin_x: Offset,
+  origin_y: Offset,
+  // The cosine and sine of the rotation.
+  cos: Step,
+  sin: Step,
 }
 
 // An accepted view. `image` is its place in the stack, and `weight` is in degrees.
@@ -65,70 +87,168 @@ pub data View { image: Size, placement: Placement, weight: F64 }
 // The cells from `start` up to, but not including, `end`.
 pub data Span { start: Coordinate, end: Coordinate } where start <= end
 
+// The positions from `start` up to, but not including, `end`. There may be none.
+pub data Stretch { start: Position, end: Position }
+
+pub fn Stretch.is_empty(self) -> Bool { @end <= @start }
+
+pub fn Stretch.overlap(self, other: Stretch) -> Stretch {
+  Stretch { start: max(@start, other.start), end: min(@end, other.end) }
+}
+
 pub fn is_valid_tilt(degrees: F64) -> Bool { degrees.abs() <= 90.0 }
 
 pub fn is_valid_shift(pixels: F64) -> Bool { pixels.abs() <= F64(max_extent) }
 
-// Places the volume so that its center lands on the image's center, moved by the shift.
-pub fn Placement.new(shape: Shape, degrees: F64, shift_x: F64, shift_y: F64) -> Placement {
-  require is_valid_tilt(degrees), is_valid_shift(shift_x), is_valid_shift(shift_y)
+pub fn is_valid_rotation(degrees: F64) -> Bool { degrees.abs() <= 360.0 }
 
-  per_x = to_fixed_point(degrees.to_radians().cos())
-  per_z = to_fixed_point(degrees.to_radians().sin())
-  centered =
-    (shape.image_width * one_pixel - (shape.width - 1) * per_x - (shape.thickness - 1) * per_z) / 2
+// Places the volume so that its center lands on the image's center, moved by the shift.
+pub fn Placement.new(
+  shape: Shape,
+  degrees: F64,
+  shift_x: F64,
+  shift_y: F64,
+  rotation: F64 = 0.0,
+) -> Placement {
+  require is_valid_tilt(degrees), is_valid_shift(shift_x), is_valid_shift(shift_y)
+  require is_valid_rotation(rotation)
+
+  (per_x, per_z) = cos_and_sin(degrees)
+  (cos, sin) = cos_and_sin(rotation)
+  (right, down) = (to_fixed_point(shift_x), to_fixed_point(shift_y))
+  row_size = row_size_for(shape, cos, sin)
+  along = scaled(right, cos) + scaled(down, sin)
+  centered = (row_size * one_pixel - (shape.width - 1) * per_x - (shape.thickness - 1) * per_z) / 2
   Placement {
-    left: centered + to_fixed_point(shift_x),
-    top: (shape.image_height - (shape.height - 1)) * one_pixel / 2 + to_fixed_point(shift_y),
+    row_size,
+    axis: row_size * one_pixel / 2 + along,
+    left: centered + along,
     per_x,
     per_z,
+    origin_x: shape.image_width * one_pixel / 2 + right + (shape.height - 1) * sin / 2,
+    origin_y: shape.image_height * one_pixel / 2 + down - (shape.height - 1) * cos / 2,
+    cos,
+    sin,
   }
+}
+
+// Returns how many samples reach across the whole image. There's the same margin at each end of the
+// side that the tracks run along, so a slight rotation leaves the samples in step with its pixels.
+fn row_size_for(shape: Shape, cos: Step, sin: Step) -> RowSize {
+  side = if is_steep(cos, sin) { shape.image_height } else { shape.image_width }
+  reach = shape.image_width * cos.abs() + shape.image_height * sin.abs()
+  side + 2 * (reach - side * one_pixel).ceil_div(2 * one_pixel)
+}
+
+// Whether tracks run more nearly down the image than across it. Just one of the two diagonals is
+// steep, so that a quarter turn always changes the answer.
+pub fn is_steep(cos: Step, sin: Step) -> Bool { sin.abs() > cos.abs() or sin == cos }
+
+fn cos_and_sin(degrees: F64) -> (Step, Step) {
+  (to_fixed_point(degrees.to_radians().cos()), to_fixed_point(degrees.to_radians().sin()))
 }
 
 fn to_fixed_point(pixels: F64) -> Int {
-  (pixels * F64(one_pixel)).round().to_int() else panic("tilts and shifts were checked")
+  (pixels * F64(one_pixel)).round().to_int() else panic("angles and shifts were checked")
 }
 
-// Returns how far from the image's left edge a cell lands.
-pub fn Placement.across(self, x: Coordinate, z: Coordinate) -> Int {
+// Multiplies a distance by a sine or a cosine, and rounds down.
+inline fn scaled(distance: Int, step: Step) -> Int { Int((i128(distance) * step) >> fraction_bits) }
+
+// Returns the position at which a cell lands.
+pub fn Placement.across(self, x: Coordinate, z: Coordinate) -> Position {
   @left + x * @per_x + z * @per_z
 }
 
-// Returns how far from the image's top edge a slice lands.
-pub fn Placement.down(self, y: Coordinate) -> Int { @top + y * one_pixel }
+// Returns how far from the image's top edge a slice crosses the tilt axis.
+pub fn Placement.down(self, y: Coordinate) -> Int { @origin_y + y * @cos }
 
 // A view saw a cell if the cell's center lands on its image.
 pub spec fn Placement.saw(self, shape: Shape, x: Int, y: Int, z: Int) -> Bool {
-  0 <= @left + x * @per_x + z * @per_z < shape.image_width * one_pixel
-    and 0 <= @top + y * one_pixel < shape.image_height * one_pixel
+  @is_on_image(shape, @left + x * @per_x + z * @per_z, y)
 }
 
-// How far from the image's left edge a cell lands, if that's between its left and right edges.
-pub spec fn Placement.landing(self, shape: Shape, x: Int, z: Int) -> Int? {
+// Whether a position on slice y's track is on the image. Nothing here is rounded.
+pub spec fn Placement.is_on_image(self, shape: Shape, position: Int, y: Int) -> Bool {
+  u = position - @axis
+  is_within(@origin_x - y * @sin, u, @cos, shape.image_width)
+    and is_within(@origin_y + y * @cos, u, @sin, shape.image_height)
+}
+
+// Whether `start` plus u times a sine or a cosine is inside a side of this many pixels.
+spec fn is_within(start: Int, u: Int, step: Int, pixels: Int) -> Bool {
+  0 <= start * one_pixel + u * step < pixels * one_pixel * one_pixel
+}
+
+// The position at which a cell lands, if that's in its row.
+pub spec fn Placement.landing(self, x: Int, z: Int) -> Int? {
   position = @left + x * @per_x + z * @per_z
-  if 0 <= position < shape.image_width * one_pixel { position } else { none }
+  if 0 <= position < @row_size * one_pixel { position } else { none }
+}
+
+pub fn Placement.whole_row(self) -> Stretch { Stretch { start: 0, end: @row_size * one_pixel } }
+
+// Returns the part of slice y's track that's on the image.
+pub fn Placement.chord(self, shape: Shape, y: Coordinate) -> Stretch {
+  claim every position in -out_of_reach / 2..out_of_reach / 2 {
+    (result.start <= position < result.end) == @is_on_image(shape, position, y)
+  }
+
+  (first_across, last_across) = steps_within(@origin_x - y * @sin, @cos, shape.image_width)
+  (first_down, last_down) = steps_within(@down(y), @sin, shape.image_height)
+  Stretch {
+    start: @axis + max(first_across, first_down),
+    end: @axis + min(last_across, last_down) + 1,
+  }
 }
 
 pub fn Placement.sees_slice(self, shape: Shape, y: Coordinate) -> Bool {
-  0 <= @down(y) < shape.image_height * one_pixel
+  not @chord(shape, y).is_empty()
 }
 
-// Returns the cells at depth z that land between the image's left and right edges.
-pub fn Placement.span(self, shape: Shape, z: Coordinate) -> Span {
-  claim result.end <= shape.width
-  claim every x in 0..shape.width {
+// Returns the least and the greatest u for which `is_within` holds.
+fn steps_within(start: Position, step: Step, pixels: Extent) -> (Int, Int) {
+  claim result.0.abs() <= out_of_reach + 1 and result.1.abs() <= out_of_reach + 1
+  claim every u in 1 - out_of_reach..out_of_reach {
+    (result.0 <= u <= result.1) == is_within(start, u, step, pixels)
+  }
+
+  first = steps_to_reach(-start, step.abs())
+  last = steps_to_reach(pixels * one_pixel - start, step.abs()) - 1
+  if step < 0 { (-last, -first) } else { (first, last) }
+}
+
+// Returns the least u whose product with `step` is at least `distance`.
+fn steps_to_reach(distance: Int, step: Step) -> Int {
+  proved require step >= 0
+  claim result.abs() <= out_of_reach
+  claim every u in 1 - out_of_reach..out_of_reach {
+    (u >= result) == (u * step >= distance * one_pixel)
+  }
+
+  limit = out_of_reach / one_pixel * step
+  if distance <= -limit { return -out_of_reach }
+  if distance >= limit { return out_of_reach }
+
+  // The division is slow, and a view that isn't rotated can do without it.
+  if step == one_pixel { return distance }
+  Int(-(i128(-distance) * one_pixel).floor_div(step))
+}
+
+// Returns the cells at depth z that land in a stretch.
+pub fn Placement.span(self, stretch: Stretch, width: Extent, z: Coordinate) -> Span {
+  claim result.end <= width
+  claim every x in 0..width {
     (result.start <= x < result.end)
-      == (0 <= @left + x * @per_x + z * @per_z < shape.image_width * one_pixel)
+      == (stretch.start <= @left + x * @per_x + z * @per_z < stretch.end)
   }
 
-  Span {
-    start: @cells_before(0, shape.width, z),
-    end: @cells_before(shape.image_width * one_pixel, shape.width, z),
-  }
+  if stretch.is_empty() { return Span { start: 0, end: 0 } }
+  Span { start: @cells_before(stretch.start, width, z), end: @cells_before(stretch.end, width, z) }
 }
 
-// Counts the cells at depth z that land to the left of `edge`.
-fn Placement.cells_before(self, edge: Offset, width: Extent, z: Coordinate) -> Coordinate {
+// Counts the cells at depth z that land before `edge`.
+fn Placement.cells_before(self, edge: Position, width: Extent, z: Coordinate) -> Coordinate {
   claim result <= width
   claim every x in 0..width { (x < result) == (@left + x * @per_x + z * @per_z < edge) }
 

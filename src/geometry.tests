@@ -4,6 +4,10 @@ const shape = plain_shape(9, 4, 5)
 
 fn in_pixels(position: Int) -> F64 { F64(position) / F64(one_pixel) }
 
+fn seen(placement: Placement, sizes: Shape, y: Coordinate, z: Coordinate) -> Span {
+  placement.span(placement.chord(sizes, y), sizes.width, z)
+}
+
 test "the volume turns about its center" {
   placement = Placement.new(shape, each(-90.0, -33.3, 0.0, 60.0, 90.0), 0.0, 0.0)
   expect in_pixels(placement.across(4, 2)) == 4.5
@@ -22,24 +26,26 @@ test "a shift moves the volume right and down the image" {
 
 test "the left and top edges are on the image, and the right and bottom ones aren't" {
   back = Placement.new(shape, 0.0, -0.5, -0.5)
-  expect back.span(shape, 0) == Span { start: 0, end: 9 } and back.sees_slice(shape, 0)
+  expect seen(back, shape, 0, 0) == Span { start: 0, end: 9 } and back.sees_slice(shape, 0)
 
   forward = Placement.new(shape, 0.0, 0.5, 0.5)
-  expect forward.span(shape, 0) == Span { start: 0, end: 8 } and not forward.sees_slice(shape, 3)
+  expect seen(forward, shape, 0, 0) == Span { start: 0, end: 8 }
+    and not forward.sees_slice(shape, 3)
 }
 
 test "a view from the side sees all of a line or none of it" {
   narrow = plain_shape(3, 1, 5)
   placement = Placement.new(narrow, 90.0, 0.0, 0.0)
-  seen = List.filled_by(5, z => placement.span(narrow, z)).map(span => span.end - span.start)
-  expect seen == [0, 3, 3, 3, 0]
+  spans = List.filled_by(5, z => seen(placement, narrow, 0, z))
+  expect spans.map(span => span.end - span.start) == [0, 3, 3, 3, 0]
 }
 
 test "the largest volume and shifts fit" {
   largest = plain_shape(max_extent, max_extent, max_extent)
   shift = each(-1.0, 1.0) * F64(max_extent)
   placement = Placement.new(largest, each(-90.0, -45.0, 0.0, 45.0, 90.0), shift, shift)
-  expect placement.span(largest, each(0, max_extent - 1)).end <= max_extent
+  expect placement.span(placement.whole_row(), max_extent, each(0, max_extent - 1)).end
+    <= max_extent
   expect not placement.sees_slice(largest, each(0, max_extent - 1))
 }
 
@@ -51,6 +57,42 @@ test "any tilt and shift that's allowed can be placed" (any_shape: Shape, tilt: 
   expect (in_pixels(corners / 2) - F64(any_shape.image_width) / 2.0 - pixels).abs() < 1e-9
   middle = (placement.down(0) + placement.down(any_shape.height - 1)) / 2
   expect in_pixels(middle) == F64(any_shape.image_height) / 2.0 - pixels
+}
+
+test "a row reaches across the image, in step with the side that it runs along" {
+  (rotation, size) =
+    each((0.0, 9), (0.01, 11), (44.0, 11), (45.0, 10), (85.0, 6), (90.0, 4), (135.0, 11))
+  expect Placement.new(shape, 0.0, 0.0, 0.0, rotation - each(0.0, 180.0, 360.0)).row_size == size
+}
+
+test "a rotated view's chord is where its track crosses the image" {
+  square = plain_shape(3, 3, 1)
+  diagonal = Placement.new(square, 0.0, 0.0, 0.0, each(45.0, -45.0, 135.0))
+  (y, length) = each((0, 2.2426), (1, 4.2426), (2, 2.2426))
+  chord = diagonal.chord(square, y)
+  expect (in_pixels(chord.end - chord.start) - length).abs() < 1e-4
+  expect (in_pixels(chord.start + chord.end) - F64(diagonal.row_size)).abs() < 1e-8
+}
+
+test "at any size, rotation and shift, a chord lies in its row" (
+  any_shape: Shape,
+  turn: i32,
+  shift: i32,
+  y: u32,
+) {
+  (rotation, pixels) = (F64(turn) * 360.0 / F64(1 << 31), F64(shift) / 2048.0)
+  placement = Placement.new(any_shape, 0.0, pixels, -pixels, rotation)
+  chord = placement.chord(any_shape, Int(y) % any_shape.height)
+  expect chord.is_empty()
+    or (in_pixels(chord.start) > -0.01 and in_pixels(chord.end) < F64(placement.row_size) + 0.01)
+}
+
+test "the largest volume and shifts fit at any rotation" {
+  largest = plain_shape(max_extent, max_extent, max_extent)
+  (shift_x, shift_y) = (each(-1.0, 1.0) * F64(max_extent), each(-1.0, 1.0) * F64(max_extent))
+  rotation = each(-360.0, -135.0, 1e-8, 45.0, 90.0)
+  placement = Placement.new(largest, each(-45.0, 90.0), shift_x, shift_y, rotation)
+  expect seen(placement, largest, each(0, max_extent - 1), 0).end <= max_extent
 }
 
 expect between_pixels(0) == (0, 0.5)
