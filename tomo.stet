@@ -1,16 +1,16 @@
 // Reconstructs a volume from a tilt series by weighted back-projection, one slab at a time.
 //
 // A stack holds its images one after another, so a pixel is at (view * height + y) * width + x. The
-// tilt axis runs down the middle of each image. The volume has a slice for each y, and a slab is a
-// run of whole slices, so a cell is at ((y - first_slice) * thickness + z) * volume_width + x.
+// volume has a slice for each y, which runs along the tilt axis, and a slab is a run of whole
+// slices, so a cell is at ((y - first_slice) * thickness + z) * volume_width + x.
 
 part rules, proofs/lemmas
 
 import ./src/back_projection { are_same_views, density, same_density }
-import ./src/batch { Batch, padded_size, tile_size }
+import ./src/batch { Batch, row_stride, tile_size }
 import ./src/comparison { Fit }
 import ./src/coverage
-import ./src/geometry { Coordinate, Extent, Placement, Shape, View, image_at }
+import ./src/geometry { Coordinate, Extent, Placement, Shape, View, image_at, longest_row }
 import ./src/lanes
 import ./src/ramp { Ramp }
 import ./src/scoring
@@ -50,6 +50,9 @@ pub data Tilt {
   // How many pixels right of and below its proper place the sample appears.
   shift_x: F64,
   shift_y: F64,
+  // From -360 to 360: how many degrees clockwise the sample is turned about its center, before it's
+  // shifted. At 0 the tilt axis runs down the image, and at 90 the volume's x does.
+  rotation: F64 = 0.0,
 }
 
 // What became of one view.
@@ -74,6 +77,7 @@ pub type Problem =
   // At least half of the views that aren't blank or corrupt are under the dark fraction of the
   // brightest. This names that view, or the first of them if several tie.
   | half_dark(Size)
+  | bad_rotation(Size)
 
 export fn describe(problem: Problem) -> Text {
   match problem {
@@ -88,6 +92,7 @@ export fn describe(problem: Problem) -> Text {
     :outside_volume => "the slab reaches outside the volume"
     :wrong_fit_count => "there has to be one fit for each view of each slice"
     :half_dark(view) => "view {view} is overexposed, or much of the series is dark"
+    :bad_rotation(view) => "the rotation of view {view} has to be from -360 to 360 degrees"
   }
 }
 
@@ -99,7 +104,7 @@ pub type Plan { shape: Shape, reports: List<ViewReport>, accepted: List<View>, r
     == range_list(0, @reports.size).filter(i => @reports[i].verdict == :accepted)
   // A few bright views never get the rest of the series thrown away.
   claim @reports.count(report => report.verdict == :dark) < @accepted.size
-  claim @ramp.has_room_for(@shape.image_width)
+  claim @ramp.has_room_for(longest_row(@accepted))
   claim 1 <= @accepted.size <= @reports.size <= max_views
   // The weights that are used are the ones reported, and a rejected view weighs nothing.
   claim every view in @accepted {
@@ -126,7 +131,9 @@ export fn Plan.new(stack: [F32], tilts: [Tilt], settings: Settings) -> Plan fail
 
   claim if succeeds { are_placed(result.accepted, result.shape, tilts) }
   claim if succeeds { are_weighted(result.accepted, tilts) }
-  claim if succeeds { identical(result.ramp, Ramp.new(result.shape.image_width)) }
+  claim if succeeds {
+    identical(result.ramp, Ramp.new(longest_row(result.accepted)))
+  }
 
   shape = settings.shape() else fail :bad_size
   if not 0.0 <= settings.dark_fraction <= 1.0 { fail :bad_dark_fraction }
@@ -150,7 +157,8 @@ export fn Plan.new(stack: [F32], tilts: [Tilt], settings: Settings) -> Plan fail
   reports = reports_of(verdicts, accepted)
   prove reports.count(report => report.verdict == :dark)
     == verdicts.count(verdict => verdict == :dark)
-  Plan { shape, reports, accepted, ramp: Ramp.new(shape.image_width) }
+  ramp = Ramp.new(longest_row(accepted))
+  Plan { shape, reports, accepted, ramp }
 }
 
 // Places and weights the views of these images.
@@ -197,12 +205,13 @@ fn reports_of(verdicts: [Verdict], accepted: [View]) -> List<ViewReport> {
   reports
 }
 
-// Whether each view is placed by its own tilt and shifts.
+// Whether each view is placed by its own tilt, shifts and rotation.
 spec fn are_placed(views: [View], shape: Shape, tilts: [Tilt]) -> Bool {
   every view in views {
     tilts.get(view.image) is some(tilt)
       and tilt.is_in_range()
-      and view.placement == Placement.new(shape, tilt.degrees, tilt.shift_x, tilt.shift_y)
+      and view.placement
+        == Placement.new(shape, tilt.degrees, tilt.shift_x, tilt.shift_y, tilt.rotation)
   }
 }
 
@@ -242,7 +251,10 @@ spec fn is_usable(stack: [F32], tilts: [Tilt], settings: Settings) -> Bool {
 }
 
 spec fn Tilt.is_in_range(self) -> Bool {
-  @degrees.abs() <= 90.0 and @shift_x.abs() <= 1_048_576.0 and @shift_y.abs() <= 1_048_576.0
+  @degrees.abs() <= 90.0
+    and @shift_x.abs() <= 1_048_576.0
+    and @shift_y.abs() <= 1_048_576.0
+    and @rotation.abs() <= 360.0
 }
 
 // The right verdict for view i.
@@ -264,14 +276,17 @@ fn Settings.shape(self) -> Shape? {
 
 fn Tilt.placement(self, shape: Shape, image: Size) -> Placement fails Problem {
   claim succeeds == @is_in_range()
-  claim if succeeds { result == Placement.new(shape, @degrees, @shift_x, @shift_y) }
+  claim if succeeds {
+    result == Placement.new(shape, @degrees, @shift_x, @shift_y, @rotation)
+  }
 
   if not geometry.is_valid_tilt(@degrees) { fail :bad_tilt(image) }
   if not (geometry.is_valid_shift(@shift_x) and geometry.is_valid_shift(@shift_y)) {
     fail :bad_shift(image)
   }
 
-  Placement.new(shape, @degrees, @shift_x, @shift_y)
+  if not geometry.is_valid_rotation(@rotation) { fail :bad_rotation(image) }
+  Placement.new(shape, @degrees, @shift_x, @shift_y, @rotation)
 }
 
 // Returns a report for each view in the stack. They last as long as the plan.
@@ -287,7 +302,7 @@ export fn Plan.working_bytes(self) -> Int {
   // Each view has a sharpened row and a predicted one. A transform takes under four more, and the
   // rest fits in another two.
   rows = 2 * @accepted.size + 6
-  slab_bytes = (rows * padded_size(@shape) + tile_size) * lanes.byte_size
+  slab_bytes = (rows * row_stride(@accepted) + tile_size) * lanes.byte_size
 
   // Counting keeps a number for each cell of one line, and a placement for each view.
   count_bytes = 8 * (@shape.width + 1) + 128 * @accepted.size

@@ -115,7 +115,7 @@ test "a stack that can't be used is refused" {
   expect Plan.new(lit, unshifted(List.filled(max_views + 1, 0.0)), tiny) fails :too_many_views
 }
 
-test "a bad tilt or shift is refused, unless its view was rejected" {
+test "a bad tilt, shift or rotation is refused, unless its view was rejected" {
   level = Tilt { degrees: 0.0, shift_x: 0.0, shift_y: 0.0 }
   bad = each(F64.nan(), F64.infinity(), -2e6)
   (tilt, problem) = each(
@@ -123,6 +123,9 @@ test "a bad tilt or shift is refused, unless its view was rejected" {
     (Tilt { ..level, degrees: 90.01 }, Problem.bad_tilt(1)),
     (Tilt { ..level, shift_x: bad }, Problem.bad_shift(1)),
     (Tilt { ..level, shift_y: bad }, Problem.bad_shift(1)),
+    (Tilt { ..level, rotation: bad }, Problem.bad_rotation(1)),
+    (Tilt { ..level, rotation: 360.5 }, Problem.bad_rotation(1)),
+    (Tilt { ..level, shift_x: bad, rotation: bad }, Problem.bad_shift(1)),
   )
 
   expect Plan.new(stack_of([lit, dim, lit]), [level, tilt, level], tiny) succeeds
@@ -132,6 +135,19 @@ test "a bad tilt or shift is refused, unless its view was rejected" {
   }
 
   panic("it wasn't refused")
+}
+
+test "a view's rotation is checked before the next view's tilt" {
+  var tilts = unshifted([0.0, 120.0])
+  tilts[0].rotation = -360.5
+  expect Plan.new(stack_of([lit, lit]), tilts, tiny) fails :bad_rotation(0)
+}
+
+test "a rotation of up to a whole turn is accepted, and changes no verdict or weight" {
+  (stack, tilts) = (stack_of([lit, dim, lit, lit]), unshifted([-9.0, -6.0, 0.0, 3.0]))
+  rotation = each(-360.0, 85.0, 360.0)
+  rotated = tilts.map(tilt => Tilt { ..tilt, rotation })
+  expect Plan.new(stack, rotated, tiny).views() == Plan.new(stack, tilts, tiny).views()
 }
 
 test "a slab has to be whole slices inside the volume" {
@@ -147,6 +163,7 @@ test "a slab has to be whole slices inside the volume" {
 }
 
 expect describe(:bad_tilt(4)) == "the tilt of view 4 has to be from -90 to 90 degrees"
+expect describe(:bad_rotation(1)) == "the rotation of view 1 has to be from -360 to 360 degrees"
 expect describe(:half_dark(20)) == "view 20 is overexposed, or much of the series is dark"
 
 test "a reconstruction that's refused leaves the slab alone" {

@@ -1,9 +1,9 @@
 // Smears each view's sharpened rows back through the volume.
 
 import ./batch {
-  Batch, Tile, image_row, padded_size, sharp_value, tile_count, tile_number, tile_size,
+  Batch, Sight, Tile, padded_size, row_stride, sharp_value, tile_count, tile_number, tile_size,
 }
-import ./geometry { Coordinate, Placement, Shape, View, image_at }
+import ./geometry { Coordinate, Placement, Shape, View, image_at, longest_row }
 import ./lanes { Lanes, blend, lane_count, lane_of, zeros }
 import ./ramp { Ramp }
 
@@ -19,11 +19,11 @@ pub spec fn density(
 ) -> F32 {
   view = views.last() else return 0.0
   earlier = density(stack, shape, views[..views.size - 1], ramp, x, y, z)
-  smeared(earlier, sharp_row(stack, shape, view, ramp, y), view.placement, shape, x, z)
+  smeared(earlier, sharp_row(stack, shape, view, ramp, y), view.placement, shape, x, y, z)
 }
 
 spec fn sharp_row(stack: [F32], shape: Shape, view: View, ramp: Ramp, y: Coordinate) -> [F32] {
-  range_list(0, padded_size(shape)).map(at => sharp_value(stack, shape, view, ramp, at, y))
+  range_list(0, padded_size(view)).map(at => sharp_value(stack, shape, view, ramp, at, y))
 }
 
 // What a cell's value becomes when one padded row is smeared over it.
@@ -31,11 +31,12 @@ spec fn smeared(
   value: F32,
   row: [F32],
   placement: Placement,
-  _shape: Shape,
+  shape: Shape,
   x: Int,
+  y: Int,
   z: Int,
 ) -> F32 {
-  position = placement.landing(x, z) else return value
+  position = placement.landing(shape, x, y, z) else return value
   (next, share) = geometry.between_pixels(position)
   (left, right) = (row.get(next) else 0.0, row.get(next + 1) else 0.0)
   value + (right - left).mul_add(share, left)
@@ -79,10 +80,6 @@ pub proof fn same_density(
     last = views.size - 1
     same_density(shape, ramp, stack, views[..last], other_stack, others[..last], x, y, z)
     prove identical(
-      image_row(stack, shape, views[last], y),
-      image_row(other_stack, shape, others[last], y),
-    )
-    prove identical(
       sharp_row(stack, shape, views[last], ramp, y),
       sharp_row(other_stack, shape, others[last], ramp, y),
     )
@@ -91,7 +88,7 @@ pub proof fn same_density(
 
 // Fills in a batch's slices, and leaves the rest of the slab alone.
 pub fn reconstruct(batch: Batch, stack: [F32], views: [View], ramp: Ramp, edit slab: [F32]) {
-  proved require ramp.has_room_for(batch.shape.image_width)
+  proved require ramp.has_room_for(longest_row(views))
 
   spec shape = batch.shape
 
@@ -108,6 +105,7 @@ pub fn reconstruct(batch: Batch, stack: [F32], views: [View], ramp: Ramp, edit s
   }
 
   rows = batch.sharp_rows(stack, views, ramp)
+  (stride, sights) = (row_stride(views), views.map(view => batch.sight(view.placement)))
   var cells = List.filled(tile_size, zeros)
   for number in 0..tile_count(batch.shape) {
     invariant every i in 0..slab.size {
@@ -137,83 +135,71 @@ pub fn reconstruct(batch: Batch, stack: [F32], views: [View], ramp: Ramp, edit s
         }
       }
 
-      row = rows.chunk(i, padded_size(batch.shape))
+      row = rows.chunk(i, stride)[..padded_size(view)]
       prove every lane in 0..batch.slices {
-        identical(lane_of(row, lane), sharp_row(stack, shape, view, ramp, batch.first + lane))
+        if view.placement.sees_slice(shape, batch.first + lane) {
+          identical(lane_of(row, lane), sharp_row(stack, shape, view, ramp, batch.first + lane))
+        }
       }
 
-      smear(row, view.placement, batch.shape, tile, edit cells)
+      smear(row, view.placement, sights[i], batch, tile, edit cells)
     }
 
     store(batch, tile, cells, edit slab)
   }
 }
 
-simd fn smear(row: [Lanes], placement: Placement, shape: Shape, tile: Tile, edit cells: [Lanes]) {
-  proved require tile.xs.end <= shape.width
-  claim every k in 0..lane_count {
+simd fn smear(
+  row: [Lanes],
+  placement: Placement,
+  sight: Sight,
+  batch: Batch,
+  tile: Tile,
+  edit cells: [Lanes],
+) {
+  require tile.xs.end <= batch.shape.width,
+    cells.size == tile_size,
+    row.size == placement.row_size + 2
+  require sight.is_in_row(placement)
+  claim every k in 0..batch.slices {
     every i, before in old cells {
       (x, z) = (tile.x_of(i), tile.z_of(i))
-      after = smeared(before[k], lane_of(row, k), placement, shape, x, z)
+      after = smeared(before[k], lane_of(row, k), placement, batch.shape, x, batch.first + k, z)
       identical(cells[i][k], if tile.has(x, z) { after } else { before[k] })
     }
   }
 
   for depth in tile.zs.start..tile.zs.end {
-    invariant every k in 0..lane_count {
+    invariant every k in 0..batch.slices {
       every i, before in old cells {
         (x, z) = (tile.x_of(i), tile.z_of(i))
-        after = smeared(before[k], lane_of(row, k), placement, shape, x, z)
+        after = smeared(before[k], lane_of(row, k), placement, batch.shape, x, batch.first + k, z)
         identical(cells[i][k], if tile.has(x, z) and z < depth { after } else { before[k] })
       }
     }
 
-    smear_line(row, placement, shape, tile, depth, edit cells)
+    smear_line(row, placement, sight, batch, tile, depth, edit cells)
   }
 }
 
 inline fn smear_line(
   row: [Lanes],
   placement: Placement,
-  shape: Shape,
+  sight: Sight,
+  batch: Batch,
   tile: Tile,
   z: Coordinate,
   edit cells: [Lanes],
 ) {
-  proved require tile.xs.end <= shape.width
-  claim every k in 0..lane_count {
-    every i, before in old cells {
-      x = i - tile.index(0, z)
-      after = smeared(before[k], lane_of(row, k), placement, shape, x, z)
-      identical(cells[i][k], if tile.xs.start <= x < tile.xs.end { after } else { before[k] })
-    }
-  }
-
-  spec seen = placement.span(placement.whole_row(), shape.width, z)
-  prove every x in 0..shape.width {
-    (seen.start <= x < seen.end) == (placement.landing(x, z) is not none)
-  }
-
-  tile.each_seen(placement, shape, z, (cell, next, share) => {
-    invariant every k in 0..lane_count {
-      every i, before in old cells {
-        x = i - tile.index(0, z)
-        after = smeared(before[k], lane_of(row, k), placement, shape, x, z)
-        is_done = max(tile.xs.start, seen.start) <= x and i < cell
-        identical(cells[i][k], if is_done { after } else { before[k] })
-      }
-    }
-
+  batch.each_seen(placement, sight, tile, z, (cell, position, is_seen) => {
+    (next, share) = geometry.between_pixels(position)
     values = blend(row[next], row[next + 1], share)
-    prove every k in 0..lane_count {
-      not 0 <= cell < cells.size
-        or identical(
-          cells[cell][k] + values[k],
-          smeared(cells[cell][k], lane_of(row, k), placement, shape, cell - tile.index(0, z), z),
-        )
+    var sums = cells[cell]
+    for k in 0..lane_count {
+      sums[k] = if is_seen[k] != 0 { sums[k] + values[k] } else { sums[k] }
     }
 
-    for k in 0..lane_count { cells[cell][k] += values[k] }
+    cells[cell] = sums
   })
 }
 

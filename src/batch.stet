@@ -1,8 +1,11 @@
-// Reads the image rows that a batch of slices needs, and cuts the batch into tiles.
+// Sharpens the rows that a batch of slices needs, and cuts the batch into tiles.
 
-import ./geometry { Coordinate, Extent, Placement, Shape, Span, View, image_at }
-import ./lanes { Lanes, lane_count, lane_of, zeros }
+import ./geometry {
+  Coordinate, Extent, Placement, Position, Shape, Span, Stretch, View, image_at, longest_row,
+}
+import ./lanes { Lanes, Mask, lane_count, lane_of, zeros }
 import ./ramp { Ramp, Scratch }
+import ./sampling { image_row }
 
 // Up to `lane_count` slices of a slab. `first` counts from the start of the volume, and `offset`
 // from the start of the slab.
@@ -21,74 +24,57 @@ pub fn Batch.new(shape: Shape, first: Coordinate, slices: Size, offset: Size) ->
 // Returns the number, within the slab, of a lane's line at depth z.
 pub fn Batch.line(self, lane: Int, z: Coordinate) -> Int { (@offset + lane) * @shape.thickness + z }
 
-// The row of a view that slice y lands on.
-pub spec fn image_row(stack: [F32], shape: Shape, view: View, y: Coordinate) -> [F32] {
-  opaque
+// Where a view sees a batch's slices.
+pub data Sight {
+  // The slices whose tracks cross the image.
+  lanes: [Bool; lane_count],
+  // None of those is on the image outside `outer`, and all of them are throughout `inner`.
+  outer: Stretch,
+  inner: Stretch,
+}
 
-  claim result.size == shape.image_width
-  claim every x in 0..shape.image_width {
-    identical(result[x], image_value(stack, shape, view, x, y))
+// Whether a sight keeps to its view's padded row.
+pub fn Sight.is_in_row(self, placement: Placement) -> Bool {
+  row = placement.whole_row()
+  row.start <= @outer.start and @outer.end <= row.end and @inner.end <= row.end
+}
+
+pub fn Batch.sight(self, placement: Placement) -> Sight {
+  row = placement.whole_row()
+  var sight = Sight {
+    lanes: [false; lane_count],
+    outer: Stretch { start: row.end, end: row.start },
+    inner: row,
   }
 
-  range_list(0, shape.image_width).map(x => image_value(stack, shape, view, x, y))
-}
-
-pub spec fn image_value(stack: [F32], shape: Shape, view: View, x: Int, y: Coordinate) -> F32 {
-  if not view.placement.sees_slice(shape, y) { return 0.0 }
-
-  (next, share) = geometry.between_pixels(view.placement.down(y))
-  above = pixel_at(stack, shape, view.image, x, max(next - 1, 0))
-  below = pixel_at(stack, shape, view.image, x, min(next, shape.image_height - 1))
-  above + share * (below - above)
-}
-
-pub spec fn pixel_at(stack: [F32], shape: Shape, image: Int, x: Int, y: Int) -> F32 {
-  image_at(stack, shape.image_size(), image).get(y * shape.image_width + x) else 0.0
-}
-
-// Reads the row of a view that each slice lands on, which may lie between two rows of pixels. A
-// slice that's off the image gets zeros.
-simd fn Batch.read_row(self, stack: [F32], view: View, edit row: [Lanes]) {
-  proved require row.size == @shape.image_width
-  claim every lane in 0..@slices {
-    every x in 0..row.size {
-      identical(row[x][lane], image_value(stack, @shape, view, x, @first + lane))
-    }
-  }
-
-  (width, height) = (@shape.image_width, @shape.image_height)
-  image = stack.chunk(view.image, @shape.image_size())
-  row.fill(zeros)
   for lane in 0..@slices {
-    invariant every k in 0..@slices {
-      every x in 0..width {
-        identical(
-          row[x][k],
-          if k < lane { image_value(stack, @shape, view, x, @first + k) } else { 0.0 },
-        )
-      }
-    }
+    chord = placement.chord(@shape, @first + lane)
+    if chord.is_empty() { continue }
 
-    if not view.placement.sees_slice(@shape, @first + lane) { continue }
-
-    // The outer half of an edge pixel has that pixel's value.
-    (next, share) = geometry.between_pixels(view.placement.down(@first + lane))
-    above = image.chunk(max(next - 1, 0), width)
-    below = image.chunk(min(next, height - 1), width)
-    prove every x in 0..width {
-      identical(above[x], pixel_at(stack, @shape, view.image, x, max(next - 1, 0)))
-    }
-
-    prove every x in 0..width {
-      identical(below[x], pixel_at(stack, @shape, view.image, x, min(next, height - 1)))
-    }
-
-    for x in 0..width { row[x][lane] = above[x] + share * (below[x] - above[x]) }
+    sight.lanes[lane] = true
+    sight.outer = sight.outer.hull(chord.overlap(row))
+    sight.inner = sight.inner.overlap(chord)
   }
+
+  sight
 }
 
-// A padded row has an extra pixel at each end, so every position on the image is between two.
-pub fn padded_size(shape: Shape) -> Size { shape.image_width + 2 }
+// Returns the slices whose tracks are on the image at one position.
+inline fn Batch.lanes_on_image(self, placement: Placement, position: Position) -> Mask {
+  point = placement.moved(placement.point(position), @first)
+  var lanes = [u32(0); lane_count]
+  for k in 0..lane_count {
+    lanes[k] = if @shape.has_point(placement.moved(point, k)) { 1 } else { 0 }
+  }
+
+  lanes
+}
+
+// A padded row has an extra sample at each end, so every position on the image is between two.
+pub fn padded_size(view: View) -> Size { view.placement.row_size + 2 }
+
+// Returns how far apart the views' padded rows are, when they're kept in one list.
+pub fn row_stride(views: [View]) -> Size { longest_row(views) + 2 }
 
 // The value at one place in a view's padded row for slice y, once that's sharpened and weighted.
 pub spec fn sharp_value(
@@ -100,34 +86,45 @@ pub spec fn sharp_value(
   y: Coordinate,
 ) -> F32 {
   opaque
-  x = max(min(at, shape.image_width), 1) - 1
-  ramp.sharpened(image_row(stack, shape, view, y), F32(view.weight.to_radians()), x)
+  x = max(min(at, view.placement.row_size), 1) - 1
+  image = image_at(stack, shape.image_size(), view.image)
+  ramp.sharpened(image_row(image, shape, view.placement, y), F32(view.weight.to_radians()), x)
 }
 
-// Whether each of the batch's lanes holds this view's padded row for its own slice.
+// Whether each lane whose track crosses the image holds this view's padded row for its own slice.
 pub spec fn Batch.is_sharp_row(self, row: [Lanes], stack: [F32], view: View, ramp: Ramp) -> Bool {
   every lane in 0..@slices {
     every at in 0..row.size {
-      identical(row[at][lane], sharp_value(stack, @shape, view, ramp, at, @first + lane))
+      if view.placement.sees_slice(@shape, @first + lane) {
+        identical(row[at][lane], sharp_value(stack, @shape, view, ramp, at, @first + lane))
+      }
     }
   }
 }
 
 // Returns a padded row for each view, sharpened and weighted.
 pub fn Batch.sharp_rows(self, stack: [F32], views: [View], ramp: Ramp) -> List<Lanes> {
-  proved require ramp.has_room_for(@shape.image_width)
-  claim result.size == views.size * padded_size(@shape)
+  proved require ramp.has_room_for(longest_row(views))
+  claim result.size == views.size * row_stride(views)
   claim every i, view in views {
-    @is_sharp_row(result.chunk(i, padded_size(@shape)), stack, view, ramp)
+    @is_sharp_row(result.chunk(i, row_stride(views))[..padded_size(view)], stack, view, ramp)
   }
 
-  size = padded_size(@shape)
-  var rows = List.filled(views.size * size, zeros), scratch = ramp.scratch()
+  stride = row_stride(views)
+  var rows = List.filled(views.size * stride, zeros), scratch = ramp.scratch()
   for i, view in views {
     invariant scratch.fits(ramp)
-    invariant every j in 0..i { @is_sharp_row(rows.chunk(j, size), stack, views[j], ramp) }
+    invariant every j in 0..i {
+      @is_sharp_row(rows.chunk(j, stride)[..padded_size(views[j])], stack, views[j], ramp)
+    }
 
-    @fill_sharp_row(stack, view, ramp, edit rows.chunk(i, size), edit scratch)
+    @fill_sharp_row(
+      stack,
+      view,
+      ramp,
+      edit rows.chunk(i, stride)[..padded_size(view)],
+      edit scratch,
+    )
   }
 
   rows
@@ -141,20 +138,27 @@ fn Batch.fill_sharp_row(
   edit row: [Lanes],
   edit scratch: Scratch,
 ) {
-  proved require row.size == padded_size(@shape), scratch.fits(ramp)
-  proved require ramp.has_room_for(@shape.image_width)
+  proved require row.size == padded_size(view), scratch.fits(ramp)
+  proved require ramp.has_room_for(view.placement.row_size)
   claim @is_sharp_row(row, stack, view, ramp)
   claim scratch.fits(ramp)
 
-  width = @shape.image_width
-  @read_row(stack, view, edit row[1..width + 1])
-  prove every lane in 0..@slices {
-    identical(lane_of(row[1..width + 1], lane), image_row(stack, @shape, view, @first + lane))
+  if not @sees_any_slice(view.placement) { return }
+
+  size = view.placement.row_size
+  image = stack.chunk(view.image, @shape.image_size())
+  sampling.read_row(self, image, view.placement, edit row[1..size + 1])
+  ramp.sharpen(edit row[1..size + 1], F32(view.weight.to_radians()), edit scratch)
+  row[0] = row[1]
+  row[size + 1] = row[size]
+}
+
+fn Batch.sees_any_slice(self, placement: Placement) -> Bool {
+  for lane in 0..@slices {
+    if placement.sees_slice(@shape, @first + lane) { return true }
   }
 
-  ramp.sharpen(edit row[1..width + 1], F32(view.weight.to_radians()), edit scratch)
-  row[0] = row[1]
-  row[width + 1] = row[width]
+  false
 }
 
 // A tile stays in the processor's fastest cache while every view passes over it.
@@ -211,23 +215,46 @@ pub spec fn Tile.x_of(self, cell: Int) -> Int { @xs.start + cell % tile_width }
 
 pub spec fn Tile.z_of(self, cell: Int) -> Int { @zs.start + cell / tile_width }
 
-// Calls `visit` with each of the tile's cells at depth z that lands between the image's left and
-// right edges. It gets the cell's index, and the result of `between_pixels` for where it lands.
-pub inline fn Tile.each_seen(
+// Calls `visit` with each of the tile's cells at depth z that a view may have seen in some slice.
+// It gets the cell's index, the position at which it lands, and the slices in which it was seen.
+pub inline fn Batch.each_seen(
   self,
   placement: Placement,
-  shape: Shape,
+  sight: Sight,
+  tile: Tile,
   z: Coordinate,
-  visit: fn(Int, Int, F32),
+  visit: fn(Int, Position, Mask),
 ) {
-  seen = placement.span(placement.whole_row(), shape.width, z)
-  (start, end) = (max(seen.start, @xs.start), min(seen.end, @xs.end))
-  var position = placement.across(start, z)
-  for cell in @index(start, z)..@index(end, z) {
-    invariant position == placement.across(start, z) + (cell - @index(start, z)) * placement.per_x
-
-    (next, share) = geometry.between_pixels(position)
-    visit(cell, next, share)
-    position += placement.per_x
+  var x = tile.xs.start
+  if placement.across(x, z) < sight.outer.start {
+    x = placement.cells_before(sight.outer.start, @shape.width, z)
   }
+
+  var position: Int = placement.across(x, z), cell = tile.index(x, z)
+  (end, lanes) = (tile.index(tile.xs.end, z), mask_of(sight.lanes))
+  while cell < end and sight.outer.has(position) {
+    if sight.inner.has(position) {
+      // Most cells are clear of the image's edges, and take this fast loop.
+      while cell < end and position < sight.inner.end {
+        invariant position >= sight.outer.start and cell >= 0
+
+        visit(cell, position, lanes)
+        cell += 1
+        position += placement.per_x
+      }
+    } else {
+      visit(cell, position, @lanes_on_image(placement, position))
+      cell += 1
+      position += placement.per_x
+    }
+  }
+}
+
+inline fn mask_of(lanes: [Bool; lane_count]) -> Mask {
+  var mask = [u32(0); lane_count]
+  for k in 0..lane_count {
+    mask[k] = if lanes[k] { 1 } else { 0 }
+  }
+
+  mask
 }

@@ -4,7 +4,7 @@
 // So each view is compared with what the others predict: the volume, less that view's smear.
 
 import math
-import ./batch { Batch, Tile, padded_size, tile_count, tile_size }
+import ./batch { Batch, Sight, Tile, padded_size, row_stride, tile_count, tile_size }
 import ./geometry { Placement, Shape, View }
 import ./lanes { Lanes, blend, lane_count, zeros }
 
@@ -32,8 +32,10 @@ pub fn compare(
   projections = project(batch, views, rows, slab)
   var measured = List.filled(shape.image_width, zeros)
   for i, view in views {
+    if not view.placement.is_upright(shape) { continue }
+
     read_measured(batch, stack, view, edit measured)
-    predicted = projections.chunk(i, padded_size(shape))[1..shape.image_width + 1]
+    predicted = projections.chunk(i, row_stride(views))[1..shape.image_width + 1]
     weights = bin_weights(view.placement, shape)
     if weights.all(weight => weight == 0.0) { continue }
 
@@ -121,26 +123,29 @@ fn binned(row: [Lanes], weights: [F64], lane: Int) -> List<F64> {
 
 // Returns a padded row for each view, with what the other views put along its rays.
 fn project(batch: Batch, views: [View], rows: [Lanes], slab: [F32]) -> List<Lanes> {
-  size = padded_size(batch.shape)
+  (stride, sights) = (row_stride(views), views.map(view => batch.sight(view.placement)))
   var predicted = List.filled(rows.size, zeros), cells = List.filled(tile_size, zeros)
   for number in 0..tile_count(batch.shape) {
     tile = Tile.new(batch.shape, number)
     load(batch, tile, slab, edit cells)
     for i, view in views {
+      size = padded_size(view)
       project_tile(
+        batch,
         cells,
         tile,
         view.placement,
-        batch.shape,
-        rows.chunk(i, size),
-        edit predicted.chunk(i, size),
+        sights[i],
+        rows.chunk(i, stride)[..size],
+        edit predicted.chunk(i, stride)[..size],
       )
     }
   }
 
   // The padding stands for the outer half of each end pixel.
-  for i in 0..views.size {
-    edit row = predicted.chunk(i, size)
+  for i, view in views {
+    size = padded_size(view)
+    edit row = predicted.chunk(i, stride)
     for k in 0..lane_count {
       row[1][k] += row[0][k]
       row[size - 2][k] += row[size - 1][k]
@@ -160,22 +165,29 @@ fn load(batch: Batch, tile: Tile, slab: [F32], edit cells: [Lanes]) {
 }
 
 simd fn project_tile(
+  batch: Batch,
   cells: [Lanes],
   tile: Tile,
   placement: Placement,
-  shape: Shape,
+  sight: Sight,
   own: [Lanes],
   edit predicted: [Lanes],
 ) {
-  proved require cells.size == tile_size, tile.xs.end <= shape.width
-  proved require own.size == padded_size(shape), predicted.size == own.size
+  require cells.size == tile_size, tile.xs.end <= batch.shape.width
+  require own.size == placement.row_size + 2, predicted.size == own.size
+  require sight.is_in_row(placement)
   claim never panics
 
   for z in tile.zs.start..tile.zs.end {
-    tile.each_seen(placement, shape, z, (cell, next, share) => {
+    batch.each_seen(placement, sight, tile, z, (cell, position, is_seen) => {
+      (next, share) = geometry.between_pixels(position)
       smeared = blend(own[next], own[next + 1], share)
       var others = zeros
       for k in 0..lane_count { others[k] = cells[cell][k] - smeared[k] }
+      for k in 0..lane_count {
+        others[k] = if is_seen[k] != 0 { others[k] } else { 0.0 }
+      }
+
       for k in 0..lane_count { predicted[next][k] += (1.0 - share) * others[k] }
       for k in 0..lane_count { predicted[next + 1][k] += share * others[k] }
     })

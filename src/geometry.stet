@@ -30,6 +30,7 @@ pub type Position = Int where -2 * out_of_reach <= it <= 2 * out_of_reach
 
 // A row can be as long as an image's diagonal.
 pub type RowSize = Int where 1 <= it <= 2 * max_extent
+pub type Sample = Int where 0 <= it <= 2 * max_extent
 
 // The size of the volume, in cells, and of each image, in pixels.
 pub data Shape {
@@ -84,6 +85,15 @@ pub data Placement {
 // An accepted view. `image` is its place in the stack, and `weight` is in degrees.
 pub data View { image: Size, placement: Placement, weight: F64 }
 
+// Returns the size of the longest of these views' rows.
+pub fn longest_row(views: [View]) -> RowSize {
+  claim every view in views { view.placement.row_size <= result }
+
+  var longest: RowSize = 1
+  for view in views { longest = max(longest, view.placement.row_size) }
+  longest
+}
+
 // The cells from `start` up to, but not including, `end`.
 pub data Span { start: Coordinate, end: Coordinate } where start <= end
 
@@ -92,9 +102,19 @@ pub data Stretch { start: Position, end: Position }
 
 pub fn Stretch.is_empty(self) -> Bool { @end <= @start }
 
+pub inline fn Stretch.has(self, position: Int) -> Bool { @start <= position < @end }
+
+// Returns the shortest stretch that holds both.
+pub fn Stretch.hull(self, other: Stretch) -> Stretch {
+  Stretch { start: min(@start, other.start), end: max(@end, other.end) }
+}
+
 pub fn Stretch.overlap(self, other: Stretch) -> Stretch {
   Stretch { start: max(@start, other.start), end: min(@end, other.end) }
 }
+
+// A place that's measured from the image's left and top edges.
+pub data Point { x: Int, y: Int }
 
 pub fn is_valid_tilt(degrees: F64) -> Bool { degrees.abs() <= 90.0 }
 
@@ -180,18 +200,57 @@ spec fn is_within(start: Int, u: Int, step: Int, pixels: Int) -> Bool {
   0 <= start * one_pixel + u * step < pixels * one_pixel * one_pixel
 }
 
-// The position at which a cell lands, if that's in its row.
-pub spec fn Placement.landing(self, x: Int, z: Int) -> Int? {
+// The position at which a cell lands, if the view saw it and it's in `whole_row`.
+pub spec fn Placement.landing(self, shape: Shape, x: Int, y: Int, z: Int) -> Int? {
   position = @left + x * @per_x + z * @per_z
-  if 0 <= position < @row_size * one_pixel { position } else { none }
+  if @saw(shape, x, y, z) and @whole_row().has(position) { position } else { none }
 }
 
-pub fn Placement.whole_row(self) -> Stretch { Stretch { start: 0, end: @row_size * one_pixel } }
+// Returns the positions that are between two samples of a padded row. That's half a pixel more at
+// each end than any chord needs.
+pub fn Placement.whole_row(self) -> Stretch {
+  Stretch { start: -one_pixel / 2, end: @row_size * one_pixel + one_pixel / 2 }
+}
+
+// Whether the rows run along the image's own, with a sample in each column.
+pub fn Placement.is_upright(self, shape: Shape) -> Bool {
+  @cos == one_pixel and @sin == 0 and @row_size == shape.image_width
+}
+
+// Returns where a position on slice 0's track is on the image.
+pub inline fn Placement.point(self, position: Position) -> Point {
+  Point {
+    x: @origin_x + scaled(position - @axis, @cos),
+    y: @origin_y + scaled(position - @axis, @sin),
+  }
+}
+
+// Moves a point this many slices along the tilt axis.
+pub inline fn Placement.moved(self, point: Point, slices: Coordinate) -> Point {
+  Point { x: point.x - slices * @sin, y: point.y + slices * @cos }
+}
+
+pub inline fn Shape.has_point(self, point: Point) -> Bool {
+  min(
+    min(point.x, @image_width * one_pixel - 1 - point.x),
+    min(point.y, @image_height * one_pixel - 1 - point.y),
+  ) >= 0
+}
+
+// Returns the position of a row's sample.
+pub fn center_of(sample: Sample) -> Position { sample * one_pixel + one_pixel / 2 }
 
 // Returns the part of slice y's track that's on the image.
-pub fn Placement.chord(self, shape: Shape, y: Coordinate) -> Stretch {
+pub inline fn Placement.chord(self, shape: Shape, y: Coordinate) -> Stretch {
   claim every position in -out_of_reach / 2..out_of_reach / 2 {
     (result.start <= position < result.end) == @is_on_image(shape, position, y)
+  }
+
+  // The general case divides, which is slow.
+  if @is_upright(shape) {
+    start = @axis - @origin_x
+    is_on = 0 <= @down(y) < shape.image_height * one_pixel
+    return Stretch { start, end: if is_on { start + shape.image_width * one_pixel } else { start } }
   }
 
   (first_across, last_across) = steps_within(@origin_x - y * @sin, @cos, shape.image_width)
@@ -229,9 +288,6 @@ fn steps_to_reach(distance: Int, step: Step) -> Int {
   limit = out_of_reach / one_pixel * step
   if distance <= -limit { return -out_of_reach }
   if distance >= limit { return out_of_reach }
-
-  // The division is slow, and a view that isn't rotated can do without it.
-  if step == one_pixel { return distance }
   Int(-(i128(-distance) * one_pixel).floor_div(step))
 }
 
@@ -248,7 +304,7 @@ pub fn Placement.span(self, stretch: Stretch, width: Extent, z: Coordinate) -> S
 }
 
 // Counts the cells at depth z that land before `edge`.
-fn Placement.cells_before(self, edge: Position, width: Extent, z: Coordinate) -> Coordinate {
+pub fn Placement.cells_before(self, edge: Position, width: Extent, z: Coordinate) -> Coordinate {
   claim result <= width
   claim every x in 0..width { (x < result) == (@left + x * @per_x + z * @per_z < edge) }
 

@@ -9,6 +9,9 @@ pub const lane_count = 16
 // One value for each slice of a batch.
 pub type Lanes = [F32; lane_count]
 
+// 1 for each slice that's chosen, and 0 for the rest.
+pub type Mask = [u32; lane_count]
+
 pub const byte_size = 4 * lane_count
 
 pub const zeros: Lanes = [0.0; lane_count]
@@ -27,4 +30,22 @@ pub inline fn blend(a: Lanes, b: Lanes, share: F32) -> Lanes {
   var blended = zeros
   for k in 0..lane_count { blended[k] = (b[k] - a[k]).mul_add(share, a[k]) }
   blended
+}
+
+// The same, with a share for each lane.
+pub inline fn blend_each(a: Lanes, b: Lanes, shares: Lanes) -> Lanes {
+  claim every k in 0..lane_count { identical(result[k], (b[k] - a[k]).mul_add(shares[k], a[k])) }
+
+  var blended = zeros
+  for k in 0..lane_count { blended[k] = (b[k] - a[k]).mul_add(shares[k], a[k]) }
+  blended
+}
+
+// Returns the value at the sum of each lane's two indexes.
+pub inline fn gather(values: [F32], a: [Int; lane_count], b: [Int; lane_count]) -> Lanes {
+  claim every k in 0..lane_count { identical(result[k], values.get(a[k] + b[k]) else 0.0) }
+
+  var found = zeros
+  for k in 0..lane_count { found[k] = values[a[k] + b[k]] }
+  found
 }

@@ -11,12 +11,12 @@
 part ramp_model
 
 import math { pi }
-import ./geometry { Extent }
+import ./geometry { RowSize }
 import ./lanes { Lanes, lane_count, lane_of, zeros }
 
 type Complex { re: F32, im: F32 }
 
-// The tables for rows of one width.
+// The tables for rows of up to one width.
 pub type Ramp {
   // The transforms split a block into two halves again and again. Block 1 is the whole, the halves
   // of block n are 2n and 2n + 1, and this has the root of unity that splits each.
@@ -28,7 +28,7 @@ pub type Ramp {
 // Room for one transform.
 pub type Scratch { re: List<Lanes>, im: List<Lanes> }
 
-pub fn Ramp.new(width: Extent) -> Ramp {
+pub fn Ramp.new(width: RowSize) -> Ramp {
   claim result.has_room_for(width)
 
   var size = 1

@@ -16,7 +16,7 @@ spec fn can_transform(roots: [Complex], size: Int) -> Bool {
 
 // Whether this is a power of two, up to the greatest width.
 spec fn is_transform_size(size: Int) -> Bool {
-  any n in 0..=20 { size == 1 << n }
+  any n in 0..=21 { size == 1 << n }
 }
 
 // Pixel x of a row, once that's sharpened and multiplied by `gain`.

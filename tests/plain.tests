@@ -4,17 +4,31 @@ import math { pi }
 import /src/comparison { Fit }
 import ./samples { Series }
 
-// Returns where a cell lands on a view's image, in pixels from the center of the top left one.
-fn landing(series: Series, view: Int, x: Int, y: Int, z: Int) -> (F64, F64) {
-  tilt = series.tilts[view]
-  angle = tilt.degrees * pi / 180.0
-  u = (F64(x) - middle(series.volume_width())) * angle.cos()
+// Returns a cell's u, which is how far from the tilt axis it lands.
+fn distance_from_axis(series: Series, view: Int, x: Int, z: Int) -> F64 {
+  angle = series.tilts[view].degrees * pi / 180.0
+  (F64(x) - middle(series.volume_width())) * angle.cos()
     + (F64(z) - middle(series.settings.thickness)) * angle.sin()
+}
+
+// Returns a place on slice y's line, in pixels from the center of the image's top left one.
+fn place_on_line(series: Series, view: Int, u: F64, y: Int) -> (F64, F64) {
+  tilt = series.tilts[view]
+  (cos, sin) = turn(series, view)
   v = F64(y) - middle(series.slices())
   (
-    middle(series.settings.width) + u + tilt.shift_x,
-    middle(series.settings.height) + v + tilt.shift_y,
+    middle(series.settings.width) + u * cos - v * sin + tilt.shift_x,
+    middle(series.settings.height) + u * sin + v * cos + tilt.shift_y,
   )
+}
+
+fn turn(series: Series, view: Int) -> (F64, F64) {
+  angle = series.tilts[view].rotation * pi / 180.0
+  (angle.cos(), angle.sin())
+}
+
+fn landing(series: Series, view: Int, x: Int, y: Int, z: Int) -> (F64, F64) {
+  place_on_line(series, view, distance_from_axis(series, view, x, z), y)
 }
 
 fn middle(size: Int) -> F64 { F64(size - 1) / 2.0 }
@@ -36,14 +50,76 @@ pub fn is_landed_on(series: Series, view: Int, column: Int) -> Bool {
   false
 }
 
-// Filters one pixel. Each end pixel stands for all of those beyond it too, and as the taps add up
-// to 0, half of the ones that are at least n away add up to 1 / (pi² (1 - 2n)).
-fn sharp_pixel(series: Series, view: Int, x: Int, y: Int) -> F64 {
+// Whether a view's lines run more nearly down its image than across it.
+fn is_steep(series: Series, view: Int) -> Bool {
+  45.0 <= (series.tilts[view].rotation + 360.0) % 180.0 < 135.0
+}
+
+// Returns the u of each sample on a view's lines: as few as reach across the whole image.
+fn sample_places(series: Series, view: Int) -> List<F64> {
   (width, height) = (series.settings.width, series.settings.height)
-  row = series.stack.chunk(view * height + y.clamp(0, height - 1), width)
-  at = x.clamp(0, width - 1)
-  var sum = F64(row[0]) / F64(1 - 2 * (at + 1)) + F64(row[width - 1]) / F64(1 - 2 * (width - at))
-  for i, pixel in row { sum += F64(pixel) * 2.0 / F64(1 - 4 * (i - at) * (i - at)) }
+  (cos, sin) = turn(series, view)
+  var count = 2 - (if is_steep(series, view) { height } else { width }) % 2
+  while F64(count) < F64(width) * cos.abs() + F64(height) * sin.abs() - 1e-12 { count += 2 }
+
+  nearest_to_center = -series.tilts[view].shift_x * cos - series.tilts[view].shift_y * sin
+  List.filled_by(count, i => nearest_to_center + F64(i) - middle(count))
+}
+
+// Returns the u at which slice y's line enters the image, and the u at which it leaves.
+fn line_ends(series: Series, view: Int, y: Int) -> (F64, F64) {
+  (cos, sin) = turn(series, view)
+  (across, down) = place_on_line(series, view, 0.0, y)
+  var enters = -F64.infinity(), leaves = F64.infinity()
+  for (size, start, step) in [
+    (series.settings.width, across, cos),
+    (series.settings.height, down, sin),
+  ] {
+    (a, b) = ((-0.5 - start) / step, (F64(size) - 0.5 - start) / step)
+    enters = max(enters, min(a, b))
+    leaves = min(leaves, max(a, b))
+  }
+
+  (enters, leaves)
+}
+
+fn pixel(series: Series, view: Int, column: F64, row: F64) -> F64 {
+  (width, height) = (series.settings.width, series.settings.height)
+  (x, y) = (whole(column).clamp(0, width - 1), whole(row).clamp(0, height - 1))
+  F64(series.stack[(view * height + y) * width + x])
+}
+
+// Returns the two whole numbers around a place, each with its share of a straight blend.
+fn straight_blend(place: F64) -> List<(F64, F64)> {
+  [(place.floor(), 1.0 - (place - place.floor())), (place.floor() + 1.0, place - place.floor())]
+}
+
+fn blended(series: Series, view: Int, columns: [(F64, F64)], rows: [(F64, F64)]) -> F64 {
+  var sum = 0.0
+  for (column, column_share) in columns {
+    for (row, row_share) in rows {
+      sum += column_share * row_share * pixel(series, view, column, row)
+    }
+  }
+
+  sum
+}
+
+// Returns the samples of slice y's line, which keeps the values that it has at the image's edges.
+fn sampled_line(series: Series, view: Int, y: Int) -> List<F64> {
+  (enters, leaves) = line_ends(series, view, y)
+  sample_places(series, view).map(u => {
+    (across, down) = place_on_line(series, view, min(max(u, enters), leaves), y)
+    blended(series, view, straight_blend(across), straight_blend(down))
+  })
+}
+
+// Filters one sample. Each end sample stands for all of those beyond it too, and as the taps add up
+// to 0, half of the ones that are at least n away add up to 1 / (pi² (1 - 2n)).
+fn sharp_sample(line: [F64], x: Int) -> F64 {
+  at = x.clamp(0, line.size - 1)
+  var sum = line[0] / F64(1 - 2 * (at + 1)) + line[line.size - 1] / F64(1 - 2 * (line.size - at))
+  for i, value in line { sum += value * 2.0 / F64(1 - 4 * (i - at) * (i - at)) }
   sum / (pi * pi)
 }
 
@@ -63,37 +139,38 @@ fn weight(series: Series, accepted: [Int], view: Int) -> F64 {
   (below + above) / 2.0 / F64(angles.count(other => other == angle))
 }
 
-// Returns what one view adds to a cell.
-fn smear(series: Series, accepted: [Int], view: Int, x: Int, y: Int, z: Int) -> F64 {
-  if not saw(series, view, x, y, z) { return 0.0 }
+// Returns what some of the accepted views add to each cell of slice y.
+pub fn slice(series: Series, accepted: [Int], views: [Int], y: Int) -> List<F64> {
+  var cells = List.filled(series.slice_size(), 0.0)
+  for view in views {
+    radians = weight(series, accepted, view) * pi / 180.0
+    (enters, leaves) = line_ends(series, view, y)
+    if enters >= leaves { continue }
 
-  (across, down) = landing(series, view, x, y, z)
-  radians = weight(series, accepted, view) * pi / 180.0
-  var sum = 0.0
-  for column in [across.floor(), across.floor() + 1.0] {
-    for row in [down.floor(), down.floor() + 1.0] {
-      share = (1.0 - (across - column).abs()) * (1.0 - (down - row).abs())
-      sum += radians * share * sharp_pixel(series, view, whole(column), whole(row))
+    (line, first) = (sampled_line(series, view, y), sample_places(series, view)[0])
+    for i, edit cell in cells {
+      (x, z) = (i % series.volume_width(), i / series.volume_width())
+      if not saw(series, view, x, y, z) { continue }
+
+      for (sample, share) in straight_blend(distance_from_axis(series, view, x, z) - first) {
+        cell += radians * share * sharp_sample(line, whole(sample))
+      }
     }
   }
 
-  sum
-}
-
-pub fn density(series: Series, accepted: [Int], x: Int, y: Int, z: Int) -> F64 {
-  math.sum(accepted.map(view => smear(series, accepted, view, x, y, z)))
+  cells
 }
 
 // Returns the row that the other views' smears in slice y would cast on a view.
 fn predicted_row(series: Series, accepted: [Int], view: Int, y: Int) -> List<F64> {
   width = series.settings.width
-  others = accepted.filter(other => other != view)
+  cells = slice(series, accepted, accepted.filter(other => other != view), y)
   var row = List.filled(width, 0.0)
   for z in 0..series.settings.thickness {
     for x in 0..series.volume_width() {
       if not saw(series, view, x, y, z) { continue }
 
-      cell = math.sum(others.map(other => smear(series, accepted, other, x, y, z)))
+      cell = cells[z * series.volume_width() + x]
       (across, _) = landing(series, view, x, y, z)
       for column in [across.floor(), across.floor() + 1.0] {
         row[whole(column).clamp(0, width - 1)] += (1.0 - (across - column).abs()) * cell
@@ -116,8 +193,8 @@ fn measured_row(series: Series, view: Int, y: Int) -> List<F64> {
   for (step, extra) in [(-1.0, blur), (0.0, -2.0 * blur), (1.0, blur)] {
     row = down.round() + step
     share = max(1.0 - (down - row).abs(), 0.0) + extra
-    for x, pixel in series.stack.chunk(view * height + whole(row).clamp(0, height - 1), width) {
-      measured[x] += share * F64(pixel)
+    for x, value in series.stack.chunk(view * height + whole(row).clamp(0, height - 1), width) {
+      measured[x] += share * F64(value)
     }
   }
 

@@ -15,12 +15,14 @@ type Shot { quality: Quality, tens_of_degrees: Int where -9 <= it <= 9 }
 
 type Side = Int where 0 <= it <= 20
 
+// A series may have no rotations, which takes other code, and so may any one view of the rest.
 type Trial {
   width: Int where 1 <= it <= 17,
   height: Int where 1 <= it <= 20,
   thickness: Int where 1 <= it <= 5,
   volume_size: (Side, Side)?,
   shots: List<Shot> where it.size <= 5,
+  is_rotated: Bool,
   seed: u32,
 }
 
@@ -45,6 +47,7 @@ fn Trial.all_shots(self) -> List<Shot> {
 fn Trial.series(self) -> Series {
   height = if @width == 1 { @height + 1 } else { @height }
   var series = noise(@width, height, @thickness, @all_shots(), @seed)
+  if @is_rotated { series = rotated(series, @seed) }
   if @volume_size is some(size) {
     (series.settings.volume_width, series.settings.volume_height) = size
   }
@@ -71,6 +74,21 @@ fn noise(width: Int, height: Int, thickness: Int, shots: [Shot], seed: u32) -> S
   Series { settings: sized(width, height, thickness), tilts, stack }
 }
 
+// Gives each view its own rotation, which is often a multiple of 45 degrees or close to one.
+fn rotated(take series: Series, seed: u32) -> Series {
+  var rng = random.new(u64(seed) + 1)
+  for edit tilt in series.tilts {
+    tilt.rotation = match rng.below(5) {
+      0 => 0.0
+      1 => F64(45 * rng.below(17) - 360)
+      2 => F64(45 * rng.below(15) - 315) + rng.float() - 0.5
+      else => 720.0 * rng.float() - 360.0
+    }
+  }
+
+  series
+}
+
 fn good_views(shots: [Shot]) -> List<Int> {
   List.filled_by(shots.size, i => i).filter(i => shots[i].quality == :good)
 }
@@ -80,10 +98,12 @@ fn bits(values: [F32]) -> List<u32> { values.map(value => value.bits()) }
 fn expect_plain_results(series: Series, accepted: [Int]) {
   (width, thickness) = (series.volume_width(), series.settings.thickness)
   counts = series.coverage()
+  densities = List.filled_by(series.slices(), y => plain.slice(series, accepted, accepted, y))
   for i, value in series.volume() {
     (x, y, z) = (i % width, i / width / thickness, i / width % thickness)
     expect Int(counts[i]) == accepted.count(view => plain.saw(series, view, x, y, z))
-    expect (F64(value) - plain.density(series, accepted, x, y, z)).abs() < 1e-5
+    expect (F64(value) - densities[y][z * width + x]).abs() < 1e-5
+    expect counts[i] > 0 or value == 0.0
   }
 }
 
@@ -94,6 +114,7 @@ test "values and counts are the plain version's" (trial: Trial) {
 test "so they are in a volume of several tiles" {
   shots = [-7, 0, 4, 9].map(n => Shot { quality: :good, tens_of_degrees: n })
   expect_plain_results(noise(70, 5, 11, shots, 1), [0, 1, 2, 3])
+  expect_plain_results(rotated(noise(70, 37, 9, shots, 1), 2), [0, 1, 2, 3])
 }
 
 fn expect_plain_fits(series: Series, accepted: [Int]) {
@@ -110,7 +131,7 @@ fn is_near(value: F64, expected: F64) -> Bool {
 }
 
 test "fits are the plain version's" (trial: Trial) {
-  expect_plain_fits(trial.series(), good_views(trial.all_shots()))
+  expect_plain_fits(Trial { ..trial, is_rotated: false }.series(), good_views(trial.all_shots()))
 }
 
 test "so are the fits and the scores of several tiles, and of several batches" {
@@ -198,6 +219,7 @@ test "the most extreme series that's allowed still gives finite numbers" {
     degrees: each(-90.0, 1e-300, 89.999_999_99, 90.0),
     shift_x: each(-1.0, 0.0, 1.0) * F64(tomo.max_extent),
     shift_y: each(-1.0, 0.0, 1.0) * F64(tomo.max_extent),
+    rotation: each(0.0, 1e-8, 85.0, -360.0),
   }
 
   expect series.volume().all(value => value.is_finite())
