@@ -153,7 +153,7 @@ fn Batch.fill_sharp_row(
   row[size + 1] = row[size]
 }
 
-fn Batch.sees_any_slice(self, placement: Placement) -> Bool {
+pub fn Batch.sees_any_slice(self, placement: Placement) -> Bool {
   for lane in 0..@slices {
     if placement.sees_slice(@shape, @first + lane) { return true }
   }

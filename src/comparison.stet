@@ -5,8 +5,9 @@
 
 import math
 import ./batch { Batch, Sight, Tile, padded_size, row_stride, tile_count, tile_size }
-import ./geometry { Placement, Shape, View }
-import ./lanes { Lanes, blend, lane_count, zeros }
+import ./geometry { Placement, View, between_pixels, center_of, longest_row, within_pixel }
+import ./lanes { Lane, Lanes, blend, each_lane, lane_count, zeros }
+import ./sampling { read_between }
 
 // How well one view matches one slice. These are the sums that a correlation is made from.
 pub data Fit { product: F64, measured_squares: F64, predicted_squares: F64 }
@@ -28,36 +29,57 @@ pub fn compare(
   edit fits: [Fit],
 ) {
   shape = batch.shape
-  images = stack.size / shape.image_size()
+  (images, stride) = (stack.size / shape.image_size(), row_stride(views))
   projections = project(batch, views, rows, slab)
-  var measured = List.filled(shape.image_width, zeros)
+  var measured = List.filled(longest_row(views), zeros)
   for i, view in views {
-    if not view.placement.is_upright(shape) { continue }
+    placement = view.placement
+    if not batch.sees_any_slice(placement) { continue }
 
-    read_measured(batch, stack, view, edit measured)
-    predicted = projections.chunk(i, row_stride(views))[1..shape.image_width + 1]
-    weights = bin_weights(view.placement, shape)
-    if weights.all(weight => weight == 0.0) { continue }
-
+    size = placement.row_size
+    read_measured(
+      batch,
+      stack.chunk(view.image, shape.image_size()),
+      placement,
+      edit measured[..size],
+    )
+    predicted = projections.chunk(i, stride)[1..size + 1]
+    shares = List.filled_by(size, x => placement.path_share(shape, x))
+    var bins = Bins.new(shares, 0, size)
     for lane in 0..batch.slices {
-      if not view.placement.sees_slice(shape, batch.first + lane) { continue }
+      (start, end) = placement.samples_on_image(shape, batch.first + lane)
+      if start >= end { continue }
+
+      // If the view isn't rotated, every slice has the same bins.
+      if (start, end) != (bins.start, bins.end) { bins = Bins.new(shares, start, end) }
+      if bins.weights[bins.heaviest] == 0.0 { continue }
 
       fits.chunk(batch.offset + lane, images)[view.image] =
-        Fit.of(binned(measured, weights, lane), binned(predicted, weights, lane))
+        Fit.of(bins.of(measured, lane), bins.of(predicted, lane))
     }
   }
 }
 
-// Reads the row of a view that each slice lands on, as a blend of the three nearest rows of pixels.
-simd fn read_measured(batch: Batch, stack: [F32], view: View, edit row: [Lanes]) {
-  proved require row.size == batch.shape.image_width
-  require (view.image + 1) * batch.shape.image_size() <= stack.size
+// Reads the row of a view that each slice lands on.
+fn read_measured(batch: Batch, image: [F32], placement: Placement, edit row: [Lanes]) {
+  proved require row.size == placement.row_size, image.size == batch.shape.image_size()
+  claim never panics
+
+  if placement.is_upright(batch.shape) {
+    read_upright(batch, image, placement, edit row)
+  } else {
+    read_rotated(batch, image, placement, edit row)
+  }
+}
+
+// Each sample is a blend of the three nearest rows of pixels.
+simd fn read_upright(batch: Batch, image: [F32], placement: Placement, edit row: [Lanes]) {
+  proved require row.size == batch.shape.image_width, image.size == batch.shape.image_size()
   claim never panics
 
   (width, last) = (batch.shape.image_width, batch.shape.image_height - 1)
-  image = stack.chunk(view.image, batch.shape.image_size())
   for lane in 0..batch.slices {
-    (next, share) = geometry.between_pixels(view.placement.down(batch.first + lane))
+    (next, share) = between_pixels(placement.down(batch.first + lane))
     (y, offset) = if share < 0.5 { (next - 1, share) } else { (next, share - 1.0) }
     (up, down) = neighbor_shares(offset)
     above = image.chunk((y - 1).clamp(0, last), width)
@@ -69,11 +91,51 @@ simd fn read_measured(batch: Batch, stack: [F32], view: View, edit row: [Lanes])
   }
 }
 
+// Each sample blends three rows too, in the two columns that it lies between. On a steep track,
+// rows and columns trade places. Samples that are off the image aren't compared, and may be left
+// out.
+simd fn read_rotated(batch: Batch, image: [F32], placement: Placement, edit row: [Lanes]) {
+  proved require row.size == placement.row_size, image.size == batch.shape.image_size()
+  claim never panics
+
+  shape = batch.shape
+  is_steep = geometry.is_steep(placement.cos, placement.sin)
+  (along, across) = if is_steep {
+    (shape.down(), shape.right())
+  } else {
+    (shape.right(), shape.down())
+  }
+
+  outer = batch.sight(placement).outer.widened()
+  for x in 0..row.size {
+    if not outer.has(center_of(x)) { continue }
+
+    first = placement.moved(placement.point(center_of(x)), batch.first)
+    sampling.fetch_ahead(image, shape, placement, first)
+    (start_x, step_x, start_y, step_y) = if is_steep {
+      (first.y, placement.cos, first.x, -placement.sin)
+    } else {
+      (first.x, -placement.sin, first.y, placement.cos)
+    }
+
+    (xs, ys) = (each_lane(k => start_x + k * step_x), each_lane(k => start_y + k * step_y))
+    rows = each_lane(k => within_pixel(ys[k]).0)
+    depths = each_lane(k => within_pixel(ys[k]).1)
+    above = read_between(image, each_lane(k => across.index(rows[k] - 1)), along, xs)
+    nearest = read_between(image, each_lane(k => across.index(rows[k])), along, xs)
+    below = read_between(image, each_lane(k => across.index(rows[k] + 1)), along, xs)
+    row[x] = each_lane(k => {
+      (up, down) = neighbor_shares(depths[k] - 0.5)
+      nearest[k] + up * (above[k] - nearest[k]) + down * (below[k] - nearest[k])
+    })
+  }
+}
+
 // Returns the shares of the rows above and below the nearest one, for a place that's `offset` below
 // its center. The blend is centered on that place, and the squares of its three shares add up to a
 // half, so it always halves the noise. A blend of two rows would keep all of the noise when a shift
 // is whole, and that view would seem to disagree.
-fn neighbor_shares(offset: F32) -> (F32, F32) {
+inline fn neighbor_shares(offset: F32) -> (F32, F32) {
   mean = (2.0 - (1.0 - 3.0 * offset * offset).sqrt()) / 6.0
   (mean - offset / 2.0, mean + offset / 2.0)
 }
@@ -86,39 +148,57 @@ fn Fit.of(measured: [F64], predicted: [F64]) -> Fit {
   }
 }
 
-// Returns how much each bin of a row counts. A ray that leaves by the volume's side also sees parts
-// of the sample that the volume doesn't hold, so a pixel counts by how much of its path is inside.
-fn bin_weights(placement: Placement, shape: Shape) -> List<F64> {
-  claim never panics
-  claim result.size == shape.image_width.ceil_div(bin_size)
+// The bins that hold a row's samples from `start` up to `end`, and how much each one counts. Bins
+// are counted off from the row's first sample, so the two at the ends may have fewer samples.
+type Bins { start: Size, end: Size, weights: List<F64>, heaviest: Size }
+  where start < end
+    and weights.size == end.ceil_div(bin_size) - start / bin_size
+    and heaviest < weights.size
 
-  var weights = List.filled(shape.image_width.ceil_div(bin_size), 0.0)
-  for x in 0..shape.image_width { weights[x / bin_size] += placement.path_share(shape, x) }
-  weights
+// A ray that leaves by the volume's side also sees parts of the sample that the volume doesn't
+// hold, so a pixel counts by the share of its path that's inside.
+fn Bins.new(shares: [F64], start: Size, end: Size) -> Bins {
+  proved require start < end <= shares.size
+  claim never panics
+  claim result.start == start and result.end == end
+
+  var weights = List.filled(end.ceil_div(bin_size) - start / bin_size, 0.0)
+  for x in start..end { weights[x / bin_size - start / bin_size] += shares[x] }
+  heaviest = weights.find_max_by(weight => weight) else panic("a row has a sample")
+  Bins { start, end, weights, heaviest }
 }
 
 // Returns one lane's weighted bins, less their mean, since the filter took the background out of
 // the volume.
-fn binned(row: [Lanes], weights: [F64], lane: Int) -> List<F64> {
-  proved require 1 <= weights.size, weights.size == row.size.ceil_div(bin_size)
-  proved require 0 <= lane < lane_count
+fn Bins.of(self, row: [Lanes], lane: Lane) -> List<F64> {
+  proved require @end <= row.size
   claim never panics
-  claim result.size == weights.size
+  claim result.size == @weights.size
 
-  var bins = List.filled_by(weights.size, bin => {
-    pixels = row[bin * bin_size..].first_items(bin_size)
-    var sum = 0.0
-    for values in pixels { sum += F64(values[lane]) }
-    sum / F64(pixels.size)
+  var bins = List.filled_by(@weights.size, i => {
+    first = (@start / bin_size + i) * bin_size
+
+    // Most bins are full, and a mean of a fixed size is faster.
+    if @start <= first and first + bin_size <= @end {
+      return mean_of(row[first..][..bin_size], lane)
+    }
+
+    mean_of(row[max(first, @start)..min(first + bin_size, @end)], lane)
   })
 
   // Measuring from one of the bins leaves an even row exactly 0, with no rounding to correlate.
-  level = bins[weights.find_max_by(weight => weight) else panic("a row has a pixel")]
+  level = bins[@heaviest]
   var total = 0.0
-  for i, weight in weights { total += weight * weight * (bins[i] - level) }
-  mean = level + total / math.dot(weights, weights)
-  for i, weight in weights { bins[i] = weight * (bins[i] - mean) }
+  for i, weight in @weights { total += weight * weight * (bins[i] - level) }
+  mean = level + total / math.dot(@weights, @weights)
+  for i, weight in @weights { bins[i] = weight * (bins[i] - mean) }
   bins
+}
+
+inline fn mean_of(samples: [Lanes], lane: Lane) -> F64 {
+  var sum = 0.0
+  for values in samples { sum += F64(values[lane]) }
+  sum / F64(samples.size)
 }
 
 // Returns a padded row for each view, with what the other views put along its rays.
@@ -142,13 +222,15 @@ fn project(batch: Batch, views: [View], rows: [Lanes], slab: [F32]) -> List<Lane
     }
   }
 
-  // The padding stands for the outer half of each end pixel.
+  // The last sample on the image stands for all that lies between it and the edge.
   for i, view in views {
-    size = padded_size(view)
     edit row = predicted.chunk(i, stride)
-    for k in 0..lane_count {
-      row[1][k] += row[0][k]
-      row[size - 2][k] += row[size - 1][k]
+    for lane in 0..batch.slices {
+      (start, end) = view.placement.samples_on_image(batch.shape, batch.first + lane)
+      if start >= end { continue }
+
+      row[start + 1][lane] += row[start][lane]
+      row[end][lane] += row[end + 1][lane]
     }
   }
 
@@ -180,7 +262,7 @@ simd fn project_tile(
 
   for z in tile.zs.start..tile.zs.end {
     batch.each_seen(placement, sight, tile, z, (cell, position, is_seen) => {
-      (next, share) = geometry.between_pixels(position)
+      (next, share) = between_pixels(position)
       smeared = blend(own[next], own[next + 1], share)
       var others = zeros
       for k in 0..lane_count { others[k] = cells[cell][k] - smeared[k] }

@@ -45,6 +45,27 @@ pub fn Shape.image_size(self) -> Size { @image_width * @image_height }
 
 pub fn Shape.slice_size(self) -> Size { @width * @thickness }
 
+// One direction in an image: how many pixels there are that way, and how far apart they're stored.
+pub data Axis { size: Extent, stride: Extent }
+
+pub fn Shape.right(self) -> Axis { Axis { size: @image_width, stride: 1 } }
+
+pub fn Shape.down(self) -> Axis { Axis { size: @image_height, stride: @image_width } }
+
+// Returns this direction's part of a pixel's index. The outer half of an edge pixel has that
+// pixel's value, so it stops at the edges.
+pub inline fn Axis.index(self, pixel: Int) -> Int { pixel.clamp(0, @size - 1) * @stride }
+
+// Does the same for a position, by moving it to between the centers of the two outer pixels.
+pub inline fn Axis.held(self, position: Int) -> Int {
+  max(min(position, center_of(@size - 1) - 1), center_of(0))
+}
+
+// Returns how far apart the two pixels around a held position are stored. A lone pixel is both.
+pub inline fn Axis.pair_step(self) -> Size {
+  if @size > 1 { @stride } else { 0 }
+}
+
 // Whether this many cells, from the start of slice `first`, are whole slices inside the volume.
 pub spec fn Shape.holds_slab(self, first: Int, cells: Int) -> Bool {
   cells % (@width * @thickness) == 0
@@ -103,6 +124,9 @@ pub data Stretch { start: Position, end: Position }
 pub fn Stretch.is_empty(self) -> Bool { @end <= @start }
 
 pub inline fn Stretch.has(self, position: Int) -> Bool { @start <= position < @end }
+
+// Returns this with one more position at each end, to take in an edge that it stops just short of.
+pub fn Stretch.widened(self) -> Stretch { Stretch { start: @start - 1, end: @end + 1 } }
 
 // Returns the shortest stretch that holds both.
 pub fn Stretch.hull(self, other: Stretch) -> Stretch {
@@ -265,6 +289,20 @@ pub fn Placement.sees_slice(self, shape: Shape, y: Coordinate) -> Bool {
   not @chord(shape, y).is_empty()
 }
 
+// Returns the samples of slice y's row that are on the image, from the first up to the second. One
+// that's exactly on an edge is on the image, whichever edge that is.
+pub fn Placement.samples_on_image(self, shape: Shape, y: Coordinate) -> (Sample, Sample) {
+  claim result.1 <= @row_size
+
+  chord = @chord(shape, y)
+  if chord.is_empty() { return (0, 0) }
+  (@samples_before(chord.widened().start), @samples_before(chord.widened().end))
+}
+
+fn Placement.samples_before(self, position: Position) -> Sample {
+  (position - one_pixel / 2).ceil_div(one_pixel).clamp(0, @row_size)
+}
+
 // Returns the least and the greatest u for which `is_within` holds.
 fn steps_within(start: Position, step: Step, pixels: Extent) -> (Int, Int) {
   claim result.0.abs() <= out_of_reach + 1 and result.1.abs() <= out_of_reach + 1
@@ -314,13 +352,13 @@ pub fn Placement.cells_before(self, edge: Position, width: Extent, z: Coordinate
   distance.ceil_div(@per_x)
 }
 
-// Returns how far the ray through the center of pixel x travels in the volume, as a share of the
+// Returns how far the ray through the center of sample x travels in the volume, as a share of the
 // longest such path. It falls to 0 at each edge of the volume's shadow, where rays only cut a
 // corner.
-pub fn Placement.path_share(self, shape: Shape, x: Coordinate) -> F64 {
+pub fn Placement.path_share(self, shape: Shape, x: Sample) -> F64 {
   center = (@across(0, 0) + @across(shape.width - 1, shape.thickness - 1)) / 2
   (face, side) = (shape.width * @per_x, shape.thickness * @per_z.abs())
-  from_edge = (face + side) / 2 - (x * one_pixel + one_pixel / 2 - center).abs()
+  from_edge = (face + side) / 2 - (center_of(x) - center).abs()
   corner = min(face, side)
   if from_edge <= 0 { return 0.0 }
   if from_edge >= corner { return 1.0 }
@@ -329,7 +367,9 @@ pub fn Placement.path_share(self, shape: Shape, x: Coordinate) -> F64 {
 
 // Returns the first pixel whose center is past a position, and that pixel's share of the value
 // there. The rest comes from the pixel before it.
-pub inline fn between_pixels(position: Int) -> (Int, F32) {
-  rounded_up = position + one_pixel / 2
-  (rounded_up >> fraction_bits, F32(rounded_up & (one_pixel - 1)) / F32(one_pixel))
+pub inline fn between_pixels(position: Int) -> (Int, F32) { within_pixel(position + one_pixel / 2) }
+
+// Returns the pixel that a position is in, and how far into it that is.
+pub inline fn within_pixel(position: Int) -> (Int, F32) {
+  (position >> fraction_bits, F32(position & (one_pixel - 1)) / F32(one_pixel))
 }

@@ -6,6 +6,8 @@
 
 pub const lane_count = 16
 
+pub type Lane = Int where 0 <= it < lane_count
+
 // One value for each slice of a batch.
 pub type Lanes = [F32; lane_count]
 
@@ -32,20 +34,8 @@ pub inline fn blend(a: Lanes, b: Lanes, share: F32) -> Lanes {
   blended
 }
 
-// The same, with a share for each lane.
-pub inline fn blend_each(a: Lanes, b: Lanes, shares: Lanes) -> Lanes {
-  claim every k in 0..lane_count { identical(result[k], (b[k] - a[k]).mul_add(shares[k], a[k])) }
-
-  var blended = zeros
-  for k in 0..lane_count { blended[k] = (b[k] - a[k]).mul_add(shares[k], a[k]) }
-  blended
-}
-
-// Returns the value at the sum of each lane's two indexes.
-pub inline fn gather(values: [F32], a: [Int; lane_count], b: [Int; lane_count]) -> Lanes {
-  claim every k in 0..lane_count { identical(result[k], values.get(a[k] + b[k]) else 0.0) }
-
-  var found = zeros
-  for k in 0..lane_count { found[k] = values[a[k] + b[k]] }
-  found
+pub inline fn each_lane<T: Plain>(value_for: pure fn(Lane) -> T) -> [T; lane_count] {
+  var values = [value_for(0); lane_count]
+  for k in 0..lane_count { values[k] = value_for(k) }
+  values
 }

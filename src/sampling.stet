@@ -1,8 +1,8 @@
 // Reads a row of samples from an image, along the track of each slice in a batch.
 
 import ./batch { Batch }
-import ./geometry { Coordinate, Placement, Point, Sample, Shape, between_pixels, center_of }
-import ./lanes { Lanes, blend_each, gather, lane_count, zeros }
+import ./geometry { Axis, Coordinate, Placement, Point, Sample, Shape, between_pixels, center_of }
+import ./lanes { Lanes, each_lane, lane_count, zeros }
 
 // The row of a view for slice y.
 pub spec fn image_row(image: [F32], shape: Shape, placement: Placement, y: Coordinate) -> [F32] {
@@ -37,23 +37,22 @@ spec fn sample_of(
 
 // A blend of the four pixels around a point.
 spec fn value_at(image: [F32], shape: Shape, point: Point) -> F32 {
-  ((x, across), (y, down)) = (between_pixels(point.x), between_pixels(point.y))
-  (top_left, top_right) = (pixel_at(image, shape, x - 1, y - 1), pixel_at(image, shape, x, y - 1))
-  (bottom_left, bottom_right) = (pixel_at(image, shape, x - 1, y), pixel_at(image, shape, x, y))
-  above = (top_right - top_left).mul_add(across, top_left)
-  below = (bottom_right - bottom_left).mul_add(across, bottom_left)
-  (below - above).mul_add(down, above)
+  (y, share) = between_pixels(point.y)
+  above = value_between(image, shape.down().index(y - 1), shape.right(), point.x)
+  below = value_between(image, shape.down().index(y), shape.right(), point.x)
+  (below - above).mul_add(share, above)
+}
+
+// A blend of the two pixels around a position, in the row or column that begins at `start`.
+spec fn value_between(image: [F32], start: Int, axis: Axis, position: Int) -> F32 {
+  (next, share) = between_pixels(axis.held(position))
+  at = start + (next - 1) * axis.stride
+  (before, after) = (image.get(at) else 0.0, image.get(at + axis.pair_step()) else 0.0)
+  (after - before).mul_add(share, before)
 }
 
 spec fn pixel_at(image: [F32], shape: Shape, x: Int, y: Int) -> F32 {
-  image.get(row_start(shape, y) + column(shape, x)) else 0.0
-}
-
-// The outer half of an edge pixel has that pixel's value, so these two stop at the edges.
-pub inline fn column(shape: Shape, x: Int) -> Int { x.clamp(0, shape.image_width - 1) }
-
-pub inline fn row_start(shape: Shape, y: Int) -> Int {
-  y.clamp(0, shape.image_height - 1) * shape.image_width
+  image.get(shape.down().index(y) + x) else 0.0
 }
 
 // Reads a view's row for each slice of a batch.
@@ -89,8 +88,8 @@ simd fn read_upright(batch: Batch, image: [F32], placement: Placement, edit row:
     }
 
     (next, share) = between_pixels(placement.down(batch.first + lane))
-    above = image[row_start(batch.shape, next - 1)..][..row.size]
-    below = image[row_start(batch.shape, next)..][..row.size]
+    above = image[batch.shape.down().index(next - 1)..][..row.size]
+    below = image[batch.shape.down().index(next)..][..row.size]
     for x in 0..row.size { row[x][lane] = above[x] + share * (below[x] - above[x]) }
   }
 }
@@ -119,12 +118,9 @@ simd fn read_rotated(batch: Batch, image: [F32], placement: Placement, edit row:
     position = center_of(x)
     var values = zeros
     if outer.has(position) {
-      values = read_values(
-        image,
-        shape,
-        placement,
-        placement.moved(placement.point(position), batch.first),
-      )
+      first = placement.moved(placement.point(position), batch.first)
+      fetch_ahead(image, shape, placement, first)
+      values = read_values(image, shape, placement, first)
     }
 
     for k in 0..lane_count {
@@ -144,11 +140,11 @@ simd fn read_rotated(batch: Batch, image: [F32], placement: Placement, edit row:
 fn read_value(image: [F32], shape: Shape, point: Point) -> F32 {
   claim identical(result, value_at(image, shape, point))
 
-  ((x, across), (y, down)) = (between_pixels(point.x), between_pixels(point.y))
-  (left, right) = (column(shape, x - 1), column(shape, x))
-  (top, bottom) = (row_start(shape, y - 1), row_start(shape, y))
-  above = (image[top + right] - image[top + left]).mul_add(across, image[top + left])
-  below = (image[bottom + right] - image[bottom + left]).mul_add(across, image[bottom + left])
+  ((x, across), (y, down)) = (between_pixels(shape.right().held(point.x)), between_pixels(point.y))
+  (top, bottom) = (shape.down().index(y - 1) + x - 1, shape.down().index(y) + x - 1)
+  step = shape.right().pair_step()
+  above = (image[top + step] - image[top]).mul_add(across, image[top])
+  below = (image[bottom + step] - image[bottom]).mul_add(across, image[bottom])
   (below - above).mul_add(down, above)
 }
 
@@ -158,26 +154,45 @@ inline fn read_values(image: [F32], shape: Shape, placement: Placement, first: P
     identical(result[k], value_at(image, shape, placement.moved(first, k)))
   }
 
-  fetch_ahead(image, shape, placement, first)
-  var lefts = [0; lane_count], rights = [0; lane_count]
-  var tops = [0; lane_count], bottoms = [0; lane_count]
-  var across = zeros, down = zeros
-  for k in 0..lane_count {
-    point = placement.moved(first, k)
-    ((x, x_share), (y, y_share)) = (between_pixels(point.x), between_pixels(point.y))
-    (lefts[k], rights[k], across[k]) = (column(shape, x - 1), column(shape, x), x_share)
-    (tops[k], bottoms[k], down[k]) = (row_start(shape, y - 1), row_start(shape, y), y_share)
+  xs = each_lane(k => placement.moved(first, k).x)
+  ys = each_lane(k => placement.moved(first, k).y)
+  above = read_between(
+    image,
+    each_lane(k => shape.down().index(between_pixels(ys[k]).0 - 1)),
+    shape.right(),
+    xs,
+  )
+  below = read_between(
+    image,
+    each_lane(k => shape.down().index(between_pixels(ys[k]).0)),
+    shape.right(),
+    xs,
+  )
+  each_lane(k => (below[k] - above[k]).mul_add(between_pixels(ys[k]).1, above[k]))
+}
+
+// Returns the `value_between` for each lane's start and position.
+pub inline fn read_between(
+  image: [F32],
+  starts: [Int; lane_count],
+  axis: Axis,
+  positions: [Int; lane_count],
+) -> Lanes {
+  claim every k in 0..lane_count {
+    identical(result[k], value_between(image, starts[k], axis, positions[k]))
   }
 
-  above = blend_each(gather(image, tops, lefts), gather(image, tops, rights), across)
-  below = blend_each(gather(image, bottoms, lefts), gather(image, bottoms, rights), across)
-  blend_each(above, below, down)
+  places = each_lane(k => starts[k] + (between_pixels(axis.held(positions[k])).0 - 1) * axis.stride)
+  shares = each_lane(k => between_pixels(axis.held(positions[k])).1)
+  afters = image[axis.pair_step()..]
+  befores = image[..afters.size]
+  each_lane(k => (afters[places[k]] - befores[places[k]]).mul_add(shares[k], befores[places[k]]))
 }
 
 // A steep track reaches a new row of pixels at each sample, which the processor doesn't foresee.
 pub inline fn fetch_ahead(image: [F32], shape: Shape, placement: Placement, first: Point) {
   ahead = Point { x: first.x + 16 * placement.cos, y: first.y + 16 * placement.sin }
   for point in [ahead, placement.moved(ahead, lane_count)] {
-    image.prefetch(row_start(shape, between_pixels(point.y).0) + between_pixels(point.x).0)
+    image.prefetch(between_pixels(point.y).0 * shape.image_width + between_pixels(point.x).0)
   }
 }

@@ -161,44 +161,50 @@ pub fn slice(series: Series, accepted: [Int], views: [Int], y: Int) -> List<F64>
   cells
 }
 
+// Returns the numbers of the samples on slice y's line that are on the image.
+fn compared_samples(series: Series, view: Int, y: Int) -> List<Int> {
+  (enters, leaves) = line_ends(series, view, y)
+  places = sample_places(series, view)
+  List.filled_by(places.size, i => i).filter(i => enters <= places[i] <= leaves)
+}
+
 // Returns the row that the other views' smears in slice y would cast on a view.
 fn predicted_row(series: Series, accepted: [Int], view: Int, y: Int) -> List<F64> {
-  width = series.settings.width
-  cells = slice(series, accepted, accepted.filter(other => other != view), y)
-  var row = List.filled(width, 0.0)
-  for z in 0..series.settings.thickness {
-    for x in 0..series.volume_width() {
-      if not saw(series, view, x, y, z) { continue }
+  (places, compared) = (sample_places(series, view), compared_samples(series, view, y))
+  var row = List.filled(places.size, 0.0)
+  for i, cell in slice(series, accepted, accepted.filter(other => other != view), y) {
+    (x, z) = (i % series.volume_width(), i / series.volume_width())
+    if not saw(series, view, x, y, z) { continue }
 
-      cell = cells[z * series.volume_width() + x]
-      (across, _) = landing(series, view, x, y, z)
-      for column in [across.floor(), across.floor() + 1.0] {
-        row[whole(column).clamp(0, width - 1)] += (1.0 - (across - column).abs()) * cell
-      }
+    for (sample, share) in straight_blend(distance_from_axis(series, view, x, z) - places[0]) {
+      row[whole(sample).clamp(compared[0], compared[compared.size - 1])] += share * cell
     }
   }
 
   row
 }
 
-// Returns the row of a view that slice y lands on: a straight blend of two rows, blurred by just
-// enough that the squares of the rows' shares add up to a half.
-fn measured_row(series: Series, view: Int, y: Int) -> List<F64> {
-  (width, height) = (series.settings.width, series.settings.height)
-  (_, down) = landing(series, view, 0, y, 0)
-  gap = (down - down.round()).abs()
+// Returns a straight blend that's blurred by just enough that the squares of its shares add up to a
+// half.
+fn blurred_blend(place: F64) -> List<(F64, F64)> {
+  gap = (place - place.round()).abs()
   (a, b, c) = (6.0, 6.0 * gap - 4.0, (1.0 - gap).powi(2) + gap.powi(2) - 0.5)
   blur = (-b - (b * b - 4.0 * a * c).sqrt()) / (2.0 * a)
-  var measured = List.filled(width, 0.0)
-  for (step, extra) in [(-1.0, blur), (0.0, -2.0 * blur), (1.0, blur)] {
-    row = down.round() + step
-    share = max(1.0 - (down - row).abs(), 0.0) + extra
-    for x, value in series.stack.chunk(view * height + whole(row).clamp(0, height - 1), width) {
-      measured[x] += share * F64(value)
-    }
-  }
+  [(-1.0, blur), (0.0, -2.0 * blur), (1.0, blur)].map(((step, extra)) => {
+    (place.round() + step, max(1.0 - (place - place.round() - step).abs(), 0.0) + extra)
+  })
+}
 
-  measured
+// Returns the row of a view that slice y lands on, blurred across its line.
+fn measured_row(series: Series, view: Int, y: Int) -> List<F64> {
+  sample_places(series, view).map(u => {
+    (across, down) = place_on_line(series, view, u, y)
+    if is_steep(series, view) {
+      blended(series, view, blurred_blend(across), straight_blend(down))
+    } else {
+      blended(series, view, straight_blend(across), blurred_blend(down))
+    }
+  })
 }
 
 // Returns how far a ray travels in a slice, if it passes this far to the right of the center.
@@ -217,18 +223,18 @@ fn path_length(series: Series, view: Int, offset: F64) -> F64 {
   max(leaves - enters, 0.0)
 }
 
-// Returns each column's path through the volume, as a share of the path through its center.
+// Returns each sample's path through the volume, as a share of the path through its center.
 fn path_shares(series: Series, view: Int) -> List<F64> {
-  center = middle(series.settings.width) + series.tilts[view].shift_x
-  List.filled_by(series.settings.width, column => {
-    path_length(series, view, F64(column) - center) / path_length(series, view, 0.0)
-  })
+  sample_places(series, view)
+    .map(u => path_length(series, view, u) / path_length(series, view, 0.0))
 }
 
-// Averages a row in fours, weights each four by its paths, and takes away the closest even row.
-fn bins(row: [F64], shares: [F64]) -> List<F64> {
-  weights = shares.chunks(4).map(four => math.sum(four))
-  means = row.chunks(4).map(four => math.sum(four) / F64(four.size))
+// Averages a row's compared samples in fours, weights each four by its paths, and takes away the
+// closest even row.
+fn bins(row: [F64], shares: [F64], compared: [Int]) -> List<F64> {
+  fours = compared.chunks_by(i => i / 4)
+  weights = fours.map(four => math.sum(four.map(i => shares[i])))
+  means = fours.map(four => math.sum(four.map(i => row[i])) / F64(four.size))
   weighted = List.filled_by(means.size, i => weights[i] * means[i])
   background = math.dot(weighted, weights) / math.dot(weights, weights)
   List.filled_by(means.size, i => weighted[i] - weights[i] * background)
@@ -236,14 +242,13 @@ fn bins(row: [F64], shares: [F64]) -> List<F64> {
 
 pub fn fit(series: Series, accepted: [Int], view: Int, y: Int) -> Fit {
   var sums = Fit { product: 0.0, measured_squares: 0.0, predicted_squares: 0.0 }
-  (_, down) = landing(series, view, 0, y, 0)
-  if not (accepted.has(view) and -0.5 <= down < F64(series.settings.height) - 0.5) { return sums }
+  if not accepted.has(view) { return sums }
 
-  shares = path_shares(series, view)
-  if math.sum(shares) == 0.0 { return sums }
+  (shares, compared) = (path_shares(series, view), compared_samples(series, view, y))
+  if compared.all(i => shares[i] == 0.0) { return sums }
 
-  predicted = bins(predicted_row(series, accepted, view, y), shares)
-  for i, measured in bins(measured_row(series, view, y), shares) {
+  predicted = bins(predicted_row(series, accepted, view, y), shares, compared)
+  for i, measured in bins(measured_row(series, view, y), shares, compared) {
     sums.product += measured * predicted[i]
     sums.measured_squares += measured * measured
     sums.predicted_squares += predicted[i] * predicted[i]

@@ -131,14 +131,15 @@ fn is_near(value: F64, expected: F64) -> Bool {
 }
 
 test "fits are the plain version's" (trial: Trial) {
-  expect_plain_fits(Trial { ..trial, is_rotated: false }.series(), good_views(trial.all_shots()))
+  expect_plain_fits(trial.series(), good_views(trial.all_shots()))
 }
 
 test "so are the fits and the scores of several tiles, and of several batches" {
   (width, height, thickness) = each((70, 5, 11), (30, 35, 3))
   var shots = [-7, 0, 1, 4, 6].map(n => Shot { quality: :good, tens_of_degrees: n })
   shots[2].quality = :dark
-  (series, accepted) = (noise(width, height, thickness, shots, 1), good_views(shots))
+  (unrotated, accepted) = (noise(width, height, thickness, shots, 1), good_views(shots))
+  series = if each(false, true) { rotated(unrotated, 2) } else { unrotated }
   expect_plain_fits(series, accepted)
 
   scores = series.scores()

@@ -60,7 +60,7 @@ static tomo_Settings with_volume(tomo_Settings settings, int64_t width, int64_t 
 
 // Plans a series of noise. Its rejected views come after the first two. The first of them is dark, and
 // the rest are blank, since a series that's half dark is refused.
-static Series plan_noise(size_t views, size_t rejected, tomo_Settings settings) {
+static Series plan_noise(size_t views, size_t rejected, tomo_Settings settings, double rotation) {
   size_t image_size = settings.width * settings.height;
   float *pixels = malloc(views * image_size * sizeof *pixels);
   tomo_Tilt *tilts = malloc(views * sizeof *tilts);
@@ -72,6 +72,7 @@ static Series plan_noise(size_t views, size_t rejected, tomo_Settings settings) 
   }
   for (size_t i = 0; i < views; i++) {
     tilts[i] = (tomo_Tilt){.degrees = 140 * drand48() - 70, .shift_x = 4 * drand48() - 2, .shift_y = drand48() - 0.3};
+    tilts[i].rotation = rotation;
   }
 
   tomo_F32Slice stack = {pixels, views * image_size};
@@ -137,8 +138,8 @@ static void *run_worker(void *argument) {
   return NULL;
 }
 
-static void test_slabs_on_threads_match_the_whole(size_t slab_slices) {
-  Series series = plan_noise(21, 1, sized(150, 70, 27));
+static void test_slabs_on_threads_match_the_whole(size_t slab_slices, double rotation) {
+  Series series = plan_noise(21, 1, sized(150, 70, 27), rotation);
   Results whole = new_results(&series), pieced = new_results(&series);
   run_slab(&series, 0, series.height, whole);
 
@@ -159,9 +160,9 @@ static void test_slabs_on_threads_match_the_whole(size_t slab_slices) {
   free_series(&series);
 }
 
-static void test_memory_stays_within_the_promise(size_t views, size_t rejected, tomo_Settings settings) {
+static void test_memory_stays_within_the_promise(size_t views, size_t rejected, tomo_Settings settings, double rotation) {
   peak_bytes = 0;
-  Series series = plan_noise(views, rejected, settings);
+  Series series = plan_noise(views, rejected, settings, rotation);
   size_t promised = tomo_Plan_working_bytes(&series.plan);
   EXPECT(peak_bytes <= promised);
 
@@ -179,8 +180,16 @@ static void test_memory_stays_within_the_promise(size_t views, size_t rejected, 
   EXPECT(bytes_in_use == 0);
 }
 
+// Images that are 4 times as long each way have 16 times the area.
+static void test_memory_goes_by_the_sides(double rotation) {
+  Series small = plan_noise(3, 0, sized(256, 256, 1), rotation), large = plan_noise(3, 0, sized(1024, 1024, 1), rotation);
+  EXPECT(tomo_Plan_working_bytes(&large.plan) <= 4 * tomo_Plan_working_bytes(&small.plan));
+  free_series(&small);
+  free_series(&large);
+}
+
 static void test_refusals_and_reports_arrive(void) {
-  Series series = plan_noise(4, 1, sized(3, 2, 1));
+  Series series = plan_noise(4, 1, sized(3, 2, 1), 0);
   tomo_ViewReportSlice views = tomo_Plan_views(&series.plan);
   EXPECT(views.size == 4 && views.data[2].verdict == tomo_Verdict_dark && views.data[2].weight == 0);
 
@@ -197,21 +206,30 @@ int main(void) {
   tomo_use_allocator(&counting);
 
   test_refusals_and_reports_arrive();
-  test_slabs_on_threads_match_the_whole(1);
-  test_slabs_on_threads_match_the_whole(5);
-  test_slabs_on_threads_match_the_whole(17);
+  for (int rotation = 0; rotation <= 80; rotation += 40) {
+    test_slabs_on_threads_match_the_whole(1, rotation);
+    test_slabs_on_threads_match_the_whole(5, rotation);
+    test_slabs_on_threads_match_the_whole(17, rotation);
+    test_memory_goes_by_the_sides(rotation);
+  }
 
   // A width just over a power of two needs the largest transform for its size.
-  test_memory_stays_within_the_promise(1, 0, sized(1025, 2, 3));
-  test_memory_stays_within_the_promise(41, 1, sized(257, 100, 60));
+  test_memory_stays_within_the_promise(1, 0, sized(1025, 2, 3), 0);
+  test_memory_stays_within_the_promise(41, 1, sized(257, 100, 60), 0);
 
   // Each limit in turn.
-  test_memory_stays_within_the_promise(tomo_max_views, 1, sized(2, 2, 2));
-  test_memory_stays_within_the_promise(tomo_max_views, tomo_max_views - 2, sized(2, 2, 2));
-  test_memory_stays_within_the_promise(1, 0, sized(tomo_max_extent, 1, 1));
-  test_memory_stays_within_the_promise(2, 0, sized(1, tomo_max_extent, 1));
-  test_memory_stays_within_the_promise(2, 0, sized(2, 1, tomo_max_extent));
-  test_memory_stays_within_the_promise(2, 0, with_volume(sized(2, 2, 1), tomo_max_extent, 1));
-  test_memory_stays_within_the_promise(2, 0, with_volume(sized(2, 2, 1), 1, tomo_max_extent));
+  test_memory_stays_within_the_promise(tomo_max_views, 1, sized(2, 2, 2), 0);
+  test_memory_stays_within_the_promise(tomo_max_views, tomo_max_views - 2, sized(2, 2, 2), 0);
+  test_memory_stays_within_the_promise(1, 0, sized(tomo_max_extent, 1, 1), 0);
+  test_memory_stays_within_the_promise(2, 0, sized(1, tomo_max_extent, 1), 0);
+  test_memory_stays_within_the_promise(2, 0, sized(2, 1, tomo_max_extent), 0);
+  test_memory_stays_within_the_promise(2, 0, with_volume(sized(2, 2, 1), tomo_max_extent, 1), 0);
+  test_memory_stays_within_the_promise(2, 0, with_volume(sized(2, 2, 1), 1, tomo_max_extent), 0);
+
+  // A rotated view's rows can be longer than either side, and even than the limit.
+  test_memory_stays_within_the_promise(1, 0, sized(182, 182, 3), 45);
+  test_memory_stays_within_the_promise(41, 1, with_volume(sized(100, 257, 60), 30, 100), 85);
+  test_memory_stays_within_the_promise(tomo_max_views, 1, sized(2, 2, 2), 90);
+  test_memory_stays_within_the_promise(1, 0, with_volume(sized(2, tomo_max_extent, 1), 2, 2), 90.0001);
   puts("The library's tests passed.");
 }

@@ -26,12 +26,14 @@ static int count_electrons(double mean) {
   return count;
 }
 
-// Adds to each pixel how far its ray travels in a ball. x and z are measured from the volume's middle.
+// Adds to each pixel how far its ray travels in a ball, whose center is measured from the volume's.
 static void add_ball(double x, double y, double z, double radius) {
   for (int view = 0; view < VIEWS; view++) {
     tomo_Tilt tilt = true_tilts[view];
     double radians = tilt.degrees * M_PI / 180;
-    double across = (SIZE - 1) / 2.0 + x * cos(radians) + z * sin(radians) + tilt.shift_x, down = y + tilt.shift_y;
+    double u = x * cos(radians) + z * sin(radians), turn = tilt.rotation * M_PI / 180;
+    double across = (SIZE - 1) / 2.0 + u * cos(turn) - y * sin(turn) + tilt.shift_x;
+    double down = (SIZE - 1) / 2.0 + u * sin(turn) + y * cos(turn) + tilt.shift_y;
     for (int row = fmax(0, down - radius); row < fmin(SIZE, down + radius); row++) {
       for (int column = fmax(0, across - radius); column < fmin(SIZE, across + radius); column++) {
         double dx = column - across, dy = row - down;
@@ -44,17 +46,18 @@ static void add_ball(double x, double y, double z, double radius) {
 // Photographs balls from 6 to 24 pixels across, in a sheet of ice that fills even the steepest view.
 // Each pixel of a ray's path through a ball absorbs `contrast` of the beam. The ice leaves about 165
 // electrons a pixel when it's level, and 90 at 60 degrees.
-static void photograph(double contrast, bool is_noisy) {
+static void photograph(double contrast, bool is_noisy, double rotation) {
   srand48(1);
   memset(stack, 0, sizeof stack);
   for (int view = 0; view < VIEWS; view++) {
     true_tilts[view].degrees = 3 * view - 60;
     true_tilts[view].shift_x = between(-4, 4);
     true_tilts[view].shift_y = between(-4, 4);
+    true_tilts[view].rotation = rotation;
   }
   for (int i = 0; i < BALLS; i++) {
     double x = between(-700, 700), y = between(-20, SIZE + 20), radius = between(3, 12);
-    add_ball(x, y, between(radius - THICKNESS / 2, THICKNESS / 2 - radius), radius);
+    add_ball(x, y - (SIZE - 1) / 2.0, between(radius - THICKNESS / 2, THICKNESS / 2 - radius), radius);
   }
   for (int view = 0; view < VIEWS; view++) {
     double ice = 0.58 / cos(true_tilts[view].degrees * M_PI / 180);
@@ -65,7 +68,7 @@ static void photograph(double contrast, bool is_noisy) {
       }
     }
   }
-  printf("With a contrast of %g and %s:\n", contrast, is_noisy ? "noise" : "no noise");
+  printf("With a contrast of %g, a rotation of %g and %s:\n", contrast, rotation, is_noisy ? "noise" : "no noise");
 }
 
 // Scores every view, after adding `error` to what the library is told about one of them.
@@ -77,6 +80,7 @@ static void score_views(int faulty, tomo_Tilt error, double scores[VIEWS]) {
   tilts[faulty].degrees += error.degrees;
   tilts[faulty].shift_x += error.shift_x;
   tilts[faulty].shift_y += error.shift_y;
+  tilts[faulty].rotation += error.rotation;
 
   tomo_F32Slice pixels = {(const float *)stack, VIEWS * SIZE * SIZE};
   tomo_Settings settings = {
@@ -115,8 +119,8 @@ static double lead(int faulty, tomo_Tilt error) {
   double scores[VIEWS];
   score_views(faulty, error, scores);
   double others = highest_other(scores, faulty, 0, VIEWS);
-  printf("  view %d, off by %g degrees and (%g, %g) pixels, scores %.3f, and the others up to %.3f\n",
-    faulty, error.degrees, error.shift_x, error.shift_y, scores[faulty], others);
+  printf("  view %d, off by %g degrees and (%g, %g) pixels, and turned by %g, scores %.3f, and the others up to %.3f\n",
+    faulty, error.degrees, error.shift_x, error.shift_y, error.rotation, scores[faulty], others);
   return scores[faulty] - others;
 }
 
@@ -158,11 +162,26 @@ int main(int argc, char **argv) {
   // View 33 has the lowest score in the first series, so it has the furthest to climb.
   enum { END_VIEW = 0, LOWEST_VIEW = 33 };
 
-  photograph(0.002, true);
+  photograph(0.002, true, 0);
   expect_sound_scores(0.46, 0.60);
   EXPECT(lead(LOWEST_VIEW, (tomo_Tilt){.shift_x = 12}) > 0.2);
+  photograph(0.002, true, 85);
+  expect_sound_scores(0.45, 0.60);
+  EXPECT(lead(LOWEST_VIEW, (tomo_Tilt){.rotation = 10}) > 0.2);
   if (argc < 2 || strcmp(argv[1], "all") != 0) return 0;
 
+  // A rotated series scores about as an unrotated one does, and its faults stand out as far.
+  EXPECT(lead(LOWEST_VIEW, (tomo_Tilt){.shift_x = 12}) > 0.2);
+  EXPECT(lead(LOWEST_VIEW, (tomo_Tilt){.rotation = 1}) < 0);
+  photograph(0.002, true, 45);
+  expect_sound_scores(0.47, 0.61);
+  EXPECT(lead(LOWEST_VIEW, (tomo_Tilt){.rotation = 10}) > 0.2);
+  for (int rotation = 5; rotation <= 85; rotation += 40) {
+    photograph(0.002, false, rotation);
+    expect_sound_scores(0.02, 0.24);
+  }
+
+  photograph(0.002, true, 0);
   EXPECT(lead(END_VIEW, (tomo_Tilt){.shift_x = 12}) > 0.15);
   EXPECT(lead(LOWEST_VIEW, (tomo_Tilt){.shift_y = 12}) > 0.2);
   EXPECT(lead(LOWEST_VIEW, (tomo_Tilt){.degrees = 10}) > 0.15);
@@ -180,13 +199,13 @@ int main(int argc, char **argv) {
   EXPECT(lead(LOWEST_VIEW, (tomo_Tilt){.degrees = 2}) < 0);
   EXPECT(lead_when_scaled(LOWEST_VIEW, 0, SIZE, 0.2) < 0);
 
-  photograph(0.001, true);
+  photograph(0.001, true, 0);
   expect_sound_scores(0.75, 0.84);
   EXPECT(lead(LOWEST_VIEW, (tomo_Tilt){.shift_x = 12}) > 0.07);
   EXPECT(lead(LOWEST_VIEW, (tomo_Tilt){.shift_x = 6}) < 0);
 
   // Even without noise the end views are hard to predict, and a small fault hides below them.
-  photograph(0.002, false);
+  photograph(0.002, false, 0);
   expect_sound_scores(0.02, 0.24);
   expect_clear_lead(LOWEST_VIEW, 6, 0.31, 0.13);
   EXPECT(lead(LOWEST_VIEW, (tomo_Tilt){.shift_x = 3}) < 0);
