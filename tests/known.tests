@@ -35,3 +35,49 @@ test "a large volume reaches beyond the usual one on every side" {
   expect are_near(series.volume()[..5], [0.0, 0.1113, -0.7343, 0.3783, 0.0])
   expect are_near(series.volume()[10..15], [0.1243, -0.1618, 0.5255, 0.3728, 0.5566])
 }
+
+fn turned_series() -> Series {
+  Series {
+    settings: Settings { ..sized(2, 3, 2), volume_width: 3, volume_height: 2 },
+    tilts: [
+      Tilt { degrees: -30.5, shift_x: 0.0, shift_y: 1.0, rotation: 90.0 },
+      Tilt { degrees: 0.0, shift_x: 1.0, shift_y: 0.0, rotation: -90.0 },
+      Tilt { degrees: 45.0, shift_x: 0.0, shift_y: -0.75, rotation: -270.0 },
+    ],
+    stack: [7, 1, 3, 5, 4, 2, 9, 3, 2, 8, 6, 1, 2, 4, 2, 9, 7, 1].map(pixel => F32(pixel)),
+  }
+}
+
+test "with each image turned, the small series has the same results" {
+  series = each(small_series(0, 0), turned_series())
+  expect series.plan().views().map(view => view.weight) == [30.5, 37.75, 45.0]
+  expect series.coverage() == [2, 3, 2, 3, 3, 2, 1, 2, 1, 2, 2, 1]
+  expect are_near(series.volume()[..6], [-0.1618, 0.5255, 0.3728, -0.2264, 1.3806, 0.3785])
+  expect are_near(series.volume()[6..], [-0.1710, -0.1506, -0.2927, -0.3484, -0.3746, -0.1507])
+}
+
+test "a bad rotation is refused after its view's shifts, unless the view is blank" {
+  var series = turned_series()
+  series.tilts[1].rotation = each(360.5, F64.nan())
+  expect series.plan() fails :bad_rotation(1)
+  series.tilts[1].shift_x = F64.nan()
+  expect series.plan() fails :bad_shift(1)
+  series.stack[6..12].fill(0.0)
+  expect series.plan() succeeds
+}
+
+test "a cell that no rotated view saw is 0" {
+  series = Series {
+    settings: Settings { ..sized(4, 3, 2), volume_width: 5, volume_height: 4 },
+    tilts: [
+      Tilt { degrees: 0.0, shift_x: 0.0, shift_y: 0.0, rotation: 30.0 },
+      Tilt { degrees: 40.0, shift_x: 0.5, shift_y: -0.25, rotation: -110.0 },
+    ],
+    stack: List.filled_by(24, i => F32(i % 12 + 1)),
+  }
+
+  counts = series.coverage()
+  expect counts.chunks(5).map(line => line.map(count => "{count}").join(""))
+    == ["01221", "11221", "12222", "22221", "22221", "22221", "01110", "01200"]
+  for i, value in series.volume() { expect (value == 0.0) == (counts[i] == 0) }
+}

@@ -3,6 +3,7 @@
 import math
 import random
 import sim
+import /src/comparison { Fit }
 import /tomo { Tilt }
 import ./plain
 import ./samples { Series, sized }
@@ -119,11 +120,14 @@ test "so they are in a volume of several tiles" {
 
 fn expect_plain_fits(series: Series, accepted: [Int]) {
   for i, fit in series.fits(0, series.volume()) {
-    expected = plain.fit(series, accepted, i % series.tilts.size, i / series.tilts.size)
-    expect is_near(fit.product, expected.product)
-    expect is_near(fit.measured_squares, expected.measured_squares)
-    expect is_near(fit.predicted_squares, expected.predicted_squares)
+    expect_near_fit(fit, plain.fit(series, accepted, i % series.tilts.size, i / series.tilts.size))
   }
+}
+
+fn expect_near_fit(fit: Fit, expected: Fit) {
+  expect is_near(fit.product, expected.product)
+  expect is_near(fit.measured_squares, expected.measured_squares)
+  expect is_near(fit.predicted_squares, expected.predicted_squares)
 }
 
 fn is_near(value: F64, expected: F64) -> Bool {
@@ -164,8 +168,8 @@ test "no pixel that a cell lands on escapes the comparison" (shot: Shot, extra: 
 
 // How much of a view's noise reaches the comparison, in slices that every shift leaves on the
 // image.
-fn compared_noise(take series: Series, shift_x: F64, shift_y: F64) -> F64 {
-  series.tilts[0] = Tilt { degrees: 0.0, shift_x, shift_y }
+fn compared_noise(take series: Series, shift_x: F64, shift_y: F64, rotation: F64 = 0.0) -> F64 {
+  series.tilts[0] = Tilt { degrees: 0.0, shift_x, shift_y, rotation }
   math.sum(series.fits(0, series.volume())[4..60].map(fit => fit.measured_squares))
 }
 
@@ -208,6 +212,42 @@ test "a series gives exactly what it would if its spoiled views were never taken
   scores = series.scores()
   expect kept.map(i => scores[i]) == without.scores()
   for i, score in scores { expect kept.has(i) or score is none }
+}
+
+fn expect_same_when_turned(series: Series) {
+  (counts, volume) = (series.coverage(), series.volume())
+  fits = series.fits(0, volume)
+  var turned = series
+  for _ in 0..3 {
+    turned = turned.turned()
+    expect turned.coverage() == counts
+    for i, value in turned.volume() { expect (value - volume[i]).abs() < 1e-5 }
+    for i, fit in turned.fits(0, turned.volume()) { expect_near_fit(fit, fits[i]) }
+  }
+}
+
+test "how the camera was mounted doesn't matter" (trial: Trial) {
+  expect_same_when_turned(trial.series())
+}
+
+test "nor does it when samples fall exactly on the edges of pixels or of the image" {
+  (width, height) = each((13, 3), (12, 4), (9, 6), (6, 6))
+  var series =
+    noise(width, height, 2, [-1, 2].map(n => Shot { quality: :good, tens_of_degrees: n }), 1)
+  rotation = each(30.0, 45.0, -60.0)
+  (series.settings.volume_width, series.settings.volume_height) = (8, 3)
+  for edit tilt in series.tilts {
+    (tilt.shift_x, tilt.shift_y, tilt.rotation) = (0.0, 0.0, rotation)
+  }
+
+  expect_same_when_turned(series)
+}
+
+test "a rotated view's noise counts about as an unrotated one's does" (turn: i16) {
+  var series = noise(160, 160, 1, [Shot { quality: :good, tens_of_degrees: 0 }], 1)
+  (series.settings.volume_width, series.settings.volume_height) = (100, 100)
+  unrotated = compared_noise(series, 0.0, 0.0)
+  expect 0.8 < compared_noise(series, 0.0, 0.0, F64(turn) / 100.0) / unrotated < 1.1
 }
 
 test "the most extreme series that's allowed still gives finite numbers" {

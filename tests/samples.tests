@@ -45,6 +45,30 @@ pub fn jittered(angles: [F64], most: F64) -> List<Tilt> {
   })
 }
 
+// Returns the same series from a camera that's turned by a quarter, so that its images are turned
+// clockwise. The volume keeps its size.
+pub fn Series.turned(self) -> Series {
+  (width, height) = (@settings.width, @settings.height)
+  Series {
+    settings: Settings {
+      ..@settings,
+      width: height,
+      height: width,
+      volume_width: @volume_width(),
+      volume_height: @slices(),
+    },
+    tilts: @tilts.map(tilt => Tilt {
+      degrees: tilt.degrees,
+      shift_x: -tilt.shift_y,
+      shift_y: tilt.shift_x,
+      rotation: if tilt.rotation > 270.0 { tilt.rotation - 270.0 } else { tilt.rotation + 90.0 },
+    }),
+    stack: @stack.chunks(width * height).list().flat_map(image => {
+      List.filled_by(image.size, i => image[(height - 1 - i % height) * width + i / height])
+    }),
+  }
+}
+
 pub fn Series.plan(self) -> Plan { Plan.new(@stack, @tilts, @settings) }
 
 pub fn Series.volume_width(self) -> Size {
