@@ -73,6 +73,44 @@ done
 cmp tiny_volume same_volume
 cmp tiny_coverage same_coverage
 
+echo "It takes a fourth number as the view's rotation."
+echo 7 1 3 5 4 2  9 3 2 8 6 1  2 4 2 9 7 1 | ./pack_floats >turned_stack
+turned_tilts() { printf '%s\n' "-30.5 0 1 90" "$1" "45 0 -0.75 -270"; }
+turned_tilts "0 1 0 -90" >turned_tilts
+./reconstruct turned_stack turned_tilts 2 3 2 1 turned_volume turned_coverage --volume 3 2 2>log | cmp - tiny_report
+has_results turned "$tiny_counts" "$tiny_values"
+awk '{ print $0, NR % 2 ? 0 : 360 }' tilts >unrotated_tilts
+./reconstruct stack unrotated_tilts 256 128 80 100 same_volume same_coverage 2>log | cmp - report
+cmp volume same_volume
+cmp coverage same_coverage
+
+echo "It finds the same faults in a series near 85 degrees, in little memory as in plenty."
+./make_sample rotated_stack rotated_tilts --rotated
+for megabytes in 3 100; do
+  ./reconstruct rotated_stack rotated_tilts 128 256 80 $megabytes volume_$megabytes coverage_$megabytes \
+    --volume 256 128 >report_$megabytes 2>log
+done
+for result in volume coverage report; do cmp ${result}_3 ${result}_100; done
+[ "$(awk 'NR > 1 && $3 != "accepted" { print $1, $3 }' report_3)" = "9 dark" ]
+[ "$(awk 'NR > 1 && $5 > worst { worst = $5; view = $1 } END { print view }' report_3)" = 28 ]
+
+echo "It refuses a bad rotation or a line that's unlike the first, and leaves earlier outputs alone."
+refuses_second_line() {
+  turned_tilts "$2" >bad_tilts
+  status=0
+  ./reconstruct turned_stack bad_tilts 2 3 2 1 turned_volume turned_coverage --volume 3 2 2>log || status=$?
+  [ "$status" -eq 1 ]
+  grep -q "$1" log
+  has_results turned "$tiny_counts" "$tiny_values"
+}
+
+refuses_second_line "the rotation of view 1" "0 1 0 360.5"
+refuses_second_line "the rotation of view 1" "0 1 0 nan"
+refuses_second_line "the shifts of view 1" "0 nan 0 nan"
+for line in "0 1 0" "0 1 0 -90 1" "0 1 0-90" "0 1 0 -90x" "0 1 0 x"; do
+  refuses_second_line "line 2 .* four numbers" "$line"
+done
+
 echo "It refuses bad input before it writes anything."
 refuses() {
   message=$1
@@ -89,13 +127,17 @@ refuses "the tilt of view 0" stack steep_tilts 256 128 80 100
 refuses "exactly one image for each tilt" stack tilts 255 128 80 100
 refuses "enough memory" stack tilts 256 128 80 1
 
-echo "It takes each view from a line of exactly three numbers."
+echo "It takes each view from a line of exactly three numbers, if the first has three."
 awk 'NR == 3 { $3 = "" } NR == 30 { $4 = 0 } 1' tilts >bad_tilts
 refuses "line 3 .* three numbers" stack bad_tilts 256 128 80 100
 for number in 1 20 41; do
   for line in "1.5.5 2" "1 2-3" "1" "1 2" "1 2\n3" "1 2 3 4" "1 2 3 4 5 6" "1 2 3x" "1,2,3" "x 2 3"; do
     awk -v number="$number" -v line="$line" '{ print NR == number ? line : $0 }' tilts >bad_tilts
-    refuses "line $number .* three numbers" stack bad_tilts 256 128 80 100
+    if [ "$number: $line" = "1: 1 2 3 4" ]; then
+      refuses "line 2 .* four numbers" stack bad_tilts 256 128 80 100
+    else
+      refuses "line $number .* three numbers" stack bad_tilts 256 128 80 100
+    fi
   done
 done
 awk '{ printf "\r\n\r\n %s\t%s  %s", $1, $2, $3 }' tilts >loose_tilts

@@ -1,8 +1,11 @@
 // Writes a made-up tilt series of hollow and solid balls, to try the batch job on. Its images are
 // 256 by 128, and its sample is 80 thick. View 9 is blacked out, and view 28's shift is wrong.
+// With --rotated, the camera is turned by about 85 degrees, and its images are 128 by 256.
 #include <math.h>
+#include <stdbool.h>
 #include <stdio.h>
 #include <stdlib.h>
+#include <string.h>
 
 enum { WIDTH = 256, HEIGHT = 128, VIEWS = 41, BALLS = 24, DARK_VIEW = 9, MISALIGNED_VIEW = 28 };
 
@@ -26,7 +29,9 @@ static float pixel_at(const Ball *balls, double radians, double across, double d
 }
 
 int main(int argc, char **argv) {
-  if (argc != 3) return fputs("usage: make_sample STACK TILTS\n", stderr), 1;
+  bool is_rotated = argc == 4 && strcmp(argv[3], "--rotated") == 0;
+  if (argc != 3 && !is_rotated) return fputs("usage: make_sample STACK TILTS [--rotated]\n", stderr), 1;
+  int width = is_rotated ? HEIGHT : WIDTH, height = is_rotated ? WIDTH : HEIGHT;
   FILE *stack = fopen(argv[1], "wb"), *tilts = fopen(argv[2], "w");
   if (!stack || !tilts) return perror("make_sample"), 1;
 
@@ -42,10 +47,15 @@ int main(int argc, char **argv) {
 
   for (int view = 0; view < VIEWS; view++) {
     double degrees = 3 * view - 60 + between(-1, 1), shift_x = between(-4, 4), shift_y = between(-4, 4);
-    fprintf(tilts, "%.4f %.4f %.4f\n", degrees, shift_x + (view == MISALIGNED_VIEW ? 7 : 0), shift_y);
-    for (int y = 0; y < HEIGHT; y++) {
-      for (int x = 0; x < WIDTH; x++) {
-        float pixel = pixel_at(balls, degrees * M_PI / 180, x - (WIDTH - 1) / 2.0 - shift_x, y - shift_y);
+    double rotation = is_rotated ? 84 + view / 20.0 : 0, turn = rotation * M_PI / 180;
+    fprintf(tilts, "%.4f %.4f %.4f", degrees, shift_x + (view == MISALIGNED_VIEW ? 7 : 0), shift_y);
+    if (is_rotated) fprintf(tilts, " %.4f", rotation);
+    fputc('\n', tilts);
+    for (int y = 0; y < height; y++) {
+      for (int x = 0; x < width; x++) {
+        double right = x - (width - 1) / 2.0 - shift_x, down = y - (height - 1) / 2.0 - shift_y;
+        double across = right * cos(turn) + down * sin(turn), along = down * cos(turn) - right * sin(turn);
+        float pixel = pixel_at(balls, degrees * M_PI / 180, across, along + (HEIGHT - 1) / 2.0);
         if (view == DARK_VIEW) pixel = between(0, 2);
         fwrite(&pixel, sizeof pixel, 1, stack);
       }

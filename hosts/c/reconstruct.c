@@ -13,7 +13,7 @@ static const char usage[] =
   "usage: reconstruct STACK TILTS WIDTH HEIGHT THICKNESS MEGABYTES VOLUME COVERAGE\n"
   "                   [--volume WIDTH HEIGHT] [--dark-fraction F]\n"
   "STACK and VOLUME are raw floats, and COVERAGE is raw 16-bit counts.\n"
-  "TILTS has a line for each view: degrees, shift in x, shift in y.\n"
+  "TILTS has a line for each view: degrees, shift in x, shift in y, and perhaps a rotation.\n"
   "--volume gives the volume its own width and height, where 0 means the images'.\n"
   "--dark-fraction says how dim a view may be, from 0 to 1, where 0 keeps every lit view.";
 
@@ -96,6 +96,16 @@ static tomo_F32Slice map_stack(const char *path) {
   return (tomo_F32Slice){pixels, status.st_size / sizeof(float)};
 }
 
+// Returns how many numbers a line has, if that's 3 or 4 and it has nothing else, and otherwise 0.
+static int parse_tilt(const char *line, ssize_t size, tomo_Tilt *tilt) {
+  int used = 0;
+  sscanf(line, "%lf%*[ \t]%lf%*[ \t]%lf%*[ \t]%lf %n", &tilt->degrees, &tilt->shift_x, &tilt->shift_y, &tilt->rotation, &used);
+  if (used == size) return 4;
+  tilt->rotation = 0;
+  sscanf(line, "%lf%*[ \t]%lf%*[ \t]%lf %n", &tilt->degrees, &tilt->shift_x, &tilt->shift_y, &used);
+  return used == size ? 3 : 0;
+}
+
 static tomo_TiltSlice read_tilts(const char *path) {
   FILE *file = fopen(path, "r");
   if (!file) quit_on_file(path);
@@ -103,12 +113,15 @@ static tomo_TiltSlice read_tilts(const char *path) {
   char *line = NULL;
   size_t count = 0, capacity = 0;
   ssize_t size;
+  int first_numbers = 0;
   for (size_t number = 1; (size = getline(&line, &capacity, file)) >= 0; number++) {
     if (strspn(line, " \t\r\n") == (size_t)size) continue;
-    int used = 0;
-    sscanf(line, "%lf%*[ \t]%lf%*[ \t]%lf %n", &tilt.degrees, &tilt.shift_x, &tilt.shift_y, &used);
-    if (used != size) {
-      fprintf(stderr, "line %zu of %s has to be three numbers\n", number, path);
+    int numbers = parse_tilt(line, size, &tilt);
+    if (count == 0) first_numbers = numbers;
+    if (numbers == 0 || numbers != first_numbers) {
+      fprintf(stderr, "line %zu of %s has to be %s\n", number, path,
+        count == 0 ? "three numbers, or four with a rotation" :
+        first_numbers == 3 ? "three numbers, as the first is" : "four numbers, as the first is");
       exit(1);
     }
     tilts = resize(tilts, (count + 1) * sizeof *tilts);
