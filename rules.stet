@@ -51,11 +51,14 @@ pub fn rejected_views_contribute_nothing(
   prove verdict_at(kept_stack, settings, 0) == :accepted
   prove is_usable(kept_stack, kept_tilts, settings)
   other = Plan.new(kept_stack, kept_tilts, settings)
+  prove other.reports.size == kept.size
+  prove every report in other.reports { report.verdict == :accepted }
   prove other.accepted.map(view => view.image) == range_list(0, kept.size)
   prove other.accepted.size == kept.size
   prove every i, view in other.accepted { view.image == i }
   prove identical(angles_of(other.accepted, kept_tilts), angles_of(plan.accepted, tilts))
   prove every i, view in other.accepted { view.placement == plan.accepted[i].placement }
   prove every i, view in other.accepted { identical(view.weight, plan.accepted[i].weight) }
+  prove longest_row(other.accepted) == longest_row(plan.accepted)
   same_results(plan, stack, other, kept_stack)
 }

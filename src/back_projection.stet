@@ -4,7 +4,7 @@ import ./batch {
   Batch, Sight, Tile, padded_size, row_stride, sharp_value, tile_count, tile_number, tile_size,
 }
 import ./geometry { Coordinate, Placement, Shape, View, image_at, longest_row }
-import ./lanes { Lanes, blend, lane_count, lane_of, zeros }
+import ./lanes { Lanes, blend, each_lane, lane_of, zeros }
 import ./ramp { Ramp }
 
 // The value of one cell, which says nothing of slabs, batches or tiles.
@@ -161,6 +161,7 @@ simd fn smear(
     cells.size == tile_size,
     row.size == placement.row_size + 2
   require sight.is_in_row(placement)
+  proved require every k in 0..batch.slices { batch.is_right_sight(sight, placement, k) }
   claim every k in 0..batch.slices {
     every i, before in old cells {
       (x, z) = (tile.x_of(i), tile.z_of(i))
@@ -191,12 +192,46 @@ inline fn smear_line(
   z: Coordinate,
   edit cells: [Lanes],
 ) {
+  proved require tile.zs.start <= z < tile.zs.end, tile.xs.end <= batch.shape.width
+  proved require cells.size == tile_size,
+    row.size == placement.row_size + 2,
+    sight.is_in_row(placement)
+  proved require every k in 0..batch.slices { batch.is_right_sight(sight, placement, k) }
+  claim every k in 0..batch.slices {
+    every i, before in old cells {
+      x = i - tile.index(0, z)
+      after = smeared(before[k], lane_of(row, k), placement, batch.shape, x, batch.first + k, z)
+      identical(cells[i][k], if tile.xs.start <= x < tile.xs.end { after } else { before[k] })
+    }
+  }
+
   batch.each_seen(placement, sight, tile, z, (cell, position, is_seen) => {
+    invariant every k in 0..batch.slices {
+      every i, before in old cells {
+        x = i - tile.index(0, z)
+        after = smeared(before[k], lane_of(row, k), placement, batch.shape, x, batch.first + k, z)
+        identical(
+          cells[i][k],
+          if tile.xs.start <= x < tile.xs.end and i < cell { after } else { before[k] },
+        )
+      }
+    }
+
+    spec x = cell - tile.index(0, z)
+    prove every k in 0..batch.slices {
+      placement.landing(batch.shape, x, batch.first + k, z)
+        == if is_seen[k] != 0 { position } else { none }
+    }
+
     (next, share) = geometry.between_pixels(position)
     values = blend(row[next], row[next + 1], share)
-    var sums = cells[cell]
-    for k in 0..lane_count {
-      sums[k] = if is_seen[k] != 0 { sums[k] + values[k] } else { sums[k] }
+    before = cells[cell]
+    sums = each_lane(k => if is_seen[k] != 0 { before[k] + values[k] } else { before[k] })
+    prove every k in 0..batch.slices {
+      identical(
+        sums[k],
+        smeared(before[k], lane_of(row, k), placement, batch.shape, x, batch.first + k, z),
+      )
     }
 
     cells[cell] = sums

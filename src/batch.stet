@@ -3,7 +3,7 @@
 import ./geometry {
   Coordinate, Extent, Placement, Position, Shape, Span, Stretch, View, image_at, longest_row,
 }
-import ./lanes { Lanes, Mask, lane_count, lane_of, zeros }
+import ./lanes { Lanes, Mask, lane_count, lane_of, mask_where, zeros }
 import ./ramp { Ramp, Scratch }
 import ./sampling { image_row }
 
@@ -39,7 +39,24 @@ pub fn Sight.is_in_row(self, placement: Placement) -> Bool {
   row.start <= @outer.start and @outer.end <= row.end and @inner.end <= row.end
 }
 
+// Whether a sight is right about one lane.
+pub spec fn Batch.is_right_sight(self, sight: Sight, placement: Placement, lane: Int) -> Bool {
+  require 0 <= lane < @slices
+
+  chord = placement.chord(@shape, @first + lane)
+  in_row = chord.overlap(placement.whole_row())
+  if chord.is_empty() { return not sight.lanes[lane] }
+  sight.lanes[lane]
+    and sight.outer.start <= in_row.start
+    and in_row.end <= sight.outer.end
+    and chord.start <= sight.inner.start
+    and sight.inner.end <= chord.end
+}
+
 pub fn Batch.sight(self, placement: Placement) -> Sight {
+  claim result.is_in_row(placement)
+  claim every lane in 0..@slices { @is_right_sight(result, placement, lane) }
+
   row = placement.whole_row()
   var sight = Sight {
     lanes: [false; lane_count],
@@ -48,6 +65,11 @@ pub fn Batch.sight(self, placement: Placement) -> Sight {
   }
 
   for lane in 0..@slices {
+    invariant sight.is_in_row(placement)
+    invariant every k in 0..@slices {
+      if k < lane { @is_right_sight(sight, placement, k) } else { not sight.lanes[k] }
+    }
+
     chord = placement.chord(@shape, @first + lane)
     if chord.is_empty() { continue }
 
@@ -61,13 +83,12 @@ pub fn Batch.sight(self, placement: Placement) -> Sight {
 
 // Returns the slices whose tracks are on the image at one position.
 inline fn Batch.lanes_on_image(self, placement: Placement, position: Position) -> Mask {
-  point = placement.moved(placement.point(position), @first)
-  var lanes = [u32(0); lane_count]
-  for k in 0..lane_count {
-    lanes[k] = if @shape.has_point(placement.moved(point, k)) { 1 } else { 0 }
+  claim every k in 0..lane_count {
+    (result[k] != 0) == placement.is_on_image(@shape, position, @first + k)
   }
 
-  lanes
+  point = placement.moved(placement.point(position), @first)
+  mask_where(k => @shape.has_point(placement.moved(point, k)))
 }
 
 // A padded row has an extra sample at each end, so every position on the image is between two.
@@ -140,6 +161,8 @@ fn Batch.fill_sharp_row(
 ) {
   proved require row.size == padded_size(view), scratch.fits(ramp)
   proved require ramp.has_room_for(view.placement.row_size)
+  require (view.image + 1) * @shape.image_size() <= stack.size
+  claim never panics
   claim @is_sharp_row(row, stack, view, ramp)
   claim scratch.fits(ramp)
 
@@ -148,6 +171,14 @@ fn Batch.fill_sharp_row(
   size = view.placement.row_size
   image = stack.chunk(view.image, @shape.image_size())
   sampling.read_row(self, image, view.placement, edit row[1..size + 1])
+  prove identical(image, image_at(stack, @shape.image_size(), view.image))
+  prove every lane in 0..@slices {
+    identical(
+      lane_of(row[1..size + 1], lane),
+      image_row(image, @shape, view.placement, @first + lane),
+    )
+  }
+
   ramp.sharpen(edit row[1..size + 1], F32(view.weight.to_radians()), edit scratch)
   row[0] = row[1]
   row[size + 1] = row[size]
@@ -225,36 +256,37 @@ pub inline fn Batch.each_seen(
   z: Coordinate,
   visit: fn(Int, Position, Mask),
 ) {
+  proved require tile.zs.start <= z < tile.zs.end, tile.xs.end <= @shape.width
+
   var x = tile.xs.start
   if placement.across(x, z) < sight.outer.start {
-    x = placement.cells_before(sight.outer.start, @shape.width, z)
+    x = max(x, placement.cells_before(sight.outer.start, @shape.width, z))
   }
 
+  // The cells in the middle are clear of the image's edges, and they're most of the work.
   var position: Int = placement.across(x, z), cell = tile.index(x, z)
-  (end, lanes) = (tile.index(tile.xs.end, z), mask_of(sight.lanes))
-  while cell < end and sight.outer.has(position) {
-    if sight.inner.has(position) {
-      // Most cells are clear of the image's edges, and take this fast loop.
-      while cell < end and position < sight.inner.end {
-        invariant position >= sight.outer.start and cell >= 0
+  (end, lanes) = (tile.index(tile.xs.end, z), mask_where(k => sight.lanes[k]))
+  spec left = placement.left + z * placement.per_z - tile.index(0, z) * placement.per_x
+  while cell < end and sight.outer.has(position) and position < sight.inner.start {
+    invariant position == left + cell * placement.per_x
 
-        visit(cell, position, lanes)
-        cell += 1
-        position += placement.per_x
-      }
-    } else {
-      visit(cell, position, @lanes_on_image(placement, position))
-      cell += 1
-      position += placement.per_x
+    visit(cell, position, @lanes_on_image(placement, position))
+    (cell, position) = (cell + 1, position + placement.per_x)
+  }
+
+  if position >= max(sight.outer.start, sight.inner.start) {
+    while cell < end and position < sight.inner.end {
+      invariant position == left + cell * placement.per_x
+
+      visit(cell, position, lanes)
+      (cell, position) = (cell + 1, position + placement.per_x)
     }
   }
-}
 
-inline fn mask_of(lanes: [Bool; lane_count]) -> Mask {
-  var mask = [u32(0); lane_count]
-  for k in 0..lane_count {
-    mask[k] = if lanes[k] { 1 } else { 0 }
+  while cell < end and sight.outer.has(position) {
+    invariant position == left + cell * placement.per_x
+
+    visit(cell, position, @lanes_on_image(placement, position))
+    (cell, position) = (cell + 1, position + placement.per_x)
   }
-
-  mask
 }

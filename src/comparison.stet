@@ -5,7 +5,7 @@
 
 import math
 import ./batch { Batch, Sight, Tile, padded_size, row_stride, tile_count, tile_size }
-import ./geometry { Placement, View, between_pixels, center_of, longest_row, within_pixel }
+import ./geometry { Placement, Shape, View, between_pixels, center_of, longest_row, within_pixel }
 import ./lanes { Lane, Lanes, blend, each_lane, lane_count, zeros }
 import ./sampling { read_between }
 
@@ -28,6 +28,14 @@ pub fn compare(
   slab: [F32],
   edit fits: [Fit],
 ) {
+  spec image_count = stack.size / batch.shape.image_size()
+
+  proved require rows.size == views.size * row_stride(views)
+  proved require (batch.offset + batch.slices) * batch.shape.slice_size() <= slab.size
+  proved require (batch.offset + batch.slices) * image_count <= fits.size
+  proved require every view in views { view.image < image_count }
+  claim never panics
+
   shape = batch.shape
   (images, stride) = (stack.size / shape.image_size(), row_stride(views))
   projections = project(batch, views, rows, slab)
@@ -44,7 +52,7 @@ pub fn compare(
       edit measured[..size],
     )
     predicted = projections.chunk(i, stride)[1..size + 1]
-    shares = List.filled_by(size, x => placement.path_share(shape, x))
+    shares = path_shares(placement, shape)
     var bins = Bins.new(shares, 0, size)
     for lane in 0..batch.slices {
       (start, end) = placement.samples_on_image(shape, batch.first + lane)
@@ -141,11 +149,24 @@ inline fn neighbor_shares(offset: F32) -> (F32, F32) {
 }
 
 fn Fit.of(measured: [F64], predicted: [F64]) -> Fit {
+  proved require measured.size == predicted.size
+
   Fit {
     product: math.dot(measured, predicted),
     measured_squares: math.dot(measured, measured),
     predicted_squares: math.dot(predicted, predicted),
   }
+}
+
+// Returns how much each sample of a row counts. A ray that leaves by the volume's side also sees
+// parts of the specimen that the volume doesn't hold, so it counts by how much of it is inside.
+fn path_shares(placement: Placement, shape: Shape) -> List<F64> {
+  claim never panics
+  claim result.size == placement.row_size
+
+  var shares = List.filled(placement.row_size, 0.0)
+  for x in 0..shares.size { shares[x] = placement.path_share(shape, x) }
+  shares
 }
 
 // The bins that hold a row's samples from `start` up to `end`, and how much each one counts. Bins
@@ -155,8 +176,6 @@ type Bins { start: Size, end: Size, weights: List<F64>, heaviest: Size }
     and weights.size == end.ceil_div(bin_size) - start / bin_size
     and heaviest < weights.size
 
-// A ray that leaves by the volume's side also sees parts of the sample that the volume doesn't
-// hold, so a pixel counts by the share of its path that's inside.
 fn Bins.new(shares: [F64], start: Size, end: Size) -> Bins {
   proved require start < end <= shares.size
   claim never panics
@@ -203,6 +222,11 @@ inline fn mean_of(samples: [Lanes], lane: Lane) -> F64 {
 
 // Returns a padded row for each view, with what the other views put along its rays.
 fn project(batch: Batch, views: [View], rows: [Lanes], slab: [F32]) -> List<Lanes> {
+  proved require rows.size == views.size * row_stride(views)
+  proved require (batch.offset + batch.slices) * batch.shape.slice_size() <= slab.size
+  claim never panics
+  claim result.size == rows.size
+
   (stride, sights) = (row_stride(views), views.map(view => batch.sight(view.placement)))
   var predicted = List.filled(rows.size, zeros), cells = List.filled(tile_size, zeros)
   for number in 0..tile_count(batch.shape) {

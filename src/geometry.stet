@@ -54,14 +54,22 @@ pub fn Shape.down(self) -> Axis { Axis { size: @image_height, stride: @image_wid
 
 // Returns this direction's part of a pixel's index. The outer half of an edge pixel has that
 // pixel's value, so it stops at the edges.
-pub inline fn Axis.index(self, pixel: Int) -> Int { pixel.clamp(0, @size - 1) * @stride }
+pub inline fn Axis.index(self, pixel: Int) -> Int {
+  claim 0 <= result <= (@size - 1) * @stride
 
-// Does the same for a position, by moving it to between the centers of the two outer pixels.
-pub inline fn Axis.held(self, position: Int) -> Int {
-  max(min(position, center_of(@size - 1) - 1), center_of(0))
+  pixel.clamp(0, @size - 1) * @stride
 }
 
-// Returns how far apart the two pixels around a held position are stored. A lone pixel is both.
+// Returns the same for the first of the two pixels around a position, and the second one's share of
+// the value there. A position beyond an outer pixel's center is moved to that center.
+pub inline fn Axis.pair_around(self, position: Int) -> (Int, F32) {
+  claim 0 <= result.0 and result.0 + @pair_step() <= (@size - 1) * @stride
+
+  (next, share) = between_pixels(max(min(position, center_of(@size - 1) - 1), center_of(0)))
+  ((next - 1) * @stride, share)
+}
+
+// Returns how far apart the two pixels of a pair are stored. A lone pixel is both.
 pub inline fn Axis.pair_step(self) -> Size {
   if @size > 1 { @stride } else { 0 }
 }
@@ -109,6 +117,7 @@ pub data View { image: Size, placement: Placement, weight: F64 }
 // Returns the size of the longest of these views' rows.
 pub fn longest_row(views: [View]) -> RowSize {
   claim every view in views { view.placement.row_size <= result }
+  claim result == 1 or any view in views { view.placement.row_size == result }
 
   var longest: RowSize = 1
   for view in views { longest = max(longest, view.placement.row_size) }
@@ -227,7 +236,11 @@ spec fn is_within(start: Int, u: Int, step: Int, pixels: Int) -> Bool {
 // The position at which a cell lands, if the view saw it and it's in `whole_row`.
 pub spec fn Placement.landing(self, shape: Shape, x: Int, y: Int, z: Int) -> Int? {
   position = @left + x * @per_x + z * @per_z
-  if @saw(shape, x, y, z) and @whole_row().has(position) { position } else { none }
+  if @saw(shape, x, y, z) and @whole_row().start <= position < @whole_row().end {
+    position
+  } else {
+    none
+  }
 }
 
 // Returns the positions that are between two samples of a padded row. That's half a pixel more at

@@ -34,8 +34,13 @@ pub inline fn blend(a: Lanes, b: Lanes, share: F32) -> Lanes {
   blended
 }
 
+// Returns a value for each lane, in a way that becomes vector instructions.
 pub inline fn each_lane<T: Plain>(value_for: pure fn(Lane) -> T) -> [T; lane_count] {
   var values = [value_for(0); lane_count]
   for k in 0..lane_count { values[k] = value_for(k) }
   values
+}
+
+pub inline fn mask_where(is_chosen: pure fn(Lane) -> Bool) -> Mask {
+  each_lane(k => if is_chosen(k) { u32(1) } else { 0 })
 }

@@ -1,7 +1,9 @@
 // Reads a row of samples from an image, along the track of each slice in a batch.
 
 import ./batch { Batch }
-import ./geometry { Axis, Coordinate, Placement, Point, Sample, Shape, between_pixels, center_of }
+import ./geometry {
+  Axis, Coordinate, Placement, Point, Position, Sample, Shape, between_pixels, center_of,
+}
 import ./lanes { Lanes, each_lane, lane_count, zeros }
 
 // The row of a view for slice y.
@@ -32,11 +34,18 @@ spec fn sample_of(
   // Beyond the image, a row keeps the value that it has at the edge.
   chord = placement.chord(shape, y)
   position = if center_of(x) < chord.start { chord.start } else { min(center_of(x), chord.end) }
-  value_at(image, shape, placement.moved(placement.point(position), y))
+  value_on_track(image, shape, placement, position, y)
 }
 
-// A blend of the four pixels around a point.
-spec fn value_at(image: [F32], shape: Shape, point: Point) -> F32 {
+// A blend of the four pixels around a position on a slice's track.
+spec fn value_on_track(
+  image: [F32],
+  shape: Shape,
+  placement: Placement,
+  position: Position,
+  slice: Coordinate,
+) -> F32 {
+  point = placement.moved(placement.point(position), slice)
   (y, share) = between_pixels(point.y)
   above = value_between(image, shape.down().index(y - 1), shape.right(), point.x)
   below = value_between(image, shape.down().index(y), shape.right(), point.x)
@@ -45,8 +54,8 @@ spec fn value_at(image: [F32], shape: Shape, point: Point) -> F32 {
 
 // A blend of the two pixels around a position, in the row or column that begins at `start`.
 spec fn value_between(image: [F32], start: Int, axis: Axis, position: Int) -> F32 {
-  (next, share) = between_pixels(axis.held(position))
-  at = start + (next - 1) * axis.stride
+  (first, share) = axis.pair_around(position)
+  at = start + first
   (before, after) = (image.get(at) else 0.0, image.get(at + axis.pair_step()) else 0.0)
   (after - before).mul_add(share, before)
 }
@@ -57,7 +66,8 @@ spec fn pixel_at(image: [F32], shape: Shape, x: Int, y: Int) -> F32 {
 
 // Reads a view's row for each slice of a batch.
 pub fn read_row(batch: Batch, image: [F32], placement: Placement, edit row: [Lanes]) {
-  proved require row.size == placement.row_size
+  proved require row.size == placement.row_size, image.size == batch.shape.image_size()
+  claim never panics
   claim every lane in 0..batch.slices {
     every x in 0..row.size {
       identical(row[x][lane], sample_of(image, batch.shape, placement, x, batch.first + lane))
@@ -73,7 +83,9 @@ pub fn read_row(batch: Batch, image: [F32], placement: Placement, edit row: [Lan
 
 // Each track lies between two rows of pixels.
 simd fn read_upright(batch: Batch, image: [F32], placement: Placement, edit row: [Lanes]) {
-  proved require row.size == placement.row_size, placement.is_upright(batch.shape)
+  proved require row.size == placement.row_size, image.size == batch.shape.image_size()
+  proved require placement.is_upright(batch.shape)
+  claim never panics
   claim every lane in 0..batch.slices {
     every x in 0..row.size {
       identical(row[x][lane], sample_of(image, batch.shape, placement, x, batch.first + lane))
@@ -96,7 +108,9 @@ simd fn read_upright(batch: Batch, image: [F32], placement: Placement, edit row:
 
 // The lanes' samples are side by side on the image, so this reads them together.
 simd fn read_rotated(batch: Batch, image: [F32], placement: Placement, edit row: [Lanes]) {
-  proved require row.size == placement.row_size, not placement.is_upright(batch.shape)
+  proved require row.size == placement.row_size, image.size == batch.shape.image_size()
+  proved require not placement.is_upright(batch.shape)
+  claim never panics
   claim every lane in 0..batch.slices {
     every x in 0..row.size {
       identical(row[x][lane], sample_of(image, batch.shape, placement, x, batch.first + lane))
@@ -106,6 +120,15 @@ simd fn read_rotated(batch: Batch, image: [F32], placement: Placement, edit row:
   shape = batch.shape
   var starts = [0; lane_count], ends = [0; lane_count], firsts = zeros, lasts = zeros
   for lane in 0..batch.slices {
+    invariant every k in 0..lane {
+      y = batch.first + k
+      chord = placement.chord(shape, y)
+      starts[k] == chord.start
+        and ends[k] == chord.end
+        and identical(firsts[k], value_on_track(image, shape, placement, chord.start, y))
+        and identical(lasts[k], value_on_track(image, shape, placement, chord.end, y))
+    }
+
     y = batch.first + lane
     chord = placement.chord(shape, y)
     (starts[lane], ends[lane]) = (chord.start, chord.end)
@@ -115,33 +138,36 @@ simd fn read_rotated(batch: Batch, image: [F32], placement: Placement, edit row:
 
   outer = batch.sight(placement).outer
   for x in 0..row.size {
+    invariant every k in 0..batch.slices {
+      every n in 0..x {
+        identical(row[n][k], sample_of(image, shape, placement, n, batch.first + k))
+      }
+    }
+
     position = center_of(x)
     var values = zeros
     if outer.has(position) {
       first = placement.moved(placement.point(position), batch.first)
       fetch_ahead(image, shape, placement, first)
       values = read_values(image, shape, placement, first)
-    }
-
-    for k in 0..lane_count {
-      values[k] = if position < starts[k] {
-        firsts[k]
-      } else if position >= ends[k] {
-        lasts[k]
-      } else {
-        values[k]
+      prove every k in 0..batch.slices {
+        identical(values[k], value_on_track(image, shape, placement, position, batch.first + k))
       }
     }
 
-    row[x] = values
+    row[x] = each_lane(k => if position < starts[k] {
+      firsts[k]
+    } else if position >= ends[k] {
+      lasts[k]
+    } else {
+      values[k]
+    })
   }
 }
 
-fn read_value(image: [F32], shape: Shape, point: Point) -> F32 {
-  claim identical(result, value_at(image, shape, point))
-
-  ((x, across), (y, down)) = (between_pixels(shape.right().held(point.x)), between_pixels(point.y))
-  (top, bottom) = (shape.down().index(y - 1) + x - 1, shape.down().index(y) + x - 1)
+inline fn read_value(image: [F32], shape: Shape, point: Point) -> F32 {
+  ((x, across), (y, down)) = (shape.right().pair_around(point.x), between_pixels(point.y))
+  (top, bottom) = (shape.down().index(y - 1) + x, shape.down().index(y) + x)
   step = shape.right().pair_step()
   above = (image[top + step] - image[top]).mul_add(across, image[top])
   below = (image[bottom + step] - image[bottom]).mul_add(across, image[bottom])
@@ -150,10 +176,6 @@ fn read_value(image: [F32], shape: Shape, point: Point) -> F32 {
 
 // Does the same for a point on the first slice's track, and the matching one on each of the next.
 inline fn read_values(image: [F32], shape: Shape, placement: Placement, first: Point) -> Lanes {
-  claim every k in 0..lane_count {
-    identical(result[k], value_at(image, shape, placement.moved(first, k)))
-  }
-
   xs = each_lane(k => placement.moved(first, k).x)
   ys = each_lane(k => placement.moved(first, k).y)
   above = read_between(
@@ -178,14 +200,15 @@ pub inline fn read_between(
   axis: Axis,
   positions: [Int; lane_count],
 ) -> Lanes {
-  claim every k in 0..lane_count {
-    identical(result[k], value_between(image, starts[k], axis, positions[k]))
+  proved require every k in 0..lane_count {
+    0 <= starts[k] < image.size - (axis.size - 1) * axis.stride
   }
 
-  places = each_lane(k => starts[k] + (between_pixels(axis.held(positions[k])).0 - 1) * axis.stride)
-  shares = each_lane(k => between_pixels(axis.held(positions[k])).1)
+  places = each_lane(k => starts[k] + axis.pair_around(positions[k]).0)
+  shares = each_lane(k => axis.pair_around(positions[k]).1)
   afters = image[axis.pair_step()..]
   befores = image[..afters.size]
+  prove every k in 0..lane_count { 0 <= places[k] < afters.size }
   each_lane(k => (afters[places[k]] - befores[places[k]]).mul_add(shares[k], befores[places[k]]))
 }
 
