@@ -31,6 +31,33 @@ pub fn slab_matches_whole(
   proof_only(identical(slab, whole[start..start + slab.size]))
 }
 
+// The values and the counts agree on what was seen: nothing beyond an image's edge reaches a cell.
+pub fn unseen_cells_are_zero(
+  plan: Plan,
+  stack: [F32],
+  edit volume: [F32],
+  edit counts: [u16],
+) -> ProofOnly<Bool> fails Problem {
+  require plan.matches_stack(stack), counts.size == volume.size
+  require volume.size == plan.shape.height * plan.shape.slice_size()
+  claim succeeds and result
+
+  plan.reconstruct(stack, 0, edit volume)
+  plan.count_coverage(0, edit counts)
+  prove every i in 0..counts.size {
+    counts[i] > 0 or identical(plan.value_at(stack, 0, i), 0.0)
+  } by {
+    if counts[i] == 0 and Coordinate.of(plan.shape.slice_of(i)) is some(y) {
+      (x, z) = (plan.shape.x_of(i), plan.shape.z_of(i))
+      placements = plan.accepted.map(view => view.placement)
+      prove every n in 0..placements.size { not placements[n].saw(plan.shape, x, y, z) }
+      back_projection.unseen_density(stack, plan.shape, plan.accepted, plan.ramp, x, y, z)
+    }
+  }
+
+  proof_only(every i in 0..counts.size { counts[i] > 0 or identical(volume[i], 0.0) })
+}
+
 // If a series is accepted, then so is what's left without its rejected views. None of those is
 // rejected, and they get the same weights and give exactly the same values and counts.
 pub fn rejected_views_contribute_nothing(

@@ -129,6 +129,7 @@ export fn Plan.new(stack: [F32], tilts: [Tilt], settings: Settings) -> Plan fail
     every i, report in result.reports { report.verdict == verdict_at(stack, settings, i) }
   }
 
+  claim if succeeds { settings.asks_for(result.shape) }
   claim if succeeds { are_placed(result.accepted, result.shape, tilts) }
   claim if succeeds { are_weighted(result.accepted, tilts) }
   claim if succeeds {
@@ -262,6 +263,13 @@ spec fn verdict_at(stack: [F32], settings: Settings, i: Int) -> Verdict {
   opaque
   size = settings.width * settings.height
   verdict_of(image_at(stack, size, i), images_in(stack, size), settings.dark_fraction)
+}
+
+// Whether these are the sizes that the caller asked for.
+spec fn Settings.asks_for(self, shape: Shape) -> Bool {
+  (shape.image_width, shape.image_height, shape.thickness) == (@width, @height, @thickness)
+    and shape.width == (if @volume_width > 0 { @volume_width } else { @width })
+    and shape.height == (if @volume_height > 0 { @volume_height } else { @height })
 }
 
 fn Settings.shape(self) -> Shape? {

@@ -86,6 +86,24 @@ pub proof fn same_density(
   }
 }
 
+// A cell stays 0 unless some view saw it.
+pub proof fn unseen_density(
+  stack: [F32],
+  shape: Shape,
+  views: [View],
+  ramp: Ramp,
+  x: Int,
+  y: Coordinate,
+  z: Int,
+) {
+  require every view in views { not view.placement.saw(shape, x, y, z) }
+  claim identical(density(stack, shape, views, ramp, x, y, z), 0.0)
+
+  if views.size > 0 {
+    unseen_density(stack, shape, views[..views.size - 1], ramp, x, y, z)
+  }
+}
+
 // Fills in a batch's slices, and leaves the rest of the slab alone.
 pub fn reconstruct(batch: Batch, stack: [F32], views: [View], ramp: Ramp, edit slab: [F32]) {
   proved require ramp.has_room_for(longest_row(views))
