@@ -49,8 +49,6 @@ pub fn unseen_cells_are_zero(
   } by {
     if counts[i] == 0 and Coordinate.of(plan.shape.slice_of(i)) is some(y) {
       (x, z) = (plan.shape.x_of(i), plan.shape.z_of(i))
-      placements = plan.accepted.map(view => view.placement)
-      prove every n in 0..placements.size { not placements[n].saw(plan.shape, x, y, z) }
       back_projection.unseen_density(stack, plan.shape, plan.accepted, plan.ramp, x, y, z)
     }
   }

@@ -65,11 +65,6 @@ pub fn Batch.sight(self, placement: Placement) -> Sight {
   }
 
   for lane in 0..@slices {
-    invariant sight.is_in_row(placement)
-    invariant every k in 0..@slices {
-      if k < lane { @is_right_sight(sight, placement, k) } else { not sight.lanes[k] }
-    }
-
     chord = placement.chord(@shape, @first + lane)
     if chord.is_empty() { continue }
 

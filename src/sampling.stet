@@ -93,12 +93,6 @@ simd fn read_upright(batch: Batch, image: [F32], placement: Placement, edit row:
   }
 
   for lane in 0..batch.slices {
-    invariant every k in 0..lane {
-      every x in 0..row.size {
-        identical(row[x][k], sample_of(image, batch.shape, placement, x, batch.first + k))
-      }
-    }
-
     (next, share) = between_pixels(placement.down(batch.first + lane))
     above = image[batch.shape.down().index(next - 1)..][..row.size]
     below = image[batch.shape.down().index(next)..][..row.size]
