@@ -258,30 +258,45 @@ pub inline fn Batch.each_seen(
     x = max(x, placement.cells_before(sight.outer.start, @shape.width, z))
   }
 
-  // The cells in the middle are clear of the image's edges, and they're most of the work.
-  var position: Int = placement.across(x, z), cell = tile.index(x, z)
-  (end, lanes) = (tile.index(tile.xs.end, z), mask_where(k => sight.lanes[k]))
-  spec left = placement.left + z * placement.per_z - tile.index(0, z) * placement.per_x
-  while cell < end and sight.outer.has(position) and position < sight.inner.start {
-    invariant position == left + cell * placement.per_x
+  var cursor = Cursor { cell: tile.index(x, z), position: placement.across(x, z) }
+  (end, step) = (tile.index(tile.xs.end, z), placement.per_x)
+  before_inner = Stretch { start: sight.outer.start, end: min(sight.outer.end, sight.inner.start) }
+  cursor.walk(
+    end,
+    step,
+    before_inner,
+    (cell, position) => visit(cell, position, @lanes_on_image(placement, position)),
+  )
 
-    visit(cell, position, @lanes_on_image(placement, position))
-    (cell, position) = (cell + 1, position + placement.per_x)
+  // The cells in the middle are most of the work, so their mask is fixed, and if possible constant.
+  inner = Stretch { start: max(sight.outer.start, sight.inner.start), end: sight.inner.end }
+  if sight.lanes == [true; lane_count] {
+    cursor.walk(end, step, inner, (cell, position) => visit(cell, position, mask_where(_ => true)))
+  } else {
+    lanes = mask_where(k => sight.lanes[k])
+    cursor.walk(end, step, inner, (cell, position) => visit(cell, position, lanes))
   }
 
-  if position >= max(sight.outer.start, sight.inner.start) {
-    while cell < end and position < sight.inner.end {
-      invariant position == left + cell * placement.per_x
+  cursor.walk(
+    end,
+    step,
+    sight.outer,
+    (cell, position) => visit(cell, position, @lanes_on_image(placement, position)),
+  )
+}
 
-      visit(cell, position, lanes)
-      (cell, position) = (cell + 1, position + placement.per_x)
-    }
-  }
+// A cell of a tile's line, and the position at which it lands.
+type Cursor { cell: Int, position: Int }
 
-  while cell < end and sight.outer.has(position) {
-    invariant position == left + cell * placement.per_x
+// Visits each cell before `end`, until one lands outside the stretch.
+inline fn Cursor.walk(edit self, end: Int, step: Size, stretch: Stretch, visit: fn(Int, Position)) {
+  if @position < stretch.start { return }
 
-    visit(cell, position, @lanes_on_image(placement, position))
-    (cell, position) = (cell + 1, position + placement.per_x)
+  while @cell < end and @position < stretch.end {
+    invariant @position == old @position + (@cell - old @cell) * step
+
+    visit(@cell, @position)
+    @cell += 1
+    @position += step
   }
 }
