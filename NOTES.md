@@ -1,7 +1,23 @@
 # Notes
 
 ## Open questions
-None.
+- **Does "at most twice as long" have to hold for very thin volumes and for strips?** It doesn't today.
+  Rotated lines cost more to read and sharpen, whatever the thickness, and each is sharpened at the
+  length of the whole image's shadow. These are times to reconstruct, count and compare 41 views, as
+  multiples of the unrotated time for the same volume. Without AVX-512 they're up to a quarter higher.
+
+  | Volume | At 85 degrees | At 45 |
+  |-|-|-|
+  | 1024 by 1024 by 300 | 1.2 | 1.2 |
+  | 256 by 128 by 80 | 1.7 | 1.4 |
+  | 1024 by 1024 by 16 | 1.9 | 1.9 |
+  | 128 by 128 by 32 | 1.9 | 2.1 |
+  | 1024 by 1024 by 1 | 2.2 | 2.3 |
+  | 256 by 2048 by 256 | 1.2 | 1.2 |
+  | 256 by 2048 by 32 | 2.1 | 3.9 |
+
+  The last two have images of 8 to 1, and the cost keeps growing with that ratio. Sampling lines more
+  coarsely would help the thin ones, but would blur every rotated volume, so it isn't done.
 
 ## Rules that must always hold
 1. However I cut the volume into slabs, I get exactly the values that I'd get all at once. This and
@@ -52,12 +68,12 @@ None.
 - A view weighs half the gap to each accepted neighbor, and views at one tilt share that. The first
   and last reach as far outward as inward, up to a half turn in all. A lone tilt weighs 180 degrees.
   So an end tilt that's nearly repeated, as -60 is by -59.99, weighs almost nothing.
-- **Where a line is sampled.** Each slice lands on a line that runs across the tilt axis. It's sampled
-  once for each pixel of its length, by a straight blend of the four nearest pixels. The samples are
-  spaced evenly about the line's nearest point to the image's center. One is on that point if the side
-  of the image that the line runs more nearly along has an odd number of pixels, and otherwise two
-  straddle it. So at a multiple of 90 degrees they're in step with the pixels. At exactly 45 or -135
-  that side is the height, and at -45 or 135 it's the width.
+- **Where a line is sampled.** Each slice lands on a line across the tilt axis, which the code calls its
+  track. Its samples are a pixel apart, and each is a straight blend of the four nearest pixels. One is
+  at the line's nearest point to the image's center if the side of the image that the line runs more
+  nearly along has an odd number of pixels, and otherwise two straddle that point. So at a multiple of
+  90 degrees they're in step with the pixels. At exactly 45 or -135 that side is the height, and at
+  -45 or 135 it's the width. A cell gets a straight blend of the two sharpened samples around it.
 - The filter is Shepp-Logan's. It runs over all of a line that's on the image, however narrow the
   volume is, and the line is taken to keep the values that it has at the image's edges. So an even
   background comes out as 0.

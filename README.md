@@ -3,7 +3,8 @@
 A library for C that reconstructs a volume from micrographs taken at uneven tilts, by weighted
 back-projection. It rejects blacked-out views, weights the rest by their spacing, sharpens each row
 and smears it back through the volume, one slab at a time, into your buffer. It also counts the
-views that saw each cell, and projects the volume forward to show which views disagree.
+views that saw each cell, and projects the volume forward to show which views disagree. It takes the
+images as the camera stored them, with the tilt axis at any angle.
 
 ## Try it
 ```sh
@@ -24,12 +25,40 @@ view    tilt  verdict   weight  disagreement
   28    23.4  accepted    3.09  0.443
 ```
 
+After its eight arguments, the job takes `--volume WIDTH HEIGHT` and `--dark-fraction F`, each at most
+once, in either order.
+
+## A tilt axis near 85 degrees
+Give each line of tilts a fourth number, the view's rotation, as in `23.4343 8.1592 -0.3868 85.4000`.
+Here the same sample is taken with the camera turned, so its images are 128 wide and 256 high.
+```sh
+out/make_sample out/stack.raw out/tilts.txt --rotated
+out/reconstruct out/stack.raw out/tilts.txt 128 256 80 8 out/volume.raw out/coverage.raw --volume 256 128
+```
+```text
+view    tilt  verdict   weight  disagreement
+   8   -36.6  accepted    4.80  0.045
+   9   -33.4  dark        0.00
+  10   -29.7  accepted    4.97  0.053
+  27    21.1  accepted    2.63  0.062
+  28    23.4  accepted    3.09  0.509
+```
+The volume's y always runs along the tilt axis, so near 85 degrees its width and height should be the
+images' swapped. Left at 0, they're the images' own. Other sizes crop or extend it about its center.
+
+A rotation is from -360 to 360 degrees. Take a cell that's (X, Y, Z) from the volume's center, in a view
+of tilt t and rotation r, and let u = X cos t + Z sin t. It lands u cos r - Y sin r + shift_x pixels right
+of the image's center, and u sin r + Y cos r + shift_y below it. NOTES.md says where a line is sampled.
+
+**Rotations that are all 180 degrees off give the mirror image, with equally good scores.** Nothing in
+the images can show that mistake, so check your aligner's convention on a sample of known handedness.
+
 ## Call it
 hosts/c/reconstruct.c is a whole batch job to start from, and out/tomo.h describes each call.
 
 | Call | What it does |
 |-|-|
-| `tomo_Plan_new` | Reads the stack once, with its tilts and shifts, to reject and weight the views |
+| `tomo_Plan_new` | Reads the stack once, with its tilts, shifts and rotations, to reject and weight the views |
 | `tomo_Plan_views` | Gives each view's verdict and weight |
 | `tomo_Plan_reconstruct` | Fills a slab of floats |
 | `tomo_Plan_count_coverage` | Fills a slab of 16-bit counts |
@@ -39,13 +68,18 @@ hosts/c/reconstruct.c is a whole batch job to start from, and out/tomo.h describ
 | `tomo_describe` | Puts a refusal into words |
 | `tomo_drop_Plan` | Frees the plan |
 
-- **Layout.** The stack is `float[view][y][x]`, and the tilt axis runs down the middle of each image.
-  The volume is `[y][z][x]`. A slab is a run of y, so slabs written in order make the whole file.
+- **Layout.** The stack is `float[view][y][x]`. The volume is `[y][z][x]`, with y along the tilt axis.
+  A slab is a run of y, so slabs written in order make the whole file. Slabs, counts and fits go by
+  the volume's size.
+- **Defaults.** A `rotation`, `volume_width` or `volume_height` that's left out of an initializer is 0,
+  which means an axis that runs down the images, and a volume as wide and as high as they are.
 - **Threads.** The library starts none. Yours can share a plan, and work on slabs in any order.
 - **Errors.** Bad input comes back as a `tomo_Problem`. Running out of memory, or passing buffers
   that overlap, aborts the process unless the call is inside `tomo_TRY`.
 - **Speed.** With 61 views, a volume of 1024 by 1024 by 300 took about 5 s on one core of a Xeon,
-  and comparing it took 8 s more. Slabs of a multiple of 16 slices are fastest.
+  and comparing it took 8 s more. Slabs of a multiple of 16 slices are fastest. Rotated, that volume
+  takes 1.2 times as long, and one that's 16 thick 1.9 times. **A thinner or smaller one can take
+  over twice as long,** as can one from long, narrow images. NOTES.md has the figures.
 
 ## A series that's half dark
 Call a view lit if it's neither blank nor corrupt. **A series is refused if at least half of its lit
@@ -83,22 +117,27 @@ In that series a view also scores highest if it's 3 times too bright, has a very
 grid bar across one side. The hot column was tried at a dark fraction of 0, since it gets the series
 refused at the usual one. **A view that's 5 times too faint is hidden.**
 
+At rotations of 45 and 85 degrees, sound views score within about 0.02 of the first two series' ranges.
+With noise, a rotation that's 10 degrees off scores about 1, and **one that's 1 degree off is hidden.**
+
 ## What's proved
-The claims are on the calls in tomo.stet. The first two below compare two runs, and are in rules.stet.
+The claims are on the calls in tomo.stet. They hold at any rotation and size of volume. The first three
+below compare two runs, and are in rules.stet.
 - **Slabs.** Any slab gets the values that the whole volume has there, to the last bit, whatever your
   buffer held. That they're the right densities, and are finite, is only tested.
 - **Rejected views contribute nothing.** If a series is accepted, so is that series without its
   rejected views, and it has exactly the same weights, values and counts.
-- **Coverage.** Each cell's count is exactly the number of accepted views whose image the cell's center
-  lands on, in any slab. Each view is placed by its own tilt and shifts, but turning those into a
-  placement is only tested.
+- **Unseen cells.** A cell whose count is 0 has the value 0.
+- **Coverage.** Each cell's count is exactly the number of accepted views whose stored image the cell's
+  center lands on, in any slab. The volume has the size that you asked for. Each view is placed by its
+  own tilt, shifts and rotation, but turning those into a placement is only tested.
 - **Verdicts.** A view is corrupt, blank, dark or accepted just as NOTES.md says, by your dark fraction.
 - **Half dark.** A series whose sizes and settings are right is refused as half dark exactly if it is,
   whatever its tilts, and the view that's named is the first of the brightest. A plan always accepts
   more views than it rejects as dark.
 - **Weights.** An accepted view weighs what NOTES.md says, going by its accepted neighbors alone. That's
   from 0 to 180 degrees, and it's both the weight that's reported and the one that's used. A rejected
-  view weighs 0.
+  view weighs 0. Rotations come into no verdict or weight.
 - **Scores.** A view's score is made from each of its fits once. The other views only come into it
   through their median strength, which adds nothing to a view that's at most twice as strong as its
   prediction. The fits, that median and what a stronger view gets are only tested.
@@ -116,15 +155,18 @@ as the one that you planned, or compare a slab that you've changed.
 ## What's only tested
 - The volume, the fits and the scores match a slow, plain version, and the volume matches the densities
   of made-up samples. It hasn't been tried on real micrographs.
+- Turning the camera by a quarter turn changes no count, and changes values and fits only by rounding,
+  apart from cells that land on an image's very edge. An even background draws no lines.
 - Slabs give the same fits as the whole volume. A rejected view has no score, and changes no other's.
 - Several threads that share a plan get what one would.
-- On small samples with little or no noise, a view with a wrong shift, a wrong tilt, the wrong
-  contents, too much exposure or a hot pixel has the highest disagreement, for the faults that were
-  tried. Smaller ones can hide (see above).
-- Every pixel that a cell lands on is compared, and a view's noise counts the same at any shift.
-- On one small series, the job's report, volume and coverage match known answers.
-- The job spoils none of its own files, refuses malformed tilts and a half dark series, and fails if
-  a result is lost.
+- On small samples with little or no noise, a view with a wrong shift, a wrong tilt or rotation, the
+  wrong contents, too much exposure or a hot pixel has the highest disagreement, for the faults that
+  were tried. Smaller ones can hide (see above).
+- In an unrotated view, every pixel that a cell lands on is compared, and its noise counts the same at
+  any shift. A rotated view's noise counts from 0.8 to 1.1 times as much.
+- On one small series, turned or not, the job's report, volume and coverage match known answers.
+- The job spoils none of its own files, refuses malformed tilts, bad options and a half dark series,
+  and fails if a result is lost.
 - Calls stay within `tomo_Plan_working_bytes`, and leak nothing.
 
 To check it all, run `stet prove --thorough`, `stet test --thorough --scripts` and `slow/noise.sh`.

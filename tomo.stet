@@ -312,7 +312,7 @@ export fn Plan.working_bytes(self) -> Int {
   rows = 2 * @accepted.size + 6
   slab_bytes = (rows * row_stride(@accepted) + tile_size) * lanes.byte_size
 
-  // Counting keeps a number for each cell of one line, and a placement for each view.
+  // Counting keeps a number for each cell of one line, and a placement and a chord for each view.
   count_bytes = 8 * (@shape.width + 1) + 128 * @accepted.size
 
   // Planning and scoring keep a few numbers for every view, even one that was rejected.

@@ -35,7 +35,7 @@ pub fn count_slab(views: [Placement], shape: Shape, first: Coordinate, edit coun
 }
 
 // Each view sees one span of a line, so this notes where the count rises and falls, and then adds
-// up those changes.
+// up those changes. `chords` has each view's chord for slice y.
 fn count_line(
   views: [Placement],
   chords: [Stretch],
