@@ -1,23 +1,14 @@
 # Notes
 
 ## Open questions
-- **Does "at most twice as long" have to hold for very thin volumes and for strips?** It doesn't today.
-  Rotated lines cost more to read and sharpen, whatever the thickness, and each is sharpened at the
-  length of the whole image's shadow. These are times to reconstruct, count and compare 41 views, as
-  multiples of the unrotated time for the same volume. Without AVX-512 they're up to a quarter higher.
-
-  | Volume | At 85 degrees | At 45 |
-  |-|-|-|
-  | 1024 by 1024 by 300 | 1.2 | 1.2 |
-  | 256 by 128 by 80 | 1.7 | 1.4 |
-  | 1024 by 1024 by 16 | 1.9 | 1.9 |
-  | 128 by 128 by 32 | 1.9 | 2.1 |
-  | 1024 by 1024 by 1 | 2.2 | 2.3 |
-  | 256 by 2048 by 256 | 1.2 | 1.2 |
-  | 256 by 2048 by 32 | 2.1 | 3.9 |
-
-  The last two have images of 8 to 1, and the cost keeps growing with that ratio. Sampling lines more
-  coarsely would help the thin ones, but would blur every rotated volume, so it isn't done.
+- **Should one sound view be enough when dark views are left beside it, unlisted?** The ticket on
+  excluding says that one is enough, and that views that are rejected anyway needn't be listed. But an
+  excluded view isn't lit, so dark views can become half of those that are, and then rule 7 refuses the
+  series. Rule 7 is kept. In README's first sample, `--exclude 0-8,10-19,21-40` leaves the dark view 9
+  and the sound view 20, and is refused as half dark. Listing view 9 too gives a volume.
+- **Should a dark view stay rejected when every sound view is excluded?** It doesn't today, since that
+  would take the excluded views' pixels, which are never used. In that sample, `--exclude 0-8,10-40`
+  accepts view 9 and makes a volume from it, just as blanking the others does.
 
 ## Rules that must always hold
 1. However I cut the volume into slabs, I get exactly the values that I'd get all at once. This and
@@ -32,10 +23,11 @@
 6. The library stays within my memory. A call that it refuses leaves my buffers as they were, and
    its own working memory doesn't grow with the slab.
 7. I never get a volume from a series in which half or more of the lit views are dark beside the
-   brightest.
+   brightest. Excluded views aren't lit, so this goes by the views that are left.
 8. How the camera was mounted doesn't matter. If I turn every image by a quarter turn, with rotations
    and shifts to match, I get the same counts and, to rounding, the same values and scores. Only cells
    that land on an image's very edge may differ.
+9. An excluded view is never used, and the report says that I excluded it.
 
 ## Other rules
 - The volume has its own width and height, where 0 means the images'. A cell is one pixel across, so
@@ -55,9 +47,11 @@
 - Each size is at least 1, apart from the volume's two, and the dark fraction is from 0 to 1.
 - Sines, cosines and shifts are rounded to 2^-32. The values and the counts use the same rounded
   positions. An image includes its left and top edges, and not its right and bottom ones.
-- A view is corrupt if it holds NaN or a pixel beyond 1e20 either way, and otherwise blank if it's one
-  flat value. Any other view is lit, and its brightness is the mean size of its pixels. It's dark if
-  that's under the caller's dark fraction of the second brightest lit view's. Corrupt, blank and dark
+- A caller may exclude any number of views. An excluded view is rejected with the verdict `excluded`,
+  whatever its pixels hold, and isn't lit. It still has its image, its tilt and its number.
+- Any other view is corrupt if it holds NaN or a pixel beyond 1e20 either way, and otherwise blank if it's
+  one flat value. The rest are lit, and a lit view's brightness is the mean size of its pixels. It's dark
+  if that's under the caller's dark fraction of the second brightest lit view's. Corrupt, blank and dark
   views are rejected, and a series with no lit view is refused.
 - Rule 7 counts the lit views that are under the dark fraction of the brightest's brightness, with
   that product rounded to a double. A view exactly at that level isn't under it.
@@ -74,6 +68,8 @@
   nearly along has an odd number of pixels, and otherwise two straddle that point. So at a multiple of
   90 degrees they're in step with the pixels. At exactly 45 or -135 that side is the height, and at
   -45 or 135 it's the width. A cell gets a straight blend of the two sharpened samples around it.
+- Very thin or small volumes, and strips, may take over twice as long when rotated. That's a limit, with
+  figures in README.md: sampling lines more coarsely would blur every rotated volume.
 - The filter is Shepp-Logan's. It runs over all of a line that's on the image, however narrow the
   volume is, and the line is taken to keep the values that it has at the image's edges. So an even
   background comes out as 0.
@@ -90,8 +86,12 @@
   faint too.
 - The job's megabytes cover its buffers and the library's calls, but not the plan or the mapped stack.
 - The job takes each view's tilt, shifts and any rotation from one line, and skips blank lines. If the
-  first has three numbers, or four, so must the rest, and the first line that doesn't is named.
-- After its eight arguments, the job takes `--volume WIDTH HEIGHT` and `--dark-fraction F`, each at
-  most once, in either order. A bad option exits 1, and leaves the outputs alone.
+  first has three numbers, or four, so must the rest, and the first line that doesn't is named. That
+  goes for an excluded view's line too, though its numbers may be `nan`.
+- After its eight arguments, the job takes `--volume WIDTH HEIGHT`, `--dark-fraction F` and
+  `--exclude LIST`, each at most once, in any order. A bad option exits 1, and leaves the outputs alone.
+- LIST has view numbers, or ranges that include both ends, with commas between. Numbers are decimal
+  digits alone, in any order, and may repeat. Anything else is a bad option, as is a backward range or
+  a number past the last view.
 - The job replaces its outputs only once both are open, and neither is another of its four files. If
   it stops after that, they're left incomplete, so go by its exit code.

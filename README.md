@@ -78,8 +78,25 @@ hosts/c/reconstruct.c is a whole batch job to start from, and out/tomo.h describ
   that overlap, aborts the process unless the call is inside `tomo_TRY`.
 - **Speed.** With 61 views, a volume of 1024 by 1024 by 300 took about 5 s on one core of a Xeon,
   and comparing it took 8 s more. Slabs of a multiple of 16 slices are fastest. Rotated, that volume
-  takes 1.2 times as long, and one that's 16 thick 1.9 times. **A thinner or smaller one can take
-  over twice as long,** as can one from long, narrow images. NOTES.md has the figures.
+  takes 1.2 times as long, and one that's 16 thick 1.9 times.
+
+## A limit on rotated speed
+**Very thin or small volumes, and strips, may take over twice as long when rotated.** Rotated lines cost
+more to read and sharpen, whatever the thickness, and each is sharpened at the length of the whole
+image's shadow. These are times to reconstruct, count and compare 41 views, as multiples of the
+unrotated time for the same volume. Without AVX-512 they're up to a quarter higher.
+
+| Volume | At 85 degrees | At 45 |
+|-|-|-|
+| 1024 by 1024 by 300 | 1.2 | 1.2 |
+| 256 by 128 by 80 | 1.7 | 1.4 |
+| 1024 by 1024 by 16 | 1.9 | 1.9 |
+| 128 by 128 by 32 | 1.9 | 2.1 |
+| 1024 by 1024 by 1 | 2.2 | 2.3 |
+| 256 by 2048 by 256 | 1.2 | 1.2 |
+| 256 by 2048 by 32 | 2.1 | 3.9 |
+
+The last two have images of 8 to 1, and the cost keeps growing with that ratio.
 
 ## A series that's half dark
 Call a view lit if it's neither blank nor corrupt. **A series is refused if at least half of its lit
