@@ -70,10 +70,11 @@ pub fn rejected_views_contribute_nothing(
   size = plan.shape.image_size()
   kept_stack = some_images(stack, size, kept)
   kept_tilts = kept.map(i => tilts[i])
-  prove kept == range_list(0, tilts.size).filter(i => verdict_at(stack, settings, i) == :accepted)
-  proof kept_views_are_accepted(stack, kept_stack, kept, settings, tilts.size)
+  prove kept
+    == range_list(0, tilts.size).filter(i => verdict_at(stack, tilts, settings, i) == :accepted)
+  proof kept_views_are_accepted(stack, tilts, kept_stack, kept_tilts, kept, settings)
   prove kept.size > 0
-  prove verdict_at(kept_stack, settings, 0) == :accepted
+  prove verdict_at(kept_stack, kept_tilts, settings, 0) == :accepted
   prove is_usable(kept_stack, kept_tilts, settings)
   other = Plan.new(kept_stack, kept_tilts, settings)
   prove other.reports.size == kept.size

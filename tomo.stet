@@ -43,7 +43,7 @@ pub data Settings {
   volume_height: Int = 0,
 }
 
-// How one image was taken.
+// How one image was taken, and whether to leave it out.
 pub data Tilt {
   // From -90 to 90. A positive tilt moves cells of a greater z toward a greater x.
   degrees: F64,
@@ -53,6 +53,9 @@ pub data Tilt {
   // From -360 to 360: how many degrees clockwise the sample is turned about its center, before it's
   // shifted. At 0 the tilt axis runs down the image, and at 90 the volume's x does.
   rotation: F64 = 0.0,
+  // An excluded view is rejected, and its pixels and the numbers above are ignored. It still has
+  // its place in the stack.
+  is_excluded: Bool = false,
 }
 
 // What became of one view.
@@ -74,8 +77,8 @@ pub type Problem =
   | partial_slice
   | outside_volume
   | wrong_fit_count
-  // At least half of the views that aren't blank or corrupt are under the dark fraction of the
-  // brightest. This names that view, or the first of them if several tie.
+  // At least half of the views that aren't excluded, blank or corrupt are under the dark fraction
+  // of the brightest. This names that view, or the first of them if several tie.
   | half_dark(Size)
   | bad_rotation(Size)
 
@@ -113,9 +116,9 @@ pub type Plan { shape: Shape, reports: List<ViewReport>, accepted: List<View>, r
   claim every report in @reports { report.verdict == :accepted or report.weight == 0.0 }
   claim every view in @accepted { 0.0 <= view.weight <= 180.0 }
 
-// Looks through the stack, rejects its blacked-out views and weights the rest.
+// Looks through the stack, rejects its excluded and blacked-out views and weights the rest.
 export fn Plan.new(stack: [F32], tilts: [Tilt], settings: Settings) -> Plan fails Problem {
-  spec all_images = images_in(stack, settings.width * settings.height)
+  spec all_images = judged_images(stack, tilts, settings)
 
   claim succeeds == is_usable(stack, tilts, settings)
   claim (fails :half_dark(_))
@@ -126,7 +129,16 @@ export fn Plan.new(stack: [F32], tilts: [Tilt], settings: Settings) -> Plan fail
   }
 
   claim if succeeds {
-    every i, report in result.reports { report.verdict == verdict_at(stack, settings, i) }
+    every i, report in result.reports { report.verdict == verdict_at(stack, tilts, settings, i) }
+  }
+
+  // The report says which views the caller excluded, and none of those is used.
+  claim if succeeds {
+    every i, report in result.reports { (report.verdict == :excluded) == tilts[i].is_excluded }
+  }
+
+  claim if succeeds {
+    every view in result.accepted { not tilts[view.image].is_excluded }
   }
 
   claim if succeeds { settings.asks_for(result.shape) }
@@ -141,17 +153,23 @@ export fn Plan.new(stack: [F32], tilts: [Tilt], settings: Settings) -> Plan fail
   if tilts.size > max_views { fail :too_many_views }
   if stack.size != tilts.size * shape.image_size() { fail :wrong_stack_size }
 
-  verdicts = screening.judge(stack, shape.image_size(), settings.dark_fraction) catch series {
+  excluded = tilts.map(tilt => tilt.is_excluded)
+  verdicts = screening.judge(
+    stack,
+    shape.image_size(),
+    excluded,
+    settings.dark_fraction,
+  ) catch series {
     fail :half_dark(series.brightest)
   }
 
-  prove every i in 0..tilts.size { verdicts[i] == verdict_at(stack, settings, i) }
+  prove every i in 0..tilts.size { verdicts[i] == verdict_at(stack, tilts, settings, i) }
   every_image = List.filled_by(tilts.size, i => i)
   prove every_image == range_list(0, tilts.size)
   images = every_image.filter(i => verdicts[i] == :accepted)
   if images.is_empty() { fail :no_usable_views }
 
-  prove verdict_at(stack, settings, images[0]) == :accepted
+  prove verdict_at(stack, tilts, settings, images[0]) == :accepted
 
   // An aligner has nothing to go on in a black image, so a rejected view's tilt may be nonsense.
   accepted = views_of(images, shape, tilts)
@@ -244,10 +262,10 @@ spec fn is_well_formed(stack: [F32], tilts: [Tilt], settings: Settings) -> Bool 
 // Whether a series has to be accepted.
 spec fn is_usable(stack: [F32], tilts: [Tilt], settings: Settings) -> Bool {
   is_well_formed(stack, tilts, settings)
-    and not is_half_dark(images_in(stack, settings.width * settings.height), settings.dark_fraction)
-    and (any i in 0..tilts.size { verdict_at(stack, settings, i) == :accepted })
+    and not is_half_dark(judged_images(stack, tilts, settings), settings.dark_fraction)
+    and (any i in 0..tilts.size { verdict_at(stack, tilts, settings, i) == :accepted })
     and every i, tilt in tilts {
-      verdict_at(stack, settings, i) != :accepted or tilt.is_in_range()
+      verdict_at(stack, tilts, settings, i) != :accepted or tilt.is_in_range()
     }
 }
 
@@ -259,10 +277,14 @@ spec fn Tilt.is_in_range(self) -> Bool {
 }
 
 // The right verdict for view i.
-spec fn verdict_at(stack: [F32], settings: Settings, i: Int) -> Verdict {
+spec fn verdict_at(stack: [F32], tilts: [Tilt], settings: Settings, i: Int) -> Verdict {
   opaque
-  size = settings.width * settings.height
-  verdict_of(image_at(stack, size, i), images_in(stack, size), settings.dark_fraction)
+  images = judged_images(stack, tilts, settings)
+  verdict_of(images.get(i) else [], images, settings.dark_fraction)
+}
+
+spec fn judged_images(stack: [F32], tilts: [Tilt], settings: Settings) -> [List<F32>] {
+  images_in(stack, settings.width * settings.height, tilts.map(tilt => tilt.is_excluded))
 }
 
 // Whether these are the sizes that the caller asked for.

@@ -32,8 +32,10 @@ fn images_of(brightnesses: [F32]) -> List<F32> {
   brightnesses.flat_map(mean => [mean * 0.5, mean * 1.5])
 }
 
-fn verdicts_for(brightnesses: [F32]) -> List<Verdict> {
-  plan = Plan.new(images_of(brightnesses), unshifted(brightnesses.map(_ => 0.0)), two_pixels)
+fn verdicts_for(brightnesses: [F32], excluded: [Int] = []) -> List<Verdict> {
+  var tilts = unshifted(brightnesses.map(_ => 0.0))
+  for view in excluded { tilts[view].is_excluded = true }
+  plan = Plan.new(images_of(brightnesses), tilts, two_pixels)
   plan.views().map(view => view.verdict)
 }
 
@@ -57,6 +59,36 @@ test "blank and corrupt views count neither toward a refusal nor against one" {
   stack = [F32(1e9), 1e9, F32.nan(), 1e9] + images_of([80.0, 1.0, 1.0])
   expect Plan.new(stack, unshifted([0.0; 5]), two_pixels) fails :half_dark(2)
   expect verdicts_for([0.0, 0.0, 0.0]) fails :no_usable_views
+}
+
+test "an excluded view gets that verdict, whatever its pixels hold" {
+  brightness = each(F32(80), 1.0, 1e6, 0.0, F32.nan())
+  expect verdicts_for([80.0, brightness, 80.0, 1.0], excluded: [1])
+    == [:accepted, :excluded, :accepted, :dark]
+}
+
+test "excluded views neither make others dark nor count toward a refusal" {
+  brightness = each(F32(1e6), 1.0)
+  expect verdicts_for([brightness, brightness, 80.0], excluded: [0, 1])
+    == [:excluded, :excluded, :accepted]
+}
+
+test "a series is refused if the views that aren't excluded are half dark" {
+  expect verdicts_for([90.0, 80.0, 1.0], excluded: [0]) fails :half_dark(1)
+  expect verdicts_for([90.0, 80.0, 1.0], excluded: [0, 2]) == [:excluded, :accepted, :excluded]
+}
+
+test "one lit view has to be left, however dim" {
+  series = [F32(80), 1.0, 0.0, F32.nan()]
+  expect verdicts_for(series, excluded: [0]) == [:excluded, :accepted, :blank, :corrupt]
+  expect verdicts_for(series, excluded: [0, 1]) fails :no_usable_views
+  expect verdicts_for(series, excluded: [0, 1, 2, 3]) fails :no_usable_views
+}
+
+test "an excluded view still needs its image" {
+  var tilts = unshifted([0.0, 3.0])
+  tilts[1].is_excluded = true
+  expect Plan.new(lit, tilts, tiny) fails :wrong_stack_size
 }
 
 test "a half dark series is refused after its sizes and settings, and before its tilts" {

@@ -30,32 +30,37 @@ fn some_images(stack: [F32], size: Size, kept: [Size]) -> List<F32> {
 // Leaving out the rejected views leaves fewer to outshine the others, and fewer that are dim.
 proof fn kept_views_are_accepted(
   stack: [F32],
+  tilts: [Tilt],
   kept_stack: [F32],
+  kept_tilts: [Tilt],
   kept: [Size],
   settings: Settings,
-  views: Int,
 ) {
+  spec views = tilts.size
   spec size = settings.width * settings.height
 
   require size > 0, stack.size == views * size, kept_stack.size == kept.size * size
-  require kept == range_list(0, views).filter(i => verdict_at(stack, settings, i) == :accepted)
+  require kept
+    == range_list(0, views).filter(i => verdict_at(stack, tilts, settings, i) == :accepted)
+  require kept_tilts.size == kept.size, every tilt in kept_tilts { not tilt.is_excluded }
   require every i, image in kept {
     identical(image_at(kept_stack, size, i), image_at(stack, size, image))
   }
 
-  claim every i in 0..kept.size { verdict_at(kept_stack, settings, i) == :accepted }
-  claim if is_half_dark(images_in(kept_stack, size), settings.dark_fraction) {
-    is_half_dark(images_in(stack, size), settings.dark_fraction)
+  claim every i in 0..kept.size { verdict_at(kept_stack, kept_tilts, settings, i) == :accepted }
+  claim if is_half_dark(judged_images(kept_stack, kept_tilts, settings), settings.dark_fraction) {
+    is_half_dark(judged_images(stack, tilts, settings), settings.dark_fraction)
   }
 
-  (images, kept_images) = (images_in(stack, size), images_in(kept_stack, size))
-  prove identical(images, range_list(0, views).map(i => image_at(stack, size, i)))
-  prove identical(kept_images, kept.map(i => image_at(stack, size, i)))
+  (images, kept_images) =
+    (judged_images(stack, tilts, settings), judged_images(kept_stack, kept_tilts, settings))
+  prove every i in kept { 0 <= i < views and not tilts[i].is_excluded }
+  prove identical(kept_images, kept.map(i => images[i]))
   prove every n in 0..=views {
     identical(
       range_list(0, n)
-        .filter(i => verdict_at(stack, settings, i) == :accepted)
-        .map(i => image_at(stack, size, i)),
+        .filter(i => verdict_at(stack, tilts, settings, i) == :accepted)
+        .map(i => images[i]),
       images[..n].filter(image => verdict_of(image, images, settings.dark_fraction) == :accepted),
     )
   }

@@ -10,6 +10,8 @@ pub type Verdict =
   | blank
   // A pixel is NaN, infinite, or too large to be a measurement.
   | corrupt
+  // The caller left it out, whatever its pixels hold.
+  | excluded
 
 // A series is refused if half of its lit views are dark beside the brightest, since brightness
 // can't tell which of them are the sound ones.
@@ -20,11 +22,12 @@ const max_pixel: F32 = 1e20
 
 // What an image shows by itself. Brightness is the mean size of its pixels, which also suits a
 // stack whose images were shifted to a mean of zero.
-type Exposure = lit(F64) | blank | corrupt
+type Exposure = lit(F64) | blank | corrupt | excluded
 
 // The rule for one of a series' images. To be under a fraction of the second brightest is to be
 // under that fraction of at least two.
 pub spec fn verdict_of(image: [F32], images: [List<F32>], dark_fraction: F64) -> Verdict {
+  if image.is_empty() { return :excluded }
   if is_corrupt(image) { return :corrupt }
   if is_flat(image) { return :blank }
   if images.count(other => outshines(other, image, dark_fraction)) >= 2 { :dark } else { :accepted }
@@ -50,9 +53,10 @@ pub spec fn is_brightest(view: Int, images: [List<F32>]) -> Bool {
   }
 }
 
-pub spec fn images_in(stack: [F32], image_size: Int) -> [List<F32>] {
-  if image_size <= 0 { return [] }
-  range_list(0, stack.size / image_size).map(i => image_at(stack, image_size, i))
+// The images that the rules go by. An excluded view has no pixels here, so it isn't lit.
+pub spec fn images_in(stack: [F32], image_size: Int, excluded: [Bool]) -> [List<F32>] {
+  range_list(0, excluded.size)
+    .map(i => if excluded[i] { [] } else { image_at(stack, image_size, i) })
 }
 
 spec fn is_corrupt(image: [F32]) -> Bool {
@@ -100,16 +104,17 @@ pub proof fn accepted_images_are_no_darker(images: [List<F32>], dark_fraction: F
   prove kept.count(image => is_lit(image)) == kept.size
 }
 
-// Returns a verdict for each image in the stack.
-pub fn judge(stack: [F32], image_size: Int, dark_fraction: F64) -> List<Verdict> fails HalfDark {
-  require image_size > 0, stack.size % image_size == 0
+// Returns a verdict for each image in the stack, without reading those that are excluded.
+pub fn judge(stack: [F32], image_size: Int, excluded: [Bool], dark_fraction: F64) -> List<Verdict>
+    fails HalfDark {
+  require image_size > 0, stack.size == excluded.size * image_size
   proved require 0.0 <= dark_fraction <= 1.0
 
-  spec images = images_in(stack, image_size)
+  spec images = images_in(stack, image_size, excluded)
 
   claim fails == is_half_dark(images, dark_fraction)
   claim if fails HalfDark { brightest } { is_brightest(brightest, images) }
-  claim if succeeds { result.size == stack.size / image_size }
+  claim if succeeds { result.size == excluded.size }
   claim if succeeds {
     result.count(verdict => verdict == :dark) < result.count(verdict => verdict == :accepted)
       or not result.has(:accepted)
@@ -119,7 +124,10 @@ pub fn judge(stack: [F32], image_size: Int, dark_fraction: F64) -> List<Verdict>
     every i, image in images { result[i] == verdict_of(image, images, dark_fraction) }
   }
 
-  exposures = List.filled_by(stack.size / image_size, i => measure(stack.chunk(i, image_size)))
+  exposures = List.filled_by(excluded.size, i => {
+    if excluded[i] { Exposure.excluded } else { measure(stack.chunk(i, image_size)) }
+  })
+
   prove every i, image in images { describes(exposures[i], image) }
   prove every image in images {
     exposures.count(other => is_dark_beside(brightness_of(image), other, dark_fraction))
@@ -135,6 +143,7 @@ pub fn judge(stack: [F32], image_size: Int, dark_fraction: F64) -> List<Verdict>
     :lit(brightness) => if brightness < threshold { Verdict.dark } else { :accepted }
     :blank => :blank
     :corrupt => :corrupt
+    :excluded => :excluded
   })
 
   spec dark = verdicts.count(verdict => verdict == :dark)
@@ -221,8 +230,9 @@ spec fn is_in_range(exposure: Exposure) -> Bool {
 
 spec fn describes(exposure: Exposure, image: [F32]) -> Bool {
   match exposure {
+    :excluded => image.is_empty()
     :corrupt => is_corrupt(image)
-    :blank => not is_corrupt(image) and is_flat(image)
+    :blank => not image.is_empty() and not is_corrupt(image) and is_flat(image)
     :lit(brightness) =>
       not is_corrupt(image) and not is_flat(image) and identical(brightness, brightness_of(image))
   }

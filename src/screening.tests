@@ -1,6 +1,7 @@
 // Judges a series whose images have two pixels each, and these brightnesses.
 fn verdicts_for(brightnesses: [F32], dark_fraction: F64 = 0.125) -> List<Verdict> {
-  judge(brightnesses.flat_map(mean => [mean * 0.5, mean * 1.5]), 2, dark_fraction)
+  stack = brightnesses.flat_map(mean => [mean * 0.5, mean * 1.5])
+  judge(stack, 2, brightnesses.map(_ => false), dark_fraction)
 }
 
 test "a view is dark only below the fraction" {
@@ -23,17 +24,20 @@ test "a fraction of zero keeps dark views" {
 }
 
 test "images with a mean of zero are judged by their contrast" {
-  expect judge([-5.0, 5.0, 4.0, -4.0, 0.1, -0.1], 2, 0.1) == [:accepted, :accepted, :dark]
+  expect judge([-5.0, 5.0, 4.0, -4.0, 0.1, -0.1], 2, [false; 3], 0.1)
+    == [:accepted, :accepted, :dark]
 }
 
 test "a flat image is blank at any brightness, and isn't a reference" {
   level = each(F32(0), -3.0, 1e9)
-  expect judge([level, level, level, level, 1.0, 2.0], 2, 0.1) == [:blank, :blank, :accepted]
+  expect judge([level, level, level, level, 1.0, 2.0], 2, [false; 3], 0.1)
+    == [:blank, :blank, :accepted]
 }
 
 test "one bad pixel makes an image corrupt" {
   bad = each(F32.nan(), F32.infinity(), -F32.infinity(), F32.max_value())
-  expect judge([1.0, bad, bad, bad, 1.0, 2.0], 2, 0.1) == [:corrupt, :corrupt, :accepted]
+  expect judge([1.0, bad, bad, bad, 1.0, 2.0], 2, [false; 3], 0.1)
+    == [:corrupt, :corrupt, :accepted]
 }
 
 // Blanks just enough of the dimmer views that the series isn't refused.

@@ -36,6 +36,40 @@ test "a large volume reaches beyond the usual one on every side" {
   expect are_near(series.volume()[10..15], [0.1243, -0.1618, 0.5255, 0.3728, 0.5566])
 }
 
+test "without its middle view, the small series has the same results whatever that view holds" {
+  var series = small_series(0, 0)
+  nan = F64.nan()
+  if each(false, true) { series.stack[6..12].fill(0.0) }
+  if each(false, true) { series.stack[7] = F32.nan() }
+  if each(false, true) {
+    series.tilts[1] = Tilt { degrees: nan, shift_x: nan, shift_y: nan, rotation: nan }
+  }
+
+  series.tilts[1].is_excluded = true
+
+  expect series.plan().views().map(view => view.verdict) == [:accepted, :excluded, :accepted]
+  expect series.plan().views().map(view => view.weight) == [75.5, 0.0, 75.5]
+  expect series.coverage() == [1, 2, 1, 2, 2, 1, 1, 2, 1, 2, 2, 1]
+  expect are_near(series.volume()[..6], [0.4808, -0.5341, 0.9241, 0.4690, 0.9952, 0.9338])
+  expect are_near(series.volume()[6..], [-0.4232, -0.2670, -0.4911, -0.7566, -0.6937, -0.2528])
+}
+
+test "one view that isn't excluded is enough for a volume" {
+  var series = small_series(0, 0)
+  for view in [0, 2] { series.tilts[view].is_excluded = true }
+  expect series.plan().views().map(view => view.weight) == [0.0, 180.0, 0.0]
+  expect series.coverage() == [1, 1, 1, 1, 1, 1, 0, 0, 0, 0, 0, 0]
+  expect are_near(series.volume()[..6], [-1.6977, 3.8197, -0.8488, -1.6977, 3.8197, -0.8488])
+  expect series.volume()[6..] == [0.0; 6]
+}
+
+test "a problem names its view by a number that counts the excluded ones" {
+  var series = small_series(0, 0)
+  series.tilts[0].is_excluded = true
+  series.tilts[2].degrees = 91.0
+  expect series.plan() fails :bad_tilt(2)
+}
+
 fn turned_series() -> Series {
   Series {
     settings: Settings { ..sized(2, 3, 2), volume_width: 3, volume_height: 2 },

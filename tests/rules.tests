@@ -8,8 +8,8 @@ import /tomo { Tilt }
 import ./plain
 import ./samples { Series, sized }
 
-// Whether an image is usable, or else how it's spoiled.
-type Quality = good | dark | blank | corrupt
+// Whether an image is usable, or else why it isn't.
+type Quality = good | dark | blank | corrupt | excluded
 
 // Few angles, so that views often share one.
 type Shot { quality: Quality, tens_of_degrees: Int where -9 <= it <= 9 }
@@ -60,11 +60,12 @@ fn noise(width: Int, height: Int, thickness: Int, shots: [Shot], seed: u32) -> S
   var rng = random.new(seed), tilts = List<Tilt>(), stack = List<F32>()
   for shot in shots {
     (shift_x, shift_y) = (6.0 * rng.float() - 3.0, 6.0 * rng.float() - 3.0)
-    tilts.push(Tilt { degrees: F64(10 * shot.tens_of_degrees), shift_x, shift_y })
+    is_excluded = shot.quality == :excluded
+    tilts.push(Tilt { degrees: F64(10 * shot.tens_of_degrees), shift_x, shift_y, is_excluded })
     for i in 0..width * height {
       pixel = F32(1.0 + rng.float())
       stack.push(match shot.quality {
-        :good => pixel
+        :good | :excluded => pixel
         :dark => pixel / 100.0
         :blank => 7.0
         :corrupt => if i == 1 { F32.nan() } else { pixel }

@@ -58,7 +58,7 @@ pub fn Series.turned(self) -> Series {
       volume_height: @slices(),
     },
     tilts: @tilts.map(tilt => Tilt {
-      degrees: tilt.degrees,
+      ..tilt,
       shift_x: -tilt.shift_y,
       shift_y: tilt.shift_x,
       rotation: if tilt.rotation > 270.0 { tilt.rotation - 270.0 } else { tilt.rotation + 90.0 },
