@@ -189,6 +189,15 @@ for fraction in 1.5 -0.1 nan; do
   refuses_options "dark fraction has to be from 0 to 1" --dark-fraction $fraction
 done
 refuses_options "enough memory" --volume 1048576 1048576
+for list in 41 39-41 18446744073709551619 3-18446744073709551619 4294967299; do
+  refuses_options "past the last view" --exclude $list
+done
+for list in 5-3 -1 +3 3- 1-2-3 3, 3,,4 "3, 4" 2.5 "" ,3 " 3" "3 " 3-+4 0x3 1e1; do
+  refuses_options usage --exclude "$list"
+done
+refuses_options usage --exclude
+refuses_options usage --exclude 3 4
+refuses_options usage --exclude 3 --exclude 4
 
 echo "It refuses a series that's half dark, and leaves earlier outputs alone."
 od -An -v -f -w4 stack >pixels
@@ -211,6 +220,78 @@ done
 echo "With a dark fraction of 0, it accepts every view of such a series."
 ./reconstruct dark_stack tilts 256 128 80 100 /dev/null /dev/null --dark-fraction 0 >unscreened_report 2>log
 [ "$(grep -c accepted unscreened_report)" -eq 41 ]
+
+echo "It leaves out an excluded view, whatever its image and its line hold."
+echo 1 5 2 7 3 4  0 0 0 0 0 0  4 9 1 2 2 7 | ./pack_floats >blank_stack
+echo 1 5 2 7 3 4  6 nan 9 1 8 3  4 9 1 2 2 7 | ./pack_floats >nan_stack
+sed '2s/.*/nan nan nan/' tiny_tilts >nan_tilts
+for files in "tiny_stack tiny_tilts" "blank_stack tiny_tilts" "nan_stack tiny_tilts" "tiny_stack nan_tilts"; do
+  ./reconstruct $files 3 2 2 1 rest_volume rest_coverage --exclude 1 >rest_report 2>log
+  [ "$(awk 'NR > 1 { print $1, $3, $4 }' rest_report | xargs)" = "0 accepted 75.50 1 excluded 0.00 2 accepted 75.50" ]
+  has_results rest "1 2 1 2 2 1 1 2 1 2 2 1" \
+    "0.4808 -0.5341 0.9241  0.4690 0.9952 0.9338  -0.4232 -0.2670 -0.4911  -0.7566 -0.6937 -0.2528"
+done
+
+echo "It needs just one view that isn't excluded."
+./reconstruct tiny_stack tiny_tilts 3 2 2 1 rest_volume rest_coverage --exclude 2,0 >rest_report 2>log
+grep -qx "   1     0.0  accepted  180.00" rest_report
+has_results rest "1 1 1 1 1 1 0 0 0 0 0 0" "-1.6977 3.8197 -0.8488  -1.6977 3.8197 -0.8488  0 0 0  0 0 0"
+
+echo "It refuses what's wrong with the views that are left, and leaves earlier outputs alone."
+refuses_rest() {
+  status=0
+  ./reconstruct tiny_stack "$2" 3 2 2 1 volume coverage --exclude "$3" 2>log || status=$?
+  [ "$(cksum stack tilts volume coverage)" = "$kept" ]
+  [ "$status" -eq 1 ]
+  grep -q "$1" log
+}
+
+refuses_rest "no view is fit to use" tiny_tilts 0-2
+sed '3s/^45/91/' tiny_tilts >bad_tilts
+refuses_rest "the tilt of view 2" bad_tilts 0
+refuses_options "view 20 is overexposed, or much of the series is dark" --exclude 0-8,10-19,21-40
+
+echo "Without the misaligned view, the sample's views all agree."
+./reconstruct stack tilts 256 128 80 8 rest_volume rest_coverage --exclude 28 >rest_report 2>log
+[ "$(od -An -v -t u2 -w2 rest_coverage | awk '$1 > most { most = $1 } END { print most }')" -eq 39 ]
+[ "$(grep -c 'accepted .* 0\.0[0-9][0-9]$' rest_report)" -eq 39 ]
+grep -E '^ +(9|27|28|29) ' rest_report >lines
+diff - lines <<END
+   9   -33.4  dark        0.00
+  27    21.1  accepted    4.55  0.050
+  28    23.4  excluded    0.00
+  29    27.3  accepted    4.94  0.056
+END
+
+echo "Excluding a view that's rejected anyway changes only its verdict."
+./reconstruct stack tilts 256 128 80 8 same_volume same_coverage --exclude 9,28 >same_report 2>log
+sed 's/dark    /excluded/' rest_report | cmp - same_report
+for result in volume coverage; do cmp rest_$result same_$result; done
+
+echo "It takes a list in any order, and with repeats."
+weight_of() { awk -v view="$1" '$1 == view { print $4 }' rest_report; }
+./reconstruct stack tilts 256 128 80 8 rest_volume rest_coverage --exclude 0-2,28,40 >rest_report 2>log
+[ "$(awk '$3 == "excluded" { print $1 }' rest_report | xargs)" = "0 1 2 28 40" ]
+[ "$(grep -c accepted rest_report) $(weight_of 3) $(weight_of 39)" = "35 3.52 4.43" ]
+for list in 40,1-2,028,0-1,28-28 0-2,000000000000000000000028,40; do
+  ./reconstruct stack tilts 256 128 80 8 same_volume same_coverage --exclude $list >same_report 2>log
+  for result in volume coverage report; do cmp rest_$result same_$result; done
+done
+
+echo "It accepts a series whose overexposed views are excluded."
+scale_views "view == 20 ? 100 : view == 21 ? 50 : 1" >overexposed_stack
+./reconstruct overexposed_stack tilts 256 128 80 8 /dev/null /dev/null --exclude 20-21 >rest_report 2>log
+[ "$(awk 'NR > 1 && $3 != "accepted" { print $1, $3 }' rest_report | xargs)" = "9 dark 20 excluded 21 excluded" ]
+[ "$(grep -c accepted rest_report) $(weight_of 19) $(weight_of 22)" = "38 5.54 5.37" ]
+
+echo "Excluding a rotated view gives the files that blanking it does, with the options in any order."
+cp rotated_stack blank_stack
+dd if=/dev/zero of=blank_stack bs=$((128 * 256 * 4)) seek=28 count=1 conv=notrunc 2>log
+./reconstruct blank_stack rotated_tilts 128 256 80 8 rest_volume rest_coverage --volume 256 128 >/dev/null 2>log
+for options in "--exclude 28 --volume 256 128" "--volume 256 128 --exclude 28 --dark-fraction 0.1"; do
+  ./reconstruct rotated_stack rotated_tilts 128 256 80 8 same_volume same_coverage $options >/dev/null 2>log
+  for result in volume coverage; do cmp rest_$result same_$result; done
+done
 
 echo "It can throw its outputs away, or replace longer ones."
 ./reconstruct stack tilts 256 128 80 100 /dev/null /dev/null 2>log | cmp - report

@@ -1,4 +1,5 @@
 // A small batch job. It keeps the files, and hands the library one slab at a time.
+#include <ctype.h>
 #include <fcntl.h>
 #include <stdbool.h>
 #include <stdio.h>
@@ -11,11 +12,12 @@
 
 static const char usage[] =
   "usage: reconstruct STACK TILTS WIDTH HEIGHT THICKNESS MEGABYTES VOLUME COVERAGE\n"
-  "                   [--volume WIDTH HEIGHT] [--dark-fraction F]\n"
+  "                   [--volume WIDTH HEIGHT] [--dark-fraction F] [--exclude LIST]\n"
   "STACK and VOLUME are raw floats, and COVERAGE is raw 16-bit counts.\n"
   "TILTS has a line for each view: degrees, shift in x, shift in y, and perhaps a rotation.\n"
   "--volume gives the volume its own width and height, where 0 means the images'.\n"
-  "--dark-fraction says how dim a view may be, from 0 to 1, where 0 keeps every lit view.";
+  "--dark-fraction says how dim a view may be, from 0 to 1, where 0 keeps every lit view.\n"
+  "--exclude leaves out the views in a list such as 0-2,28,40, which numbers them as the report does.";
 
 static _Noreturn void quit(const char *message) {
   fprintf(stderr, "%s\n", message);
@@ -65,9 +67,30 @@ static double parse_number(const char *text) {
   return number;
 }
 
+// Reads a view's number, and moves `text` past it.
+static size_t read_view(char **text, size_t views) {
+  if (!isdigit((unsigned char)**text)) quit(usage);
+  // A number that overflows comes back as the largest.
+  unsigned long long view = strtoull(*text, text, 10);
+  if (view >= views) quit("--exclude has a number past the last view");
+  return view;
+}
+
+static void exclude_views(char *list, tomo_Tilt *tilts, size_t views) {
+  do {
+    size_t first = read_view(&list, views), last = first;
+    if (*list == '-') {
+      list++;
+      last = read_view(&list, views);
+    }
+    if (last < first || (*list && *list != ',')) quit(usage);
+    for (size_t view = first; view <= last; view++) tilts[view].is_excluded = true;
+  } while (*list++ == ',');
+}
+
 // `words` ends with NULL.
-static void read_options(char **words, tomo_Settings *settings) {
-  bool has_volume = false, has_dark_fraction = false;
+static void read_options(char **words, tomo_Settings *settings, tomo_Tilt *tilts, size_t views) {
+  bool has_volume = false, has_dark_fraction = false, has_exclude = false;
   while (words[0]) {
     if (strcmp(words[0], "--volume") == 0 && !has_volume && words[1] && words[2]) {
       settings->volume_width = parse_integer(words[1]);
@@ -77,6 +100,10 @@ static void read_options(char **words, tomo_Settings *settings) {
     } else if (strcmp(words[0], "--dark-fraction") == 0 && !has_dark_fraction && words[1]) {
       settings->dark_fraction = parse_number(words[1]);
       has_dark_fraction = true;
+      words += 2;
+    } else if (strcmp(words[0], "--exclude") == 0 && !has_exclude && words[1]) {
+      exclude_views(words[1], tilts, views);
+      has_exclude = true;
       words += 2;
     } else {
       quit(usage);
@@ -106,10 +133,10 @@ static int parse_tilt(const char *line, ssize_t size, tomo_Tilt *tilt) {
   return used == size ? 3 : 0;
 }
 
-static tomo_TiltSlice read_tilts(const char *path) {
+static tomo_Tilt *read_tilts(const char *path, size_t *views) {
   FILE *file = fopen(path, "r");
   if (!file) quit_on_file(path);
-  tomo_Tilt *tilts = NULL, tilt;
+  tomo_Tilt *tilts = NULL, tilt = {0};
   char *line = NULL;
   size_t count = 0, capacity = 0;
   ssize_t size;
@@ -130,7 +157,8 @@ static tomo_TiltSlice read_tilts(const char *path) {
   if (!feof(file)) quit_on_file(path);
   free(line);
   fclose(file);
-  return (tomo_TiltSlice){tilts, count};
+  *views = count;
+  return tilts;
 }
 
 // Leaves what the file holds, since it may turn out to be one that the job needs.
@@ -172,17 +200,17 @@ static int64_t slices_that_fit(int64_t bytes, int64_t slice_size, int64_t height
   return slices < tomo_batch_slices ? slices : slices - slices % tomo_batch_slices;
 }
 
-static void print_views(const tomo_Plan *plan, tomo_TiltSlice tilts, tomo_FitSlice fits) {
+static void print_views(const tomo_Plan *plan, const tomo_Tilt *tilts, tomo_FitSlice fits) {
   static const char *const verdicts[] = {
     [tomo_Verdict_accepted] = "accepted", [tomo_Verdict_dark] = "dark",
-    [tomo_Verdict_blank] = "blank", [tomo_Verdict_corrupt] = "corrupt"};
+    [tomo_Verdict_blank] = "blank", [tomo_Verdict_corrupt] = "corrupt", [tomo_Verdict_excluded] = "excluded"};
   tomo_ViewReportSlice views = tomo_Plan_views(plan);
   tomo_F64OrNoneListOrProblem scores = tomo_Plan_disagreement(plan, fits);
   if (scores.kind == tomo_F64OrNoneListOrProblem_failed) quit_on_problem(scores.failed);
 
   puts("view    tilt  verdict   weight  disagreement");
   for (size_t i = 0; i < views.size; i++) {
-    printf("%4zu  %6.1f  %-8s  %6.2f", i, tilts.data[i].degrees, verdicts[views.data[i].verdict], views.data[i].weight);
+    printf("%4zu  %6.1f  %-8s  %6.2f", i, tilts[i].degrees, verdicts[views.data[i].verdict], views.data[i].weight);
     if (scores.ok.data[i].is_some) printf("  %.3f", scores.ok.data[i].value);
     putchar('\n');
   }
@@ -194,20 +222,21 @@ int main(int argc, char **argv) {
   if (argc < 9) quit(usage);
   const char *stack_path = argv[1], *tilts_path = argv[2], *volume_path = argv[7], *coverage_path = argv[8];
   tomo_F32Slice stack = map_stack(stack_path);
-  tomo_TiltSlice tilts = read_tilts(tilts_path);
+  size_t views;
+  tomo_Tilt *tilts = read_tilts(tilts_path, &views);
   tomo_Settings settings = {
     .width = parse_count(argv[3]), .height = parse_count(argv[4]), .thickness = parse_count(argv[5]),
     .dark_fraction = tomo_usual_dark_fraction};
-  read_options(argv + 9, &settings);
+  read_options(argv + 9, &settings, tilts, views);
   int64_t budget = parse_count(argv[6]) * 1000000;
 
-  tomo_PlanOrProblem made = tomo_Plan_new(stack, tilts, &settings);
+  tomo_PlanOrProblem made = tomo_Plan_new(stack, (tomo_TiltSlice){tilts, views}, &settings);
   if (made.kind == tomo_PlanOrProblem_failed) quit_on_problem(made.failed);
   tomo_Plan *plan = &made.ok;
 
   int64_t width = settings.volume_width ? settings.volume_width : settings.width;
   int64_t height = settings.volume_height ? settings.volume_height : settings.height;
-  size_t slice_size = width * settings.thickness, fit_count = height * tilts.size;
+  size_t slice_size = width * settings.thickness, fit_count = height * views;
   int64_t fixed_bytes = tomo_Plan_working_bytes(plan) + fit_count * sizeof(tomo_Fit);
   int64_t slab_slices = slices_that_fit(budget - fixed_bytes, slice_size, height);
   float *cells = resize(NULL, slab_slices * slice_size * sizeof *cells);
@@ -223,7 +252,7 @@ int main(int argc, char **argv) {
   for (int64_t first = 0; first < height; first += slab_slices) {
     int64_t slices = height - first < slab_slices ? height - first : slab_slices;
     size_t size = slices * slice_size;
-    tomo_MutableFitSlice slab_fits = {fits + first * tilts.size, slices * tilts.size};
+    tomo_MutableFitSlice slab_fits = {fits + first * views, slices * views};
     check(tomo_Plan_reconstruct(plan, stack, first, (tomo_MutableF32Slice){cells, size}));
     check(tomo_Plan_count_coverage(plan, first, (tomo_MutableU16Slice){counts, size}));
     check(tomo_Plan_compare(plan, stack, first, (tomo_F32Slice){cells, size}, slab_fits));
@@ -239,5 +268,5 @@ int main(int argc, char **argv) {
   free(cells);
   free(counts);
   free(fits);
-  free((void *)tilts.data);
+  free(tilts);
 }
