@@ -88,3 +88,63 @@ pub fn rejected_views_contribute_nothing(
   prove longest_row(other.accepted) == longest_row(plan.accepted)
   same_results(plan, stack, other, kept_stack)
 }
+
+// If a series is accepted, then so is one with any other pixels and numbers in its excluded views,
+// and it gets exactly the same verdicts, weights, values and counts.
+pub fn excluded_views_are_never_used(
+  stack: [F32],
+  tilts: [Tilt],
+  other_stack: [F32],
+  other_tilts: [Tilt],
+  settings: Settings,
+) -> ProofOnly<Bool> fails Problem {
+  spec size = settings.width * settings.height
+
+  require other_stack.size == stack.size, other_tilts.size == tilts.size
+  proved require every i, tilt in tilts {
+    if tilt.is_excluded {
+      other_tilts[i].is_excluded
+    } else {
+      identical(other_tilts[i], tilt)
+        and identical(image_at(other_stack, size, i), image_at(stack, size, i))
+    }
+  }
+
+  claim if is_usable(stack, tilts, settings) { succeeds and result }
+
+  plan = Plan.new(stack, tilts, settings)
+  prove identical(
+    judged_images(other_stack, other_tilts, settings),
+    judged_images(stack, tilts, settings),
+  )
+  prove every i in 0..tilts.size {
+    verdict_at(other_stack, other_tilts, settings, i) == verdict_at(stack, tilts, settings, i)
+  }
+
+  prove is_usable(other_stack, other_tilts, settings)
+  other = Plan.new(other_stack, other_tilts, settings)
+  prove every i, report in other.reports { report.verdict == plan.reports[i].verdict }
+  prove every n in 0..=tilts.size {
+    range_list(0, n).filter(i => other.reports[i].verdict == :accepted)
+      == range_list(0, n).filter(i => plan.reports[i].verdict == :accepted)
+  }
+
+  prove other.accepted.map(view => view.image) == plan.accepted.map(view => view.image)
+  prove other.accepted.size == plan.accepted.size
+  prove every i, view in other.accepted { view.image == plan.accepted[i].image }
+  prove identical(angles_of(other.accepted, other_tilts), angles_of(plan.accepted, tilts))
+  prove every i, view in other.accepted { view.placement == plan.accepted[i].placement }
+  prove every i, view in other.accepted { identical(view.weight, plan.accepted[i].weight) }
+  prove identical(other.accepted, plan.accepted)
+  prove every i in plan.accepted.map(view => view.image) {
+    other.reports[i].weight == plan.reports[i].weight
+  }
+
+  prove every i, report in plan.reports {
+    report.verdict != :accepted or plan.accepted.map(view => view.image).has(i)
+  }
+
+  prove every i, report in other.reports { report.weight == plan.reports[i].weight }
+  are_same = same_results(plan, stack, other, other_stack)
+  proof_only(other.reports == plan.reports and are_same)
+}
