@@ -3,6 +3,7 @@
 #include <stdio.h>
 #include <stdlib.h>
 #include <string.h>
+#include <sys/mman.h>
 #include "tomo.h"
 
 #define EXPECT(condition) \
@@ -200,6 +201,36 @@ static void test_refusals_and_reports_arrive(void) {
   free_series(&series);
 }
 
+// Reading the middle image would crash this test. Each image is a whole number of pages.
+static void test_an_excluded_image_is_never_read(double rotation) {
+  enum { VIEWS = 3, SIDE = 128, IMAGE_SIZE = SIDE * SIDE, THICKNESS = 5 };
+  size_t image_bytes = IMAGE_SIZE * sizeof(float);
+  float *pixels = mmap(NULL, VIEWS * image_bytes, PROT_READ | PROT_WRITE, MAP_PRIVATE | MAP_ANONYMOUS, -1, 0);
+  EXPECT(pixels != MAP_FAILED);
+  for (size_t i = 0; i < VIEWS * IMAGE_SIZE; i++) pixels[i] = 1 + drand48();
+  EXPECT(mprotect(pixels + IMAGE_SIZE, image_bytes, PROT_NONE) == 0);
+
+  tomo_Tilt tilts[VIEWS] = {
+    {.degrees = -20, .shift_y = 0.4, .rotation = rotation}, {.is_excluded = true},
+    {.degrees = 30, .shift_y = -0.4, .rotation = rotation}};
+  tomo_F32Slice stack = {pixels, VIEWS * IMAGE_SIZE};
+  tomo_Settings settings = sized(SIDE, SIDE, THICKNESS);
+  tomo_PlanOrProblem made = tomo_Plan_new(stack, (tomo_TiltSlice){tilts, VIEWS}, &settings);
+  EXPECT(made.kind == tomo_PlanOrProblem_ok);
+  Series series = {made.ok, stack, VIEWS, SIDE, SIDE * THICKNESS};
+  EXPECT(tomo_Plan_views(&series.plan).data[1].verdict == tomo_Verdict_excluded);
+
+  Results results = new_results(&series);
+  run_slab(&series, 0, series.height, results);
+  free_results(results);
+  tomo_drop_Plan(&series.plan);
+  munmap(pixels, VIEWS * image_bytes);
+}
+
+_Static_assert(
+  tomo_Verdict_accepted == 0 && tomo_Verdict_dark == 1 && tomo_Verdict_blank == 2 && tomo_Verdict_corrupt == 3 &&
+  tomo_Verdict_excluded == 4, "verdicts keep their numbers");
+
 int main(void) {
   static const tomo_Allocator counting = {
     .allocate = allocate, .allocate_zeros = allocate, .resize = resize, .release = release};
@@ -211,6 +242,7 @@ int main(void) {
     test_slabs_on_threads_match_the_whole(5, rotation);
     test_slabs_on_threads_match_the_whole(17, rotation);
     test_memory_goes_by_the_sides(rotation);
+    test_an_excluded_image_is_never_read(rotation);
   }
 
   // A width just over a power of two needs the largest transform for its size.
