@@ -25,8 +25,30 @@ view    tilt  verdict   weight  disagreement
   28    23.4  accepted    3.09  0.443
 ```
 
-After its eight arguments, the job takes `--volume WIDTH HEIGHT` and `--dark-fraction F`, each at most
-once, in either order.
+After its eight arguments, the job takes `--volume WIDTH HEIGHT`, `--dark-fraction F` and
+`--exclude LIST`, each at most once, in any order.
+
+## Leave out a bad view
+Name it, and run again.
+```sh
+out/reconstruct out/stack.raw out/tilts.txt 256 128 80 8 out/volume.raw out/coverage.raw --exclude 28
+```
+View 28's neighbors take over its weight, and now every score is under 0.1.
+```text
+view    tilt  verdict   weight  disagreement
+   9   -33.4  dark        0.00
+  27    21.1  accepted    4.55  0.050
+  28    23.4  excluded    0.00
+  29    27.3  accepted    4.94  0.056
+```
+A list has view numbers, or ranges that include both ends, with commas between and no spaces:
+`0-2,28,40`. From C, set `is_excluded` in the view's `tomo_Tilt`. An excluded view still has its number,
+its image and its line of tilts, but what they hold is ignored.
+
+One sound view is enough for a volume, and you needn't list views that are rejected anyway. But darkness
+is judged among the views that are left, so **if you exclude nearly all the sound views, list the dark
+ones too.** Otherwise the series is refused once it's half dark (see below), and with no sound view left,
+the dark ones are accepted.
 
 ## A tilt axis near 85 degrees
 Give each line of tilts a fourth number, the view's rotation, as in `23.4343 8.1592 -0.3868 85.4000`.
@@ -73,6 +95,7 @@ hosts/c/reconstruct.c is a whole batch job to start from, and out/tomo.h describ
   the volume's size.
 - **Defaults.** A `rotation`, `volume_width` or `volume_height` that's left out of an initializer is 0,
   which means an axis that runs down the images, and a volume as wide and as high as they are.
+  Likewise `is_excluded` is false. If you fill a struct field by field, zero it first.
 - **Threads.** The library starts none. Yours can share a plan, and work on slabs in any order.
 - **Errors.** Bad input comes back as a `tomo_Problem`. Running out of memory, or passing buffers
   that overlap, aborts the process unless the call is inside `tomo_TRY`.
@@ -99,17 +122,17 @@ unrotated time for the same volume. Without AVX-512 they're up to a quarter high
 The last two have images of 8 to 1, and the cost keeps growing with that ratio.
 
 ## A series that's half dark
-Call a view lit if it's neither blank nor corrupt. **A series is refused if at least half of its lit
-views are under the dark fraction of the brightest one's brightness,** since brightness can't tell
+Call a view lit unless it's excluded, blank or corrupt. **A series is refused if at least half of its
+lit views are under the dark fraction of the brightest one's brightness,** since brightness can't tell
 which views are the sound ones. One badly overexposed view is enough, as it would swamp the volume.
 The problem is `tomo_Problem_half_dark`, which names the brightest view, or the first if several tie.
 The job prints it, exits 1 and leaves its outputs alone.
 ```text
 view 20 is overexposed, or much of the series is dark
 ```
-To go on, blank the bad views (fill them with zeros), or remove them and their tilts. Or pass a
-`dark_fraction` of 0, which never refuses a series as half dark, and keeps every lit view, even a black
-one. For the job, that's `--dark-fraction 0`.
+To go on, exclude the bad views, as with `--exclude 20`. Or pass a `dark_fraction` of 0, which never
+refuses a series as half dark, and keeps every lit view, even a black one. For the job, that's
+`--dark-fraction 0`.
 
 **A series just short of the limit can still lose sound views.** If 21 of 41 views are 15 times too
 bright, the other 20 are rejected as dark and the job exits 0. So read the verdicts in its report.
@@ -138,17 +161,20 @@ At rotations of 45 and 85 degrees, sound views score within about 0.02 of the fi
 With noise, a rotation that's 10 degrees off scores about 1, and **one that's 1 degree off is hidden.**
 
 ## What's proved
-The claims are on the calls in tomo.stet. They hold at any rotation and size of volume. The first three
+The claims are on the calls in tomo.stet. They hold at any rotation and size of volume. The first four
 below compare two runs, and are in rules.stet.
 - **Slabs.** Any slab gets the values that the whole volume has there, to the last bit, whatever your
   buffer held. That they're the right densities, and are finite, is only tested.
 - **Rejected views contribute nothing.** If a series is accepted, so is that series without its
   rejected views, and it has exactly the same weights, values and counts.
+- **Excluded views are never used.** Nothing in an excluded view's pixels, tilt, shifts or rotation changes
+  whether the series is accepted, or any verdict, weight, value or count.
 - **Unseen cells.** A cell whose count is 0 has the value 0.
 - **Coverage.** Each cell's count is exactly the number of accepted views whose stored image the cell's
   center lands on, in any slab. The volume has the size that you asked for. Each view is placed by its
   own tilt, shifts and rotation, but turning those into a placement is only tested.
-- **Verdicts.** A view is corrupt, blank, dark or accepted just as NOTES.md says, by your dark fraction.
+- **Verdicts.** A view is reported as excluded exactly if you excluded it. Any other is corrupt, blank,
+  dark or accepted just as NOTES.md says, by your dark fraction.
 - **Half dark.** A series whose sizes and settings are right is refused as half dark exactly if it is,
   whatever its tilts, and the view that's named is the first of the brightest. A plan always accepts
   more views than it rejects as dark.
@@ -175,6 +201,7 @@ as the one that you planned, or compare a slab that you've changed.
 - Turning the camera by a quarter turn changes no count, and changes values and fits only by rounding,
   apart from cells that land on an image's very edge. An even background draws no lines.
 - Slabs give the same fits as the whole volume. A rejected view has no score, and changes no other's.
+- An excluded view's image is never read, and the job excludes just the views in its list.
 - Several threads that share a plan get what one would.
 - On small samples with little or no noise, a view with a wrong shift, a wrong tilt or rotation, the
   wrong contents, too much exposure or a hot pixel has the highest disagreement, for the faults that
