@@ -130,11 +130,21 @@ pub fn excluded_views_are_never_used(
   }
 
   prove other.accepted.map(view => view.image) == plan.accepted.map(view => view.image)
+  prove other.accepted.size == plan.accepted.size
+  prove every i, view in other.accepted { view.image == plan.accepted[i].image }
+  prove identical(angles_of(other.accepted, other_tilts), angles_of(plan.accepted, tilts))
+  prove every i, view in other.accepted { view.placement == plan.accepted[i].placement }
+  prove every i, view in other.accepted { identical(view.weight, plan.accepted[i].weight) }
+  prove identical(other.accepted, plan.accepted)
+  prove every i in plan.accepted.map(view => view.image) {
+    other.reports[i].weight == plan.reports[i].weight
+  }
 
   prove every i, report in plan.reports {
     report.verdict != :accepted or plan.accepted.map(view => view.image).has(i)
   }
 
+  prove every i, report in other.reports { report.weight == plan.reports[i].weight }
   are_same = same_results(plan, stack, other, other_stack)
   proof_only(other.reports == plan.reports and are_same)
 }
