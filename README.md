@@ -161,29 +161,29 @@ At rotations of 45 and 85 degrees, sound views score within about 0.02 of the fi
 With noise, a rotation that's 10 degrees off scores about 1, and **one that's 1 degree off is hidden.**
 
 ## What's proved
-The claims are on the calls in tomo.stet. They hold at any rotation and size of volume. The first four
-below compare two runs, and are in rules.stet.
+These hold at any rotation and size of volume. The claims are in rules.stet and tomo.stet.
 - **Slabs.** Any slab gets the values that the whole volume has there, to the last bit, whatever your
   buffer held. That they're the right densities, and are finite, is only tested.
 - **Rejected views contribute nothing.** If a series is accepted, so is that series without its
   rejected views, and it has exactly the same weights, values and counts.
 - **Excluded views are never used.** Nothing in an excluded view's pixels, tilt, shifts or rotation changes
-  whether the series is accepted, or any verdict, weight, value or count.
+  whether the series is accepted, or any verdict, weight, value or count. That an excluded or other
+  rejected view changes no score is only tested.
 - **Unseen cells.** A cell whose count is 0 has the value 0.
-- **Coverage.** Each cell's count is exactly the number of accepted views whose stored image the cell's
-  center lands on, in any slab. The volume has the size that you asked for. Each view is placed by its
-  own tilt, shifts and rotation, but turning those into a placement is only tested.
+- **Coverage.** In any slab, each cell's count is exactly the number of accepted views whose image the
+  cell's center lands on. Working out where it lands, from the view's tilt, shifts and rotation, is only
+  tested. The volume has the size that you asked for.
 - **Verdicts.** A view is reported as excluded exactly if you excluded it. Any other is corrupt, blank,
   dark or accepted just as NOTES.md says, by your dark fraction.
-- **Half dark.** A series whose sizes and settings are right is refused as half dark exactly if it is,
-  whatever its tilts, and the view that's named is the first of the brightest. A plan always accepts
-  more views than it rejects as dark.
+- **Half dark.** If its sizes and settings are right, a half dark series is always refused as such, and
+  no other is. The problem names the brightest lit view, or the first if several tie. A plan always
+  accepts more views than it rejects as dark.
 - **Weights.** An accepted view weighs what NOTES.md says, going by its accepted neighbors alone. That's
   from 0 to 180 degrees, and it's both the weight that's reported and the one that's used. A rejected
   view weighs 0. Rotations come into no verdict or weight.
-- **Scores.** A view's score is made from each of its fits once. The other views only come into it
-  through their median strength, which adds nothing to a view that's at most twice as strong as its
-  prediction. The fits, that median and what a stronger view gets are only tested.
+- **Scores.** A view's score counts its fit to each slice exactly once. The fits themselves, the penalty
+  for being too strong, and whether a bad view stands out are only tested. A fit compares a view with
+  what the others predict, so one bad view can raise the scores of sound ones.
 - **Refusals.** A series is refused exactly if it breaks a limit in NOTES.md, its stack is the wrong
   size, it's half dark, or it has no usable view. A call on a slab is refused exactly if its sizes or
   its position don't fit the plan, and it then leaves your buffer as it was. Apart from a half dark
