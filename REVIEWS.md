@@ -59,3 +59,61 @@ Each of these was seen, and may be deliberate.
   line, CR LF, six sizes of memory, a link, a pipe, a full disk and files that were cut short.
 - 65,535 views with and without ties, each size at 1,048,576, pixels near 1e20 and 1e-39, and an 18 GB
   stack with all but two views excluded. None crashed, and none of those took over 15 s.
+
+## 2027-01-08, at 5cb07ac
+Two more bugs. This review looked where the one above didn't, and uses its names for the series.
+
+### Bugs
+1. **A hot column at the image's edge ruins the volume, and its view gets the best score.**
+   - Input: the sample, with column 255 of view 33 set to 65,535, and README's first command.
+   - Right answer: view 33 scores highest, as it does with column 128 (9.210). README says that a view
+     with a very hot column or a hot pixel does, unless the fault is small, and NOTES.md's rule 5 says
+     that a large fault stands out. `--exclude 33` mends the volume, but the report has to point to it.
+   - What it did: it exits 0, with a volume whose correlation with the sound one is 0.10. View 33 scores
+     0.044, just as it does when it's sound, and the other 39 score 0.834 to 1.012. So the report blames
+     every view but the bad one. At 4,095 they score 0.346 to 0.688, and view 33 still scores 0.044.
+   - The same column scores lowest in each of views 0-7 and 32-40, and highest in the rest.
+   - In the noisy series, view 33 scores lowest (0.467, with the others over 0.93) if its column 0 or 511
+     is 65,535, if its one pixel at (0, 256) is 1e6, or if noise_test.c's own hot column is moved from
+     column 200 to column 5. With `--volume 256 512`, so does view 20 if its column 120 is 65,535. In the
+     rotated sample, so does view 3 if its row 0 is.
+2. **With standard error closed, a refused job writes its message into the stack or the earlier volume.**
+   This is rare, but the stack may be the only copy.
+   - Input: `reconstruct stack.raw tilts.txt 256 128 80 8 stack.raw coverage.raw 2>&-`, on the sample.
+     Or an earlier volume.raw as the volume, with the coverage in a folder that doesn't exist.
+   - Right answer: it exits 1 and changes neither file. README says that the job "spoils none of its own
+     files", and NOTES.md that it replaces its outputs only once both are open and neither is an input.
+   - What it did: it exits 1, and the stack's first pixels are now the text "… are the same file". In
+     the second case, the volume's first cells are "…: No such file or directory".
+
+### For the owner to decide
+Each of these was seen, and may be deliberate.
+- **A dead column at the camera's edge spoils the volume.** Set column 0 to 0 in every view of the sample.
+  The volume's correlation with the sound one is 0.28, all scores are over 0.6, and the job exits 0.
+  NOTES.md does say that a line keeps its edge values, but nothing tells a user to crop such a column.
+- **An image that's stored twice vouches for itself.** In the noisy series, copy view 19's image and line
+  over view 20's, and add 12 to both shifts in x. They score 0.463, as low as any sound view, where
+  view 19 alone would score 0.864. Even 50 pixels off, they lead by only 0.01.
+- **A grid bar on the left or right hides in the steepest views,** though README says that it scores
+  highest. In the noisy series, 80 black columns score below view 0 on the left of view 1 or 40, and on
+  the right of view 39 or 40. They change the volume by under 4%.
+- **A black view is kept if every image was scaled to a mean of 0,** with or without a spread of 1. The
+  sample's view 9 is then accepted, though it scores highest, at 1.004.
+- **Near 85 degrees, a stack that's larger than memory may be read many times over.** reconstruct.c says
+  that a slab reads only the rows that it needs. With images of 4096 by 4096, a slab of 16 slices touches
+  0.4% of the stack's pages unrotated, and 25% at 85 degrees, so 63 stacks' worth in all. Only the pages
+  were counted, and the time on a machine that's short of memory wasn't measured.
+
+### What was tried
+- In each of the noisy series' 41 views: 12 pixels off either way, a tilt 10 degrees off either way, a
+  rotation 10 off, 3 times too bright, and a hot column 200. In every fourth view: shifts of 100 to 450,
+  and rotations 90 and 180 off. In view 33: pure noise, inverted and mirrored. Each scored highest.
+- 30,000 random series from C, each also turned by a quarter turn. Counts and values agreed, and all
+  values and scores were finite. Four series had scores that differed by over 0.01, all of them scores
+  over 8 on images of at most 3 by 4 or 1 pixel wide. No call leaked, or took over 98% of
+  `tomo_Plan_working_bytes`. A caller's rounding mode, flush to zero and float traps changed nothing.
+  400 of them gave the same bits under valgrind, which has no AVX-512, and it found no fault.
+- Running out of memory and overlapping buffers inside `tomo_TRY`, an empty slab, and a first slice at
+  either end of 64 bits. Times at seven rotations of 4096 by 4096 images, which were within 1.2 times.
+- The job with its output or its errors closed, and 19 odd lines of tilts. It takes `1e` as 1. Its own
+  memory was at most 1.1 MB over budgets of 4 to 64 MB.
