@@ -13,9 +13,6 @@ compile() {
 compile hosts/c/library_test.c
 "$work/library_test"
 
-compile hosts/c/noise_test.c
-"$work/noise_test"
-
 compile hosts/c/make_sample.c
 compile hosts/c/pack_floats.c
 compile hosts/c/reconstruct.c

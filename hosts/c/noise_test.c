@@ -16,6 +16,7 @@ enum { SIZE = 512, THICKNESS = 128, VIEWS = 41, BALLS = 3000, SLAB_SLICES = 16 }
 static float stack[VIEWS][SIZE][SIZE];
 static tomo_Tilt true_tilts[VIEWS];
 static bool is_screened = true;
+static int volume_width = SIZE;
 
 static double between(double low, double high) { return low + (high - low) * drand48(); }
 
@@ -84,11 +85,12 @@ static void score_views(int faulty, tomo_Tilt error, double scores[VIEWS]) {
 
   tomo_F32Slice pixels = {(const float *)stack, VIEWS * SIZE * SIZE};
   tomo_Settings settings = {
-    .width = SIZE, .height = SIZE, .thickness = THICKNESS, .dark_fraction = is_screened ? tomo_usual_dark_fraction : 0};
+    .width = SIZE, .height = SIZE, .thickness = THICKNESS, .dark_fraction = is_screened ? tomo_usual_dark_fraction : 0,
+    .volume_width = volume_width};
   tomo_PlanOrProblem made = tomo_Plan_new(pixels, (tomo_TiltSlice){tilts, VIEWS}, &settings);
   EXPECT(made.kind == tomo_PlanOrProblem_ok);
   for (int first = 0; first < SIZE; first += SLAB_SLICES) {
-    tomo_MutableF32Slice slab = {cells, sizeof cells / sizeof *cells};
+    tomo_MutableF32Slice slab = {cells, SLAB_SLICES * THICKNESS * volume_width};
     tomo_F32Slice done = {cells, slab.size};
     tomo_MutableFitSlice slab_fits = {fits + first * VIEWS, SLAB_SLICES * VIEWS};
     EXPECT(tomo_Plan_reconstruct(&made.ok, pixels, first, slab).kind == tomo_NothingOrProblem_ok);
@@ -137,6 +139,23 @@ static double lead_when_scaled(int faulty, int start, int end, double factor) {
   return result;
 }
 
+// The pixels from `left` and `top` up to `right` and `bottom`.
+typedef struct { int left, top, right, bottom; } Patch;
+
+// The same, for a view with a patch that's set to `value`.
+static double lead_when_set(int faulty, Patch patch, float value) {
+  static float sound[SIZE][SIZE];
+  memcpy(sound, stack[faulty], sizeof sound);
+  for (int row = patch.top; row < patch.bottom; row++) {
+    for (int column = patch.left; column < patch.right; column++) stack[faulty][row][column] = value;
+  }
+  printf("  with columns %d to %d of rows %d to %d at %g,\n  ",
+    patch.left, patch.right - 1, patch.top, patch.bottom - 1, value);
+  double result = lead(faulty, (tomo_Tilt){0});
+  memcpy(stack[faulty], sound, sizeof sound);
+  return result;
+}
+
 static void expect_sound_scores(double lowest, double highest) {
   double scores[VIEWS], least = INFINITY, most = 0;
   score_views(0, (tomo_Tilt){0}, scores);
@@ -165,6 +184,14 @@ int main(int argc, char **argv) {
   photograph(0.002, true, 0);
   expect_sound_scores(0.46, 0.60);
   EXPECT(lead(LOWEST_VIEW, (tomo_Tilt){.shift_x = 12}) > 0.2);
+
+  // No cell lands on these pixels, but the filter carries them into the volume.
+  EXPECT(lead_when_set(LOWEST_VIEW, (Patch){511, 0, 512, SIZE}, 65535) > 5);
+  EXPECT(lead_when_set(LOWEST_VIEW, (Patch){0, 256, 1, 257}, 1e6) > 5);
+  volume_width = 256;
+  EXPECT(lead_when_set(20, (Patch){120, 0, 121, SIZE}, 65535) > 5);
+  volume_width = SIZE;
+
   photograph(0.002, true, 85);
   expect_sound_scores(0.45, 0.60);
   EXPECT(lead(LOWEST_VIEW, (tomo_Tilt){.rotation = 10}) > 0.2);

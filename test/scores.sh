@@ -1,0 +1,43 @@
+#!/bin/sh
+# Tests from C that the report points to the faulty view. It runs in the package's folder.
+set -eu
+
+work=$(mktemp -d)
+trap 'rm -rf "$work"' EXIT
+
+stet build --lib c tomo.stet -o "$work/lib"
+for program in make_sample noise_test reconstruct set_pixels; do
+  cc -O2 -Wall -Wextra -Werror -I"$work/lib" hosts/c/$program.c "$work/lib/libtomo.a" -pthread -lm -o "$work/$program"
+done
+cd "$work"
+./make_sample stack tilts
+./make_sample rotated_stack rotated_tilts --rotated
+
+# Checks that the report has this view above every other.
+scores_highest() {
+  awk -v faulty="$1" '
+    NR > 1 && $1 == faulty { score = $5 + 0 }
+    NR > 1 && $1 != faulty && $5 > others { others = $5 }
+    END { if (score <= others) { print "view", faulty, "scores", score, "and the others up to", others; exit 1 } }' report
+}
+
+echo "A view with a hot column at its image's edge scores highest."
+blames_hot_column() {
+  cp stack hot_stack
+  ./set_pixels hot_stack $(($1 * 256 * 128 + $2)) 256 128 "$3"
+  ./reconstruct hot_stack tilts 256 128 80 8 /dev/null /dev/null >report 2>log
+  scores_highest "$1"
+}
+
+blames_hot_column 33 255 4095
+for view in $(seq 0 8) $(seq 10 40); do
+  for column in 0 255; do blames_hot_column "$view" $column 65535; done
+done
+
+echo "So does a rotated view with a hot row there."
+./set_pixels rotated_stack $((3 * 128 * 256)) 1 128 65535
+./reconstruct rotated_stack rotated_tilts 128 256 80 8 /dev/null /dev/null --volume 256 128 >report 2>log
+scores_highest 3
+
+echo "Faults stand out in a large, noisy series."
+./noise_test
