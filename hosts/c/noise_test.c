@@ -142,15 +142,17 @@ static double lead_when_scaled(int faulty, int start, int end, double factor) {
 // The pixels from `left` and `top` up to `right` and `bottom`.
 typedef struct { int left, top, right, bottom; } Patch;
 
-// The same, for a view with a patch that's set to `value`.
-static double lead_when_set(int faulty, Patch patch, float value) {
+// The same, for a view with a patch that's set to `value`, plus up to `leak` counts.
+static double lead_when_set(int faulty, Patch patch, float value, int leak) {
   static float sound[SIZE][SIZE];
   memcpy(sound, stack[faulty], sizeof sound);
   for (int row = patch.top; row < patch.bottom; row++) {
-    for (int column = patch.left; column < patch.right; column++) stack[faulty][row][column] = value;
+    for (int column = patch.left; column < patch.right; column++) {
+      stack[faulty][row][column] = value + column * row % (leak + 1);
+    }
   }
-  printf("  with columns %d to %d of rows %d to %d at %g,\n  ",
-    patch.left, patch.right - 1, patch.top, patch.bottom - 1, value);
+  printf("  with columns %d to %d of rows %d to %d at %g to %g,\n  ",
+    patch.left, patch.right - 1, patch.top, patch.bottom - 1, value, value + leak);
   double result = lead(faulty, (tomo_Tilt){0});
   memcpy(stack[faulty], sound, sizeof sound);
   return result;
@@ -185,11 +187,16 @@ int main(int argc, char **argv) {
   expect_sound_scores(0.46, 0.60);
   EXPECT(lead(LOWEST_VIEW, (tomo_Tilt){.shift_x = 12}) > 0.2);
 
+  // A grid bar across the tilt axis covers whole lines. A real one lets a few counts through.
+  EXPECT(lead_when_set(LOWEST_VIEW, (Patch){0, 0, SIZE, 80}, 0, 0) > 0.5);
+  EXPECT(lead_when_set(LOWEST_VIEW, (Patch){0, 432, SIZE, SIZE}, 0, 0) > 0.5);
+  EXPECT(lead_when_set(LOWEST_VIEW, (Patch){0, 0, SIZE, 80}, 0, 2) > 0.5);
+
   // No cell lands on these pixels, but the filter carries them into the volume.
-  EXPECT(lead_when_set(LOWEST_VIEW, (Patch){511, 0, 512, SIZE}, 65535) > 5);
-  EXPECT(lead_when_set(LOWEST_VIEW, (Patch){0, 256, 1, 257}, 1e6) > 5);
+  EXPECT(lead_when_set(LOWEST_VIEW, (Patch){511, 0, 512, SIZE}, 65535, 0) > 5);
+  EXPECT(lead_when_set(LOWEST_VIEW, (Patch){0, 256, 1, 257}, 1e6, 0) > 5);
   volume_width = 256;
-  EXPECT(lead_when_set(20, (Patch){120, 0, 121, SIZE}, 65535) > 5);
+  EXPECT(lead_when_set(20, (Patch){120, 0, 121, SIZE}, 65535, 0) > 5);
   volume_width = SIZE;
 
   photograph(0.002, true, 85);
@@ -203,6 +210,9 @@ int main(int argc, char **argv) {
   photograph(0.002, true, 45);
   expect_sound_scores(0.47, 0.61);
   EXPECT(lead(LOWEST_VIEW, (tomo_Tilt){.rotation = 10}) > 0.2);
+  photograph(0.002, true, 90);
+  EXPECT(lead_when_set(LOWEST_VIEW, (Patch){0, 0, 80, SIZE}, 0, 0) > 0.5);
+  EXPECT(lead_when_set(LOWEST_VIEW, (Patch){432, 0, SIZE, SIZE}, 0, 0) > 0.5);
   for (int rotation = 5; rotation <= 85; rotation += 40) {
     photograph(0.002, false, rotation);
     expect_sound_scores(0.02, 0.24);
