@@ -2,7 +2,7 @@
 
 import random
 import /src/comparison { no_fit }
-import /tomo { Settings }
+import /tomo { Settings, Tilt }
 import ./samples { Blob, Series, jittered, photograph, sized }
 
 const settings = sized(96, 6, 28)
@@ -18,13 +18,9 @@ fn scattered_blobs(seed: u64) -> List<Blob> {
   })
 }
 
-fn series_of(seed: u64) -> Series {
-  photograph(
-    scattered_blobs(seed),
-    settings,
-    jittered(List.filled_by(views, i => F64(5 * i - 60)), 1.0),
-  )
-}
+fn usual_tilts() -> List<Tilt> { jittered(List.filled_by(views, i => F64(5 * i - 60)), 1.0) }
+
+fn series_of(seed: u64) -> Series { photograph(scattered_blobs(seed), settings, usual_tilts()) }
 
 fn scores_of(series: Series) -> List<F64> {
   series.scores().map(score => score else panic("every view was accepted"))
@@ -98,6 +94,52 @@ test "a steep view with a grid bar across one side scores highest" {
   }
 
   expect scores_of(series).find_max_by(score => score) == faulty
+}
+
+type Flaw = hot_pixel | hot_column | hot_row | upright_bar | level_bar
+
+// A large fault at any place on a 48 by 24 image, beside a volume that may cover little of it.
+type Blemish {
+  flaw: Flaw,
+  view: ViewNumber,
+  x: Int where 0 <= it < 48,
+  y: Int where 0 <= it < 24,
+  doublings: Int where 12 <= it <= 66,
+  volume_width: Int where 16 <= it <= 60,
+  volume_height: Int where 4 <= it <= 30,
+  quarter_turns: Int where 0 <= it < 4,
+}
+
+// Returns what the fault makes of a pixel. A bar covers a sixth of the image, and leaks a little.
+fn Blemish.spoiled(self, x: Int, y: Int, pixel: F32) -> F32 {
+  (hot, black) = (F32(@doublings).exp2(), F32(x * y % 3))
+  match @flaw {
+    :hot_pixel if (x, y) == (@x, @y) => hot
+    :hot_column if x == @x => hot
+    :hot_row if y == @y => hot
+    :upright_bar if 0 <= x - min(@x, 40) < 8 => black
+    :level_bar if 0 <= y - min(@y, 20) < 4 => black
+    else => pixel
+  }
+}
+
+test "a view with a large fault scores highest, wherever on its image that is" (blemish: Blemish) {
+  blobs = scattered_blobs(1)
+    .map(blob => Blob { ..blob, x: blob.x / 2.0, y: blob.y * 4.0, z: blob.z / 4.0 })
+  var series = photograph(blobs, sized(48, 24, 7), usual_tilts())
+  series.settings.dark_fraction = 0.0
+  series.settings.volume_width = blemish.volume_width
+  series.settings.volume_height = blemish.volume_height
+  for i, edit pixel in series.stack.chunk(blemish.view, 48 * 24) {
+    pixel = blemish.spoiled(i % 48, i / 48, pixel)
+  }
+
+  for _ in 0..blemish.quarter_turns { series = series.turned() }
+
+  scores = scores_of(series)
+  for view, score in scores {
+    expect view == blemish.view or score + 0.5 < scores[blemish.view]
+  }
 }
 
 test "a sound view isn't blamed for a shift of a whole number of rows" {
