@@ -19,7 +19,8 @@
 3. Each cell's coverage count is exactly the number of accepted views that saw it.
 4. What's in the sample shows up in the right place and at the right strength, however uneven the
    tilts are.
-5. A view with a large fault stands out in the comparison. README.md's table is the limit.
+5. One view with a large fault scores highest, wherever on its image the fault lies, within README.md's
+   limits.
 6. The library stays within my memory. A call that it refuses leaves my buffers as they were, and
    its own working memory doesn't grow with the slab.
 7. I never get a volume from a series in which half or more of the lit views are dark beside the
@@ -81,9 +82,11 @@
   library only scores a view, and never rejects it for disagreeing.
 - A score is 1 minus a correlation, plus a penalty for being too strong. A view's strength is its
   contrast over its prediction's. It may be 2, or twice the series' median if that's more, and each
-  doubling past that adds 1, up to 24. A view that has contrast but no prediction scores 25, unless
-  no view has a prediction. A faint view gets no penalty, since steep views of a thick sample are
+  doubling past that adds 1, up to 24. The same goes for its spread, which is the standard deviation of
+  its whole image, whichever slices are scored. That may be twice the accepted views' median. A view gets
+  the greater of the two penalties. A faint view gets none, since steep views of a thick sample are
   faint too.
+- A view that has contrast but no prediction scores 25, unless no view has a prediction.
 - The job's megabytes cover its buffers and the library's calls, but not the plan or the mapped stack.
 - The job takes each view's tilt, shifts and any rotation from one line, and skips blank lines. If the
   first has three numbers, or four, so must the rest, and the first line that doesn't is named. That

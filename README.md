@@ -153,9 +153,16 @@ In the second series, a tilt that's 2 degrees off is hidden, and one that's 10 o
 Those limits are for this sample, with one fault at a time. Sound views score higher at either end of
 the series, where they have fewer neighbors.
 
-In that series a view also scores highest if it's 3 times too bright, has a very hot column, or has a
-grid bar across one side. The hot column was tried at a dark fraction of 0, since it gets the series
-refused at the usual one. **A view that's 5 times too faint is hidden.**
+In that series a view also scores highest if it's 3 times too bright, has a very hot column or pixel
+anywhere, or has a grid bar 80 pixels wide across any side. A column that's hot enough gets the series
+refused as half dark instead. **A view that's 5 times too faint is hidden.**
+
+Some faults escape the comparison: those outside the volume's shadow, and bars that run across the tilt
+axis. They're found by the view's *spread*, the standard deviation of all its pixels, so **they can hide
+unless they more than double it.** In that series an edge column at 500 is hidden, and one at 1,000 isn't.
+A bar of 10 rows is hidden, and in the steepest views so is one of 30. With fewer counts, or uneven
+lighting, a bar has to be wider: at about 15 counts a pixel, even 80 rows don't double the spread. Such a
+fault also hides if half of the views have it. It counts even where the volume is cropped away from it.
 
 At rotations of 45 and 85 degrees, sound views score within about 0.02 of the first two series' ranges.
 With noise, a rotation that's 10 degrees off scores about 1, and **one that's 1 degree off is hidden.**
@@ -181,9 +188,9 @@ These hold at any rotation and size of volume. The claims are in rules.stet and 
 - **Weights.** An accepted view weighs what NOTES.md says, going by its accepted neighbors alone. That's
   from 0 to 180 degrees, and it's both the weight that's reported and the one that's used. A rejected
   view weighs 0. Rotations come into no verdict or weight.
-- **Scores.** A view's score counts its fit to each slice exactly once. The fits themselves, the penalty
-  for being too strong, and whether a bad view stands out are only tested. A fit compares a view with
-  what the others predict, so one bad view can raise the scores of sound ones.
+- **Scores.** A view's score counts its fit to each slice exactly once. The fits themselves, the spreads,
+  the penalty for being too strong, and whether a bad view stands out are only tested. A fit compares a
+  view with what the others predict, so one bad view can raise the scores of sound ones.
 - **Refusals.** A series is refused exactly if it breaks a limit in NOTES.md, its stack is the wrong
   size, it's half dark, or it has no usable view. A call on a slab is refused exactly if its sizes or
   its position don't fit the plan, and it then leaves your buffer as it was. Apart from a half dark
@@ -205,7 +212,8 @@ as the one that you planned, or compare a slab that you've changed.
 - Several threads that share a plan get what one would.
 - On small samples with little or no noise, a view with a wrong shift, a wrong tilt or rotation, the
   wrong contents, too much exposure or a hot pixel has the highest disagreement, for the faults that
-  were tried. Smaller ones can hide (see above).
+  were tried. So does one with a hot pixel, row or column or a grid bar anywhere on its image, however
+  the volume is cropped. Smaller faults can hide (see above).
 - In an unrotated view, every pixel that a cell lands on is compared, and its noise counts the same at
   any shift. A rotated view's noise counts from 0.8 to 1.1 times as much.
 - On one small series, turned or not, the job's report, volume and coverage match known answers.

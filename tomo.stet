@@ -14,7 +14,7 @@ import ./src/geometry { Coordinate, Extent, Placement, Shape, View, image_at, lo
 import ./src/lanes
 import ./src/ramp { Ramp }
 import ./src/scoring
-import ./src/screening { Verdict, images_in, is_brightest, is_half_dark, verdict_of }
+import ./src/screening { Findings, Verdict, images_in, is_brightest, is_half_dark, verdict_of }
 import ./src/weights
 
 // The most that a width, a height, a thickness or a shift can be.
@@ -101,7 +101,15 @@ export fn describe(problem: Problem) -> Text {
 
 // All that the slabs of one volume share. It holds no pixels, and never changes, so several threads
 // may use it at once.
-pub type Plan { shape: Shape, reports: List<ViewReport>, accepted: List<View>, ramp: Ramp }
+pub type Plan {
+  shape: Shape,
+  reports: List<ViewReport>,
+  // Each view's spread, as a multiple of the accepted views' median.
+  spreads: List<F64>,
+  accepted: List<View>,
+  ramp: Ramp,
+}
+  claim @spreads.size == @reports.size
   // The views that are used are the ones reported as accepted, once each.
   claim @accepted.map(view => view.image)
     == range_list(0, @reports.size).filter(i => @reports[i].verdict == :accepted)
@@ -154,7 +162,7 @@ export fn Plan.new(stack: [F32], tilts: [Tilt], settings: Settings) -> Plan fail
   if stack.size != tilts.size * shape.image_size() { fail :wrong_stack_size }
 
   excluded = tilts.map(tilt => tilt.is_excluded)
-  verdicts = screening.judge(
+  Findings { verdicts, spreads } = screening.judge(
     stack,
     shape.image_size(),
     excluded,
@@ -177,7 +185,7 @@ export fn Plan.new(stack: [F32], tilts: [Tilt], settings: Settings) -> Plan fail
   prove reports.count(report => report.verdict == :dark)
     == verdicts.count(verdict => verdict == :dark)
   ramp = Ramp.new(longest_row(accepted))
-  Plan { shape, reports, accepted, ramp }
+  Plan { shape, reports, spreads: scoring.relative_spreads(spreads, images), accepted, ramp }
 }
 
 // Places and weights the views of these images.
@@ -414,21 +422,25 @@ export fn Plan.compare(self, stack: [F32], first_slice: Int, slab: [F32], edit f
 // Scores each view from the fits of any number of slices, usually all. The score is 1 minus the
 // correlation between the view and what the others predict, so it's 0 if they agree and about 1 if
 // they're unrelated. A view whose contrast is over twice as strong as usual gets 1 more for each
-// doubling past that. Look for scores that stand out, since noise raises them all, and a view with
-// few neighbors, as at either end of the series, is harder to predict. A small fault may not stand
-// out at all. There's no score for a view that was rejected, or had nothing to compare.
+// doubling past that, going by these slices or by its whole image, whichever gives more. Look for
+// scores that stand out, since noise raises them all, and a view with few neighbors, as at either
+// end of the series, is harder to predict. A small fault may not stand out at all. There's no score
+// for a view that was rejected, or had nothing to compare.
 export fn Plan.disagreement(self, fits: [Fit]) -> List<F64?> fails Problem {
   claim never panics
   claim fails == (fits.size % @reports.size != 0)
   claim if succeeds { result.size == @reports.size }
 
-  // A view's score counts each of its own fits once. The other views only set the median strength.
+  // A view's score counts each of its own fits once. The other views only set the medians.
   spec totals = range_list(0, @reports.size)
     .map(view => scoring.total_of(view, @reports.size, fits, fits.size / @reports.size))
 
   claim if succeeds {
     every view, score in result {
-      identical(score, scoring.score_of(totals[view], scoring.median_strength(totals)))
+      identical(
+        score,
+        scoring.score_of(totals[view], @spreads[view], scoring.median_strength(totals)),
+      )
     }
   }
 
@@ -438,7 +450,7 @@ export fn Plan.disagreement(self, fits: [Fit]) -> List<F64?> fails Problem {
   sums = List.filled_by(views, view => scoring.add_up(view, views, fits))
   prove identical(sums, totals)
   median = scoring.median_strength(sums)
-  sums.map(total => scoring.score(total, median))
+  List.filled_by(views, view => scoring.score(sums[view], @spreads[view], median))
 }
 
 // Whether a stack has exactly one image for each view.

@@ -2,7 +2,7 @@
 
 import ./comparison { Fit, no_fit }
 
-// A sound view can be this many times the usual strength, as when it has few neighbors.
+// A sound view can have this many times the usual strength or spread, as when it has few neighbors.
 const allowed_strength = 2.0
 
 // An F32 has 24 bits, so a view that's any stronger leaves no trace of the others to measure it by.
@@ -47,24 +47,37 @@ pub fn median_strength(totals: [Fit]) -> F64? {
 
   var strengths = totals.map(strength_of)
   strengths.retain(strength => 0.0 < strength < F64.infinity())
-  strengths.sort_by(strength => strength)
-  strengths.get(strengths.size / 2)
+  median_of(strengths)
 }
 
-// The rule for a view's score, given the total of its fits and the series' median strength.
-pub spec fn score_of(total: Fit, median: F64?) -> F64? {
+// Returns each view's spread as a multiple of the accepted views' median.
+pub fn relative_spreads(spreads: [F64], accepted: [Int]) -> List<F64> {
+  claim result.size == spreads.size
+
+  median = median_of(accepted.map(view => spreads[view])) else panic("a plan has a view")
+  spreads.map(spread => spread / median)
+}
+
+fn median_of(take values: List<F64>) -> F64? {
+  values.sort_by(value => value)
+  values.get(values.size / 2)
+}
+
+// The rule for a view's score, given the total of its fits, its relative spread and the series'
+// median strength.
+pub spec fn score_of(total: Fit, spread: F64, median: F64?) -> F64? {
   if total.predicted_squares == 0.0 {
     return if total.measured_squares == 0.0 or median is none { none } else { 25.0 }
   }
 
-  if total.measured_squares == 0.0 { return 1.0 }
+  if total.measured_squares == 0.0 { return 1.0 + spread_excess(spread) }
   correlation = total.product / (total.measured_squares.sqrt() * total.predicted_squares.sqrt())
-  1.0 - correlation + excess(strength_of(total), median)
+  1.0 - correlation + max(strength_excess(strength_of(total), median), spread_excess(spread))
 }
 
 // Returns 1 minus a view's correlation, plus its excess, or none if nothing was compared.
-pub fn score(total: Fit, median: F64?) -> F64? {
-  claim identical(result, score_of(total, median))
+pub fn score(total: Fit, spread: F64, median: F64?) -> F64? {
+  claim identical(result, score_of(total, spread, median))
 
   (measured, predicted) = (total.measured_squares, total.predicted_squares)
   if predicted == 0.0 {
@@ -75,20 +88,32 @@ pub fn score(total: Fit, median: F64?) -> F64? {
   }
 
   // The view shows nothing where the others show something.
-  if measured == 0.0 { return 1.0 }
+  if measured == 0.0 { return 1.0 + spread_excess(spread) }
 
   correlation = total.product / (measured.sqrt() * predicted.sqrt())
-  1.0 - correlation + excess(strength_of(total), median)
+  1.0 - correlation + max(strength_excess(strength_of(total), median), spread_excess(spread))
 }
 
 // Returns how many doublings too strong a view is. A correlation can't see that, and such a view
 // spoils every prediction but its own, so it would seem to be the best of the series.
-fn excess(strength: F64, median: F64?) -> F64 {
+fn strength_excess(strength: F64, median: F64?) -> F64 {
   // However faulty the others are, they can't make a view of ordinary strength seem too strong.
   claim if strength <= 2.0 { result == 0.0 }
 
   // Sound views are stronger than their predictions, by an amount that depends on the noise and the
   // range of tilts. A median under 1 only means that some view has swamped the predictions.
   limit = allowed_strength * (if median is some(usual) and usual > 1.0 { usual } else { 1.0 })
-  if strength <= limit { 0.0 } else { min((strength / limit).log2(), max_excess) }
+  doublings_past(limit, strength)
+}
+
+// The same, for a view's whole image. Fits can't show a fault that's outside the volume's shadow,
+// though the filter carries it in, nor one that covers whole lines, since each loses its mean.
+fn spread_excess(spread: F64) -> F64 {
+  claim if spread <= 2.0 { result == 0.0 }
+
+  doublings_past(allowed_strength, spread)
+}
+
+fn doublings_past(limit: F64, value: F64) -> F64 {
+  if value > limit { min((value / limit).log2(), max_excess) } else { 0.0 }
 }

@@ -4,7 +4,7 @@ fn with_strength(strength: F64) -> Fit {
 }
 
 fn scores_for(totals: [Fit]) -> List<F64?> {
-  totals.map(total => score(total, median_strength(totals)))
+  totals.map(total => score(total, 1.0, median_strength(totals)))
 }
 
 test "each doubling past twice the median strength adds 1, up to a limit" {
@@ -26,4 +26,16 @@ test "a view without a prediction has the highest score, unless no view has one"
 test "views with nothing to compare don't move the median" {
   flat = with_strength(0.0)
   expect median_strength([no_fit, flat, flat, with_strength(3.0), no_fit]) == 3.0
+}
+
+test "a view gets the greater of its penalties for strength and for spread" {
+  expect [0.5, 2.0, 8.0, 1e30].map(spread => score(with_strength(1.0), spread, 1.0))
+    == [0.0, 0.0, 2.0, 24.0]
+  expect [4.0, 16.0].map(spread => score(with_strength(8.0), spread, 1.0)) == [2.0, 3.0]
+  expect score(with_strength(0.0), 8.0, 1.0) == 3.0
+}
+
+test "rejected views don't move the median spread" {
+  expect relative_spreads([0.0, 8.0, 0.5, 2.0, 0.0, 4.0], [1, 3, 5])
+    == [0.0, 2.0, 0.125, 0.5, 0.0, 1.0]
 }

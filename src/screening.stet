@@ -17,12 +17,16 @@ pub type Verdict =
 // can't tell which of them are the sound ones.
 pub data HalfDark { brightest: Size }
 
+// Each image's verdict, and its spread, which is 0 unless it's lit.
+pub data Findings { verdicts: List<Verdict>, spreads: List<F64> }
+  where spreads.size == verdicts.size
+
 // Larger pixels could overflow an F32 as they're filtered and added up.
 const max_pixel: F32 = 1e20
 
 // What an image shows by itself. Brightness is the mean size of its pixels, which also suits a
-// stack whose images were shifted to a mean of zero.
-type Exposure = lit(F64) | blank | corrupt | excluded
+// stack whose images were shifted to a mean of zero. Its spread is their standard deviation.
+type Exposure = lit(brightness: F64, spread: F64) | blank | corrupt | excluded
 
 // The rule for one of a series' images. To be under a fraction of the second brightest is to be
 // under that fraction of at least two.
@@ -104,8 +108,8 @@ pub proof fn accepted_images_are_no_darker(images: [List<F32>], dark_fraction: F
   prove kept.count(image => is_lit(image)) == kept.size
 }
 
-// Returns a verdict for each image in the stack, without reading those that are excluded.
-pub fn judge(stack: [F32], image_size: Int, excluded: [Bool], dark_fraction: F64) -> List<Verdict>
+// Judges each image in the stack, without reading those that are excluded.
+pub fn judge(stack: [F32], image_size: Int, excluded: [Bool], dark_fraction: F64) -> Findings
     fails HalfDark {
   require image_size > 0, stack.size == excluded.size * image_size
   proved require 0.0 <= dark_fraction <= 1.0
@@ -114,14 +118,17 @@ pub fn judge(stack: [F32], image_size: Int, excluded: [Bool], dark_fraction: F64
 
   claim fails == is_half_dark(images, dark_fraction)
   claim if fails HalfDark { brightest } { is_brightest(brightest, images) }
-  claim if succeeds { result.size == excluded.size }
+  claim if succeeds { result.verdicts.size == excluded.size }
   claim if succeeds {
-    result.count(verdict => verdict == :dark) < result.count(verdict => verdict == :accepted)
-      or not result.has(:accepted)
+    result.verdicts.count(verdict => verdict == :dark)
+        < result.verdicts.count(verdict => verdict == :accepted)
+      or not result.verdicts.has(:accepted)
   }
 
   claim if succeeds {
-    every i, image in images { result[i] == verdict_of(image, images, dark_fraction) }
+    every i, image in images {
+      result.verdicts[i] == verdict_of(image, images, dark_fraction)
+    }
   }
 
   exposures = List.filled_by(excluded.size, i => {
@@ -136,11 +143,11 @@ pub fn judge(stack: [F32], image_size: Int, excluded: [Bool], dark_fraction: F64
 
   prove exposures.count(exposure => is_dim_among(exposure, exposures, dark_fraction))
     == images.count(image => is_dim(image, images, dark_fraction))
-  prove exposures.count(exposure => exposure is :lit(_)) == images.count(image => is_lit(image))
+  prove exposures.count(exposure => exposure is :lit(_, _)) == images.count(image => is_lit(image))
   refuse_half_dark(exposures, dark_fraction)
   threshold = dark_threshold(exposures, dark_fraction)
   verdicts = exposures.map(exposure => match exposure {
-    :lit(brightness) => if brightness < threshold { Verdict.dark } else { :accepted }
+    :lit(brightness, _) => if brightness < threshold { Verdict.dark } else { :accepted }
     :blank => :blank
     :corrupt => :corrupt
     :excluded => :excluded
@@ -151,7 +158,8 @@ pub fn judge(stack: [F32], image_size: Int, excluded: [Bool], dark_fraction: F64
   prove dark <= images.count(image => is_dim(image, images, dark_fraction))
   prove dark + verdicts.count(verdict => verdict == :accepted)
     == images.count(image => is_lit(image))
-  verdicts
+  spreads = exposures.map(exposure => if exposure is :lit(_, spread) { spread } else { 0.0 })
+  Findings { verdicts, spreads }
 }
 
 // Fails if at least half of the lit images are under the dark fraction of the brightest.
@@ -159,27 +167,31 @@ fn refuse_half_dark(exposures: [Exposure], dark_fraction: F64) fails HalfDark {
   proved require 0.0 <= dark_fraction <= 1.0
   proved require every exposure in exposures { is_in_range(exposure) }
 
-  spec lit_count = exposures.count(exposure => exposure is :lit(_))
+  spec lit_count = exposures.count(exposure => exposure is :lit(_, _))
   spec dim_count = exposures.count(exposure => is_dim_among(exposure, exposures, dark_fraction))
 
   claim fails == (lit_count > 0 and 2 * dim_count >= lit_count)
   claim if fails HalfDark { brightest: view } {
-    exposures.get(view) is some(:lit(most)) and every i, exposure in exposures {
-      if exposure is :lit(level) { level < most or (level == most and i >= view) }
+    exposures.get(view) is some(:lit(most, _)) and every i, exposure in exposures {
+      if exposure is :lit(level, _) { level < most or (level == most and i >= view) }
     }
   }
 
-  brightest = exposures.find_max_by(exposure => if exposure is :lit(level) { level } else { -1.0 })
-    else return
-  :lit(peak) = exposures[brightest] else return
+  brightest = exposures.find_max_by(exposure => if exposure is :lit(level, _) {
+    level
+  } else {
+    -1.0
+  }) else return
+
+  :lit(peak, _) = exposures[brightest] else return
 
   prove every exposure in exposures {
     is_dim_among(exposure, exposures, dark_fraction)
-      == (exposure is :lit(level) and level < dark_fraction * peak)
+      == (exposure is :lit(level, _) and level < dark_fraction * peak)
   }
 
-  lit = exposures.count(exposure => exposure is :lit(_))
-  dim = exposures.count(exposure => exposure is :lit(level) and level < dark_fraction * peak)
+  lit = exposures.count(exposure => exposure is :lit(_, _))
+  dim = exposures.count(exposure => exposure is :lit(level, _) and level < dark_fraction * peak)
   if 2 * dim >= lit { fail HalfDark { brightest } }
 }
 
@@ -204,7 +216,7 @@ fn dark_threshold(exposures: [Exposure], dark_fraction: F64) -> F64 {
       }
     }
 
-    if exposure is :lit(brightness) {
+    if exposure is :lit(brightness, _) {
       second = max(second, min(brightest, brightness))
       brightest = max(brightest, brightness)
     }
@@ -214,18 +226,18 @@ fn dark_threshold(exposures: [Exposure], dark_fraction: F64) -> F64 {
 }
 
 spec fn is_dark_beside(level: F64, other: Exposure, dark_fraction: F64) -> Bool {
-  other is :lit(brightness) and level < dark_fraction * brightness
+  other is :lit(brightness, _) and level < dark_fraction * brightness
 }
 
 // What `is_dim` says of an image, in terms of the exposures.
 spec fn is_dim_among(exposure: Exposure, exposures: [Exposure], dark_fraction: F64) -> Bool {
-  exposure is :lit(level)
+  exposure is :lit(level, _)
     and exposures.count(other => is_dark_beside(level, other, dark_fraction)) >= 1
 }
 
 // The limit leaves room for rounding. It only has to rule out infinity.
 spec fn is_in_range(exposure: Exposure) -> Bool {
-  if exposure is :lit(brightness) { 0.0 <= brightness <= 1e21 } else { true }
+  if exposure is :lit(brightness, _) { 0.0 <= brightness <= 1e21 } else { true }
 }
 
 spec fn describes(exposure: Exposure, image: [F32]) -> Bool {
@@ -233,7 +245,7 @@ spec fn describes(exposure: Exposure, image: [F32]) -> Bool {
     :excluded => image.is_empty()
     :corrupt => is_corrupt(image)
     :blank => not image.is_empty() and not is_corrupt(image) and is_flat(image)
-    :lit(brightness) =>
+    :lit(brightness, _) =>
       not is_corrupt(image) and not is_flat(image) and identical(brightness, brightness_of(image))
   }
 }
@@ -242,14 +254,22 @@ fn measure(image: [F32]) -> Exposure {
   require not image.is_empty()
   claim describes(result, image) and is_in_range(result)
 
-  var total = 0.0
+  // Measuring from one of the pixels keeps a bright background from rounding the spread away.
+  origin = F64(image[0])
+  var total = 0.0, offsets = 0.0, squares = 0.0
   for at, pixel in image {
     invariant identical(total, total_of(image[..at]))
     invariant 0.0 <= total <= F64(at) * 2e20
 
     if not (pixel.abs() <= max_pixel) { return :corrupt }
     total += F64(pixel.abs())
+    offset = F64(pixel) - origin
+    offsets += offset
+    squares += offset * offset
   }
 
-  if image.all(pixel => pixel == image[0]) { :blank } else { :lit(total / F64(image.size)) }
+  if image.all(pixel => pixel == image[0]) { return :blank }
+
+  size = F64(image.size)
+  :lit(total / size, max(squares / size - (offsets / size).powi(2), 0.0).sqrt())
 }

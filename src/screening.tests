@@ -1,7 +1,7 @@
 // Judges a series whose images have two pixels each, and these brightnesses.
 fn verdicts_for(brightnesses: [F32], dark_fraction: F64 = 0.125) -> List<Verdict> {
   stack = brightnesses.flat_map(mean => [mean * 0.5, mean * 1.5])
-  judge(stack, 2, brightnesses.map(_ => false), dark_fraction)
+  judge(stack, 2, brightnesses.map(_ => false), dark_fraction).verdicts
 }
 
 test "a view is dark only below the fraction" {
@@ -24,19 +24,26 @@ test "a fraction of zero keeps dark views" {
 }
 
 test "images with a mean of zero are judged by their contrast" {
-  expect judge([-5.0, 5.0, 4.0, -4.0, 0.1, -0.1], 2, [false; 3], 0.1)
+  expect judge([-5.0, 5.0, 4.0, -4.0, 0.1, -0.1], 2, [false; 3], 0.1).verdicts
     == [:accepted, :accepted, :dark]
 }
 
 test "a flat image is blank at any brightness, and isn't a reference" {
   level = each(F32(0), -3.0, 1e9)
-  expect judge([level, level, level, level, 1.0, 2.0], 2, [false; 3], 0.1)
+  expect judge([level, level, level, level, 1.0, 2.0], 2, [false; 3], 0.1).verdicts
     == [:blank, :blank, :accepted]
+}
+
+test "a lit image's spread is its standard deviation, however bright it is" {
+  level = each(F32(0), -3.0, 16e6)
+  image = [F32(2), 4.0, 4.0, 4.0, 5.0, 5.0, 7.0, 9.0].map(pixel => pixel + level)
+  expect judge(image + image + List.filled(8, level), 8, [false, true, false], 0.1).spreads
+    == [2.0, 0.0, 0.0]
 }
 
 test "one bad pixel makes an image corrupt" {
   bad = each(F32.nan(), F32.infinity(), -F32.infinity(), F32.max_value())
-  expect judge([1.0, bad, bad, bad, 1.0, 2.0], 2, [false; 3], 0.1)
+  expect judge([1.0, bad, bad, bad, 1.0, 2.0], 2, [false; 3], 0.1).verdicts
     == [:corrupt, :corrupt, :accepted]
 }
 

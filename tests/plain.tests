@@ -266,12 +266,24 @@ fn likeness(series: Series, accepted: [Int], view: Int) -> (F64, F64) {
   (product / (measured * predicted).sqrt(), (measured / predicted).sqrt())
 }
 
+// Returns the standard deviation of a view's pixels.
+fn spread(series: Series, view: Int) -> F64 {
+  size = series.settings.width * series.settings.height
+  pixels = series.stack.chunk(view, size).map(value => F64(value))
+  mean = math.sum(pixels) / F64(size)
+  (math.sum(pixels.map(value => (value - mean).powi(2))) / F64(size)).sqrt()
+}
+
 // Returns the score of each accepted view, over every slice.
 pub fn scores(series: Series, accepted: [Int]) -> List<F64> {
   views = accepted.map(view => likeness(series, accepted, view))
   median = views.sorted_by(view => view.1)[views.size / 2].1
-  views.map(((correlation, strength)) => {
-    1.0 - correlation + (strength.log2() - max(median, 1.0).log2() - 1.0).clamp(0.0, 24.0)
+  spreads = accepted.map(view => spread(series, view))
+  median_spread = spreads.sorted_by(value => value)[views.size / 2]
+  List.filled_by(views.size, i => {
+    (correlation, strength) = views[i]
+    times_usual = max(strength / max(median, 1.0), spreads[i] / median_spread)
+    1.0 - correlation + (times_usual.log2() - 1.0).clamp(0.0, 24.0)
   })
 }
 

@@ -146,7 +146,17 @@ test "so are the fits and the scores of several tiles, and of several batches" {
   (unrotated, accepted) = (noise(width, height, thickness, shots, 1), good_views(shots))
   series = if each(false, true) { rotated(unrotated, 2) } else { unrotated }
   expect_plain_fits(series, accepted)
+  expect_plain_scores(series, accepted)
+}
 
+test "so are the scores when a view has a hot pixel in the corner of its image" {
+  shots = [-7, 0, 4, 6].map(n => Shot { quality: :good, tens_of_degrees: n })
+  var series = noise(30, 12, 3, shots, 1)
+  series.stack[0] = 100.0
+  expect_plain_scores(series, good_views(shots))
+}
+
+fn expect_plain_scores(series: Series, accepted: [Int]) {
   scores = series.scores()
   for i, expected in plain.scores(series, accepted) {
     expect scores[accepted[i]] is some(score) and is_near(score, expected)

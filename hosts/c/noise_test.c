@@ -178,7 +178,7 @@ static void expect_clear_lead(int faulty, double shift_x, double score, double h
   EXPECT(scores[faulty] - inner > 0.1);
 }
 
-// The whole test takes about a minute, so without the argument `all` it stops after a few cases.
+// The whole test takes over a minute, so without the argument `all` it stops after a few cases.
 int main(int argc, char **argv) {
   // View 33 has the lowest score in the first series, so it has the furthest to climb.
   enum { END_VIEW = 0, LOWEST_VIEW = 33 };
@@ -230,11 +230,19 @@ int main(int argc, char **argv) {
   is_screened = true;
   EXPECT(lead_when_scaled(LOWEST_VIEW, 0, 80, 0) > 1);
 
+  // A bar stands out on any side of the steepest views too, though by less.
+  Patch bars[] = {{0, 0, 80, SIZE}, {432, 0, SIZE, SIZE}, {0, 0, SIZE, 80}, {0, 432, SIZE, SIZE}};
+  for (int side = 0; side < 4; side++) EXPECT(lead_when_set(VIEWS - 1, bars[side], 0, 2) > 0.3);
+  EXPECT(lead_when_set(LOWEST_VIEW, (Patch){511, 0, 512, SIZE}, 1000, 0) > 0.3);
+
   // This is where the comparison stops finding faults. A better score would be welcome to fail these.
   EXPECT(fabs(lead(LOWEST_VIEW, (tomo_Tilt){.shift_x = 6}) - 0.02) < 0.01);
   EXPECT(lead(LOWEST_VIEW, (tomo_Tilt){.shift_x = 3}) < 0);
   EXPECT(lead(LOWEST_VIEW, (tomo_Tilt){.degrees = 2}) < 0);
   EXPECT(lead_when_scaled(LOWEST_VIEW, 0, SIZE, 0.2) < 0);
+  EXPECT(lead_when_set(LOWEST_VIEW, (Patch){0, 0, SIZE, 10}, 0, 0) < 0);
+  EXPECT(lead_when_set(VIEWS - 2, (Patch){0, 0, SIZE, 30}, 0, 0) < 0);
+  EXPECT(lead_when_set(LOWEST_VIEW, (Patch){511, 0, 512, SIZE}, 500, 0) < 0);
 
   photograph(0.001, true, 0);
   expect_sound_scores(0.75, 0.84);
