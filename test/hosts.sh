@@ -161,6 +161,35 @@ done
 refuses_outputs "missing/volume" missing/volume coverage
 refuses_outputs "missing/coverage" volume missing/coverage
 
+echo "It refuses to print into one of its files."
+job() { ./reconstruct stack tilts 256 128 80 8 "$@"; }
+
+# Runs a line of shell, which has to exit 1 and change none of the four files.
+refuses_line() {
+  status=0
+  eval "$1" >/dev/null 2>log || status=$?
+  [ "$status" -eq 1 ] && [ "$(cksum stack tilts volume coverage)" = "$kept" ] ||
+    { echo "$1: exited $status, or changed a file"; exit 1; }
+}
+
+for redirection in ">>volume" ">>coverage" ">>tilts" "2>>volume" "2>>stack"; do
+  refuses_line "job volume coverage $redirection"
+done
+refuses_line "job /dev/stdout coverage >>volume"
+grep -q "/dev/stdout and standard output are the same file" log
+
+echo "Its two streams may share a log, and all of its results may share a device."
+job same_volume same_coverage >log 2>&1
+sed 1d log | cmp - report
+job /dev/null /dev/null >/dev/null 2>/dev/null
+
+echo "With standard error closed, it harms no file."
+refuses_line "job stack coverage 2>&-"
+refuses_line "job volume missing/coverage 2>&-"
+rm same_volume same_coverage
+job same_volume same_coverage >same_report 2>&-
+for result in volume coverage report; do cmp $result same_$result; done
+
 echo "It refuses a bad option, and leaves earlier outputs alone."
 refuses_options() {
   message=$1
