@@ -190,6 +190,57 @@ rm same_volume same_coverage
 job same_volume same_coverage >same_report 2>&-
 for result in volume coverage report; do cmp $result same_$result; done
 
+echo "Nothing that it prints lands in its files, wherever its streams go and however it ends."
+mkdir streams
+cd streams
+cp ../tiny_stack ../tiny_tilts ../tiny_volume ../tiny_coverage .
+finished=$(cksum tiny_*)
+lay_out_files() {
+  cp ../tiny_stack ../tiny_tilts .
+  echo earlier | tee tiny_volume >tiny_coverage
+}
+
+lay_out_files
+untouched=$(cksum tiny_*)
+ln tiny_volume linked_volume
+sound="tiny_stack tiny_tilts 3 2 2 1 tiny_volume tiny_coverage"
+
+# Runs the job on these arguments, with its streams sent to each of `places` in turn.
+keeps_its_files() {
+  for input in "" "<&-"; do
+    for output in $places; do
+      for errors in $places; do
+        case "$1: $output $errors" in
+          "$sound: >log >log" | "$sound: >log >&-") expected="0 $finished" ;;
+          "$sound: >&- >log" | "$sound: >&- >&-") expected="1 $finished" ;;
+          *) expected="1 $untouched" ;;
+        esac
+        lay_out_files
+        status=0
+        eval "../reconstruct $1 $input 1$output 2$errors" || status=$?
+        [ "$status $(cksum tiny_*)" = "$expected" ] ||
+          { echo "$1 $input 1$output 2$errors: exited $status, or left the wrong files"; exit 1; }
+      done
+    done
+  done
+}
+
+places=">log >&- >>tiny_stack <>tiny_tilts <>linked_volume >>tiny_coverage"
+keeps_its_files "$sound"
+keeps_its_files "$sound --size 3"
+keeps_its_files "$sound --exclude 0-2"
+keeps_its_files "tiny_stack tiny_tilts 3 2 2 tiny_volume tiny_coverage"
+keeps_its_files "tiny_tilts tiny_stack 3 2 2 1 tiny_volume tiny_coverage"
+places=">log >&- >>tiny_stack <>tiny_tilts"
+for outputs in "tiny_stack tiny_coverage" "tiny_volume tiny_tilts" "tiny_volume missing/coverage"; do
+  keeps_its_files "tiny_stack tiny_tilts 3 2 2 1 $outputs"
+done
+cd ..
+
+echo "It won't send a result down the pipe that has its report, or to a stream that's closed."
+[ "$({ job /dev/stdout coverage 2>log || echo "exited $?"; } | cat)" = "exited 1" ]
+refuses_line "job /dev/stderr coverage 2>&-"
+
 echo "It refuses a bad option, and leaves earlier outputs alone."
 refuses_options() {
   message=$1
