@@ -29,6 +29,7 @@
    and shifts to match, I get the same counts and, to rounding, the same values and scores. Only cells
    that land on an image's very edge may differ.
 9. An excluded view is never used, and the report says that I excluded it.
+10. Nothing that the job prints ever lands in its stack, tilts, volume or coverage.
 
 ## Other rules
 - The volume has its own width and height, where 0 means the images'. A cell is one pixel across, so
@@ -98,3 +99,8 @@
   a number past the last view.
 - The job replaces its outputs only once both are open, and neither is another of its four files. If
   it stops after that, they're left incomplete, so go by its exit code.
+- The job exits 1 before it opens anything if standard output or standard error is one of its four
+  files, even a pipe, but not a character device such as /dev/null. It says why, unless standard error is
+  one of them. If it has too few arguments, each counts as one of its files.
+- With standard error closed, the job runs as usual. With standard output closed, it writes the volume
+  and the coverage, and exits 1, since the report is lost.

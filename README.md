@@ -26,7 +26,8 @@ view    tilt  verdict   weight  disagreement
 ```
 
 After its eight arguments, the job takes `--volume WIDTH HEIGHT`, `--dark-fraction F` and
-`--exclude LIST`, each at most once, in any order.
+`--exclude LIST`, each at most once, in any order. If its standard output or standard error is one of its
+four files, it exits 1 and writes to none of them, so there may be no message.
 
 ## Leave out a bad view
 Name it, and run again.
@@ -217,8 +218,8 @@ as the one that you planned, or compare a slab that you've changed.
 - In an unrotated view, every pixel that a cell lands on is compared, and its noise counts the same at
   any shift. A rotated view's noise counts from 0.8 to 1.1 times as much.
 - On one small series, turned or not, the job's report, volume and coverage match known answers.
-- The job spoils none of its own files, refuses malformed tilts, bad options and a half dark series,
-  and fails if a result is lost.
+- The job spoils none of its own files, even if its streams lead to them or are closed. It refuses
+  malformed tilts, bad options and a half dark series, and fails if a result is lost.
 - Calls stay within `tomo_Plan_working_bytes`, and leak nothing.
 
 To check it all, run `stet prove --thorough`, `stet test --thorough --scripts` and `slow/noise.sh`.

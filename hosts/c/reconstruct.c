@@ -175,12 +175,41 @@ static struct stat status_of(const char *path) {
   return status;
 }
 
-// A device such as /dev/null may be named twice.
-static void check_files_differ(const char *const paths[], size_t count) {
+// A device such as /dev/null may be shared.
+static bool is_same_file(struct stat one, struct stat other) {
+  return one.st_dev == other.st_dev && one.st_ino == other.st_ino && !S_ISCHR(one.st_mode);
+}
+
+// Returns the first of these paths that a stream leads to, or NULL.
+static const char *path_of_stream(int stream, char *const paths[], size_t count) {
+  struct stat stream_status, status;
+  if (fstat(stream, &stream_status) != 0) return NULL;
+  for (size_t i = 0; i < count; i++) {
+    if (stat(paths[i], &status) == 0 && is_same_file(stream_status, status)) return paths[i];
+  }
+  return NULL;
+}
+
+// Keeps all that the job prints out of these files. It has to come before anything is printed or opened.
+static void check_streams(char *const paths[], size_t count) {
+  if (path_of_stream(STDERR_FILENO, paths, count)) exit(1);
+  const char *path = path_of_stream(STDOUT_FILENO, paths, count);
+  if (path) {
+    fprintf(stderr, "%s and standard output are the same file\n", path);
+    exit(1);
+  }
+
+  // The next file to be opened would take a closed stream's number, so a folder takes it first.
+  // Unlike /dev/null, that can't be written to, so a result that's sent there is still known to be lost.
+  for (int stream = STDIN_FILENO; stream <= STDERR_FILENO; stream++) {
+    if (fcntl(stream, F_GETFD) < 0 && open("/", O_RDONLY) != stream) quit_on_file("/");
+  }
+}
+
+static void check_files_differ(char *const paths[], size_t count) {
   for (size_t i = 0; i < count; i++) {
     for (size_t j = i + 1; j < count; j++) {
-      struct stat one = status_of(paths[i]), other = status_of(paths[j]);
-      if (one.st_dev == other.st_dev && one.st_ino == other.st_ino && !S_ISCHR(one.st_mode)) {
+      if (is_same_file(status_of(paths[i]), status_of(paths[j]))) {
         fprintf(stderr, "%s and %s are the same file\n", paths[i], paths[j]);
         exit(1);
       }
@@ -219,8 +248,15 @@ static void print_views(const tomo_Plan *plan, const tomo_Tilt *tilts, tomo_FitS
 }
 
 int main(int argc, char **argv) {
-  if (argc < 9) quit(usage);
-  const char *stack_path = argv[1], *tilts_path = argv[2], *volume_path = argv[7], *coverage_path = argv[8];
+  if (argc < 9) {
+    // With an argument left out, any of the rest may be a file.
+    check_streams(argv + 1, argc - 1);
+    quit(usage);
+  }
+  char *stack_path = argv[1], *tilts_path = argv[2], *volume_path = argv[7], *coverage_path = argv[8];
+  char *const paths[] = {stack_path, tilts_path, volume_path, coverage_path};
+  check_streams(paths, sizeof paths / sizeof *paths);
+
   tomo_F32Slice stack = map_stack(stack_path);
   size_t views;
   tomo_Tilt *tilts = read_tilts(tilts_path, &views);
@@ -244,7 +280,6 @@ int main(int argc, char **argv) {
   tomo_Fit *fits = resize(NULL, fit_count * sizeof *fits);
 
   FILE *volume = open_output(volume_path), *coverage = open_output(coverage_path);
-  const char *const paths[] = {stack_path, tilts_path, volume_path, coverage_path};
   check_files_differ(paths, sizeof paths / sizeof *paths);
   empty_output(volume, volume_path);
   empty_output(coverage, coverage_path);
