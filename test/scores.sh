@@ -39,5 +39,15 @@ echo "So does a rotated view with a hot row there."
 ./reconstruct rotated_stack rotated_tilts 128 256 80 8 /dev/null /dev/null --volume 256 128 >report 2>log
 scores_highest 3
 
+echo "A view that's shifted off the volume scores 25, unless it's excluded."
+for change in '$3 += 140' '$2 += 400'; do
+  awk "NR == 21 { $change } 1" tilts >shifted_tilts
+  ./reconstruct stack shifted_tilts 256 128 80 8 /dev/null /dev/null >report 2>log
+  grep -Eqx " +20 +[-0-9.]+  accepted    2\.91  25\.000" report
+  scores_highest 20
+  ./reconstruct stack shifted_tilts 256 128 80 8 /dev/null /dev/null --exclude 20 >report 2>log
+  grep -Eqx " +20 +[-0-9.]+  excluded    0\.00" report
+done
+
 echo "Faults stand out in a large, noisy series."
 ./noise_test

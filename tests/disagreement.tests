@@ -160,11 +160,11 @@ test "a sound view isn't blamed for a shift of a whole number of rows" {
   expect (whole - scores_of(series)[12]).abs() < 0.01
 }
 
-test "a view that was shifted off the volume has no score" {
+test "a view that was shifted off the volume scores 25" {
   var series = series_of(1)
   series.tilts[3].shift_x = 500.0
   series.tilts[7].shift_y = -10.0
-  for view, score in series.scores() { expect (score is none) == (view == 3 or view == 7) }
+  for view, score in scores_of(series) { expect (score == 25.0) == (view == 3 or view == 7) }
 }
 
 test "a view isn't blamed for a slice that it missed" {
