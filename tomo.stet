@@ -444,6 +444,15 @@ export fn Plan.disagreement(self, fits: [Fit]) -> List<F64?> fails Problem {
     }
   }
 
+  // A view that has weight but adds nothing to the volume can't go unnoticed.
+  spec is_any_predicted = totals.any(total => total.predicted_squares > 0.0)
+
+  claim if succeeds and is_any_predicted {
+    every view in @accepted {
+      view.placement.saw_any_cell(@shape) or result[view.image] == 25.0
+    }
+  }
+
   views = @reports.size
   if fits.size % views != 0 { fail :wrong_fit_count }
 

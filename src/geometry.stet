@@ -221,6 +221,14 @@ pub spec fn Placement.saw(self, shape: Shape, x: Int, y: Int, z: Int) -> Bool {
   @is_on_image(shape, @left + x * @per_x + z * @per_z, y)
 }
 
+pub spec fn Placement.saw_any_cell(self, shape: Shape) -> Bool {
+  any y in 0..shape.height {
+    any z in 0..shape.thickness {
+      any x in 0..shape.width { @saw(shape, x, y, z) }
+    }
+  }
+}
+
 // Whether a position on slice y's track is on the image. Nothing here is rounded.
 pub spec fn Placement.is_on_image(self, shape: Shape, position: Int, y: Int) -> Bool {
   u = position - @axis
