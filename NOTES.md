@@ -87,7 +87,9 @@
   its whole image, whichever slices are scored. That may be twice the accepted views' median. A view gets
   the greater of the two penalties. A faint view gets none, since steep views of a thick sample are
   faint too.
-- A view that has contrast but no prediction scores 25, unless no view has a prediction.
+- A view that has contrast but no prediction scores 25. So does an accepted view that saw no cell of the
+  whole volume, whichever slices are scored, and it keeps its verdict and weight. Any other view with
+  neither contrast nor a prediction has no score. If no view has a prediction, none has a score.
 - The job's megabytes cover its buffers and the library's calls, but not the plan or the mapped stack.
 - The job takes each view's tilt, shifts and any rotation from one line, and skips blank lines. If the
   first has three numbers, or four, so must the rest, and the first line that doesn't is named. That

@@ -165,6 +165,9 @@ A bar of 10 rows is hidden, and in the steepest views so is one of 30. With fewe
 lighting, a bar has to be wider: at about 15 counts a pixel, even 80 rows don't double the spread. Such a
 fault also hides if half of the views have it. It counts even where the volume is cropped away from it.
 
+A view that's shifted right off the volume, so that it sees no cell, scores 25. It's still accepted and
+keeps its weight, so exclude it or mend its shift.
+
 At rotations of 45 and 85 degrees, sound views score within about 0.02 of the first two series' ranges.
 With noise, a rotation that's 10 degrees off scores about 1, and **one that's 1 degree off is hidden.**
 
@@ -189,9 +192,10 @@ These hold at any rotation and size of volume. The claims are in rules.stet and 
 - **Weights.** An accepted view weighs what NOTES.md says, going by its accepted neighbors alone. That's
   from 0 to 180 degrees, and it's both the weight that's reported and the one that's used. A rejected
   view weighs 0. Rotations come into no verdict or weight.
-- **Scores.** A view's score counts its fit to each slice exactly once. The fits themselves, the spreads,
-  the penalty for being too strong, and whether a bad view stands out are only tested. A fit compares a
-  view with what the others predict, so one bad view can raise the scores of sound ones.
+- **Scores.** If no view has a prediction, none has a score. Otherwise an accepted view that saw no cell
+  scores 25, and any other view's score counts its fit to each slice exactly once. The fits themselves,
+  the spreads, the penalty for being too strong, and whether a bad view stands out are only tested. A fit
+  compares a view with what the others predict, so one bad view can raise the scores of sound ones.
 - **Refusals.** A series is refused exactly if it breaks a limit in NOTES.md, its stack is the wrong
   size, it's half dark, or it has no usable view. A call on a slab is refused exactly if its sizes or
   its position don't fit the plan, and it then leaves your buffer as it was. Apart from a half dark

@@ -424,8 +424,9 @@ export fn Plan.compare(self, stack: [F32], first_slice: Int, slab: [F32], edit f
 // they're unrelated. A view whose contrast is over twice as strong as usual gets 1 more for each
 // doubling past that, going by these slices or by its whole image, whichever gives more. Look for
 // scores that stand out, since noise raises them all, and a view with few neighbors, as at either
-// end of the series, is harder to predict. A small fault may not stand out at all. There's no score
-// for a view that was rejected, or had nothing to compare.
+// end of the series, is harder to predict. A small fault may not stand out at all. An accepted view
+// that saw no cell of the whole volume scores 25. There's no score for a view that was rejected, or
+// otherwise had nothing to compare, and none at all if no view has a prediction.
 export fn Plan.disagreement(self, fits: [Fit]) -> List<F64?> fails Problem {
   claim never panics
   claim fails == (fits.size % @reports.size != 0)
@@ -434,19 +435,23 @@ export fn Plan.disagreement(self, fits: [Fit]) -> List<F64?> fails Problem {
   // A view's score counts each of its own fits once. The other views only set the medians.
   spec totals = range_list(0, @reports.size)
     .map(view => scoring.total_of(view, @reports.size, fits, fits.size / @reports.size))
+  spec is_any_predicted = totals.any(total => total.predicted_squares > 0.0)
 
   claim if succeeds {
     every view, score in result {
-      identical(
-        score,
-        scoring.score_of(totals[view], @spreads[view], scoring.median_strength(totals)),
-      )
+      if not is_any_predicted {
+        score is none
+      } else {
+        @is_off_volume(view)
+          or identical(
+            score,
+            scoring.score_of(totals[view], @spreads[view], scoring.median_strength(totals)),
+          )
+      }
     }
   }
 
   // A view that has weight but adds nothing to the volume can't go unnoticed.
-  spec is_any_predicted = totals.any(total => total.predicted_squares > 0.0)
-
   claim if succeeds and is_any_predicted {
     every view in @accepted {
       view.placement.saw_any_cell(@shape) or result[view.image] == 25.0
@@ -458,8 +463,22 @@ export fn Plan.disagreement(self, fits: [Fit]) -> List<F64?> fails Problem {
 
   sums = List.filled_by(views, view => scoring.add_up(view, views, fits))
   prove identical(sums, totals)
+  if not sums.any(total => total.predicted_squares > 0.0) { return List.filled(views, none) }
+
   median = scoring.median_strength(sums)
-  List.filled_by(views, view => scoring.score(sums[view], @spreads[view], median))
+  var scores = List.filled_by(views, view => scoring.score(sums[view], @spreads[view], median))
+  for view in @accepted {
+    if not view.placement.sees_volume(@shape) { scores[view.image] = scoring.unpredicted_score }
+  }
+
+  scores
+}
+
+// Whether a view was accepted, but saw no cell.
+spec fn Plan.is_off_volume(self, image: Int) -> Bool {
+  any view in @accepted {
+    view.image == image and not view.placement.saw_any_cell(@shape)
+  }
 }
 
 // Whether a stack has exactly one image for each view.

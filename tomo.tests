@@ -222,3 +222,17 @@ test "a comparison that's refused leaves the fits alone" {
   expect plan.disagreement(fits[..3]) fails :wrong_fit_count
   expect fits == [stale; 4]
 }
+
+test "a view that's unpredicted or off the volume scores 25, unless no view has a prediction" {
+  var tilts = unshifted([0.0, 3.0, 6.0])
+  tilts[2].shift_x = 9.0
+  plan = Plan.new(stack_of([lit, lit, lit]), tilts, tiny)
+  nothing = comparison.no_fit
+  (unpredicted, flat) =
+    (Fit { ..nothing, measured_squares: 5.0 }, Fit { ..nothing, predicted_squares: 5.0 })
+  expect plan.disagreement([unpredicted, flat, nothing]) == [25.0, 1.0, 25.0]
+  expect plan.disagreement([unpredicted, nothing, nothing]) == [none, none, none]
+
+  // A view that saw cells isn't blamed for having nothing to compare in these slices.
+  expect plan.disagreement([nothing, flat, nothing]) == [none, 1.0, 25.0]
+}

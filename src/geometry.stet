@@ -310,6 +310,26 @@ pub fn Placement.sees_slice(self, shape: Shape, y: Coordinate) -> Bool {
   not @chord(shape, y).is_empty()
 }
 
+pub fn Placement.sees_volume(self, shape: Shape) -> Bool {
+  claim never panics
+  claim result == @saw_any_cell(shape)
+
+  for y in 0..shape.height {
+    chord = @chord(shape, y)
+    if chord.is_empty() { continue }
+
+    for z in 0..shape.thickness {
+      span = @span(chord, shape.width, z)
+      if span.start < span.end {
+        prove @saw(shape, span.start, y, z)
+        return true
+      }
+    }
+  }
+
+  false
+}
+
 // Returns the samples of slice y's row that are on the image, from the first up to the second. One
 // that's exactly on an edge is on the image, whichever edge that is.
 pub fn Placement.samples_on_image(self, shape: Shape, y: Coordinate) -> (Sample, Sample) {

@@ -8,6 +8,9 @@ const allowed_strength = 2.0
 // An F32 has 24 bits, so a view that's any stronger leaves no trace of the others to measure it by.
 const max_excess = 24.0
 
+// The score of a view that the others can't predict at all.
+pub const unpredicted_score = 1.0 + max_excess
+
 // What one view's fits to the first `slices` slices add up to.
 pub spec fn total_of(view: Int, views: Int, fits: [Fit], slices: Int) -> Fit {
   if slices <= 0 { return no_fit }
@@ -67,7 +70,7 @@ fn median_of(take values: List<F64>) -> F64? {
 // median strength.
 pub spec fn score_of(total: Fit, spread: F64, median: F64?) -> F64? {
   if total.predicted_squares == 0.0 {
-    return if total.measured_squares == 0.0 or median is none { none } else { 25.0 }
+    return if total.measured_squares == 0.0 { none } else { 25.0 }
   }
 
   if total.measured_squares == 0.0 { return 1.0 + spread_excess(spread) }
@@ -81,10 +84,10 @@ pub fn score(total: Fit, spread: F64, median: F64?) -> F64? {
 
   (measured, predicted) = (total.measured_squares, total.predicted_squares)
   if predicted == 0.0 {
-    if measured == 0.0 or median is none { return none }
+    if measured == 0.0 { return none }
 
     // The view shows something where nothing is left of the others.
-    return 1.0 + max_excess
+    return unpredicted_score
   }
 
   // The view shows nothing where the others show something.

@@ -17,10 +17,9 @@ test "a sound view isn't blamed because the other predictions were swamped" {
   expect scores_for(totals) == [0.0, 0.0, 0.0, 0.0, 3.0]
 }
 
-test "a view without a prediction has the highest score, unless no view has one" {
+test "a view without a prediction has the highest score" {
   unpredicted = Fit { ..no_fit, measured_squares: 5.0 }
   expect scores_for([unpredicted, with_strength(1.0), no_fit]) == [25.0, 0.0, none]
-  expect scores_for([unpredicted, no_fit]) == [none, none]
 }
 
 test "views with nothing to compare don't move the median" {
