@@ -115,3 +115,18 @@ test "a cell that no rotated view saw is 0" {
     == ["01221", "11221", "12222", "22221", "22221", "22221", "01110", "01200"]
   for i, value in series.volume() { expect (value == 0.0) == (counts[i] == 0) }
 }
+
+test "views at right angles have the same scores when the camera is turned" {
+  series = Series {
+    settings: sized(5, 2, 2),
+    tilts: [
+      Tilt { degrees: 0.0, shift_x: 0.0, shift_y: 0.1 },
+      Tilt { degrees: 90.0, shift_x: 0.25, shift_y: 0.3 },
+    ],
+    stack: [9, 1, 7, 7, 4, 9, 2, 1, 2, 2, 8, 8, 5, 6, 7, 4, 9, 7, 1, 2].map(pixel => F32(pixel)),
+  }
+
+  turned = series.turned()
+  expect turned.stack.map(pixel => "{pixel}").join("") == "99211727244898751627"
+  expect turned.scores() == series.scores()
+}
