@@ -27,7 +27,7 @@
    brightest. Excluded views aren't lit, so this goes by the views that are left.
 8. How the camera was mounted doesn't matter. If I turn every image by a quarter turn, with rotations
    and shifts to match, I get the same counts and, to rounding, the same values and scores. Only cells
-   that land on an image's very edge may differ.
+   that land on an image's very edge may differ. README.md gives the limit for scores.
 9. An excluded view is never used, and the report says that I excluded it.
 10. Nothing that the job prints ever lands in its stack, tilts, volume or coverage.
 
@@ -87,6 +87,9 @@
   its whole image, whichever slices are scored. That may be twice the accepted views' median. A view gets
   the greater of the two penalties. A faint view gets none, since steep views of a thick sample are
   faint too.
+- If a view's contrast is over 65,536 times its prediction's, it has no prediction, and if its prediction's
+  is over 65,536 times its own, it's flat. A flat view that has a prediction scores 1, plus any penalty
+  for its spread.
 - A view that has contrast but no prediction scores 25. So does an accepted view that saw no cell of the
   whole volume, whichever slices are scored, and it keeps its verdict and weight. Any other view with
   neither contrast nor a prediction has no score. If no view has a prediction, none has a score.

@@ -171,6 +171,12 @@ keeps its weight, so exclude it or mend its shift.
 At rotations of 45 and 85 degrees, sound views score within about 0.02 of the first two series' ranges.
 With noise, a rotation that's 10 degrees off scores about 1, and **one that's 1 degree off is hidden.**
 
+A prediction that's under 1/65,536 as strong as its view is taken for rounding, and counts as none. A view
+that's as faint beside its prediction counts as flat. So turning the camera changes no score, **unless a
+view and its prediction are both flat but for rounding,** or their ratio is close to that limit. That takes
+a degenerate series, such as a few tiny images at right angles. A real prediction that's so faint is lost
+too, as it can be if all the tilts are within a thousandth of a degree.
+
 ## What's proved
 These hold at any rotation and size of volume. The claims are in rules.stet and tomo.stet.
 - **Slabs.** Any slab gets the values that the whole volume has there, to the last bit, whatever your
@@ -194,8 +200,9 @@ These hold at any rotation and size of volume. The claims are in rules.stet and 
   view weighs 0. Rotations come into no verdict or weight.
 - **Scores.** If no view has a prediction, none has a score. Otherwise an accepted view that saw no cell
   scores 25, and any other view's score counts its fit to each slice exactly once. The fits themselves,
-  the spreads, the penalty for being too strong, and whether a bad view stands out are only tested. A fit
-  compares a view with what the others predict, so one bad view can raise the scores of sound ones.
+  the spreads, what's taken for rounding, the penalty for being too strong, and whether a bad view stands
+  out are only tested. A fit compares a view with what the others predict, so one bad view can raise the
+  scores of sound ones.
 - **Refusals.** A series is refused exactly if it breaks a limit in NOTES.md, its stack is the wrong
   size, it's half dark, or it has no usable view. A call on a slab is refused exactly if its sizes or
   its position don't fit the plan, and it then leaves your buffer as it was. Apart from a half dark
@@ -210,8 +217,9 @@ as the one that you planned, or compare a slab that you've changed.
 ## What's only tested
 - The volume, the fits and the scores match a slow, plain version, and the volume matches the densities
   of made-up samples. It hasn't been tried on real micrographs.
-- Turning the camera by a quarter turn changes no count, and changes values and fits only by rounding,
-  apart from cells that land on an image's very edge. An even background draws no lines.
+- Turning the camera by a quarter turn changes no count, and changes values, fits and scores only by
+  rounding, apart from cells that land on an image's very edge and the limit above.
+- An even background draws no lines.
 - Slabs give the same fits as the whole volume. A rejected view has no score, and changes no other's.
 - An excluded view's image is never read, and the job excludes just the views in its list.
 - Several threads that share a plan get what one would.

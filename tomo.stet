@@ -435,6 +435,7 @@ export fn Plan.disagreement(self, fits: [Fit]) -> List<F64?> fails Problem {
   // A view's score counts each of its own fits once. The other views only set the medians.
   spec totals = range_list(0, @reports.size)
     .map(view => scoring.total_of(view, @reports.size, fits, fits.size / @reports.size))
+    .map(total => scoring.without_rounding(total))
   spec is_any_predicted = totals.any(total => total.predicted_squares > 0.0)
 
   claim if succeeds {
@@ -461,7 +462,7 @@ export fn Plan.disagreement(self, fits: [Fit]) -> List<F64?> fails Problem {
   views = @reports.size
   if fits.size % views != 0 { fail :wrong_fit_count }
 
-  sums = List.filled_by(views, view => scoring.add_up(view, views, fits))
+  sums = List.filled_by(views, view => scoring.without_rounding(scoring.add_up(view, views, fits)))
   prove identical(sums, totals)
   if not sums.any(total => total.predicted_squares > 0.0) { return List.filled(views, none) }
 

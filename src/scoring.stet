@@ -5,11 +5,14 @@ import ./comparison { Fit, no_fit }
 // A sound view can have this many times the usual strength or spread, as when it has few neighbors.
 const allowed_strength = 2.0
 
-// An F32 has 24 bits, so a view that's any stronger leaves no trace of the others to measure it by.
+// An F32 has 24 bits, so a view that's any stronger leaves no trace of the others in the volume.
 const max_excess = 24.0
 
 // The score of a view that the others can't predict at all.
 pub const unpredicted_score = 1.0 + max_excess
+
+// Rounding builds up along a ray, so only about 16 of those bits can be trusted in a prediction.
+const trusted_ratio = 65_536.0
 
 // What one view's fits to the first `slices` slices add up to.
 pub spec fn total_of(view: Int, views: Int, fits: [Fit], slices: Int) -> Fit {
@@ -36,6 +39,16 @@ pub fn add_up(view: Size, views: Size, fits: [Fit]) -> Fit {
     total.predicted_squares += fit.predicted_squares
   }
 
+  total
+}
+
+// Takes a view or its prediction to be flat if it's so much fainter than the other that it may hold
+// only rounding. A correlation would make as much of that as of a real contrast.
+pub fn without_rounding(total: Fit) -> Fit {
+  (measured, predicted) = (total.measured_squares, total.predicted_squares)
+  limit = max(measured, predicted) / (trusted_ratio * trusted_ratio)
+  if predicted < limit { return Fit { ..no_fit, measured_squares: measured } }
+  if measured < limit { return Fit { ..no_fit, predicted_squares: predicted } }
   total
 }
 

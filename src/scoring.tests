@@ -38,3 +38,10 @@ test "rejected views don't move the median spread" {
   expect relative_spreads([0.0, 8.0, 0.5, 2.0, 0.0, 4.0], [1, 3, 5])
     == [0.0, 2.0, 0.125, 0.5, 0.0, 1.0]
 }
+
+test "a view or a prediction is flat if the other is over 65,536 times as strong" {
+  strength = each(1.0, 65_536.0, 1.0 / 65_536.0)
+  expect without_rounding(with_strength(strength)) == with_strength(strength)
+  expect score(without_rounding(with_strength(65_537.0)), 1.0, 1.0) == 25.0
+  expect score(without_rounding(with_strength(1.0 / 65_537.0)), 1.0, 1.0) == 1.0
+}
