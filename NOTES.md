@@ -1,14 +1,7 @@
 # Notes
 
 ## Open questions
-- **Should one sound view be enough when dark views are left beside it, unlisted?** The ticket on
-  excluding says that one is enough, and that views that are rejected anyway needn't be listed. But an
-  excluded view isn't lit, so dark views can become half of those that are, and then rule 7 refuses the
-  series. Rule 7 is kept. In README's first sample, `--exclude 0-8,10-19,21-40` leaves the dark view 9
-  and the sound view 20, and is refused as half dark. Listing view 9 too gives a volume.
-- **Should a dark view stay rejected when every sound view is excluded?** It doesn't today, since that
-  would take the excluded views' pixels, which are never used. In that sample, `--exclude 0-8,10-40`
-  accepts view 9 and makes a volume from it, just as blanking the others does.
+None.
 
 ## Rules that must always hold
 1. However I cut the volume into slabs, I get exactly the values that I'd get all at once. This and
@@ -55,6 +48,8 @@
   one flat value. The rest are lit, and a lit view's brightness is the mean size of its pixels. It's dark
   if that's under the caller's dark fraction of the second brightest lit view's. Corrupt, blank and dark
   views are rejected, and a series with no lit view is refused.
+- Darkness goes by the views that aren't excluded, even if that gets a series refused or a black view
+  accepted.
 - Rule 7 counts the lit views that are under the dark fraction of the brightest's brightness, with
   that product rounded to a double. A view exactly at that level isn't under it.
 - The refusal of a half dark series comes after the checks of sizes and settings, and before those of

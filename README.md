@@ -47,9 +47,10 @@ A list has view numbers, or ranges that include both ends, with commas between a
 its image and its line of tilts, but what they hold is ignored.
 
 One sound view is enough for a volume, and you needn't list views that are rejected anyway. But darkness
-is judged among the views that are left, so **if you exclude nearly all the sound views, list the dark
-ones too.** Otherwise the series is refused once it's half dark (see below), and with no sound view left,
-the dark ones are accepted.
+is judged among the views that are left, so **if you exclude sound views, list the dark ones too.**
+Otherwise the series is refused once it's half dark (see below), and with no sound view left, the dark
+ones are accepted. The refusal can come with many sound views left, such as 16 beside 16 dark ones, and
+**the view that it names may be a sound one.** So look at that view before you exclude it.
 
 ## A tilt axis near 85 degrees
 Give each line of tilts a fourth number, the view's rotation, as in `23.4343 8.1592 -0.3868 85.4000`.
@@ -131,9 +132,9 @@ The job prints it, exits 1 and leaves its outputs alone.
 ```text
 view 20 is overexposed, or much of the series is dark
 ```
-To go on, exclude the bad views, as with `--exclude 20`. Or pass a `dark_fraction` of 0, which never
-refuses a series as half dark, and keeps every lit view, even a black one. For the job, that's
-`--dark-fraction 0`.
+To go on, exclude the bad views: the one that's named if it's overexposed, and otherwise the dark ones.
+Or pass a `dark_fraction` of 0, which never refuses a series as half dark, and keeps every lit view, even
+a black one. For the job, that's `--dark-fraction 0`.
 
 **A series just short of the limit can still lose sound views.** If 21 of 41 views are 15 times too
 bright, the other 20 are rejected as dark and the job exits 0. So read the verdicts in its report.
@@ -176,6 +177,15 @@ that's as faint beside its prediction counts as flat. So turning the camera chan
 view and its prediction are both flat but for rounding,** or their ratio is close to that limit. That takes
 a degenerate series, such as a few tiny images at right angles. A real prediction that's so faint is lost
 too, as it can be if all the tilts are within a thousandth of a degree.
+
+## Other limits
+- **A dead or hot edge column in every view spoils the volume.** Crop it off the images first, since
+  `--volume` doesn't keep it out of the filter.
+- **Sound views score higher in a narrow volume, or beside a gap** such as excluded views leave.
+- **An image that's stored twice vouches for itself,** so a wrong shift that both copies share can hide.
+- **Images that were scaled to a mean of 0 hide a black view from the dark test.**
+- **The stack mustn't change during a run.** Nothing checks that it hasn't.
+- **A rotated slab may read much of the stack,** which can be slow if that's larger than memory.
 
 ## What's proved
 These hold at any rotation and size of volume. The claims are in rules.stet and tomo.stet.

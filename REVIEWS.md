@@ -1,4 +1,6 @@
 # Reviews
+The four bugs below have been fixed. The owner has decided the other points, and README.md and NOTES.md
+say what holds today.
 
 ## 2027-01-08, at 6c87fb9
 Two bugs, both older than `--exclude`. None was found in excluding, or in any value, count or weight.

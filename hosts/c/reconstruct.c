@@ -111,7 +111,8 @@ static void read_options(char **words, tomo_Settings *settings, tomo_Tilt *tilts
   }
 }
 
-// A slab only reads the rows that it needs, so the stack may be larger than memory.
+// The stack may be larger than memory, though a rotated slab may read much of it. It mustn't change
+// during a run.
 static tomo_F32Slice map_stack(const char *path) {
   struct stat status;
   int file = open(path, O_RDONLY);
