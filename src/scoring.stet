@@ -2,7 +2,8 @@
 
 import ./comparison { Fit, no_fit }
 
-// A sound view can have this many times the usual strength or spread, as when it has few neighbors.
+// A sound view can have this many times the usual spread, or the usual strength, as when it has few
+// neighbors.
 const allowed_strength = 2.0
 
 // An F32 has 24 bits, so a view that's any stronger leaves no trace of the others in the volume.
@@ -11,7 +12,7 @@ const max_excess = 24.0
 // The score of a view that the others can't predict at all.
 pub const unpredicted_score = 1.0 + max_excess
 
-// Rounding builds up along a ray, so only about 16 of those bits can be trusted in a prediction.
+// Rounding builds up along a ray, so a prediction can only be trusted to about 16 bits.
 const trusted_ratio = 65_536.0
 
 // What one view's fits to the first `slices` slices add up to.
