@@ -6,10 +6,8 @@
 #include <stdio.h>
 #include <stdlib.h>
 #include <string.h>
+#include "expect.h"
 #include "tomo.h"
-
-#define EXPECT(condition) \
-  ((condition) ? (void)0 : (fprintf(stderr, "line %d: expected %s\n", __LINE__, #condition), exit(1)))
 
 enum { SIZE = 512, THICKNESS = 128, VIEWS = 41, BALLS = 3000, SLAB_SLICES = 16 };
 
