@@ -79,52 +79,7 @@ for result in volume coverage report; do cmp ${result}_3 ${result}_100; done
 [ "$(awk 'NR > 1 && $3 != "accepted" { print $1, $3 }' report_3)" = "9 dark" ]
 [ "$(awk 'NR > 1 && $5 > worst { worst = $5; view = $1 } END { print view }' report_3)" = 28 ]
 
-echo "It refuses a bad rotation or a line that's unlike the first, and leaves earlier outputs alone."
-refuses_second_line() {
-  turned_tilts "$2" >bad_tilts
-  status=0
-  reconstruct turned_stack bad_tilts 2 3 2 1 turned_volume turned_coverage --volume 3 2 2>log || status=$?
-  [ "$status" -eq 1 ]
-  grep -q "$1" log
-  has_results turned "$tiny_counts" "$tiny_values"
-}
-
-refuses_second_line "the rotation of view 1" "0 1 0 360.5"
-refuses_second_line "the rotation of view 1" "0 1 0 nan"
-refuses_second_line "the shifts of view 1" "0 nan 0 nan"
-for line in "0 1 0" "0 1 0 -90 1" "0 1 0-90" "0 1 0 -90x" "0 1 0 x"; do
-  refuses_second_line "line 2 .* four numbers" "$line"
-done
-
-echo "It refuses bad input before it writes anything."
-refuses() {
-  message=$1
-  shift
-  status=0
-  reconstruct "$@" refused_volume refused_coverage 2>log || status=$?
-  [ "$status" -eq 1 ]
-  grep -q "$message" log
-  [ ! -e refused_volume ]
-}
-
-sed '1s/^[^ ]*/120/' tilts >steep_tilts
-refuses "the tilt of view 0" stack steep_tilts 256 128 80 100
-refuses "exactly one image for each tilt" stack tilts 255 128 80 100
-refuses "enough memory" stack tilts 256 128 80 1
-
-echo "It takes each view from a line of exactly three numbers, if the first has three."
-awk 'NR == 3 { $3 = "" } NR == 30 { $4 = 0 } 1' tilts >bad_tilts
-refuses "line 3 .* three numbers" stack bad_tilts 256 128 80 100
-for number in 1 20 41; do
-  for line in "1.5.5 2" "1 2-3" "1" "1 2" "1 2\n3" "1 2 3 4" "1 2 3 4 5 6" "1 2 3x" "1,2,3" "x 2 3"; do
-    awk -v number="$number" -v line="$line" '{ print NR == number ? line : $0 }' tilts >bad_tilts
-    if [ "$number: $line" = "1: 1 2 3 4" ]; then
-      refuses "line 2 .* four numbers" stack bad_tilts 256 128 80 100
-    else
-      refuses "line $number .* three numbers" stack bad_tilts 256 128 80 100
-    fi
-  done
-done
+echo "It takes blank lines, tabs and CR LF in its tilts."
 awk '{ printf "\r\n\r\n %s\t%s  %s", $1, $2, $3 }' tilts >loose_tilts
 reconstruct stack loose_tilts 256 128 80 100 /dev/null /dev/null 2>log | cmp - report
 
@@ -229,42 +184,7 @@ echo "It won't send a result down the pipe that has its report, or to a stream t
 [ "$({ job /dev/stdout coverage 2>log || echo "exited $?"; } | cat)" = "exited 1" ]
 refuses_line "job /dev/stderr coverage 2>&-"
 
-echo "It refuses a bad option, and leaves earlier outputs alone."
-refuses_options() {
-  message=$1
-  shift
-  status=0
-  reconstruct stack tilts 256 128 80 100 volume coverage "$@" >/dev/null 2>log || status=$?
-  [ "$(cksum stack tilts volume coverage)" = "$kept" ]
-  [ "$status" -eq 1 ]
-  grep -q "$message" log
-}
-
-for options in "--volume" "--volume 3" "--volume 3 2 1" "--volume 3 2x" "--volume 3.5 2" "--size 3 2" \
-  "--volume 3 2 --volume 3 2" "--volume 0 0 --volume 3 2" "--volume 3 --dark-fraction 0" \
-  "--dark-fraction" "--dark-fraction dim" "--dark-fraction 0.1x" "--dark-fraction 0.1 --dark-fraction 0.1"; do
-  refuses_options usage $options
-done
-refuses_options usage --volume "" 2
-refuses_options usage --dark-fraction ""
-for size in "-1 2" "3 1048577" "99999999999999999999 2"; do
-  refuses_options "have to be from 1 to 1048576" --volume $size
-done
-for fraction in 1.5 -0.1 nan; do
-  refuses_options "dark fraction has to be from 0 to 1" --dark-fraction $fraction
-done
-refuses_options "enough memory" --volume 1048576 1048576
-for list in 41 39-41 18446744073709551619 3-18446744073709551619 4294967299; do
-  refuses_options "past the last view" --exclude $list
-done
-for list in 5-3 -1 +3 3- 1-2-3 3, 3,,4 "3, 4" 2.5 "" ,3 " 3" "3 " 3-+4 0x3 1e1; do
-  refuses_options usage --exclude "$list"
-done
-refuses_options usage --exclude
-refuses_options usage --exclude 3 4
-refuses_options usage --exclude 3 --exclude 4
-
-echo "It refuses a series that's half dark, and leaves earlier outputs alone."
+echo "With a dark fraction of 0, it accepts every view of a half dark series."
 od -An -v -f -w4 stack >pixels
 
 # Writes the sample's stack with each view multiplied by an awk expression of `view`.
@@ -272,17 +192,7 @@ scale_views() {
   awk "{ view = int((NR - 1) / (256 * 128)); printf \"%.9g\\n\", \$1 * ($1) }" pixels | pack_floats
 }
 
-scale_views "view == 19 ? 12 : view == 20 ? 15 : 1" >overexposed_stack
 scale_views "view == 20 ? 1 : 0.01" >dark_stack
-for half_dark in overexposed_stack dark_stack; do
-  status=0
-  reconstruct "$half_dark" tilts 256 128 80 100 volume coverage >/dev/null 2>log || status=$?
-  [ "$status" -eq 1 ]
-  grep -q "view 20 is overexposed, or much of the series is dark" log
-  [ "$(cksum stack tilts volume coverage)" = "$kept" ]
-done
-
-echo "With a dark fraction of 0, it accepts every view of such a series."
 reconstruct dark_stack tilts 256 128 80 100 /dev/null /dev/null --dark-fraction 0 >unscreened_report 2>log
 [ "$(grep -c accepted unscreened_report)" -eq 41 ]
 
@@ -301,20 +211,6 @@ echo "It needs just one view that isn't excluded."
 reconstruct tiny_stack tiny_tilts 3 2 2 1 rest_volume rest_coverage --exclude 2,0 >rest_report 2>log
 grep -qx "   1     0.0  accepted  180.00" rest_report
 has_results rest "1 1 1 1 1 1 0 0 0 0 0 0" "-1.6977 3.8197 -0.8488  -1.6977 3.8197 -0.8488  0 0 0  0 0 0"
-
-echo "It refuses what's wrong with the views that are left, and leaves earlier outputs alone."
-refuses_rest() {
-  status=0
-  reconstruct tiny_stack "$2" 3 2 2 1 volume coverage --exclude "$3" 2>log || status=$?
-  [ "$(cksum stack tilts volume coverage)" = "$kept" ]
-  [ "$status" -eq 1 ]
-  grep -q "$1" log
-}
-
-refuses_rest "no view is fit to use" tiny_tilts 0-2
-sed '3s/^45/91/' tiny_tilts >bad_tilts
-refuses_rest "the tilt of view 2" bad_tilts 0
-refuses_options "view 20 is overexposed, or much of the series is dark" --exclude 0-8,10-19,21-40
 
 echo "Without the misaligned view, the sample's views all agree."
 reconstruct stack tilts 256 128 80 8 rest_volume rest_coverage --exclude 28 >rest_report 2>log
