@@ -83,107 +83,6 @@ echo "It takes blank lines, tabs and CR LF in its tilts."
 awk '{ printf "\r\n\r\n %s\t%s  %s", $1, $2, $3 }' tilts >loose_tilts
 reconstruct stack loose_tilts 256 128 80 100 /dev/null /dev/null 2>log | cmp - report
 
-echo "It changes no file unless both outputs can be opened, and each is a file of its own."
-kept=$(cksum stack tilts volume coverage)
-refuses_outputs() {
-  status=0
-  reconstruct stack tilts 256 128 80 100 "$2" "$3" >/dev/null 2>log || status=$?
-  [ "$(cksum stack tilts volume coverage)" = "$kept" ]
-  [ "$status" -eq 1 ]
-  grep -q "$1" log
-}
-
-for file in stack tilts volume; do
-  ln "$file" "linked_$file"
-  ln -s "$file" "symlinked_$file"
-  for name in "$file" "./$file" "linked_$file" "symlinked_$file"; do
-    refuses_outputs "are the same file" "$name" volume
-    refuses_outputs "are the same file" volume "$name"
-  done
-done
-refuses_outputs "missing/volume" missing/volume coverage
-refuses_outputs "missing/coverage" volume missing/coverage
-
-echo "It refuses to print into one of its files."
-job() { reconstruct stack tilts 256 128 80 8 "$@"; }
-
-# Runs a line of shell, which has to exit 1 and change none of the four files.
-refuses_line() {
-  status=0
-  eval "$1" >/dev/null 2>log || status=$?
-  [ "$status" -eq 1 ] && [ "$(cksum stack tilts volume coverage)" = "$kept" ] ||
-    { echo "$1: exited $status, or changed a file"; exit 1; }
-}
-
-for redirection in ">>volume" ">>coverage" ">>tilts" "2>>volume" "2>>stack"; do
-  refuses_line "job volume coverage $redirection"
-done
-refuses_line "job /dev/stdout coverage >>volume"
-grep -q "/dev/stdout and standard output are the same file" log
-
-echo "Its two streams may share a log, and all of its results may share a device."
-job same_volume same_coverage >log 2>&1
-sed 1d log | cmp - report
-job /dev/null /dev/null >/dev/null 2>/dev/null
-
-echo "With standard error closed, it harms no file."
-refuses_line "job stack coverage 2>&-"
-refuses_line "job volume missing/coverage 2>&-"
-rm same_volume same_coverage
-job same_volume same_coverage >same_report 2>&-
-for result in volume coverage report; do cmp $result same_$result; done
-
-echo "Nothing that it prints lands in its files, wherever its streams go and however it ends."
-mkdir streams
-cd streams
-cp ../tiny_stack ../tiny_tilts ../tiny_volume ../tiny_coverage .
-finished=$(cksum tiny_*)
-lay_out_files() {
-  cp ../tiny_stack ../tiny_tilts .
-  echo earlier | tee tiny_volume >tiny_coverage
-}
-
-lay_out_files
-untouched=$(cksum tiny_*)
-ln tiny_volume linked_volume
-sound="tiny_stack tiny_tilts 3 2 2 1 tiny_volume tiny_coverage"
-
-# Runs the job on these arguments, with its streams sent to each of `places` in turn.
-keeps_its_files() {
-  for input in "" "<&-"; do
-    for output in $places; do
-      for errors in $places; do
-        case "$1: $output $errors" in
-          "$sound: >log >log" | "$sound: >log >&-") expected="0 $finished" ;;
-          "$sound: >&- >log" | "$sound: >&- >&-") expected="1 $finished" ;;
-          *) expected="1 $untouched" ;;
-        esac
-        lay_out_files
-        status=0
-        eval "reconstruct $1 $input 1$output 2$errors" || status=$?
-        [ "$status $(cksum tiny_*)" = "$expected" ] ||
-          { echo "$1 $input 1$output 2$errors: exited $status, or left the wrong files"; exit 1; }
-      done
-    done
-  done
-}
-
-places=">log >&- >>tiny_stack <>tiny_tilts <>linked_volume >>tiny_coverage"
-keeps_its_files "$sound"
-keeps_its_files "$sound --size 3"
-keeps_its_files "$sound --exclude 0-2"
-keeps_its_files "tiny_stack tiny_tilts 3 2 2 tiny_volume tiny_coverage"
-keeps_its_files "tiny_tilts tiny_stack 3 2 2 1 tiny_volume tiny_coverage"
-places=">log >&- >>tiny_stack <>tiny_tilts"
-for outputs in "tiny_stack tiny_coverage" "tiny_volume tiny_tilts" "tiny_volume missing/coverage"; do
-  keeps_its_files "tiny_stack tiny_tilts 3 2 2 1 $outputs"
-done
-cd ..
-
-echo "It won't send a result down the pipe that has its report, or to a stream that's closed."
-[ "$({ job /dev/stdout coverage 2>log || echo "exited $?"; } | cat)" = "exited 1" ]
-refuses_line "job /dev/stderr coverage 2>&-"
-
 echo "With a dark fraction of 0, it accepts every view of a half dark series."
 od -An -v -f -w4 stack >pixels
 
@@ -253,22 +152,3 @@ for options in "--exclude 28 --volume 256 128" "--volume 256 128 --exclude 28 --
   reconstruct rotated_stack rotated_tilts 128 256 80 8 same_volume same_coverage $options >/dev/null 2>log
   for result in volume coverage; do cmp rest_$result same_$result; done
 done
-
-echo "It can throw its outputs away, or replace longer ones."
-reconstruct stack tilts 256 128 80 100 /dev/null /dev/null 2>log | cmp - report
-echo more | tee -a small_volume >>small_coverage
-reconstruct stack tilts 256 128 80 100 small_volume small_coverage >/dev/null 2>log
-cmp volume small_volume
-cmp coverage small_coverage
-
-echo "It fails if any of its three results is lost."
-loses() {
-  status=0
-  reconstruct stack tilts 256 128 80 100 "$1" "$2" >"$3" 2>log || status=$?
-  [ "$status" -eq 1 ]
-  grep -q "No space left" log
-}
-
-loses /dev/full /dev/null /dev/null
-loses /dev/null /dev/full /dev/null
-loses /dev/null /dev/null /dev/full

@@ -76,6 +76,20 @@ fail() {
   exit 1
 }
 
+# equal ACTUAL EXPECTED
+equal() { [ "$1" = "$2" ] || fail "got '$1', and not '$2'"; }
+
+# Sets the volume, the coverage and the report aside, for a later run to match.
+keep_results() {
+  for result in volume coverage report; do mv $result kept_$result; done
+}
+
+# Checks that the latest run's results are the ones that were set aside, and removes them.
+matches_kept_results() {
+  for result in volume coverage report; do cmp $result kept_$result; done
+  rm volume coverage report
+}
+
 # fails REASON COMMAND...
 # The command has to exit 1, with a message that matches REASON, or with none if that's empty.
 fails() (
