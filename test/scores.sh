@@ -1,26 +1,14 @@
 #!/bin/sh
-# Tests from C that the report points to the faulty view. It runs in the package's folder.
+# Tests that the job's report points to the faulty view.
 set -eu
-. test/support/build.sh
+. test/support/job.sh
 
-compile hosts/c/make_sample.c hosts/c/reconstruct.c test/c/set_pixels.c
-cd "$work"
-make_sample stack tilts
-make_sample rotated_stack rotated_tilts --rotated
-
-# Checks that the report has this view above every other.
-scores_highest() {
-  awk -v faulty="$1" '
-    NR > 1 && $1 == faulty { score = $5 + 0 }
-    NR > 1 && $1 != faulty && $5 > others { others = $5 }
-    END { if (score <= others) { print "view", faulty, "scores", score, "and the others up to", others; exit 1 } }' report
-}
-
-echo "A view with a hot column at its image's edge scores highest."
+section "A view with a hot column at its image's edge scores highest."
+# blames_hot_column VIEW COLUMN VALUE
 blames_hot_column() {
-  cp stack hot_stack
-  set_pixels hot_stack $(($1 * 256 * 128 + $2)) 256 128 "$3"
-  reconstruct hot_stack tilts 256 128 80 8 /dev/null /dev/null >report 2>log
+  write_sample
+  set_pixels stack $(($1 * 256 * 128 + $2)) 256 128 "$3"
+  sample_job >report 2>log
   scores_highest "$1"
 }
 
@@ -29,17 +17,19 @@ for view in $(seq 0 8) $(seq 10 40); do
   for column in 0 255; do blames_hot_column "$view" $column 65535; done
 done
 
-echo "So does a rotated view with a hot row there."
-set_pixels rotated_stack $((3 * 128 * 256)) 1 128 65535
-reconstruct rotated_stack rotated_tilts 128 256 80 8 /dev/null /dev/null --volume 256 128 >report 2>log
+section "A rotated view with a hot row at its image's edge scores highest."
+write_rotated_sample
+set_pixels stack $((3 * 128 * 256)) 1 128 65535
+rotated_job --volume 256 128 >report
 scores_highest 3
 
-echo "A view that's shifted off the volume scores 25, unless it's excluded."
+section "A view that's shifted off the volume scores 25, unless it's excluded."
 for change in '$3 += 140' '$2 += 400'; do
-  awk "NR == 21 { $change } 1" tilts >shifted_tilts
-  reconstruct stack shifted_tilts 256 128 80 8 /dev/null /dev/null >report 2>log
+  write_sample
+  edit_tilts "NR == 21 { $change } 1"
+  sample_job >report
   grep -Eqx " +20 +[-0-9.]+  accepted    2\.91  25\.000" report
   scores_highest 20
-  reconstruct stack shifted_tilts 256 128 80 8 /dev/null /dev/null --exclude 20 >report 2>log
+  sample_job --exclude 20 >report
   grep -Eqx " +20 +[-0-9.]+  excluded    0\.00" report
 done

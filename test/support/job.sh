@@ -79,6 +79,37 @@ fail() {
 # equal ACTUAL EXPECTED
 equal() { [ "$1" = "$2" ] || fail "got '$1', and not '$2'"; }
 
+# Prints the coverage's counts on one line.
+counts() { od -An -v -t u2 coverage | xargs; }
+
+# has_results COUNTS VALUES
+has_results() {
+  equal "$(counts)" "$1"
+  printf '%s\n' $2 >"$work/expected"
+  equal "$(wc -c <volume)" $(($(wc -l <"$work/expected") * 4))
+  # Some awks find NaN equal to anything, so a cell also has to be written in digits.
+  od -An -v -f -w4 volume | paste - "$work/expected" |
+    awk '$1 !~ /^-?[0-9]/ || $1 - $2 > 0.0002 || $2 - $1 > 0.0002 { print "cell", NR - 1, "is", $1; exit 1 }'
+}
+
+# Prints the number and the verdict of each view that the report doesn't accept, on one line.
+rejected_views() { awk 'NR > 1 && $3 != "accepted" { print $1, $3 }' report | xargs; }
+
+# Checks that the report has this view above every other.
+scores_highest() {
+  awk -v faulty="$1" '
+    NR > 1 && $1 == faulty { score = $5 + 0 }
+    NR > 1 && $1 != faulty && $5 > others { others = $5 }
+    END { if (score <= others) { print "view", faulty, "scores", score, "and the others up to", others; exit 1 } }' report
+}
+
+# Checks that the report has each line of standard input.
+report_has() {
+  while IFS= read -r wanted; do
+    grep -qxF -- "$wanted" report || fail "the report has no line '$wanted'"
+  done
+}
+
 # Sets the volume, the coverage and the report aside, for a later run to match.
 keep_results() {
   for result in volume coverage report; do mv $result kept_$result; done
