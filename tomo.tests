@@ -236,3 +236,16 @@ test "a view that's unpredicted or off the volume scores 25, unless no view has 
   // A view that saw cells isn't blamed for having nothing to compare in these slices.
   expect plan.disagreement([nothing, flat, nothing]) == [none, 1.0, 25.0]
 }
+
+test "the median of an even number of spreads is the upper of the middle two" {
+  (images, scores) = each(
+    ([99, 101, 98, 102, 96, 104, 68, 132], [0.0, 0.0, 0.0, 2.0]),
+    ([99, 101, 99, 101, 68, 132, 68, 132], [0.0, 0.0, 0.0, 0.0]),
+  )
+
+  settings = Settings { ..tiny, height: 1, thickness: 1 }
+  plan = Plan.new(images.map(pixel => F32(pixel)), unshifted([0.0, 3.0, 6.0, 9.0]), settings)
+  agreeing = Fit { product: 1.0, measured_squares: 1.0, predicted_squares: 1.0 }
+  for view, score in plan.disagreement([agreeing; 4]) { expect score == scores[view] }
+  expect plan.disagreement([]) == [none, none, none, none]
+}

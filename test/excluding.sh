@@ -3,8 +3,6 @@
 set -eu
 . test/support/job.sh
 
-weight_of() { awk -v view="$1" '$1 == view { print $4 }' report; }
-
 section "It leaves out an excluded view, whatever its image and its line of tilts hold."
 for spoil in : "set_pixels stack 6 1 6 0" "set_pixels stack 7 1 1 nan" \
   "edit_tilts 'NR == 2 { \$0 = \"nan nan nan\" } 1'"; do

@@ -10,6 +10,29 @@ refuses "enough memory" reconstruct stack tilts 256 128 80 1 volume coverage
 edit_tilts 'NR == 1 { $1 = 120 } 1'
 refuses "the tilt of view 0" sample_job
 
+section "It refuses a stack or tilts that are empty, cut short or missing."
+for size in 0 71; do
+  write_tiny_series
+  truncate -s $size stack
+  refuses "^the stack isn't a file of floats$" tiny_job
+done
+write_tiny_series
+truncate -s 0 tilts
+refuses "^the stack doesn't hold exactly one image for each tilt$" tiny_job
+for file in stack tilts; do
+  write_tiny_series
+  rm $file
+  refuses "^$file: No such file" tiny_job
+done
+
+section "It refuses a size or a number of megabytes that's out of range or isn't whole."
+write_tiny_series
+for numbers in "0 2 2 1" "3 2 2.5 1" "3 2 2 0"; do
+  refuses "^usage: reconstruct" reconstruct stack tilts $numbers volume coverage
+done
+refuses "^the width, height and thickness have to be from 1 to 1048576$" \
+  reconstruct stack tilts 3 2 1048577 1 volume coverage
+
 section "It takes each view from a line of exactly three numbers, if the first has three."
 write_sample
 edit_tilts 'NR == 3 { $3 = "" } NR == 30 { $4 = 0 } 1'

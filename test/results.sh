@@ -1,5 +1,5 @@
 #!/bin/sh
-# Tests the volume, the coverage and the report that the job gives for sound input.
+# Tests the volume, the coverage and the report that the job gives when it succeeds.
 set -eu
 . test/support/job.sh
 
@@ -24,27 +24,65 @@ write_turned_series
 turned_job >report
 has_tiny_results
 
-section "It rejects the sample's dark view, and the misaligned one disagrees most."
+section "It rejects the sample's dark view, and the misaligned one disagrees most, as README shows."
 write_sample
 sample_job >report
 equal "$(wc -c <volume)" $((256 * 128 * 80 * 4))
 equal "$(rejected_views)" "9 dark"
 scores_highest 28
+report_has <<END
+   8   -36.6  accepted    4.80  0.046
+   9   -33.4  dark        0.00
+  10   -29.7  accepted    4.97  0.046
+  27    21.1  accepted    2.63  0.080
+  28    23.4  accepted    3.09  0.443
+END
 
-section "It finds the same faults in a series near 85 degrees."
+section "It finds the same faults in a series near 85 degrees, as README shows."
 write_rotated_sample
 rotated_job --volume 256 128 >report
 equal "$(rejected_views)" "9 dark"
 scores_highest 28
+report_has <<END
+   8   -36.6  accepted    4.80  0.045
+   9   -33.4  dark        0.00
+  10   -29.7  accepted    4.97  0.053
+  27    21.1  accepted    2.63  0.062
+  28    23.4  accepted    3.09  0.509
+END
 
-section "It gives the same results in little memory as in plenty."
+section "It rejects a view that's blank or corrupt, and its neighbors take over its weight."
+# rejects_middle_view LINE
+rejects_middle_view() {
+  tiny_job >report
+  echo "$1" | report_has
+  equal "$(weight_of 0) $(weight_of 2)" "75.50 75.50"
+  equal "$(counts)" "1 2 1 2 2 1 1 2 1 2 2 1"
+}
+
+write_tiny_series
+set_pixels stack 6 1 6 5
+rejects_middle_view "   1     0.0  blank       0.00"
+for pixel in inf 2e20; do
+  write_tiny_series
+  set_pixels stack 7 1 1 $pixel
+  rejects_middle_view "   1     0.0  corrupt     0.00"
+done
+
+section "It fits its slabs to its memory, and gives the same results in little as in plenty."
+# writes_slabs_of SLICES MEGABYTES
+writes_slabs_of() {
+  reconstruct stack tilts 256 128 80 "$2" volume coverage >report 2>log
+  equal "$(cat log)" "Wrote the volume in slabs of $1 slices."
+}
+
 write_sample
-reconstruct stack tilts 256 128 80 100 volume coverage >report 2>log
-grep -q "slabs of 128 slices" log
+writes_slabs_of 128 100
 keep_results
-reconstruct stack tilts 256 128 80 3 volume coverage >report 2>log
-grep -q "slabs of 11 slices" log
-matches_kept_results
+for slices_and_megabytes in "3 2" "11 3" "16 4" "48 8" "112 17" "128 18"; do
+  writes_slabs_of $slices_and_megabytes
+  matches_kept_results
+done
 
 section "It gives the same results in little memory as in plenty, for a series near 85 degrees."
 write_rotated_sample

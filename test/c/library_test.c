@@ -1,5 +1,6 @@
 // Tests what only a C caller can show: threads, memory, and refusals across the boundary.
 #include <pthread.h>
+#include <stdbool.h>
 #include <stdio.h>
 #include <stdlib.h>
 #include <string.h>
@@ -229,12 +230,34 @@ _Static_assert(
   tomo_Verdict_accepted == 0 && tomo_Verdict_dark == 1 && tomo_Verdict_blank == 2 && tomo_Verdict_corrupt == 3 &&
   tomo_Verdict_excluded == 4, "verdicts keep their numbers");
 
+_Static_assert(
+  tomo_Problem_bad_size == 0 && tomo_Problem_bad_dark_fraction == 1 && tomo_Problem_too_many_views == 2 &&
+  tomo_Problem_wrong_stack_size == 3 && tomo_Problem_bad_tilt == 4 && tomo_Problem_bad_shift == 5 &&
+  tomo_Problem_no_usable_views == 6 && tomo_Problem_partial_slice == 7 && tomo_Problem_outside_volume == 8 &&
+  tomo_Problem_wrong_fit_count == 9 && tomo_Problem_half_dark == 10 && tomo_Problem_bad_rotation == 11,
+  "problems keep their numbers");
+
+static bool is_described_as(tomo_Problem problem, const char *words) {
+  tomo_Text text = tomo_describe(&problem);
+  bool is_same = (size_t)text.size == strlen(words) && memcmp(text.data, words, text.size) == 0;
+  tomo_drop_Text(&text);
+  return is_same;
+}
+
+static void test_problems_are_described(void) {
+  EXPECT(is_described_as((tomo_Problem){.kind = 2}, "there can't be more than 65535 views"));
+  EXPECT(is_described_as((tomo_Problem){.kind = 7}, "a slab has to hold a whole number of slices"));
+  EXPECT(is_described_as((tomo_Problem){.kind = 8}, "the slab reaches outside the volume"));
+  EXPECT(is_described_as((tomo_Problem){.kind = 9}, "there has to be one fit for each view of each slice"));
+}
+
 int main(void) {
   static const tomo_Allocator counting = {
     .allocate = allocate, .allocate_zeros = allocate, .resize = resize, .release = release};
   tomo_use_allocator(&counting);
 
   test_refusals_and_reports_arrive();
+  test_problems_are_described();
   for (int rotation = 0; rotation <= 80; rotation += 40) {
     test_slabs_on_threads_match_the_whole(1, rotation);
     test_slabs_on_threads_match_the_whole(5, rotation);

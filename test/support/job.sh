@@ -95,6 +95,8 @@ has_results() {
 # Prints the number and the verdict of each view that the report doesn't accept, on one line.
 rejected_views() { awk 'NR > 1 && $3 != "accepted" { print $1, $3 }' report | xargs; }
 
+weight_of() { awk -v view="$1" '$1 == view { print $4 }' report; }
+
 # Checks that the report has this view above every other.
 scores_highest() {
   awk -v faulty="$1" '
