@@ -105,11 +105,11 @@ pub type Plan {
   shape: Shape,
   reports: List<ViewReport>,
   // Each view's spread, as a multiple of the accepted views' median.
-  spreads: List<F64>,
+  relative_spreads: List<F64>,
   accepted: List<View>,
   ramp: Ramp,
 }
-  claim @spreads.size == @reports.size
+  claim @relative_spreads.size == @reports.size
   // The views that are used are the ones reported as accepted, once each.
   claim @accepted.map(view => view.image)
     == range_list(0, @reports.size).filter(i => @reports[i].verdict == :accepted)
@@ -185,7 +185,8 @@ export fn Plan.new(stack: [F32], tilts: [Tilt], settings: Settings) -> Plan fail
   prove reports.count(report => report.verdict == :dark)
     == verdicts.count(verdict => verdict == :dark)
   ramp = Ramp.new(longest_row(accepted))
-  Plan { shape, reports, spreads: scoring.relative_spreads(spreads, images), accepted, ramp }
+  relative_spreads = scoring.relative_spreads_of(spreads, images)
+  Plan { shape, reports, relative_spreads, accepted, ramp }
 }
 
 // Places and weights the views of these images.
@@ -431,55 +432,21 @@ export fn Plan.disagreement(self, fits: [Fit]) -> List<F64?> fails Problem {
   claim never panics
   claim fails == (fits.size % @reports.size != 0)
   claim if succeeds { result.size == @reports.size }
-
-  // A view's score counts each of its own fits once. The other views only set the medians.
-  spec totals = range_list(0, @reports.size)
-    .map(view => scoring.total_of(view, @reports.size, fits, fits.size / @reports.size))
-    .map(total => scoring.without_rounding(total))
-  spec is_any_predicted = totals.any(total => total.predicted_squares > 0.0)
-
   claim if succeeds {
-    every view, score in result {
-      if not is_any_predicted {
-        score is none
-      } else {
-        @is_off_volume(view)
-          or identical(
-            score,
-            scoring.score_of(totals[view], @spreads[view], scoring.median_strength(totals)),
-          )
-      }
+    every image, score in result {
+      identical(score, scoring.score_at(image, fits, @relative_spreads, @accepted, @shape))
     }
   }
 
   // A view that has weight but adds nothing to the volume can't go unnoticed.
-  claim if succeeds and is_any_predicted {
+  claim if succeeds and scoring.is_any_predicted(fits, @reports.size) {
     every view in @accepted {
       view.placement.saw_any_cell(@shape) or result[view.image] == 25.0
     }
   }
 
-  views = @reports.size
-  if fits.size % views != 0 { fail :wrong_fit_count }
-
-  sums = List.filled_by(views, view => scoring.without_rounding(scoring.add_up(view, views, fits)))
-  prove identical(sums, totals)
-  if not sums.any(total => total.predicted_squares > 0.0) { return List.filled(views, none) }
-
-  median = scoring.median_strength(sums)
-  var scores = List.filled_by(views, view => scoring.score(sums[view], @spreads[view], median))
-  for view in @accepted {
-    if not view.placement.sees_volume(@shape) { scores[view.image] = scoring.unpredicted_score }
-  }
-
-  scores
-}
-
-// Whether a view was accepted, but saw no cell.
-spec fn Plan.is_off_volume(self, image: Int) -> Bool {
-  any view in @accepted {
-    view.image == image and not view.placement.saw_any_cell(@shape)
-  }
+  if fits.size % @reports.size != 0 { fail :wrong_fit_count }
+  scoring.score_views(fits, @relative_spreads, @accepted, @shape)
 }
 
 // Whether a stack has exactly one image for each view.

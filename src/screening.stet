@@ -17,7 +17,7 @@ pub type Verdict =
 // can't tell which of them are the sound ones.
 pub data HalfDark { brightest: Size }
 
-// Each image's verdict, and its spread, which is 0 unless it's lit.
+// Each image's verdict, and its spread: the standard deviation of its pixels, or 0 if it isn't lit.
 pub data Findings { verdicts: List<Verdict>, spreads: List<F64> }
   where spreads.size == verdicts.size
 
