@@ -7,7 +7,7 @@
 part rules, proofs/lemmas
 
 import ./src/back_projection { are_same_views, density, same_density }
-import ./src/batch { Batch, row_stride, tile_size }
+import ./src/batch { Batch }
 import ./src/comparison { Fit }
 import ./src/coverage
 import ./src/geometry { Coordinate, Extent, Placement, Shape, View, image_at, longest_row }
@@ -15,6 +15,8 @@ import ./src/lanes
 import ./src/ramp { Ramp }
 import ./src/scoring
 import ./src/screening { Findings, Verdict, images_in, is_brightest, is_half_dark, verdict_of }
+import ./src/sharpening { row_stride, sharp_rows }
+import ./src/tile { tile_size }
 import ./src/weights
 
 // The most that a width, a height, a thickness or a shift can be.
@@ -415,7 +417,7 @@ export fn Plan.compare(self, stack: [F32], first_slice: Int, slab: [F32], edit f
   fits.fill(comparison.no_fit)
   for offset in 0..slices by batch_slices {
     batch = Batch.new(@shape, first, slices, offset)
-    rows = batch.sharp_rows(stack, @accepted, @ramp)
+    rows = sharp_rows(batch, stack, @accepted, @ramp)
     comparison.compare(batch, stack, @accepted, rows, slab, edit fits)
   }
 }

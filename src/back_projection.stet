@@ -1,11 +1,13 @@
 // Smears each view's sharpened rows back through the volume.
 
-import ./batch {
-  Batch, Sight, Tile, padded_size, row_stride, sharp_value, tile_count, tile_number, tile_size,
-}
+import ./batch { Batch }
 import ./geometry { Coordinate, Placement, Shape, View, image_at, longest_row }
 import ./lanes { Lanes, blend, each_lane, lane_of, zeros }
 import ./ramp { Ramp }
+import ./sharpening { padded_size, row_stride, sharp_rows, sharp_value }
+import ./sight { Sight }
+import ./tile { Tile, tile_count, tile_number, tile_size }
+import ./walk { each_seen }
 
 // The value of one cell, which says nothing of slabs, batches or tiles.
 pub spec fn density(
@@ -122,8 +124,8 @@ pub fn reconstruct(batch: Batch, stack: [F32], views: [View], ramp: Ramp, edit s
     )
   }
 
-  rows = batch.sharp_rows(stack, views, ramp)
-  (stride, sights) = (row_stride(views), views.map(view => batch.sight(view.placement)))
+  rows = sharp_rows(batch, stack, views, ramp)
+  (stride, sights) = (row_stride(views), views.map(view => Sight.new(batch, view.placement)))
   var cells = List.filled(tile_size, zeros)
   for number in 0..tile_count(batch.shape) {
     invariant every i in 0..slab.size {
@@ -179,7 +181,7 @@ simd fn smear(
     cells.size == tile_size,
     row.size == placement.row_size + 2
   require sight.is_in_row(placement)
-  proved require every k in 0..batch.slices { batch.is_right_sight(sight, placement, k) }
+  proved require every k in 0..batch.slices { sight.is_right(batch, placement, k) }
   claim every k in 0..batch.slices {
     every i, before in old cells {
       (x, z) = (tile.x_of(i), tile.z_of(i))
@@ -214,7 +216,7 @@ inline fn smear_line(
   proved require cells.size == tile_size,
     row.size == placement.row_size + 2,
     sight.is_in_row(placement)
-  proved require every k in 0..batch.slices { batch.is_right_sight(sight, placement, k) }
+  proved require every k in 0..batch.slices { sight.is_right(batch, placement, k) }
   claim every k in 0..batch.slices {
     every i, before in old cells {
       x = i - tile.index(0, z)
@@ -223,7 +225,7 @@ inline fn smear_line(
     }
   }
 
-  batch.each_seen(placement, sight, tile, z, (cell, position, is_seen) => {
+  each_seen(batch, placement, sight, tile, z, (cell, position, is_seen) => {
     invariant every k in 0..batch.slices {
       every i, before in old cells {
         x = i - tile.index(0, z)

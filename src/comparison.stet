@@ -4,10 +4,14 @@
 // So each view is compared with what the others predict: the volume, less that view's smear.
 
 import math
-import ./batch { Batch, Sight, Tile, padded_size, row_stride, tile_count, tile_size }
+import ./batch { Batch }
 import ./geometry { Placement, Shape, View, between_pixels, center_of, longest_row, within_pixel }
 import ./lanes { Lane, Lanes, blend, each_lane, lane_count, zeros }
 import ./sampling { read_between }
+import ./sharpening { padded_size, row_stride }
+import ./sight { Sight }
+import ./tile { Tile, tile_count, tile_size }
+import ./walk { each_seen }
 
 // How well one view matches one slice. These are the sums that a correlation is made from.
 pub data Fit { product: F64, measured_squares: F64, predicted_squares: F64 }
@@ -114,7 +118,7 @@ simd fn read_rotated(batch: Batch, image: [F32], placement: Placement, edit row:
     (shape.right(), shape.down())
   }
 
-  outer = batch.sight(placement).outer.widened()
+  outer = Sight.new(batch, placement).outer.widened()
   for x in 0..row.size {
     if not outer.has(center_of(x)) { continue }
 
@@ -227,7 +231,7 @@ fn project(batch: Batch, views: [View], rows: [Lanes], slab: [F32]) -> List<Lane
   claim never panics
   claim result.size == rows.size
 
-  (stride, sights) = (row_stride(views), views.map(view => batch.sight(view.placement)))
+  (stride, sights) = (row_stride(views), views.map(view => Sight.new(batch, view.placement)))
   var predicted = List.filled(rows.size, zeros), cells = List.filled(tile_size, zeros)
   for number in 0..tile_count(batch.shape) {
     tile = Tile.new(batch.shape, number)
@@ -285,7 +289,7 @@ simd fn project_tile(
   claim never panics
 
   for z in tile.zs.start..tile.zs.end {
-    batch.each_seen(placement, sight, tile, z, (cell, position, is_seen) => {
+    each_seen(batch, placement, sight, tile, z, (cell, position, is_seen) => {
       (next, share) = between_pixels(position)
       smeared = blend(own[next], own[next + 1], share)
       var others = zeros

@@ -5,6 +5,7 @@ import ./geometry {
   Axis, Coordinate, Placement, Point, Position, Sample, Shape, between_pixels, center_of,
 }
 import ./lanes { Lanes, each_lane, lane_count, zeros }
+import ./sight { Sight }
 
 // The row of a view for slice y.
 pub spec fn image_row(image: [F32], shape: Shape, placement: Placement, y: Coordinate) -> [F32] {
@@ -130,7 +131,7 @@ simd fn read_rotated(batch: Batch, image: [F32], placement: Placement, edit row:
     lasts[lane] = read_value(image, shape, placement.moved(placement.point(chord.end), y))
   }
 
-  outer = batch.sight(placement).outer
+  outer = Sight.new(batch, placement).outer
   for x in 0..row.size {
     invariant every k in 0..batch.slices {
       every n in 0..x {
