@@ -72,26 +72,27 @@ pub fn compare(
   }
 }
 
-// Reads the row of a view that each slice lands on.
+// Reads a view's row for each slice of a batch, to be compared. It's blended differently from the
+// row that's sharpened, for the reason given at `neighbor_shares`.
 fn read_measured(batch: Batch, image: [F32], placement: Placement, edit row: [Lanes]) {
   proved require row.size == placement.row_size, image.size == batch.shape.image_size()
   claim never panics
 
   if placement.is_upright(batch.shape) {
-    read_upright(batch, image, placement, edit row)
+    read_measured_upright(batch, image, placement, edit row)
   } else {
-    read_rotated(batch, image, placement, edit row)
+    read_measured_rotated(batch, image, placement, edit row)
   }
 }
 
 // Each sample is a blend of the three nearest rows of pixels.
-simd fn read_upright(batch: Batch, image: [F32], placement: Placement, edit row: [Lanes]) {
+simd fn read_measured_upright(batch: Batch, image: [F32], placement: Placement, edit row: [Lanes]) {
   proved require row.size == batch.shape.image_width, image.size == batch.shape.image_size()
   claim never panics
 
   (width, last) = (batch.shape.image_width, batch.shape.image_height - 1)
   for lane in 0..batch.slices {
-    (next, share) = between_pixels(placement.down(batch.first + lane))
+    (next, share) = between_pixels(placement.distance_from_top(batch.first + lane))
     (y, offset) = if share < 0.5 { (next - 1, share) } else { (next, share - 1.0) }
     (up, down) = neighbor_shares(offset)
     above = image.chunk((y - 1).clamp(0, last), width)
@@ -106,16 +107,16 @@ simd fn read_upright(batch: Batch, image: [F32], placement: Placement, edit row:
 // Each sample blends three rows too, in the two columns that it lies between. On a steep track,
 // rows and columns trade places. Samples that are off the image aren't compared, and may be left
 // out.
-simd fn read_rotated(batch: Batch, image: [F32], placement: Placement, edit row: [Lanes]) {
+simd fn read_measured_rotated(batch: Batch, image: [F32], placement: Placement, edit row: [Lanes]) {
   proved require row.size == placement.row_size, image.size == batch.shape.image_size()
   claim never panics
 
   shape = batch.shape
   is_steep = geometry.is_steep(placement.cos, placement.sin)
   (along, across) = if is_steep {
-    (shape.down(), shape.right())
+    (shape.vertical(), shape.horizontal())
   } else {
-    (shape.right(), shape.down())
+    (shape.horizontal(), shape.vertical())
   }
 
   outer = Sight.new(batch, placement).outer.widened()

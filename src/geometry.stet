@@ -48,9 +48,9 @@ pub fn Shape.slice_size(self) -> Size { @width * @thickness }
 // One direction in an image: how many pixels there are that way, and how far apart they're stored.
 pub data Axis { size: Extent, stride: Extent }
 
-pub fn Shape.right(self) -> Axis { Axis { size: @image_width, stride: 1 } }
+pub fn Shape.horizontal(self) -> Axis { Axis { size: @image_width, stride: 1 } }
 
-pub fn Shape.down(self) -> Axis { Axis { size: @image_height, stride: @image_width } }
+pub fn Shape.vertical(self) -> Axis { Axis { size: @image_height, stride: @image_width } }
 
 // Returns this direction's part of a pixel's index. The outer half of an edge pixel has that
 // pixel's value, so it stops at the edges.
@@ -214,7 +214,7 @@ pub fn Placement.across(self, x: Coordinate, z: Coordinate) -> Position {
 }
 
 // Returns how far from the image's top edge a slice crosses the tilt axis.
-pub fn Placement.down(self, y: Coordinate) -> Int { @origin_y + y * @cos }
+pub fn Placement.distance_from_top(self, y: Coordinate) -> Int { @origin_y + y * @cos }
 
 // A view saw a cell if the cell's center lands on its image.
 pub spec fn Placement.saw(self, shape: Shape, x: Int, y: Int, z: Int) -> Bool {
@@ -294,12 +294,12 @@ pub inline fn Placement.chord(self, shape: Shape, y: Coordinate) -> Stretch {
   // The general case divides, which is slow.
   if @is_upright(shape) {
     start = @axis - @origin_x
-    is_on = 0 <= @down(y) < shape.image_height * one_pixel
+    is_on = 0 <= @distance_from_top(y) < shape.image_height * one_pixel
     return Stretch { start, end: if is_on { start + shape.image_width * one_pixel } else { start } }
   }
 
   (first_across, last_across) = steps_within(@origin_x - y * @sin, @cos, shape.image_width)
-  (first_down, last_down) = steps_within(@down(y), @sin, shape.image_height)
+  (first_down, last_down) = steps_within(@distance_from_top(y), @sin, shape.image_height)
   Stretch {
     start: @axis + max(first_across, first_down),
     end: @axis + min(last_across, last_down) + 1,

@@ -21,7 +21,7 @@ test "a positive tilt moves deep cells to the right" {
 test "a shift moves the volume right and down the image" {
   placement = Placement.new(shape, 0.0, 1.25, 2.0)
   expect in_pixels(placement.across(0, 0)) == 1.75
-  expect in_pixels(placement.down(0)) == 2.5
+  expect in_pixels(placement.distance_from_top(0)) == 2.5
 }
 
 test "the left and top edges are on the image, and the right and bottom ones aren't" {
@@ -55,7 +55,7 @@ test "any tilt and shift that's allowed can be placed" (any_shape: Shape, tilt: 
   placement = Placement.new(any_shape, F64(tilt) * 90.0 / F64(1 << 31), pixels, -pixels)
   corners = placement.across(0, 0) + placement.across(any_shape.width - 1, any_shape.thickness - 1)
   expect (in_pixels(corners / 2) - F64(any_shape.image_width) / 2.0 - pixels).abs() < 1e-9
-  middle = (placement.down(0) + placement.down(any_shape.height - 1)) / 2
+  middle = (placement.distance_from_top(0) + placement.distance_from_top(any_shape.height - 1)) / 2
   expect in_pixels(middle) == F64(any_shape.image_height) / 2.0 - pixels
 }
 

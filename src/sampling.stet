@@ -27,7 +27,7 @@ spec fn sample_of(
   y: Coordinate,
 ) -> F32 {
   if placement.is_upright(shape) {
-    (next, share) = between_pixels(placement.down(y))
+    (next, share) = between_pixels(placement.distance_from_top(y))
     (above, below) = (pixel_at(image, shape, x, next - 1), pixel_at(image, shape, x, next))
     return above + share * (below - above)
   }
@@ -48,8 +48,8 @@ spec fn value_on_track(
 ) -> F32 {
   point = placement.moved(placement.point(position), slice)
   (y, share) = between_pixels(point.y)
-  above = value_between(image, shape.down().index(y - 1), shape.right(), point.x)
-  below = value_between(image, shape.down().index(y), shape.right(), point.x)
+  above = value_between(image, shape.vertical().index(y - 1), shape.horizontal(), point.x)
+  below = value_between(image, shape.vertical().index(y), shape.horizontal(), point.x)
   (below - above).mul_add(share, above)
 }
 
@@ -62,10 +62,10 @@ spec fn value_between(image: [F32], start: Int, axis: Axis, position: Int) -> F3
 }
 
 spec fn pixel_at(image: [F32], shape: Shape, x: Int, y: Int) -> F32 {
-  image.get(shape.down().index(y) + x) else 0.0
+  image.get(shape.vertical().index(y) + x) else 0.0
 }
 
-// Reads a view's row for each slice of a batch.
+// Reads a view's row for each slice of a batch, to be sharpened.
 pub fn read_row(batch: Batch, image: [F32], placement: Placement, edit row: [Lanes]) {
   proved require row.size == placement.row_size, image.size == batch.shape.image_size()
   claim never panics
@@ -76,14 +76,14 @@ pub fn read_row(batch: Batch, image: [F32], placement: Placement, edit row: [Lan
   }
 
   if placement.is_upright(batch.shape) {
-    read_upright(batch, image, placement, edit row)
+    read_row_upright(batch, image, placement, edit row)
   } else {
-    read_rotated(batch, image, placement, edit row)
+    read_row_rotated(batch, image, placement, edit row)
   }
 }
 
 // Each track lies between two rows of pixels.
-simd fn read_upright(batch: Batch, image: [F32], placement: Placement, edit row: [Lanes]) {
+simd fn read_row_upright(batch: Batch, image: [F32], placement: Placement, edit row: [Lanes]) {
   proved require row.size == placement.row_size, image.size == batch.shape.image_size()
   proved require placement.is_upright(batch.shape)
   claim never panics
@@ -94,15 +94,15 @@ simd fn read_upright(batch: Batch, image: [F32], placement: Placement, edit row:
   }
 
   for lane in 0..batch.slices {
-    (next, share) = between_pixels(placement.down(batch.first + lane))
-    above = image[batch.shape.down().index(next - 1)..][..row.size]
-    below = image[batch.shape.down().index(next)..][..row.size]
+    (next, share) = between_pixels(placement.distance_from_top(batch.first + lane))
+    above = image[batch.shape.vertical().index(next - 1)..][..row.size]
+    below = image[batch.shape.vertical().index(next)..][..row.size]
     for x in 0..row.size { row[x][lane] = above[x] + share * (below[x] - above[x]) }
   }
 }
 
 // The lanes' samples are side by side on the image, so this reads them together.
-simd fn read_rotated(batch: Batch, image: [F32], placement: Placement, edit row: [Lanes]) {
+simd fn read_row_rotated(batch: Batch, image: [F32], placement: Placement, edit row: [Lanes]) {
   proved require row.size == placement.row_size, image.size == batch.shape.image_size()
   proved require not placement.is_upright(batch.shape)
   claim never panics
@@ -161,9 +161,9 @@ simd fn read_rotated(batch: Batch, image: [F32], placement: Placement, edit row:
 }
 
 inline fn read_value(image: [F32], shape: Shape, point: Point) -> F32 {
-  ((x, across), (y, down)) = (shape.right().pair_around(point.x), between_pixels(point.y))
-  (top, bottom) = (shape.down().index(y - 1) + x, shape.down().index(y) + x)
-  step = shape.right().pair_step()
+  ((x, across), (y, down)) = (shape.horizontal().pair_around(point.x), between_pixels(point.y))
+  (top, bottom) = (shape.vertical().index(y - 1) + x, shape.vertical().index(y) + x)
+  step = shape.horizontal().pair_step()
   above = (image[top + step] - image[top]).mul_add(across, image[top])
   below = (image[bottom + step] - image[bottom]).mul_add(across, image[bottom])
   (below - above).mul_add(down, above)
@@ -175,14 +175,14 @@ inline fn read_values(image: [F32], shape: Shape, placement: Placement, first: P
   ys = each_lane(k => placement.moved(first, k).y)
   above = read_between(
     image,
-    each_lane(k => shape.down().index(between_pixels(ys[k]).0 - 1)),
-    shape.right(),
+    each_lane(k => shape.vertical().index(between_pixels(ys[k]).0 - 1)),
+    shape.horizontal(),
     xs,
   )
   below = read_between(
     image,
-    each_lane(k => shape.down().index(between_pixels(ys[k]).0)),
-    shape.right(),
+    each_lane(k => shape.vertical().index(between_pixels(ys[k]).0)),
+    shape.horizontal(),
     xs,
   )
   each_lane(k => (below[k] - above[k]).mul_add(between_pixels(ys[k]).1, above[k]))
@@ -207,9 +207,19 @@ pub inline fn read_between(
   each_lane(k => (afters[places[k]] - befores[places[k]]).mul_add(shares[k], befores[places[k]]))
 }
 
-// A steep track reaches a new row of pixels at each sample, which the processor doesn't foresee.
+// How far along a track pixels are fetched before they're read. It only has to give them time to
+// arrive, and anything from 8 to 64 is about as fast. It's unrelated to `lane_count`, which counts
+// slices.
+const samples_ahead = 16
+
+// A steep track reaches a new row of pixels at each sample, which the processor doesn't foresee. So
+// this asks for the pixels ahead of `first`, on each side of the batch's band of tracks.
 pub inline fn fetch_ahead(image: [F32], shape: Shape, placement: Placement, first: Point) {
-  ahead = Point { x: first.x + 16 * placement.cos, y: first.y + 16 * placement.sin }
+  ahead = Point {
+    x: first.x + samples_ahead * placement.cos,
+    y: first.y + samples_ahead * placement.sin,
+  }
+
   for point in [ahead, placement.moved(ahead, lane_count)] {
     image.prefetch(between_pixels(point.y).0 * shape.image_width + between_pixels(point.x).0)
   }

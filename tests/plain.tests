@@ -11,8 +11,8 @@ fn distance_from_axis(series: Series, view: Int, x: Int, z: Int) -> F64 {
     + (F64(z) - middle(series.settings.thickness)) * angle.sin()
 }
 
-// Returns a place on slice y's line, in pixels from the center of the image's top left one.
-fn place_on_line(series: Series, view: Int, u: F64, y: Int) -> (F64, F64) {
+// Returns a place on slice y's track, in pixels from the center of the image's top left one.
+fn place_on_track(series: Series, view: Int, u: F64, y: Int) -> (F64, F64) {
   tilt = series.tilts[view]
   (cos, sin) = turn(series, view)
   v = F64(y) - middle(series.slices())
@@ -28,7 +28,7 @@ fn turn(series: Series, view: Int) -> (F64, F64) {
 }
 
 fn landing(series: Series, view: Int, x: Int, y: Int, z: Int) -> (F64, F64) {
-  place_on_line(series, view, distance_from_axis(series, view, x, z), y)
+  place_on_track(series, view, distance_from_axis(series, view, x, z), y)
 }
 
 fn middle(size: Int) -> F64 { F64(size - 1) / 2.0 }
@@ -50,12 +50,12 @@ pub fn is_landed_on(series: Series, view: Int, column: Int) -> Bool {
   false
 }
 
-// Whether a view's lines run more nearly down its image than across it.
+// Whether a view's tracks run more nearly down its image than across it.
 fn is_steep(series: Series, view: Int) -> Bool {
   45.0 <= (series.tilts[view].rotation + 360.0) % 180.0 < 135.0
 }
 
-// Returns the u of each sample on a view's lines: as few as reach across the whole image.
+// Returns the u of each sample on a view's tracks: as few as reach across the whole image.
 fn sample_places(series: Series, view: Int) -> List<F64> {
   (width, height) = (series.settings.width, series.settings.height)
   (cos, sin) = turn(series, view)
@@ -66,10 +66,10 @@ fn sample_places(series: Series, view: Int) -> List<F64> {
   List.filled_by(count, i => nearest_to_center + F64(i) - middle(count))
 }
 
-// Returns the u at which slice y's line enters the image, and the u at which it leaves.
-fn line_ends(series: Series, view: Int, y: Int) -> (F64, F64) {
+// Returns the u at which slice y's track enters the image, and the u at which it leaves.
+fn track_ends(series: Series, view: Int, y: Int) -> (F64, F64) {
   (cos, sin) = turn(series, view)
-  (across, down) = place_on_line(series, view, 0.0, y)
+  (across, down) = place_on_track(series, view, 0.0, y)
   var enters = -F64.infinity(), leaves = F64.infinity()
   for (size, start, step) in [
     (series.settings.width, across, cos),
@@ -105,21 +105,21 @@ fn blended(series: Series, view: Int, columns: [(F64, F64)], rows: [(F64, F64)])
   sum
 }
 
-// Returns the samples of slice y's line, which keeps the values that it has at the image's edges.
-fn sampled_line(series: Series, view: Int, y: Int) -> List<F64> {
-  (enters, leaves) = line_ends(series, view, y)
+// Returns the samples of slice y's track, which keeps the values that it has at the image's edges.
+fn sampled_row(series: Series, view: Int, y: Int) -> List<F64> {
+  (enters, leaves) = track_ends(series, view, y)
   sample_places(series, view).map(u => {
-    (across, down) = place_on_line(series, view, min(max(u, enters), leaves), y)
+    (across, down) = place_on_track(series, view, min(max(u, enters), leaves), y)
     blended(series, view, straight_blend(across), straight_blend(down))
   })
 }
 
 // Filters one sample. Each end sample stands for all of those beyond it too, and as the taps add up
 // to 0, half of the ones that are at least n away add up to 1 / (pi² (1 - 2n)).
-fn sharp_sample(line: [F64], x: Int) -> F64 {
-  at = x.clamp(0, line.size - 1)
-  var sum = line[0] / F64(1 - 2 * (at + 1)) + line[line.size - 1] / F64(1 - 2 * (line.size - at))
-  for i, value in line { sum += value * 2.0 / F64(1 - 4 * (i - at) * (i - at)) }
+fn sharp_sample(row: [F64], x: Int) -> F64 {
+  at = x.clamp(0, row.size - 1)
+  var sum = row[0] / F64(1 - 2 * (at + 1)) + row[row.size - 1] / F64(1 - 2 * (row.size - at))
+  for i, value in row { sum += value * 2.0 / F64(1 - 4 * (i - at) * (i - at)) }
   sum / (pi * pi)
 }
 
@@ -144,16 +144,16 @@ pub fn slice(series: Series, accepted: [Int], views: [Int], y: Int) -> List<F64>
   var cells = List.filled(series.slice_size(), 0.0)
   for view in views {
     radians = weight(series, accepted, view) * pi / 180.0
-    (enters, leaves) = line_ends(series, view, y)
+    (enters, leaves) = track_ends(series, view, y)
     if enters >= leaves { continue }
 
-    (line, first) = (sampled_line(series, view, y), sample_places(series, view)[0])
+    (row, first) = (sampled_row(series, view, y), sample_places(series, view)[0])
     for i, edit cell in cells {
       (x, z) = (i % series.volume_width(), i / series.volume_width())
       if not saw(series, view, x, y, z) { continue }
 
       for (sample, share) in straight_blend(distance_from_axis(series, view, x, z) - first) {
-        cell += radians * share * sharp_sample(line, whole(sample))
+        cell += radians * share * sharp_sample(row, whole(sample))
       }
     }
   }
@@ -161,9 +161,9 @@ pub fn slice(series: Series, accepted: [Int], views: [Int], y: Int) -> List<F64>
   cells
 }
 
-// Returns the numbers of the samples on slice y's line that are on the image.
+// Returns the numbers of the samples on slice y's track that are on the image.
 fn compared_samples(series: Series, view: Int, y: Int) -> List<Int> {
-  (enters, leaves) = line_ends(series, view, y)
+  (enters, leaves) = track_ends(series, view, y)
   places = sample_places(series, view)
   List.filled_by(places.size, i => i).filter(i => enters <= places[i] <= leaves)
 }
@@ -195,10 +195,10 @@ fn blurred_blend(place: F64) -> List<(F64, F64)> {
   })
 }
 
-// Returns the row of a view that slice y lands on, blurred across its line.
+// Returns the row of a view that slice y lands on, blurred across its track.
 fn measured_row(series: Series, view: Int, y: Int) -> List<F64> {
   sample_places(series, view).map(u => {
-    (across, down) = place_on_line(series, view, u, y)
+    (across, down) = place_on_track(series, view, u, y)
     if is_steep(series, view) {
       blended(series, view, blurred_blend(across), straight_blend(down))
     } else {

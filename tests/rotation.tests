@@ -58,7 +58,7 @@ test "each blob shows up in its place, and every view agrees" {
   expect_blobs_at(series_at(each(84.0, 44.0, -170.0)), [(44, 34, 17), (19, 60, 6), (35, 52, 12)])
 }
 
-test "an even background draws no lines at the images' edges or corners" {
+test "an even background draws no streaks at the images' edges or corners" {
   series = series_at(each(84.0, 44.0))
   brighter = Series { ..series, stack: series.stack.map(pixel => pixel + 100.0) }
   volume = series.volume()
