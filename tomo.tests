@@ -1,10 +1,8 @@
+import ./tests/samples { unshifted }
+
 const tiny = Settings { width: 2, height: 2, thickness: 3, dark_fraction: usual_dark_fraction }
 const lit: [F32; 4] = [5.0, 6.0, 7.0, 9.0]
 const dim: [F32; 4] = [0.1, 0.0, 0.2, 0.1]
-
-fn unshifted(angles: [F64]) -> List<Tilt> {
-  angles.map(degrees => Tilt { degrees, shift_x: 0.0, shift_y: 0.0 })
-}
 
 fn stack_of(images: [[F32; 4]]) -> List<F32> { images.flat_map(image => image) }
 

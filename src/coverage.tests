@@ -1,4 +1,4 @@
-import /tests/shapes { plain_shape }
+import /tests/helpers { digit_lines, plain_shape }
 
 fn counts_for(views: [Placement], shape: Shape, first: Coordinate, slices: Size) -> List<Count> {
   var counts = List<Count>.filled(slices * shape.thickness * shape.width, 999)
@@ -31,7 +31,7 @@ test "a rotated view sees the cells that land on its stored image" {
     Placement.new(shape, 0.0, 0.0, 0.0, 30.0),
     Placement.new(shape, 40.0, 0.5, -0.25, -110.0),
   ]
-  expect counts_for(views, shape, 0, 4).chunks(5).map(line => line.map(n => "{n}").join(""))
+  expect digit_lines(counts_for(views, shape, 0, 4), 5)
     == ["01221", "11221", "12222", "22221", "22221", "22221", "01110", "01200"]
 }
 

@@ -1,4 +1,4 @@
-import /tests/shapes { plain_shape }
+import /tests/helpers { plain_shape }
 
 const shape = plain_shape(9, 4, 5)
 

@@ -1,4 +1,4 @@
-import /tests/shapes { plain_shape }
+import /tests/helpers { plain_shape }
 
 // The total of a view that matches its prediction in all but its strength.
 fn with_strength(strength: F64) -> Fit {

@@ -22,12 +22,8 @@ fn usual_tilts() -> List<Tilt> { jittered(List.filled_by(views, i => F64(5 * i -
 
 fn series_of(seed: u64) -> Series { photograph(scattered_blobs(seed), settings, usual_tilts()) }
 
-fn scores_of(series: Series) -> List<F64> {
-  series.scores().map(score => score else panic("every view was accepted"))
-}
-
 test "the views of a good series agree" {
-  expect scores_of(series_of(each(1, 2))).all(score => 0.0 <= score < 0.2)
+  expect series_of(each(1, 2)).all_scores().all(score => 0.0 <= score < 0.2)
 }
 
 type Fault = wrong_shift | wrong_tilt | other_sample | noise
@@ -46,7 +42,7 @@ test "a faulty view scores over twice as high as any other" {
     }
   }
 
-  scores = scores_of(series)
+  scores = series.all_scores()
   for view, score in scores { expect view == faulty or 2.0 * score < scores[faulty] }
 }
 
@@ -63,7 +59,7 @@ test "an overexposed view scores highest" {
   (faulty, factor) = (each(0, 12), each(F32(4), 100.0, F32(1 << 37)))
   var series = if factor < 10.0 { series_of(1) } else { unscreened_series() }
   overexpose(edit series, faulty, factor)
-  expect scores_of(series).find_max_by(score => score) == faulty
+  expect series.all_scores().find_max_by(score => score) == faulty
 }
 
 type ViewNumber = Int where 0 <= it < views
@@ -80,7 +76,7 @@ test "a view that swamps the volume stands out, and not the views that it spoils
     overexpose(edit series, glare.view, factor)
   }
 
-  scores = scores_of(series)
+  scores = series.all_scores()
   for view, score in scores {
     expect view == glare.view or score + 0.5 < scores[glare.view]
   }
@@ -93,7 +89,7 @@ test "a steep view with a grid bar across one side scores highest" {
     series.stack.chunk(faulty * settings.height + y, settings.width)[start..start + 24].fill(0.0)
   }
 
-  expect scores_of(series).find_max_by(score => score) == faulty
+  expect series.all_scores().find_max_by(score => score) == faulty
 }
 
 type Flaw = hot_pixel | hot_column | hot_row | upright_bar | level_bar
@@ -136,7 +132,7 @@ test "a view with a large fault scores highest, wherever on its image that is" (
 
   for _ in 0..blemish.quarter_turns { series = series.turned() }
 
-  scores = scores_of(series)
+  scores = series.all_scores()
   for view, score in scores {
     expect view == blemish.view or score + 0.5 < scores[blemish.view]
   }
@@ -155,16 +151,16 @@ test "a sound view isn't blamed for a shift of a whole number of rows" {
   series.stack = stack
   series.settings.height = 64
   series.tilts[12].shift_y = 0.0
-  whole = scores_of(series)[12]
+  whole = series.all_scores()[12]
   series.tilts[12].shift_y = 0.5
-  expect (whole - scores_of(series)[12]).abs() < 0.01
+  expect (whole - series.all_scores()[12]).abs() < 0.01
 }
 
 test "a view that was shifted off the volume scores 25" {
   var series = series_of(1)
   series.tilts[3].shift_x = 500.0
   series.tilts[7].shift_y = -10.0
-  for view, score in scores_of(series) { expect (score == 25.0) == (view == 3 or view == 7) }
+  for view, score in series.all_scores() { expect (score == 25.0) == (view == 3 or view == 7) }
 }
 
 test "a view isn't blamed for a slice that it missed" {

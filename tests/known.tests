@@ -1,6 +1,7 @@
 // Small series whose results the owner worked out.
 
 import /tomo { Settings, Tilt }
+import ./helpers { digit_lines }
 import ./samples { Series, sized }
 
 fn are_near(values: [F32], expected: [F32]) -> Bool {
@@ -10,7 +11,7 @@ fn are_near(values: [F32], expected: [F32]) -> Bool {
       .all(error => error.abs() <= 0.0002)
 }
 
-fn small_series(volume_width: Int, volume_height: Int) -> Series {
+fn tiny_series(volume_width: Int, volume_height: Int) -> Series {
   Series {
     settings: Settings { ..sized(3, 2, 2), volume_width, volume_height },
     tilts: [
@@ -23,21 +24,21 @@ fn small_series(volume_width: Int, volume_height: Int) -> Series {
 }
 
 test "a narrow volume is the middle of the usual one" {
-  series = small_series(1, each(0, 2))
+  series = tiny_series(1, each(0, 2))
   expect series.coverage() == [3, 3, 2, 2]
   expect are_near(series.volume(), [0.5255, 1.3806, -0.1506, -0.3746])
 }
 
 test "a large volume reaches beyond the usual one on every side" {
-  series = small_series(5, 4)
-  expect series.coverage().chunks(5).map(line => line.map(count => "{count}").join(""))
+  series = tiny_series(5, 4)
+  expect digit_lines(series.coverage(), 5)
     == ["01110", "01110", "12321", "13321", "11211", "12211", "00000", "00000"]
   expect are_near(series.volume()[..5], [0.0, 0.1113, -0.7343, 0.3783, 0.0])
   expect are_near(series.volume()[10..15], [0.1243, -0.1618, 0.5255, 0.3728, 0.5566])
 }
 
-test "without its middle view, the small series has the same results whatever that view holds" {
-  var series = small_series(0, 0)
+test "without its middle view, the tiny series has the same results whatever that view holds" {
+  var series = tiny_series(0, 0)
   nan = F64.nan()
   if each(false, true) { series.stack[6..12].fill(0.0) }
   if each(false, true) { series.stack[7] = F32.nan() }
@@ -55,7 +56,7 @@ test "without its middle view, the small series has the same results whatever th
 }
 
 test "one view that isn't excluded is enough for a volume" {
-  var series = small_series(0, 0)
+  var series = tiny_series(0, 0)
   for view in [0, 2] { series.tilts[view].is_excluded = true }
   expect series.plan().views().map(view => view.weight) == [0.0, 180.0, 0.0]
   expect series.coverage() == [1, 1, 1, 1, 1, 1, 0, 0, 0, 0, 0, 0]
@@ -64,7 +65,7 @@ test "one view that isn't excluded is enough for a volume" {
 }
 
 test "a problem names its view by a number that counts the excluded ones" {
-  var series = small_series(0, 0)
+  var series = tiny_series(0, 0)
   series.tilts[0].is_excluded = true
   series.tilts[2].degrees = 91.0
   expect series.plan() fails :bad_tilt(2)
@@ -82,8 +83,8 @@ fn turned_series() -> Series {
   }
 }
 
-test "with each image turned, the small series has the same results" {
-  series = each(small_series(0, 0), turned_series())
+test "with each image turned, the tiny series has the same results" {
+  series = each(tiny_series(0, 0), turned_series())
   expect series.plan().views().map(view => view.weight) == [30.5, 37.75, 45.0]
   expect series.coverage() == [2, 3, 2, 3, 3, 2, 1, 2, 1, 2, 2, 1]
   expect are_near(series.volume()[..6], [-0.1618, 0.5255, 0.3728, -0.2264, 1.3806, 0.3785])
@@ -111,7 +112,7 @@ test "a cell that no rotated view saw is 0" {
   }
 
   counts = series.coverage()
-  expect counts.chunks(5).map(line => line.map(count => "{count}").join(""))
+  expect digit_lines(counts, 5)
     == ["01221", "11221", "12222", "22221", "22221", "22221", "01110", "01200"]
   for i, value in series.volume() { expect (value == 0.0) == (counts[i] == 0) }
 }

@@ -1,10 +1,20 @@
 // Three blobs, photographed with the tilt axis at an angle that drifts from view to view.
 
+import math { tau }
 import /tomo { Settings, Tilt }
-import ./samples { Series, sized }
+import ./samples { Blob, Series, photograph, sized }
 
-// The blobs' places, from the volume's center.
-const blobs = [(12.0, -14.0, 5.0), (-13.0, 12.0, -6.0), (3.0, 4.0, 0.0)]
+// The cells that the blobs are centered on.
+const centers = [(44, 34, 17), (19, 60, 6), (35, 52, 12)]
+
+// Each blob is 1 at its brightest on an image.
+const blobs = centers.map(((x, y, z)) => Blob {
+  x: F64(x),
+  y: F64(y),
+  z: F64(z),
+  radius: 3.0,
+  density: 1.0 / (3.0 * tau.sqrt()),
+})
 
 fn series_at(rotation: F64) -> Series {
   tilts = List.filled_by(41, k => Tilt {
@@ -15,31 +25,10 @@ fn series_at(rotation: F64) -> Series {
   })
 
   settings = Settings { ..sized(97, 65, 25), volume_width: 65, volume_height: 97 }
-  Series { settings, tilts, stack: tilts.flat_map(image_for) }
-}
-
-fn image_for(tilt: Tilt) -> List<F32> {
-  (t, r) = (tilt.degrees.to_radians(), tilt.rotation.to_radians())
-  var image = List.filled(97 * 65, F32(0))
-  for (x, y, z) in blobs {
-    u = x * t.cos() + z * t.sin()
-    right = 48.0 + u * r.cos() - y * r.sin() + tilt.shift_x
-    down = 32.0 + u * r.sin() + y * r.cos() + tilt.shift_y
-    for i, edit pixel in image {
-      pixel += F32((-((F64(i % 97) - right).powi(2) + (F64(i / 97) - down).powi(2)) / 18.0).exp())
-    }
-  }
-
-  image
+  photograph(blobs, settings, tilts, background: 0.0)
 }
 
 fn index_of(x: Int, y: Int, z: Int) -> Int { (y * 25 + z) * 65 + x }
-
-fn scores_of(series: Series, volume: [F32]) -> List<F64> {
-  series.plan()
-    .disagreement(series.fits(0, volume))
-    .map(score => score else panic("every view was accepted"))
-}
 
 fn expect_blobs_at(series: Series, cells: [(Int, Int, Int)]) {
   (volume, counts) = (series.volume(), series.coverage())
@@ -51,11 +40,11 @@ fn expect_blobs_at(series: Series, cells: [(Int, Int, Int)]) {
     }
   }
 
-  expect scores_of(series, volume).all(score => score < 0.12)
+  expect series.all_scores().all(score => score < 0.12)
 }
 
 test "each blob shows up in its place, and every view agrees" {
-  expect_blobs_at(series_at(each(84.0, 44.0, -170.0)), [(44, 34, 17), (19, 60, 6), (35, 52, 12)])
+  expect_blobs_at(series_at(each(84.0, 44.0, -170.0)), centers)
 }
 
 test "an even background draws no streaks at the images' edges or corners" {
@@ -69,7 +58,7 @@ test "an even background draws no streaks at the images' edges or corners" {
 test "a view whose rotation is badly wrong stands out" {
   var series = series_at(84.0)
   series.tilts[28].rotation += 20.0
-  scores = scores_of(series, series.volume())
+  scores = series.all_scores()
   expect 0.45 < scores[28] < 0.55
   for view, score in scores { expect view == 28 or score + 0.2 < scores[28] }
 }

@@ -4,8 +4,9 @@ import math { tau }
 import /src/comparison { Fit }
 import /tomo { Plan, Settings, Tilt }
 
-// A round blob whose density is 1 at its center, and falls off like a bell curve.
-pub data Blob { x: F64, y: F64, z: F64, radius: F64 }
+// A round blob whose density falls off from its center like a bell curve. Its x, y and z are those
+// of the volume's cells.
+pub data Blob { x: F64, y: F64, z: F64, radius: F64, density: F64 = 1.0 }
 
 pub data Series { settings: Settings, tilts: List<Tilt>, stack: List<F32> }
 
@@ -14,26 +15,47 @@ pub fn sized(width: Int, height: Int, thickness: Int) -> Settings {
 }
 
 // Each pixel is the exact density along its ray, on top of an even background.
-pub fn photograph(blobs: [Blob], settings: Settings, tilts: [Tilt]) -> Series {
-  (middle_x, middle_z) = (F64(settings.width - 1) / 2.0, F64(settings.thickness - 1) / 2.0)
-  var stack = List<F32>()
+pub fn photograph(
+  blobs: [Blob],
+  settings: Settings,
+  tilts: [Tilt],
+  background: F64 = 50.0,
+) -> Series {
+  var series = Series { settings, tilts, stack: [] }
   for tilt in tilts {
-    (cos, sin) = (tilt.degrees.to_radians().cos(), tilt.degrees.to_radians().sin())
+    centers = blobs.map(blob => series.center_on_image(blob, tilt))
     for y in 0..settings.height {
       for x in 0..settings.width {
-        var pixel = 50.0
-        for blob in blobs {
-          center = middle_x + (blob.x - middle_x) * cos + (blob.z - middle_z) * sin + tilt.shift_x
-          distance = (F64(x) - center).hypot(F64(y) - blob.y - tilt.shift_y) / blob.radius
-          pixel += blob.radius * tau.sqrt() * (-distance * distance / 2.0).exp()
+        var pixel = background
+        for i, blob in blobs {
+          distance = (F64(x) - centers[i].0).hypot(F64(y) - centers[i].1) / blob.radius
+          pixel += blob.density * blob.radius * tau.sqrt() * (-distance * distance / 2.0).exp()
         }
 
-        stack.push(F32(pixel))
+        series.stack.push(F32(pixel))
       }
     }
   }
 
-  Series { settings, tilts, stack }
+  series
+}
+
+// Returns the column and the row at which a view shows a blob's center.
+fn Series.center_on_image(self, blob: Blob, tilt: Tilt) -> (F64, F64) {
+  (t, r) = (tilt.degrees.to_radians(), tilt.rotation.to_radians())
+  u = (blob.x - middle(@volume_width())) * t.cos()
+    + (blob.z - middle(@settings.thickness)) * t.sin()
+  v = blob.y - middle(@slices())
+  (
+    middle(@settings.width) + u * r.cos() - v * r.sin() + tilt.shift_x,
+    middle(@settings.height) + u * r.sin() + v * r.cos() + tilt.shift_y,
+  )
+}
+
+fn middle(size: Int) -> F64 { F64(size - 1) / 2.0 }
+
+pub fn unshifted(angles: [F64]) -> List<Tilt> {
+  angles.map(degrees => Tilt { degrees, shift_x: 0.0, shift_y: 0.0 })
 }
 
 // Gives each view a different shift, of up to `most` pixels each way.
@@ -103,3 +125,8 @@ pub fn Series.fits(self, first: Int, slab: [F32]) -> List<Fit> {
 }
 
 pub fn Series.scores(self) -> List<F64?> { @plan().disagreement(@fits(0, @volume())) }
+
+// The scores of a series in which every view has one.
+pub fn Series.all_scores(self) -> List<F64> {
+  @scores().map(score => score else panic("every view was accepted"))
+}
