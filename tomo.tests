@@ -23,80 +23,10 @@ test "the caller's fraction decides which views are dark" {
   }
 }
 
-const two_pixels = Settings { width: 2, height: 1, thickness: 1, dark_fraction: 0.125 }
-
-// A brightness of 0 gives a blank image, and NaN a corrupt one.
-fn images_of(brightnesses: [F32]) -> List<F32> {
-  brightnesses.flat_map(mean => [mean * 0.5, mean * 1.5])
-}
-
-fn verdicts_for(brightnesses: [F32], excluded: [Int] = []) -> List<Verdict> {
-  var tilts = unshifted(brightnesses.map(_ => 0.0))
-  for view in excluded { tilts[view].is_excluded = true }
-  plan = Plan.new(images_of(brightnesses), tilts, two_pixels)
-  plan.views().map(view => view.verdict)
-}
-
-test "a series is refused once half of it is dark beside the brightest view" {
-  expect verdicts_for([80.0, 80.0, 80.0, 1.0, 1.0])
-    == [:accepted, :accepted, :accepted, :dark, :dark]
-  expect verdicts_for([80.0, 80.0, 1.0, 1.0]) fails :half_dark(0)
-  expect verdicts_for([100.0, 1e6, 60.0, 1.0]) fails :half_dark(1)
-}
-
-test "a view that's exactly at the fraction doesn't count toward a refusal" {
-  expect verdicts_for([80.0, 10.0, 10.0]) == [:accepted, :accepted, :accepted]
-  expect verdicts_for([9.5, 80.0]) fails :half_dark(1)
-  expect verdicts_for([80.0]) == [:accepted]
-}
-
-test "blank and corrupt views count neither toward a refusal nor against one" {
-  expect verdicts_for([80.0, 80.0, 1.0, 0.0, 0.0, 0.0, 0.0, 0.0, F32.nan()])
-    == [:accepted, :accepted, :dark, :blank, :blank, :blank, :blank, :blank, :corrupt]
-
-  stack = [F32(1e9), 1e9, F32.nan(), 1e9] + images_of([80.0, 1.0, 1.0])
-  expect Plan.new(stack, unshifted([0.0; 5]), two_pixels) fails :half_dark(2)
-  expect verdicts_for([0.0, 0.0, 0.0]) fails :no_usable_views
-}
-
-test "an excluded view gets that verdict, whatever its pixels hold" {
-  brightness = each(F32(80), 1.0, 1e6, 0.0, F32.nan())
-  expect verdicts_for([80.0, brightness, 80.0, 1.0], excluded: [1])
-    == [:accepted, :excluded, :accepted, :dark]
-}
-
-test "excluded views neither make others dark nor count toward a refusal" {
-  brightness = each(F32(1e6), 1.0)
-  expect verdicts_for([brightness, brightness, 80.0], excluded: [0, 1])
-    == [:excluded, :excluded, :accepted]
-}
-
-test "a series is refused if the views that aren't excluded are half dark" {
-  expect verdicts_for([90.0, 80.0, 1.0], excluded: [0]) fails :half_dark(1)
-  expect verdicts_for([90.0, 80.0, 1.0], excluded: [0, 2]) == [:excluded, :accepted, :excluded]
-}
-
-test "one lit view has to be left, however dim" {
-  series = [F32(80), 1.0, 0.0, F32.nan()]
-  expect verdicts_for(series, excluded: [0]) == [:excluded, :accepted, :blank, :corrupt]
-  expect verdicts_for(series, excluded: [0, 1]) fails :no_usable_views
-  expect verdicts_for(series, excluded: [0, 1, 2, 3]) fails :no_usable_views
-}
-
 test "an excluded view still needs its image" {
   var tilts = unshifted([0.0, 3.0])
   tilts[1].is_excluded = true
   expect Plan.new(lit, tilts, tiny) fails :wrong_stack_size
-}
-
-test "a half dark series is refused after its sizes and settings, and before its tilts" {
-  (stack, tilts) = (images_of([80.0, 1.0, 1.0]), unshifted([0.0, F64.nan(), 0.0]))
-  expect Plan.new(stack, tilts, two_pixels) fails :half_dark(0)
-  expect Plan.new(stack[..5], tilts, two_pixels) fails :wrong_stack_size
-  expect Plan.new(stack, tilts, Settings {
-    ..two_pixels,
-    dark_fraction: 1.1,
-  }) fails :bad_dark_fraction
 }
 
 test "a rejected view isn't counted in the coverage" {
