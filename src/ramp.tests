@@ -20,7 +20,7 @@ test "an even background vanishes, right up to the edges" {
 
 type Pixels = List<u8> where 1 <= it.size <= 40
 
-test "it matches the taps applied to a row that keeps its end values" (pixels: Pixels) {
+test "the filter matches its taps applied to a row that keeps its end values" (pixels: Pixels) {
   last = pixels.size - 1
   reach = 300
   for x, value in sharpened(pixels.map(pixel => F32(pixel))) {

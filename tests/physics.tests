@@ -36,7 +36,7 @@ test "a half turn of views gives back the sample's densities" {
   expect worst_error(List.filled_by(45, i => F64(4 * i - 90))) < 0.06
 }
 
-test "so does one whose views are crowded on one side" {
+test "a half turn of views that are crowded on one side gives back the sample's densities" {
   crowded = List.filled_by(60, i => F64(i) * 1.5 - 90.0)
   sparse = List.filled_by(15, i => F64(i) * 6.0)
   expect worst_error(sparse + crowded) < 0.06
