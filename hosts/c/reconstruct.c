@@ -1,4 +1,7 @@
 // A small batch job. It keeps the files, and hands the library one slab at a time.
+//
+// To see how the library is called, read the last section, from main upward. The sections before it
+// read the job's input and guard its files.
 #include <ctype.h>
 #include <fcntl.h>
 #include <stdbool.h>
@@ -18,6 +21,23 @@ static const char usage[] =
   "--volume gives the volume its own width and height, where 0 means the images'.\n"
   "--dark-fraction says how dim a view may be, from 0 to 1, where 0 keeps every lit view.\n"
   "--exclude leaves out the views in a list such as 0-2,28,40, which numbers them as the report does.";
+
+// Where each argument is on the command line.
+enum {
+  ARG_STACK = 1, ARG_TILTS, ARG_WIDTH, ARG_HEIGHT, ARG_THICKNESS, ARG_MEGABYTES, ARG_VOLUME, ARG_COVERAGE,
+  ARG_OPTIONS
+};
+
+// What the job has read from its arguments and its two input files.
+typedef struct {
+  tomo_F32Slice stack;
+  tomo_Tilt *tilts;
+  size_t views;
+  tomo_Settings settings;
+  int64_t budget_bytes;
+} Job;
+
+// ---- Quitting ----
 
 static _Noreturn void quit(const char *message) {
   fprintf(stderr, "%s\n", message);
@@ -45,22 +65,24 @@ static void *resize(void *block, size_t bytes) {
   return block;
 }
 
-static int64_t parse_count(const char *text) {
+// ---- Reading the arguments, the stack and the tilts ----
+
+static int64_t parse_positive_integer(const char *text) {
   char *end;
-  long long count = strtoll(text, &end, 10);
-  if (*end || count < 1 || count > INT32_MAX) quit(usage);
-  return count;
+  long long number = strtoll(text, &end, 10);
+  if (*end || number < 1 || number > INT32_MAX) quit(usage);
+  return number;
 }
 
 // These two leave the number's range to the library.
-static int64_t parse_integer(const char *text) {
+static int64_t parse_any_integer(const char *text) {
   char *end;
   long long number = strtoll(text, &end, 10);
   if (end == text || *end) quit(usage);
   return number;
 }
 
-static double parse_number(const char *text) {
+static double parse_any_real(const char *text) {
   char *end;
   double number = strtod(text, &end);
   if (end == text || *end) quit(usage);
@@ -93,12 +115,12 @@ static void read_options(char **words, tomo_Settings *settings, tomo_Tilt *tilts
   bool has_volume = false, has_dark_fraction = false, has_exclude = false;
   while (words[0]) {
     if (strcmp(words[0], "--volume") == 0 && !has_volume && words[1] && words[2]) {
-      settings->volume_width = parse_integer(words[1]);
-      settings->volume_height = parse_integer(words[2]);
+      settings->volume_width = parse_any_integer(words[1]);
+      settings->volume_height = parse_any_integer(words[2]);
       has_volume = true;
       words += 3;
     } else if (strcmp(words[0], "--dark-fraction") == 0 && !has_dark_fraction && words[1]) {
-      settings->dark_fraction = parse_number(words[1]);
+      settings->dark_fraction = parse_any_real(words[1]);
       has_dark_fraction = true;
       words += 2;
     } else if (strcmp(words[0], "--exclude") == 0 && !has_exclude && words[1]) {
@@ -162,13 +184,37 @@ static tomo_Tilt *read_tilts(const char *path, size_t *views) {
   return tilts;
 }
 
-// Leaves what the file holds, since it may turn out to be one that the job needs.
-static FILE *open_output(const char *path) {
-  int descriptor = open(path, O_WRONLY | O_CREAT, 0666);
-  FILE *file = descriptor < 0 ? NULL : fdopen(descriptor, "wb");
-  if (!file) quit_on_file(path);
-  return file;
+// The order decides which fault is reported, if there are several.
+static Job read_job(char **argv) {
+  Job job = {.settings.dark_fraction = tomo_usual_dark_fraction};
+  job.stack = map_stack(argv[ARG_STACK]);
+  job.tilts = read_tilts(argv[ARG_TILTS], &job.views);
+  job.settings.width = parse_positive_integer(argv[ARG_WIDTH]);
+  job.settings.height = parse_positive_integer(argv[ARG_HEIGHT]);
+  job.settings.thickness = parse_positive_integer(argv[ARG_THICKNESS]);
+  read_options(argv + ARG_OPTIONS, &job.settings, job.tilts, job.views);
+  job.budget_bytes = parse_positive_integer(argv[ARG_MEGABYTES]) * 1000000;
+  return job;
 }
+
+// ---- Guarding the four files ----
+//
+// There are two guards, and each has its moment:
+// 1. guard_files comes before anything is printed or opened, since even a message could land in a file.
+// 2. open_outputs comes after every other check, since it empties what an earlier run wrote.
+
+enum { FILE_COUNT = 4 };
+
+typedef struct {
+  const char *path;
+  FILE *file;
+} Output;
+
+// `paths` has the stack, the tilts, the volume and the coverage.
+typedef struct {
+  char *paths[FILE_COUNT];
+  Output volume, coverage;
+} Files;
 
 static struct stat status_of(const char *path) {
   struct stat status;
@@ -191,7 +237,7 @@ static const char *path_of_stream(int stream, char *const paths[], size_t count)
   return NULL;
 }
 
-// Keeps all that the job prints out of these files. It has to come before anything is printed or opened.
+// Keeps all that the job prints out of these files.
 static void check_streams(char *const paths[], size_t count) {
   if (path_of_stream(STDERR_FILENO, paths, count)) exit(1);
   const char *path = path_of_stream(STDOUT_FILENO, paths, count);
@@ -207,6 +253,19 @@ static void check_streams(char *const paths[], size_t count) {
   }
 }
 
+static Files guard_files(int argc, char **argv) {
+  if (argc < ARG_OPTIONS) {
+    // With an argument left out, any of the rest may be a file.
+    check_streams(argv + 1, argc - 1);
+    quit(usage);
+  }
+  Files files = {
+    .paths = {argv[ARG_STACK], argv[ARG_TILTS], argv[ARG_VOLUME], argv[ARG_COVERAGE]},
+    .volume.path = argv[ARG_VOLUME], .coverage.path = argv[ARG_COVERAGE]};
+  check_streams(files.paths, FILE_COUNT);
+  return files;
+}
+
 static void check_files_differ(char *const paths[], size_t count) {
   for (size_t i = 0; i < count; i++) {
     for (size_t j = i + 1; j < count; j++) {
@@ -218,8 +277,50 @@ static void check_files_differ(char *const paths[], size_t count) {
   }
 }
 
-static void empty_output(FILE *file, const char *path) {
-  if (S_ISREG(status_of(path).st_mode) && ftruncate(fileno(file), 0) != 0) quit_on_file(path);
+static void open_without_emptying(Output *output) {
+  int descriptor = open(output->path, O_WRONLY | O_CREAT, 0666);
+  output->file = descriptor < 0 ? NULL : fdopen(descriptor, "wb");
+  if (!output->file) quit_on_file(output->path);
+}
+
+static void empty_output(Output output) {
+  if (S_ISREG(status_of(output.path).st_mode) && ftruncate(fileno(output.file), 0) != 0) quit_on_file(output.path);
+}
+
+// An output has to exist before it can be compared with the other files. It's emptied only after
+// that, since it may turn out to be one of them.
+static void open_outputs(Files *files) {
+  open_without_emptying(&files->volume);
+  open_without_emptying(&files->coverage);
+  check_files_differ(files->paths, FILE_COUNT);
+  empty_output(files->volume);
+  empty_output(files->coverage);
+}
+
+static void write_output(Output output, const void *items, size_t item_size, size_t count) {
+  if (fwrite(items, item_size, count, output.file) != count) quit_on_file(output.path);
+}
+
+static void close_outputs(const Files *files) {
+  if (fclose(files->volume.file) != 0) quit_on_file(files->volume.path);
+  if (fclose(files->coverage.file) != 0) quit_on_file(files->coverage.path);
+}
+
+// ---- Calling the library ----
+
+// Room for one slab's cells and counts, and for the whole volume's fits.
+typedef struct {
+  int64_t volume_slices, slab_slices;
+  size_t slice_size, fit_count;
+  float *cells;
+  uint16_t *counts;
+  tomo_Fit *fits;
+} Buffers;
+
+static tomo_Plan make_plan(const Job *job) {
+  tomo_PlanOrProblem made = tomo_Plan_new(job->stack, (tomo_TiltSlice){job->tilts, job->views}, &job->settings);
+  if (made.kind == tomo_PlanOrProblem_failed) quit_on_problem(made.failed);
+  return made.ok;
 }
 
 // Returns how many slices a slab can have, with this many bytes for its cells and their counts.
@@ -230,7 +331,43 @@ static int64_t slices_that_fit(int64_t bytes, int64_t slice_size, int64_t height
   return slices < tomo_batch_slices ? slices : slices - slices % tomo_batch_slices;
 }
 
-static void print_views(const tomo_Plan *plan, const tomo_Tilt *tilts, tomo_FitSlice fits) {
+// Makes the largest slab that the budget allows, once the fits and the library's calls have their share.
+static Buffers allocate_buffers(const tomo_Plan *plan, const Job *job) {
+  const tomo_Settings *settings = &job->settings;
+  int64_t width = settings->volume_width ? settings->volume_width : settings->width;
+  int64_t height = settings->volume_height ? settings->volume_height : settings->height;
+  size_t slice_size = width * settings->thickness, fit_count = height * job->views;
+  int64_t fixed_bytes = tomo_Plan_working_bytes(plan) + fit_count * sizeof(tomo_Fit);
+  int64_t slab_slices = slices_that_fit(job->budget_bytes - fixed_bytes, slice_size, height);
+  return (Buffers){
+    .volume_slices = height, .slab_slices = slab_slices, .slice_size = slice_size, .fit_count = fit_count,
+    .cells = resize(NULL, slab_slices * slice_size * sizeof(float)),
+    .counts = resize(NULL, slab_slices * slice_size * sizeof(uint16_t)),
+    .fits = resize(NULL, fit_count * sizeof(tomo_Fit))};
+}
+
+static void free_buffers(Buffers buffers) {
+  free(buffers.cells);
+  free(buffers.counts);
+  free(buffers.fits);
+}
+
+// Reconstructs, counts and compares each slab in turn. It writes the cells and counts, and keeps the fits.
+static void run_slabs(const tomo_Plan *plan, const Job *job, Buffers buffers, const Files *files) {
+  for (int64_t first = 0; first < buffers.volume_slices; first += buffers.slab_slices) {
+    int64_t remaining = buffers.volume_slices - first;
+    int64_t slices = remaining < buffers.slab_slices ? remaining : buffers.slab_slices;
+    size_t size = slices * buffers.slice_size;
+    tomo_MutableFitSlice fits = {buffers.fits + first * job->views, slices * job->views};
+    check(tomo_Plan_reconstruct(plan, job->stack, first, (tomo_MutableF32Slice){buffers.cells, size}));
+    check(tomo_Plan_count_coverage(plan, first, (tomo_MutableU16Slice){buffers.counts, size}));
+    check(tomo_Plan_compare(plan, job->stack, first, (tomo_F32Slice){buffers.cells, size}, fits));
+    write_output(files->volume, buffers.cells, sizeof *buffers.cells, size);
+    write_output(files->coverage, buffers.counts, sizeof *buffers.counts, size);
+  }
+}
+
+static void print_report(const tomo_Plan *plan, const tomo_Tilt *tilts, tomo_FitSlice fits) {
   static const char *const verdicts[] = {
     [tomo_Verdict_accepted] = "accepted", [tomo_Verdict_dark] = "dark",
     [tomo_Verdict_blank] = "blank", [tomo_Verdict_corrupt] = "corrupt", [tomo_Verdict_excluded] = "excluded"};
@@ -249,60 +386,18 @@ static void print_views(const tomo_Plan *plan, const tomo_Tilt *tilts, tomo_FitS
 }
 
 int main(int argc, char **argv) {
-  if (argc < 9) {
-    // With an argument left out, any of the rest may be a file.
-    check_streams(argv + 1, argc - 1);
-    quit(usage);
-  }
-  char *stack_path = argv[1], *tilts_path = argv[2], *volume_path = argv[7], *coverage_path = argv[8];
-  char *const paths[] = {stack_path, tilts_path, volume_path, coverage_path};
-  check_streams(paths, sizeof paths / sizeof *paths);
+  Files files = guard_files(argc, argv);
+  Job job = read_job(argv);
+  tomo_Plan plan = make_plan(&job);
+  Buffers buffers = allocate_buffers(&plan, &job);
 
-  tomo_F32Slice stack = map_stack(stack_path);
-  size_t views;
-  tomo_Tilt *tilts = read_tilts(tilts_path, &views);
-  tomo_Settings settings = {
-    .width = parse_count(argv[3]), .height = parse_count(argv[4]), .thickness = parse_count(argv[5]),
-    .dark_fraction = tomo_usual_dark_fraction};
-  read_options(argv + 9, &settings, tilts, views);
-  int64_t budget = parse_count(argv[6]) * 1000000;
+  open_outputs(&files);
+  run_slabs(&plan, &job, buffers, &files);
+  close_outputs(&files);
 
-  tomo_PlanOrProblem made = tomo_Plan_new(stack, (tomo_TiltSlice){tilts, views}, &settings);
-  if (made.kind == tomo_PlanOrProblem_failed) quit_on_problem(made.failed);
-  tomo_Plan *plan = &made.ok;
-
-  int64_t width = settings.volume_width ? settings.volume_width : settings.width;
-  int64_t height = settings.volume_height ? settings.volume_height : settings.height;
-  size_t slice_size = width * settings.thickness, fit_count = height * views;
-  int64_t fixed_bytes = tomo_Plan_working_bytes(plan) + fit_count * sizeof(tomo_Fit);
-  int64_t slab_slices = slices_that_fit(budget - fixed_bytes, slice_size, height);
-  float *cells = resize(NULL, slab_slices * slice_size * sizeof *cells);
-  uint16_t *counts = resize(NULL, slab_slices * slice_size * sizeof *counts);
-  tomo_Fit *fits = resize(NULL, fit_count * sizeof *fits);
-
-  FILE *volume = open_output(volume_path), *coverage = open_output(coverage_path);
-  check_files_differ(paths, sizeof paths / sizeof *paths);
-  empty_output(volume, volume_path);
-  empty_output(coverage, coverage_path);
-
-  for (int64_t first = 0; first < height; first += slab_slices) {
-    int64_t slices = height - first < slab_slices ? height - first : slab_slices;
-    size_t size = slices * slice_size;
-    tomo_MutableFitSlice slab_fits = {fits + first * views, slices * views};
-    check(tomo_Plan_reconstruct(plan, stack, first, (tomo_MutableF32Slice){cells, size}));
-    check(tomo_Plan_count_coverage(plan, first, (tomo_MutableU16Slice){counts, size}));
-    check(tomo_Plan_compare(plan, stack, first, (tomo_F32Slice){cells, size}, slab_fits));
-    if (fwrite(cells, sizeof *cells, size, volume) != size) quit_on_file(volume_path);
-    if (fwrite(counts, sizeof *counts, size, coverage) != size) quit_on_file(coverage_path);
-  }
-  if (fclose(volume) != 0) quit_on_file(volume_path);
-  if (fclose(coverage) != 0) quit_on_file(coverage_path);
-
-  fprintf(stderr, "Wrote the volume in slabs of %lld slices.\n", (long long)slab_slices);
-  print_views(plan, tilts, (tomo_FitSlice){fits, fit_count});
-  tomo_drop_Plan(plan);
-  free(cells);
-  free(counts);
-  free(fits);
-  free(tilts);
+  fprintf(stderr, "Wrote the volume in slabs of %lld slices.\n", (long long)buffers.slab_slices);
+  print_report(&plan, job.tilts, (tomo_FitSlice){buffers.fits, buffers.fit_count});
+  tomo_drop_Plan(&plan);
+  free_buffers(buffers);
+  free(job.tilts);
 }
