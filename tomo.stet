@@ -257,7 +257,7 @@ spec fn angles_of(views: [View], tilts: [Tilt]) -> [F64] {
   views.map(view => tilts.get(view.image)?.degrees else 0.0)
 }
 
-// Whether a series' sizes and settings are right. The limits are NOTES.md's, written out so that a
+// Whether a series' sizes and settings are right. The limits are README.md's, written out so that a
 // slip in the code's constants would show.
 spec fn is_well_formed(stack: [F32], tilts: [Tilt], settings: Settings) -> Bool {
   1 <= settings.width <= 1_048_576
