@@ -55,9 +55,9 @@ The options come last, in any order, and each may be given once.
 | `--dark-fraction F` | Says how dim a view may be beside the brightest ones, from 0 to 1. The default is 0.1 |
 | `--exclude LIST` | Leaves out the views in a list such as `0-2,28,40` |
 
-If the job refuses its input or an option, it says why, exits 1 and leaves its outputs alone. It also
-refuses to run if its standard output or standard error is one of its four files, and then there may be
-no message.
+If the job refuses its input or an option, it says why, exits 1 and leaves earlier outputs alone. It
+also refuses to run if its standard output or standard error is one of its four files, and then there
+may be no message.
 
 ### The tilts file
 The file has one line for each image, in the stack's order, and blank lines are skipped. A line has three
@@ -178,7 +178,7 @@ a black one.
 - **Images that were scaled to a mean of 0 hide a black view from the dark test.**
 
 ### How far to trust the disagreement
-A view with a large fault gets the highest score, but **a small one can score below sound views**. slow/noise.sh
+A large fault gets the highest score, but **a small one can score below sound views**. slow/noise.sh
 tries 41 views of 512 by 512, from -60 to 60 degrees. The sample is wider than the images, with balls
 6 to 24 pixels across, and the noise is that of about 90 to 165 counts a pixel. These are the scores
 of one inner view when its shift is wrong:
@@ -269,7 +269,7 @@ The claims are in rules.stet and tomo.stet.
   the spreads, what's taken for rounding, the penalty for being too strong, and whether a bad view stands
   out are only tested. A fit compares a view with what the others predict, so one bad view can raise the
   scores of sound ones.
-- **Refusals.** A series is refused exactly if it is outside the ranges above, its stack is the wrong
+- **Refusals.** A series is refused exactly if it's outside the ranges above, its stack is the wrong
   size, it's half dark, or it has no usable view. A call on a slab is refused exactly if its sizes or
   its position don't fit the plan, and it then leaves your buffer as it was. Apart from a half dark
   series, which problem is named is only tested.
@@ -283,8 +283,7 @@ passing of values to and from C.
 - The volume, the fits and the scores match a slow, plain version, and the volume matches the densities
   of made-up samples.
 - Turning the camera by a quarter turn changes no count, and changes values, fits and scores only by
-  rounding, apart from cells that land on an image's very edge and the limit on
-  faint predictions above.
+  rounding, apart from cells that land on an image's very edge and the limit on faint predictions above.
 - An even background draws no streaks.
 - Slabs give the same fits as the whole volume. A rejected view has no score, and changes no other's.
 - An excluded view's image is never read, and the job excludes just the views in its list.
